@@ -1,0 +1,180 @@
+// Which channels each point may be on, and the safety rules for moving one. Only this module can
+// make a Retune, so whatever plans the moves needs no proof of its own.
+import ./site { Channel, PointId, RoomId, Site }
+
+// What the controller last said about a point.
+pub data Reading {
+  channel: Channel,
+  next_channel: Channel? = none,  // set while the point is carrying out a retune
+  is_serving: Bool = true,
+  devices: Size = 0,
+  // The controller only takes a retune or a cancel that quotes this, and then raises it.
+  revision: Int = 0,
+}
+
+pub data Move { from: Channel, to: Channel, revision: Int }
+
+// Permission to send a move to the controller.
+pub type Retune { pub readonly point: PointId, pub readonly move: Move }
+
+pub type Stage =
+  | idle
+  | reserved(Channel)  // its guests are being nudged, and nothing has been sent that could move it
+  | unconfirmed(Move)
+
+pub data Radio { reading: Reading, stage: Stage = :idle }
+
+pub fn Radio.occupies(self, channel: Channel) -> Bool {
+  // **Both channels.** A point with an unconfirmed move is on both, whatever the controller says.
+  claim if @stage is :unconfirmed(move) and (channel == move.from or channel == move.to) { result }
+  claim if channel == @reading.channel or @reading.next_channel == channel { result }
+
+  is_claimed = match @stage {
+    :idle => false
+    :reserved(to) => channel == to
+    :unconfirmed(move) => channel == move.from or channel == move.to
+  }
+
+  is_claimed or @reading.channel == channel or @reading.next_channel == channel
+}
+
+pub fn Reading.is_steady(self) -> Bool { @is_serving and @next_channel is none }
+
+// Whether rooms can rely on this point.
+pub fn Radio.is_working(self) -> Bool {
+  claim result == (@stage is :idle and @reading.is_serving and @reading.next_channel is none)
+
+  @stage is :idle and @reading.is_steady()
+}
+
+pub type Airspace { pub readonly hotel: Site, pub readonly radios: List<Radio> }
+  claim @radios.size == @hotel.points.size
+  // **Only the controller ends the doubt.** A move stays unconfirmed until the point is seen
+  // serving at a later revision, after which the move can no longer arrive.
+  claim every method {
+    every id in 0..@radios.size {
+      if (old @radios)[id].stage is :unconfirmed(move) {
+        @radios[id].stage == :unconfirmed(move)
+          or (@radios[id].reading.revision > move.revision
+            and @radios[id].reading.is_serving
+            and @radios[id].reading.next_channel is none)
+      }
+    }
+  }
+
+pub fn Airspace.new(take hotel: Site, take radios: List<Radio>) -> Airspace {
+  require radios.size == hotel.points.size
+
+  Airspace { hotel, radios }
+}
+
+// The two harms, stated over the whole hotel.
+
+spec fn has_clash(air: Airspace, a: Int, b: Int, channel: Channel) -> Bool {
+  air.hotel.points[a].neighbors.has(b)
+    and air.radios[a].occupies(channel)
+    and air.radios[b].occupies(channel)
+}
+
+spec fn is_covered(air: Airspace, room: Int) -> Bool {
+  any id in air.hotel.rooms[room].points { air.radios[id].is_working() }
+}
+
+spec fn does_no_harm(before: Airspace, after: Airspace) -> Bool {
+  count = before.radios.size
+  (every a in 0..count {
+    every b in 0..count {
+      every channel: Channel {
+        if has_clash(after, a, b, channel) { has_clash(before, a, b, channel) }
+      }
+    }
+  })
+    and (every id, room in before.hotel.rooms {
+      if is_covered(before, id) and not room.is_outage_allowed { is_covered(after, id) }
+    })
+}
+
+fn Airspace.can_do_without(self, room: RoomId, point: PointId) -> Bool {
+  @hotel.rooms[room].is_outage_allowed
+    or @hotel.rooms[room].points.any(other => other != point and @radios[other].is_working())
+}
+
+fn Airspace.is_safe(self, point: PointId, to: Channel) -> Bool {
+  @radios[point].reading.is_steady()
+    and @hotel.points[point].neighbors.all(other => not @radios[other].occupies(to))
+    and @hotel.points[point].rooms.all(room => @can_do_without(room, point))
+}
+
+// Holds a channel for a point, and stops counting on it for coverage. Returns false if that
+// isn't safe.
+pub fn Airspace.reserve(edit self, point: PointId, to: Channel) -> Bool {
+  require point < @radios.size
+  claim does_no_harm(old self, self)
+  claim result == ((old @radios)[point].stage is :idle and (old self).is_safe(point, to))
+
+  if @radios[point].stage is not :idle or not @is_safe(point, to) { return false }
+  @radios[point].stage = :reserved(to)
+  true
+}
+
+// Gives up a reservation.
+pub fn Airspace.release(edit self, point: PointId) {
+  require point < @radios.size and @radios[point].stage is :reserved(_)
+
+  @radios[point].stage = :idle
+}
+
+// Turns a reservation into a retune. The rules are checked again, since another point may have
+// failed while the guests were leaving.
+pub fn Airspace.commit(edit self, point: PointId) -> Retune? {
+  require point < @radios.size
+  claim does_no_harm(old self, self)
+  claim (result is not none)
+    == ((old @radios)[point].stage is :reserved(to) and (old self).is_safe(point, to))
+  claim if result is some(retune) {
+    retune.point == point
+      and retune.move.from == @radios[point].reading.channel
+      and retune.move.revision == @radios[point].reading.revision
+      and @radios[point].stage == :unconfirmed(retune.move)
+  }
+
+  // **No clash.** No point that interferes with this one may be on its new channel.
+  claim if result is some(retune) {
+    every id, other in @hotel.points {
+      if other.neighbors.has(point) { not @radios[id].occupies(retune.move.to) }
+    }
+  }
+
+  // **No dark room.** Each of its rooms has a working point left, unless staff allow otherwise.
+  claim if result is not none {
+    every id, room in @hotel.rooms {
+      if room.points.has(point) and not room.is_outage_allowed { is_covered(self, id) }
+    }
+  }
+
+  :reserved(to) = @radios[point].stage else return none
+  if not @is_safe(point, to) { return none }
+
+  reading = @radios[point].reading
+  move = Move { from: reading.channel, to, revision: reading.revision }
+  @radios[point].stage = :unconfirmed(move)
+  Retune { point, move }
+}
+
+// Takes in what the controller says about a point, and returns the move that this settles, if any.
+// A point with no reading, or with an outdated one, keeps its channels but can't be relied on.
+pub fn Airspace.observe(edit self, point: PointId, reading: Reading?) -> Move? {
+  require point < @radios.size
+
+  edit radio = @radios[point]
+  if reading is some(latest) and latest.revision >= radio.reading.revision {
+    radio.reading = latest
+  } else {
+    radio.reading.is_serving = false
+  }
+
+  :unconfirmed(move) = radio.stage else return none
+  if radio.reading.revision <= move.revision or not radio.reading.is_steady() { return none }
+  radio.stage = :idle
+  move
+}

@@ -1,0 +1,56 @@
+import ./samples { hotel_of }
+
+fn at_rest(take hotel: Site) -> Airspace {
+  radios = hotel.points.map(point => Radio { reading: Reading { channel: point.old_channel } })
+  Airspace.new(hotel, radios)
+}
+
+test "a neighbor's channel can't be taken, but a distant point's can" {
+  var air = at_rest(hotel_of([(1, 6), (6, 1), (11, 11)], [(0, 1)]))
+  expect not air.reserve(0, 6)
+  expect air.reserve(0, 11)
+  expect not air.reserve(1, 11)
+  air.release(0)
+  expect air.reserve(1, 11)
+}
+
+test "an unconfirmed move holds both channels until the point is serving at a later revision" {
+  var air = at_rest(hotel_of([(1, 11), (6, 1)], [(0, 1)]))
+  expect air.reserve(0, 11) and air.commit(0) is not none
+  for reading in [
+    Reading { channel: 1 },
+    Reading { channel: 1, next_channel: 11, revision: 1 },
+    Reading { channel: 11, is_serving: false, revision: 1 },
+  ] {
+    expect air.observe(0, reading) is none
+    expect not air.reserve(1, 1) and not air.reserve(1, 11)
+  }
+
+  expect air.observe(0, Reading { channel: 11, revision: 1 })
+    == Move { from: 1, to: 11, revision: 0 }
+  expect air.reserve(1, 1)
+}
+
+test "a room's points move one at a time, unless staff allow an outage" {
+  allows_outages = each(false, true)
+  var air = at_rest(
+    hotel_of([(1, 2), (6, 7), (11, 12)], rooms: [[0, 1], [2]], allows_outages: allows_outages)
+  )
+  expect air.reserve(0, 2)
+  expect air.reserve(1, 7) == allows_outages
+  expect air.reserve(2, 12) == allows_outages
+}
+
+test "a retune is refused if the room's other point failed during the nudge" {
+  var air = at_rest(hotel_of([(1, 2), (6, 7)], rooms: [[0, 1]]))
+  expect air.reserve(0, 2)
+  _ = air.observe(1, Reading { channel: 6, is_serving: false })
+  expect air.commit(0) is none
+}
+
+test "a missing or outdated reading frees no channel and covers no room" {
+  var air = at_rest(hotel_of([(1, 2), (6, 7)], rooms: [[0, 1]]))
+  _ = air.observe(1, Reading { channel: 7, revision: 1 })
+  _ = air.observe(1, if each(false, true) { Reading { channel: 6 } } else { none })
+  expect air.radios[1].occupies(7) and not air.reserve(0, 2)
+}
