@@ -1,0 +1,161 @@
+// Finds an order of moves by rehearsing them one at a time. A point is "home" when it's on its new
+// channel. The planner only proposes: the airspace decides whether a move is safe when it's due.
+import ./site { Channel, PointId, Site }
+
+pub data Position {
+  channel: Channel,
+  other_channel: Channel? = none,  // a point that's stuck partway through a move holds two
+  can_move: Bool = true,
+}
+
+pub data Step { point: PointId, to: Channel }
+
+// Why a point can't get home.
+pub type Obstacle = cannot_move | waits_for(PointId) | no_spare
+
+// The steps bring home every point that has no obstacle.
+pub data Plan { steps: List<Step>, obstacles: Map<PointId, Obstacle> }
+
+pub fn plan(hotel: Site, positions: [Position]) -> Plan {
+  // A rehearsal that leaves points parked is thrown away, and the next may not park those.
+  var never_park = Set<PointId>()
+  loop {
+    var rehearsal = Rehearsal { hotel, positions }
+    rehearsal.run(never_park)
+    if rehearsal.parked.is_empty() {
+      return Plan { steps: rehearsal.steps, obstacles: rehearsal.obstacles }
+    }
+
+    never_park.add_all(rehearsal.parked)
+  }
+}
+
+type Rehearsal {
+  hotel: read Site,
+  positions: List<Position>,
+  steps: List<Step> = [],
+  obstacles: Map<PointId, Obstacle> = Map(),
+  parked: Set<PointId> = Set(),  // by this rehearsal, and not yet home
+}
+
+fn Rehearsal.run(edit self, never_park: Set<PointId>) {
+  for point in 0..@positions.size { @send_home_if_free(point) }
+
+  // Spares are freed as points get home, so a cycle that one pass can't break gets another try.
+  loop {
+    step_count = @steps.size
+    @obstacles = @fixed_obstacles()
+    for point in 0..@positions.size {
+      while @next_to_untangle(point) is some(start) { @untangle(start, never_park) }
+    }
+
+    if @steps.size == step_count { return }
+  }
+}
+
+fn Rehearsal.target(self, point: PointId) -> Channel { @hotel.points[point].new_channel }
+
+fn Rehearsal.is_home(self, point: PointId) -> Bool {
+  @positions[point].channel == @target(point) and @positions[point].other_channel is none
+}
+
+fn Rehearsal.is_waiting(self, point: PointId) -> Bool {
+  not @is_home(point) and not @obstacles.has(point)
+}
+
+fn Rehearsal.holds(self, point: PointId, channel: Channel) -> Bool {
+  @positions[point].channel == channel or @positions[point].other_channel == channel
+}
+
+fn Rehearsal.neighbor_on(self, point: PointId, channel: Channel) -> PointId? {
+  @hotel.points[point].neighbors.first_where(other => @holds(other, channel))
+}
+
+fn Rehearsal.move(edit self, point: PointId, to: Channel) {
+  @positions[point].channel = to
+  @steps.push(Step { point, to })
+}
+
+// Sends home this point if it can go, and then every point that this lets go.
+fn Rehearsal.send_home_if_free(edit self, first: PointId) {
+  var candidates: List<PointId> = [first]
+  while candidates.pop() is some(point) {
+    if @is_home(point) or not @positions[point].can_move { continue }
+    if @neighbor_on(point, @target(point)) is not none { continue }
+
+    @move(point, @target(point))
+    _ = @parked.swap_remove(point)
+    candidates.extend(@hotel.points[point].neighbors)
+  }
+}
+
+// The points that no parking could help: those that can't move, and all that wait for them.
+fn Rehearsal.fixed_obstacles(self) -> Map<PointId, Obstacle> {
+  var obstacles = Map<PointId, Obstacle>()
+  for point, position in @positions {
+    if not position.can_move and not @is_home(point) { obstacles[point] = :cannot_move }
+  }
+
+  var unvisited = obstacles.keys()
+  while unvisited.pop() is some(holder) {
+    for point in @hotel.points[holder].neighbors {
+      if @holds(holder, @target(point)) and not @is_home(point) and not obstacles.has(point) {
+        obstacles[point] = :waits_for(holder)
+        unvisited.push(point)
+      }
+    }
+  }
+
+  obstacles
+}
+
+// Parked points come first, so that one tangle gives back its spares before the next needs them.
+fn Rehearsal.next_to_untangle(self, otherwise: PointId) -> PointId? {
+  for point in @parked {
+    if @is_waiting(point) { return point }
+  }
+
+  if @is_waiting(otherwise) { otherwise } else { none }
+}
+
+// Follows who waits for whom from `start`. That ends in parking a point on a cycle, or else in an
+// obstacle for every point on the way.
+fn Rehearsal.untangle(edit self, start: PointId, never_park: Set<PointId>) {
+  var path = List<PointId>(), seen = Set<PointId>(), holder = start
+  while not @obstacles.has(holder) and seen.add(holder) {
+    path.push(holder)
+    holder = @neighbor_on(holder, @target(holder)) else panic("every free point has gone home")
+  }
+
+  if path.find(holder) is some(cycle_start) {
+    cycle = path.split_off(cycle_start)
+    if @choose_parking(cycle, never_park) is some(step) { return @park(step) }
+    for point in cycle { @obstacles[point] = :no_spare }
+  }
+
+  for at, point in path { @obstacles[point] = :waits_for(path.get(at + 1) else holder) }
+}
+
+// Prefers the lowest channel. Points that share a channel are seldom neighbors, so parking them
+// all takes just one spare.
+fn Rehearsal.choose_parking(self, cycle: [PointId], never_park: Set<PointId>) -> Step? {
+  for point in cycle.sorted_by(point => @positions[point].channel) {
+    if never_park.has(point) { continue }
+    if @hotel.spare_channels.first_where(spare => @can_park_on(point, spare)) is some(to) {
+      return Step { point, to }
+    }
+  }
+
+  none
+}
+
+// A parked point is never on a channel that a neighbor wants, so it's never on a cycle again.
+fn Rehearsal.can_park_on(self, point: PointId, spare: Channel) -> Bool {
+  @hotel.points[point].neighbors.all(other => not @holds(other, spare) and @target(other) != spare)
+}
+
+fn Rehearsal.park(edit self, step: Step) {
+  @move(step.point, step.to)
+  _ = @parked.add(step.point)
+  for neighbor in copy @hotel.points[step.point].neighbors { @send_home_if_free(neighbor) }
+}
