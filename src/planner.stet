@@ -6,6 +6,10 @@ pub data Position {
   channel: Channel,
   other_channel: Channel? = none,  // a point that's stuck partway through a move holds two
   can_move: Bool = true,
+} where other_channel is none or not can_move
+
+pub fn Position.holds(self, channel: Channel) -> Bool {
+  @channel == channel or @other_channel == channel
 }
 
 pub data Step { point: PointId, to: Channel }
@@ -63,12 +67,8 @@ fn Rehearsal.is_waiting(self, point: PointId) -> Bool {
   not @is_home(point) and not @obstacles.has(point)
 }
 
-fn Rehearsal.holds(self, point: PointId, channel: Channel) -> Bool {
-  @positions[point].channel == channel or @positions[point].other_channel == channel
-}
-
 fn Rehearsal.neighbor_on(self, point: PointId, channel: Channel) -> PointId? {
-  @hotel.points[point].neighbors.first_where(other => @holds(other, channel))
+  @hotel.points[point].neighbors.first_where(other => @positions[other].holds(channel))
 }
 
 fn Rehearsal.move(edit self, point: PointId, to: Channel) {
@@ -99,7 +99,9 @@ fn Rehearsal.fixed_obstacles(self) -> Map<PointId, Obstacle> {
   var unvisited = obstacles.keys()
   while unvisited.pop() is some(holder) {
     for point in @hotel.points[holder].neighbors {
-      if @holds(holder, @target(point)) and not @is_home(point) and not obstacles.has(point) {
+      if @positions[holder].holds(@target(point))
+          and not @is_home(point)
+          and not obstacles.has(point) {
         obstacles[point] = :waits_for(holder)
         unvisited.push(point)
       }
@@ -151,7 +153,9 @@ fn Rehearsal.choose_parking(self, cycle: [PointId], never_park: Set<PointId>) ->
 
 // A parked point is never on a channel that a neighbor wants, so it's never on a cycle again.
 fn Rehearsal.can_park_on(self, point: PointId, spare: Channel) -> Bool {
-  @hotel.points[point].neighbors.all(other => not @holds(other, spare) and @target(other) != spare)
+  @hotel.points[point].neighbors.all(
+    other => not @positions[other].holds(spare) and @target(other) != spare
+  )
 }
 
 fn Rehearsal.park(edit self, step: Step) {

@@ -27,6 +27,12 @@ pub type Site {
       other < @points.size and other != id and @points[other].neighbors.has(id)
     }
   }
+  // The new plan keeps neighbors apart, so nobody waits for a point that's finished.
+  claim every point in @points {
+    every other in point.neighbors {
+      other < @points.size and @points[other].new_channel != point.new_channel
+    }
+  }
   // A point knows every room that relies on it.
   claim every id, room in @rooms {
     every point in room.points { point < @points.size and @points[point].rooms.has(id) }
@@ -49,6 +55,7 @@ pub fn Site.add_room(edit self, name: Str, is_outage_allowed: Bool) -> RoomId {
 
 pub fn Site.add_interference(edit self, a: PointId, b: PointId) {
   require a < @points.size and b < @points.size and a != b
+  require @points[a].new_channel != @points[b].new_channel
 
   if @points[a].neighbors.has(b) { return }
   @points[a].neighbors.push(b)

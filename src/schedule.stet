@@ -1,0 +1,87 @@
+// Follows the planner's steps while moves overlap, fail or are left over from another night.
+import ./planner { Obstacle, Plan, Position, Step }
+import ./site { Channel, PointId, Site }
+
+pub type Schedule {
+  positions: List<Position> = [],   // as of the last update
+  pub readonly script: List<Step>,  // keeps finished steps too, in case a move is undone
+  pub readonly remaining: List<Step> = [],
+  pub readonly obstacles: Map<PointId, Obstacle> = Map(),
+}
+
+// `script` is an earlier run's, which is taken up if it still fits the hotel.
+pub fn Schedule.new(take script: List<Step> = []) -> Schedule { Schedule { script } }
+
+// Keeps to the same steps while they still work, since planning afresh from halfway can miss the
+// way home for points that are already parked.
+pub fn Schedule.update(edit self, hotel: Site, take positions: List<Position>) {
+  if positions == @positions { return }
+
+  is_routine = positions.map(at => at.can_move) == @positions.map(at => at.can_move)
+  if is_routine and replay(hotel, positions, @script) is some((steps, _)) and not steps.is_empty() {
+    @remaining = steps
+  } else {
+    best = best_plan(hotel, positions, @script)
+    (@script, @remaining, @obstacles) = (best.steps, best.steps, best.obstacles)
+  }
+
+  @positions = positions
+}
+
+// The steps that needn't wait for an earlier one to start. Running a step early can only get in the
+// way of the same point's earlier step, or of a neighbor's earlier step to the same channel.
+pub fn Schedule.due(self, hotel: Site) -> List<Step> {
+  var due = List<Step>(), earlier_points = Set<PointId>(), earlier_steps = Set<Step>()
+  for step in @remaining {
+    is_first = earlier_points.add(step.point)
+    neighbors = hotel.points[step.point].neighbors
+    if is_first and not neighbors.any(point => earlier_steps.has(Step { point, to: step.to })) {
+      due.push(step)
+    }
+
+    _ = earlier_steps.add(step)
+  }
+
+  due
+}
+
+// Finishes the current script and plans on from there, unless starting afresh does better.
+fn best_plan(hotel: Site, positions: [Position], script: [Step]) -> Plan {
+  fresh = planner.plan(hotel, positions)
+  (steps, reached) = replay(hotel, positions, script) else return fresh
+  if steps.is_empty() { return fresh }
+
+  rest = planner.plan(hotel, reached)
+  continued = Plan { steps: steps + rest.steps, obstacles: rest.obstacles }
+  if cost(hotel, positions, fresh) < cost(hotel, positions, continued) { fresh } else { continued }
+}
+
+// Leaving a point parked is worst, then leaving one unmoved, and then making more moves.
+fn cost(hotel: Site, positions: [Position], plan: Plan) -> (Int, Int, Int) {
+  parked = plan.obstacles.keys().count(id => positions[id].channel != hotel.points[id].old_channel)
+  (parked, plan.obstacles.size, plan.steps.size)
+}
+
+// Returns the steps that are still to do and where they lead. Returns none if one can't be done,
+// or if they'd leave a point anywhere but home, as a script for another plan would.
+fn replay(hotel: Site, start: [Position], script: [Step]) -> (List<Step>, List<Position>)? {
+  var steps = List<Step>(), positions = copy start
+  for step in script {
+    point = hotel.points[step.point]
+    channel = positions[step.point].channel
+    if channel == step.to or channel == point.new_channel { continue }
+
+    is_possible = positions[step.point].can_move
+      and (step.to == point.new_channel or hotel.spare_channels.has(step.to))
+      and not point.neighbors.any(other => positions[other].holds(step.to))
+    if not is_possible { return none }
+    positions[step.point].channel = step.to
+    steps.push(step)
+  }
+
+  if steps.any(step => positions[step.point].channel != hotel.points[step.point].new_channel) {
+    return none
+  }
+
+  (steps, positions)
+}

@@ -1,0 +1,85 @@
+import random
+import ./samples { hotel_of, random_hotel }
+
+type Count = Int where 2 <= it <= 40
+type Channels = Int where 2 <= it <= 5
+
+fn at(channels: [Channel]) -> List<Position> { channels.map(channel => Position { channel }) }
+
+test "steps that don't touch are due together, and a shared spare is used in turn" {
+  hotel = hotel_of([(1, 2), (2, 1), (3, 4), (4, 3), (5, 6)], [(0, 1), (2, 3), (0, 2)], [9])
+  var schedule = Schedule.new()
+  schedule.update(hotel, at([1, 2, 3, 4, 5]))
+  expect schedule.due(hotel).has(Step { point: 4, to: 6 })
+  expect schedule.due(hotel).filter(step => step.to == 9) == [Step { point: 0, to: 9 }]
+
+  schedule.update(hotel, at([2, 1, 3, 4, 6]))
+  expect schedule.due(hotel).filter(step => step.to == 9) == [Step { point: 2, to: 9 }]
+}
+
+test "a move that's undone is scheduled again" {
+  hotel = hotel_of([(1, 2), (2, 1)], [(0, 1)], [9])
+  var schedule = Schedule.new()
+  schedule.update(hotel, at([1, 2]))
+  all_steps = schedule.remaining
+  schedule.update(hotel, at([9, 2]))
+  expect schedule.remaining == all_steps[1..]
+  schedule.update(hotel, at([1, 2]))
+  expect schedule.remaining == all_steps
+}
+
+test "a cycle is dropped while one of its points can't move" {
+  hotel = hotel_of([(1, 2), (2, 1)], [(0, 1)], [9])
+  var schedule = Schedule.new()
+  schedule.update(hotel, at([1, 2]))
+  schedule.update(hotel, [Position { channel: 1 }, Position { channel: 2, can_move: false }])
+  expect schedule.remaining.is_empty() and schedule.obstacles.size == 2
+  schedule.update(hotel, at([1, 2]))
+  expect schedule.remaining.size == 3 and schedule.obstacles.is_empty()
+}
+
+test "a script isn't taken up once its spare or its target has changed" {
+  script: List<Step> = [
+    Step { point: 0, to: 9 },
+    Step { point: 1, to: 1 },
+    Step { point: 0, to: 2 },
+  ]
+  expect replay(hotel_of([(1, 2), (2, 1)], [(0, 1)], [9]), at([1, 2]), script) is not none
+  expect replay(hotel_of([(1, 2), (2, 1)], [(0, 1)], [8]), at([1, 2]), script) is none
+  expect replay(hotel_of([(1, 3), (2, 1)], [(0, 1)], [2, 9]), at([1, 2]), script) is none
+}
+
+// Takes the due steps in a random order, and often restarts with only the script.
+fn check_any_order(hotel: Site, seed: u32) {
+  var rng = random.new(u64(seed))
+  var channels = hotel.points.map(point => point.old_channel)
+  first_plan = planner.plan(hotel, at(channels))
+
+  var schedule = Schedule.new()
+  loop {
+    if rng.below(4) == 0 { schedule = Schedule.new(schedule.script) }
+    schedule.update(hotel, at(channels))
+    free = schedule.due(hotel).filter(step => {
+      hotel.points[step.point].neighbors.all(other => channels[other] != step.to)
+    })
+
+    step = rng.choice(free) else break
+    channels[step.point] = step.to
+  }
+
+  expect schedule.remaining.is_empty()
+  expect schedule.obstacles.size <= first_plan.obstacles.size
+  for id, point in hotel.points {
+    expect channels[id]
+      == if schedule.obstacles.has(id) { point.old_channel } else { point.new_channel }
+  }
+}
+
+test "no order of due steps and restarts gets stuck, or leaves a point parked" (
+  seed: u32,
+  count: Count,
+  channel_count: Channels,
+  is_rotation: Bool,
+) {
+  check_any_order(random_hotel(seed, count, channel_count, 1, is_rotation), seed)
+}
