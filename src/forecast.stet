@@ -1,0 +1,26 @@
+// What a long enough night would do if the points were on the old plan and nothing failed.
+import ./airspace { Airspace, Radio, Reading }
+import ./outlook
+import ./report { Report }
+import ./schedule { Schedule }
+import ./site { Site }
+
+// `moves` has a line for each move.
+pub data Forecast { moves: Text, report: Report }
+
+pub fn Forecast.new(hotel: Site) -> Forecast {
+  radios = hotel.points.map(point => Radio { reading: Reading { channel: point.old_channel } })
+  var air = Airspace.new(hotel, radios), plan = Schedule.new(), moves = ""
+  loop {
+    plan.update(hotel, outlook.positions(air, Set()))
+    if plan.remaining.is_empty() { break }
+    for step in plan.remaining {
+      point = hotel.points[step.point]
+      verb = if step.to == point.new_channel { "move" } else { "park" }
+      moves.add("{verb} {point.name}: {air.radios[step.point].reading.channel} -> {step.to}\n")
+      _ = air.observe(step.point, Reading { channel: step.to })
+    }
+  }
+
+  Forecast { moves, report: Report.new(air, Set(), plan.obstacles) }
+}

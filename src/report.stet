@@ -1,0 +1,104 @@
+// The morning's report: where each point is, and why it isn't on its new channel.
+import ./airspace { Airspace, Radio }
+import ./outlook
+import ./planner { Obstacle }
+import ./site { Point, PointId }
+
+pub type Outcome = completed | parked | unmoved | unconfirmed
+
+// `channels` is such as "channel 6", and `remark` is empty if there's nothing to explain.
+pub data Entry { name: Text, outcome: Outcome, channels: Text, remark: Text }
+
+pub data Report { entries: List<Entry> }
+
+spec fn is_in_doubt(radio: Radio) -> Bool {
+  radio.stage is :unconfirmed(_) or radio.reading.next_channel is not none
+}
+
+spec fn is_true_of(outcome: Outcome, point: Point, radio: Radio) -> Bool {
+  channel = radio.reading.channel
+  match outcome {
+    :unconfirmed => is_in_doubt(radio)
+    :completed => not is_in_doubt(radio) and channel == point.new_channel
+    :unmoved =>
+      not is_in_doubt(radio) and channel == point.old_channel and channel != point.new_channel
+    :parked =>
+      not is_in_doubt(radio) and channel != point.old_channel and channel != point.new_channel
+  }
+}
+
+pub fn Report.new(
+  air: Airspace,
+  troubled: Set<PointId>,
+  obstacles: Map<PointId, Obstacle>,
+) -> Report {
+  // **An honest report.** Every point has one entry, whose outcome is true of it.
+  claim result.entries.size == air.hotel.points.size
+  claim every id, entry in result.entries {
+    entry.name == air.hotel.points[id].name
+      and is_true_of(entry.outcome, air.hotel.points[id], air.radios[id])
+  }
+
+  var entries = List<Entry>()
+  for id, point in air.hotel.points {
+    radio = air.radios[id]
+    outcome = outcome_of(point, radio)
+    remark = match outcome {
+      :completed => if radio.reading.is_serving { "" } else { "it's out of service" }
+      :unconfirmed => "wants {point.new_channel}"
+      :parked | :unmoved =>
+        "wants {point.new_channel}, but {reason(air, troubled, id, obstacles.get(id))}"
+    }
+
+    entries.push(Entry { name: point.name, outcome, channels: channels_of(radio), remark })
+  }
+
+  Report { entries }
+}
+
+fn outcome_of(point: Point, radio: Radio) -> Outcome {
+  if radio.stage is :unconfirmed(_) or radio.reading.next_channel is not none {
+    return :unconfirmed
+  }
+
+  if radio.reading.channel == point.new_channel { return :completed }
+  if radio.reading.channel == point.old_channel { :unmoved } else { :parked }
+}
+
+fn channels_of(radio: Radio) -> Text {
+  if radio.stage is :unconfirmed(move) { return "channel {move.from} or {move.to}" }
+  if radio.reading.next_channel is some(next) { return "channel {radio.reading.channel} or {next}" }
+  "channel {radio.reading.channel}"
+}
+
+fn reason(air: Airspace, troubled: Set<PointId>, point: PointId, obstacle: Obstacle?) -> Text {
+  match outlook.hindrance(air, troubled, point) {
+    some(:troubled) => return "its moves keep failing"
+    some(:out_of_service) => return "it's out of service"
+    some(:last_point_of(room)) =>
+      return "it's the only working point for room {air.hotel.rooms[room].name}"
+    none => {}
+  }
+
+  match obstacle {
+    some(:waits_for(holder)) => "{air.hotel.points[holder].name} is in the way"
+    some(:no_spare) => "no spare channel was found to break its circular wait"
+    some(:cannot_move) | none => "the window closed"
+  }
+}
+
+pub fn Report.is_complete(self) -> Bool { @entries.all(entry => entry.outcome is :completed) }
+
+pub fn Report.render(self) -> Text {
+  var text = ""
+  for outcome in Outcome.all {
+    entries = @entries.filter(entry => entry.outcome == outcome)
+    text.add("{outcome.name}: {entries.size}\n")
+    for entry in entries {
+      remark = if entry.remark.is_empty() { "" } else { " ({entry.remark})" }
+      text.add("  {entry.name}: {entry.channels}{remark}\n")
+    }
+  }
+
+  text
+}

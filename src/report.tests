@@ -1,0 +1,36 @@
+import ./airspace { Move, Reading }
+import ./samples { hotel_of }
+
+test "each outcome has a heading, and each unfinished point a reason" {
+  hotel = hotel_of([(1, 2), (1, 1), (1, 2), (1, 2), (1, 2), (1, 2), (1, 2), (1, 2)], rooms: [[5]])
+  air = Airspace.new(hotel, [
+    Radio { reading: Reading { channel: 2 } },
+    Radio { reading: Reading { channel: 1, is_serving: false } },
+    Radio { reading: Reading { channel: 9 } },
+    Radio { reading: Reading { channel: 1, is_serving: false } },
+    Radio { reading: Reading { channel: 1 } },
+    Radio { reading: Reading { channel: 1 } },
+    Radio {
+      reading: Reading { channel: 2, is_serving: false, revision: 1 },
+      stage: :unconfirmed(Move { from: 1, to: 2, revision: 0 }),
+    },
+    Radio { reading: Reading { channel: 2, next_channel: 3 } },
+  ])
+  report = Report.new(air, Set.of([4]), Map())
+  expect not report.is_complete()
+  expect report.render() == """
+    completed: 2
+      a: channel 2
+      b: channel 1 (it's out of service)
+    parked: 1
+      c: channel 9 (wants 2, but the window closed)
+    unmoved: 3
+      d: channel 1 (wants 2, but it's out of service)
+      e: channel 1 (wants 2, but its moves keep failing)
+      f: channel 1 (wants 2, but it's the only working point for room 101)
+    unconfirmed: 2
+      g: channel 1 or 2 (wants 2)
+      h: channel 2 or 3 (wants 2)
+
+    """
+}
