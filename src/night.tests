@@ -1,0 +1,96 @@
+import ./airspace { Radio }
+import ./samples { hotel_of }
+import ./site { Site }
+
+// A night, and the readings that the test gives it.
+type Bench { night: Night, readings: List<Reading> }
+
+// Every point starts on its old channel, with a device.
+fn Bench.new(take hotel: Site, at_once: AtOnce = 8) -> Bench {
+  readings = hotel.points.map(point => Reading { channel: point.old_channel, devices: 1 })
+  air = Airspace.new(hotel, readings.map(reading => Radio { reading }))
+  Bench { night: Night.new(air, Schedule.new(), Pace { at_once, nudge_wait: 30s }), readings }
+}
+
+// Runs a round, and describes its requests.
+fn Bench.at(edit self, now: Duration, nudges: [NudgeResult] = [], is_open: Bool = true) -> Text {
+  round = @night.advance(@readings.map(reading => some(reading)), nudges, now, is_open)
+  round.requests
+    .map(request => match request {
+      :nudge(point, toward) => "nudge {point} toward {toward}"
+      :retune(retune) => "retune {retune.point} to {retune.move.to}"
+      :cancel(point, _) => "cancel {point}"
+    })
+    .join(", ")
+}
+
+const accepted = [NudgeResult { point: 0, is_accepted: true }]
+const refused = [NudgeResult { point: 0, is_accepted: false }]
+
+// Point 0 wants channel 2, and shares a room with point 1, which stays.
+fn one_move() -> Bench { Bench.new(hotel_of([(1, 2), (6, 6)], rooms: [[0, 1]])) }
+
+test "a point is retuned once its devices have left" {
+  var bench = one_move()
+  expect bench.at(0s) == "nudge 0 toward [1]"
+  expect bench.at(1s, accepted) == ""
+  bench.readings[0].devices = 0
+  expect bench.at(2s) == "retune 0 to 2" and not bench.night.is_over(true)
+  bench.readings[0] = Reading { channel: 2, revision: 1 }
+  expect bench.at(3s) == "" and bench.night.is_over(true) and bench.night.report().is_complete()
+}
+
+test "a device that won't leave holds up the move only for the nudge's wait" {
+  var bench = one_move()
+  _ = bench.at(0s)
+  expect bench.at(1s, accepted) == "" and bench.at(30s) == ""
+  expect bench.at(31s) == "retune 0 to 2"
+}
+
+test "a nudge that fails is tried again after longer and longer rests" {
+  var bench = one_move()
+  _ = bench.at(0s)
+  for (failed_at, retried_at) in [(1s, 11s), (12s, 32s), (33s, 73s)] {
+    expect bench.at(failed_at, refused) == "" and bench.at(retried_at - 1s) == ""
+    expect not bench.night.is_over(true)
+    expect bench.at(retried_at) == "nudge 0 toward [1]"
+  }
+}
+
+test "a retune that's lost is canceled until the controller agrees, and then begun again" {
+  var bench = one_move()
+  bench.readings[0].devices = 0
+  _ = bench.at(0s)
+  expect bench.at(1s, accepted) == "retune 0 to 2" and bench.at(10s) == ""
+  expect bench.at(11s) == "cancel 0" and bench.at(12s) == "" and bench.at(21s) == "cancel 0"
+  expect bench.night.air.radios[0].occupies(2)
+  bench.readings[0].revision = 1
+  expect bench.at(22s) == "" and not bench.night.air.radios[0].occupies(2)
+  expect bench.at(32s) == "nudge 0 toward [1]"
+}
+
+test "a move is dropped if the room's other point fails, and waits for it to recover" {
+  var bench = one_move()
+  _ = bench.at(0s)
+  _ = bench.at(1s, accepted)
+  bench.readings[1].is_serving = false
+  expect bench.at(1m) == "" and not bench.night.is_over(true)
+  bench.readings[1].is_serving = true
+  expect bench.at(2m) == "nudge 0 toward [1]"
+}
+
+test "closing the window drops a move that hasn't been sent" {
+  var bench = one_move()
+  bench.readings[0].devices = 0
+  _ = bench.at(0s)
+  expect bench.at(1s, accepted, is_open: false) == "" and bench.night.is_over(false)
+}
+
+test "moves run side by side up to the limit, and one that ends makes room" {
+  var bench = Bench.new(hotel_of([(1, 2), (1, 2), (1, 2)]), at_once: 2)
+  _ = bench.at(0s)
+  expect bench.at(1s) == "retune 0 to 2, retune 1 to 2" and bench.at(2s) == ""
+  bench.readings[1] = Reading { channel: 2, revision: 1 }
+  _ = bench.at(3s)
+  expect bench.at(4s) == "retune 2 to 2"
+}
