@@ -1,13 +1,22 @@
 // shuffle plan SITE
+// shuffle run SITE --until TIME
 //
-// Moves a hotel's wireless access points to a new channel plan.
+// Moves a hotel's wireless access points to a new channel plan. CONTROLLER_URL says where their
+// controller is, and CONTROLLER_TOKEN is its token.
 import cli
+import client
 import io
 import system
+import time
+import web
+import ./controller { Controller }
 import ./forecast { Forecast }
+import ./night { AtOnce, Pace }
 import ./report { Report }
 import ./site { Site }
 import ./site_file
+import ./window { Window }
+import ./worker
 
 // Moves a hotel's wireless access points to a new channel plan.
 data Options {
@@ -16,7 +25,14 @@ data Options {
 }
 
 type Command =
-  | plan(site: cli.File)  // show the moves and how they'd end, and change nothing
+  | plan(site: cli.File)      // show the moves and how they'd end, and change nothing
+  | run(site: cli.File, Run)  // make the moves, through the controller at CONTROLLER_URL
+
+data Run {
+  until: time.Timestamp,       // when the window closes, such as 2027-01-08T05:00:00+01:00
+  at_once: AtOnce = 8,         // how many points may be moving at once
+  nudge_wait: Duration = 30s,  // how long nudged devices get to leave
+}
 
 Options is cli.Cli {
   allowed_outages as "--allow-outage ROOM", command as "COMMAND"
@@ -42,9 +58,27 @@ fn show_plan(hotel: Site) -> Report {
   expected.report
 }
 
+fn run_night(hotel: Site, options: Run) -> Report {
+  api = web.from_env(url: "CONTROLLER_URL", bearer: "CONTROLLER_TOKEN") catch e {
+    fail Failure.cannot_start("{e}")
+  }
+
+  pace = Pace { at_once: options.at_once, nudge_wait: options.nudge_wait }
+  var tonight = Window.until(options.until.moment())
+  outcome = with Http = client.new_pool(quiet: true) {
+    worker.run(hotel, Controller.new(api), pace, edit tonight) catch e {
+      fail Failure.broke_down(e.message)
+    }
+  }
+
+  print(outcome.render())
+  outcome
+}
+
 fn carry_out(options: Options) -> Report {
   match options.command {
     :plan(file) => show_plan(read_site(file, options.allowed_outages))
+    :run(file, run) => run_night(read_site(file, options.allowed_outages), run)
   }
 }
 

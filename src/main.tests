@@ -1,7 +1,11 @@
 // These tests run the real main on a simulated machine.
-import server/scenarios { CommandResult, run_command }
+import server/scenarios {
+  CommandResult, Peers, move_clock, peer_address, run_command, set_peer, start_command, wait,
+}
+import ./fake_controller { FakeController, site_json }
+import ./samples { hotel_of, random_hotel }
 
-with scenarios
+with scenarios, Peers = FakeController {}
 
 // a and b swap channels. So do c and d, but c is alone in the gym.
 const two_swaps = """
@@ -11,8 +15,24 @@ const two_swaps = """
   """
 
 fn with_site(contents: Str, scene: fn()) {
-  scenarios.run(main, autostart: false, files: [("site.json", contents)], scene)
+  settings: [Str] = ["CONTROLLER_URL={peer_address("controller")}", "CONTROLLER_TOKEN=placeholder"]
+  scenarios.run(main, autostart: false, settings: settings, files: [("site.json", contents)], scene)
 }
+
+fn with_hotel(hotel: Site, scene: fn()) {
+  Peers.install(hotel)
+  with_site(site_json(hotel), scene)
+}
+
+// Returns the command for a window that opens now.
+fn night_of(length: Duration) -> Text {
+  end = Clock.now() + length
+  Peers.set_window_end(end)
+  "run site.json --until {end}"
+}
+
+// a and b swap channels, and share a room.
+fn swap() -> Site { hotel_of([(1, 6), (6, 1)], [(0, 1)], [11], [[0, 1]]) }
 
 test "a site file that's missing or wrong is refused" {
   with_site(`{"old_plan": {"a": 1}, "new_plan": {}, "interference": {}, "coverage": {}}`, () => {
@@ -55,5 +75,119 @@ test "a hotel with no points is complete" {
   with_site(`{"old_plan": {}, "new_plan": {}, "interference": {}, "coverage": {}}`, () => {
     expect run_command("plan site.json")
       == CommandResult { stdout: "completed: 0\nparked: 0\nunmoved: 0\nunconfirmed: 0\n" }
+  })
+}
+
+test "a night breaks a circular wait, and ends as soon as it's done" {
+  with_hotel(swap(), () => {
+    start = Clock.now()
+    run = run_command(night_of(4h))
+    expect run.exit_code == 0 and Clock.now() - start < 1m
+    expect run.stdout
+      == "completed: 2\n  a: channel 6\n  b: channel 1\nparked: 0\nunmoved: 0\nunconfirmed: 0\n"
+    expect Peers.retunes == ["a 11", "b 1", "a 6"]
+  })
+}
+
+test "several points move at once, up to the limit" {
+  hotel = random_hotel(1, 24, 4, 1, is_rotation: true)
+  with_hotel(hotel, () => {
+    expect run_command(night_of(1h) + " --at-once 3").exit_code == 0
+    expect Peers.most_at_once == 3
+    expect Peers.channels() == hotel.points.map(point => point.new_channel)
+  })
+}
+
+test "a window that closes partway leaves a point parked, and the next night finishes" {
+  with_hotel(swap(), () => {
+    run = run_command(night_of(65s))
+    expect run.exit_code == 1 and run.stdout == """
+      completed: 0
+      parked: 1
+        a: channel 11 (wants 6, but the window closed)
+      unmoved: 1
+        b: channel 6 (wants 1, but the window closed)
+      unconfirmed: 0
+
+      """
+    expect run_command(night_of(1h)).exit_code == 0 and Peers.retunes == ["a 11", "b 1", "a 6"]
+  })
+}
+
+test "nothing is moved in a window that has closed" {
+  with_hotel(swap(), () => {
+    run = run_command(night_of(-1h))
+    expect run.exit_code == 1 and run.stdout.contains("unmoved: 2") and Peers.retunes.is_empty()
+  })
+}
+
+test "setting the clock back doesn't stretch the window" {
+  with_hotel(swap(), () => {
+    Peers.set_condition(1, :down)
+    process = start_command(night_of(2m))
+    wait(10s)
+    move_clock(-1h)
+    expect process.wait_for_exit(2m) == 1
+  })
+}
+
+test "a room's only point moves only if staff allow it" {
+  with_hotel(hotel_of([(1, 6)], rooms: [[0]]), () => {
+    expect run_command(night_of(1h)).exit_code == 1 and Peers.retunes.is_empty()
+    Peers.allow_outage("101")
+    expect run_command(night_of(1h) + " --allow-outage 101").exit_code == 0
+  })
+}
+
+test "a point that dies while retuning holds both channels, and its room's other point stays" {
+  // b wants a's old channel, c stays, d shares a's room, and e is free.
+  hotel = hotel_of([(1, 2), (3, 1), (4, 4), (5, 6), (7, 8)], [(0, 1)], rooms: [[0, 3]])
+  with_hotel(hotel, () => {
+    Peers.set_condition(0, :dies_when_retuned)
+    expect run_command(night_of(4m)).stdout == """
+      completed: 2
+        c: channel 4
+        e: channel 8
+      parked: 0
+      unmoved: 2
+        b: channel 3 (wants 1, but a is in the way)
+        d: channel 5 (wants 6, but it's the only working point for room 101)
+      unconfirmed: 1
+        a: channel 1 or 2 (wants 2)
+
+      """
+  })
+}
+
+test "a point that refuses its retune is reported, and the others go on" {
+  with_hotel(hotel_of([(1, 2), (3, 4)]), () => {
+    Peers.set_condition(0, :refuses)
+    run = run_command(night_of(3m))
+    expect run.stdout.contains("a: channel 1 (wants 2, but its moves keep failing)")
+    expect run.stderr.contains("retuning a: ") and Peers.channels() == [1, 4]
+  })
+}
+
+test "a night outlasts a controller that's down for a while, or flaky" {
+  with_hotel(swap(), () => {
+    process = start_command(night_of(4h))
+    wait(3s)
+    set_peer("controller", :down)
+    wait(2m)
+    set_peer("controller", :flaky(30))
+    expect process.wait_for_exit(4h) == 0 and Peers.channels() == [6, 1]
+    expect process.stderr().contains("the controller is back")
+  })
+}
+
+test "nothing is moved unless every point's channel is known" {
+  with_hotel(swap(), () => {
+    Peers.set_condition(1, :unlisted)
+    expect run_command(night_of(1h))
+      == CommandResult { exit_code: 3, stderr: "shuffle: the controller doesn't list b\n" }
+
+    set_peer("controller", :status(401))
+    run = run_command(night_of(1h))
+    expect run.exit_code == 3 and run.stderr.contains("401") and Peers.retunes.is_empty()
   })
 }

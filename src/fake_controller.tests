@@ -1,0 +1,129 @@
+// A controller that knows where its points really are, and fails the test when a rule is broken.
+import json
+import server/scenarios { FakeResponse, PeerRequest, Peers }
+import ./site { Channel, PointId, Site }
+
+const retune_time: Duration = 4s
+
+pub type Condition = healthy | down | unlisted | refuses | dies_when_retuned
+
+data FakePoint {
+  channel: Channel,
+  retune: (Channel, Moment)? = none,  // where it's going, and when it gets there
+  revision: Int = 0,
+  is_nudged: Bool = false,
+  condition: Condition = :healthy,
+}
+
+fn FakePoint.is_serving(self) -> Bool { @retune is none and @condition is not :down }
+
+pub shared type FakeController {
+  pub hotel: Site = Site.new([]),
+  pub points: List<FakePoint> = [],
+  pub allowed_outages: List<Text> = [],
+  pub window_end: Moment = Moment.epoch(),
+  pub retunes: List<Text> = [],  // each that was accepted, such as "a 11"
+  pub most_at_once: Int = 0,
+}
+
+pub fn FakeController.install(edit self, take hotel: Site) {
+  @points = hotel.points.map(point => FakePoint { channel: point.old_channel })
+  @hotel = hotel
+}
+
+pub fn FakeController.set_window_end(edit self, end: Moment) { @window_end = end }
+
+pub fn FakeController.allow_outage(edit self, room: Str) { @allowed_outages.push(room) }
+
+pub fn FakeController.set_condition(edit self, point: PointId, condition: Condition) {
+  @points[point].condition = condition
+}
+
+pub fn FakeController.channels(self) -> List<Channel> { @points.map(point => point.channel) }
+
+pub FakeController is Peers {
+  fn respond(edit self, request: PeerRequest) -> FakeResponse {
+    expect request.header("authorization") == "Bearer placeholder"
+    @finish_retunes(request.at)
+    if request.route == ["GET", "points"] { return FakeResponse { body: @statuses() } }
+
+    name = request.text_at("point")
+    id = @hotel.points.find_where(point => point.name == name) else panic("an unknown point")
+    match request.route {
+      ["POST", "nudge"] => @points[id].is_nudged = true
+      ["POST", _] if request.int_at("revision") != @points[id].revision => return FakeResponse {
+        status: 409,
+      }
+      ["POST", "cancel"] => @points[id].revision += 1
+      ["POST", "retune"] if @points[id].condition is :refuses => return FakeResponse { status: 422 }
+      ["POST", "retune"] => @retune(id, request.int_at("channel"), request.at)
+      else => panic("an unknown route")
+    }
+
+    FakeResponse { status: 202 }
+  }
+}
+
+fn FakeController.finish_retunes(edit self, now: Moment) {
+  for edit point in @points {
+    if point.retune is some((channel, done_at)) and done_at <= now {
+      if point.condition is :dies_when_retuned { continue }
+      (point.channel, point.retune, point.is_nudged) = (channel, none, false)
+    }
+  }
+}
+
+fn FakeController.statuses(self) -> Text {
+  var listed = json.object()
+  for id, point in @points {
+    if point.condition is :unlisted { continue }
+    var status = json.object()
+      .put("channel", point.channel)
+      .put("is_serving", point.is_serving())
+      .put("devices", if point.is_nudged { 0 } else { 2 })
+      .put("revision", point.revision)
+    if point.retune is some((channel, _)) { status = status.put("next_channel", channel) }
+    listed = listed.raw(@hotel.points[id].name, status.finish())
+  }
+
+  json.object().raw("points", listed.finish()).finish()
+}
+
+fn FakeController.retune(edit self, id: PointId, channel: Channel, now: Moment) {
+  expect now < @window_end and @points[id].is_serving()
+  for other in @hotel.points[id].neighbors {
+    expect @points[other].channel != channel
+    if @points[other].retune is some((next, _)) { expect next != channel }
+  }
+
+  for room in @hotel.rooms {
+    if not room.points.has(id) or @allowed_outages.has(room.name) { continue }
+    expect room.points.any(other => other != id and @points[other].is_serving())
+    expect @points[id].is_nudged
+  }
+
+  @points[id].retune = (channel, now + retune_time)
+  @points[id].revision += 1
+  @retunes.push("{@hotel.points[id].name} {channel}")
+  @most_at_once = max(@most_at_once, @points.count(point => point.retune is not none))
+}
+
+pub fn site_json(hotel: Site) -> Text {
+  old_plan = Map.of(hotel.points, point => (point.name, point.old_channel))
+  new_plan = Map.of(hotel.points, point => (point.name, point.new_channel))
+  interference = Map.of(hotel.points, point => {
+    (point.name, point.neighbors.map(other => hotel.points[other].name))
+  })
+
+  coverage = Map.of(hotel.points, point => {
+    (point.name, point.rooms.map(room => hotel.rooms[room].name))
+  })
+
+  json.object()
+    .put("old_plan", old_plan)
+    .put("new_plan", new_plan)
+    .put("interference", interference)
+    .put("coverage", coverage)
+    .put("spare_channels", hotel.spare_channels)
+    .finish()
+}
