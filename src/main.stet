@@ -1,5 +1,5 @@
 // shuffle plan SITE
-// shuffle run SITE --until TIME
+// shuffle run SITE --until TIME --state FOLDER
 //
 // Moves a hotel's wireless access points to a new channel plan. CONTROLLER_URL says where their
 // controller is, and CONTROLLER_TOKEN is its token.
@@ -11,6 +11,7 @@ import time
 import web
 import ./controller { Controller }
 import ./forecast { Forecast }
+import ./journal { Journal }
 import ./night { AtOnce, Pace }
 import ./report { Report }
 import ./site { Site }
@@ -30,6 +31,7 @@ type Command =
 
 data Run {
   until: time.Timestamp,       // when the window closes, such as 2027-01-08T05:00:00+01:00
+  state: cli.File,             // where the journal is kept, which has to be the same every night
   at_once: AtOnce = 8,         // how many points may be moving at once
   nudge_wait: Duration = 30s,  // how long nudged devices get to leave
 }
@@ -63,16 +65,19 @@ fn run_night(hotel: Site, options: Run) -> Report {
     fail Failure.cannot_start("{e}")
   }
 
+  saved = Journal.open(options.state.path()) catch e { fail Failure.cannot_start(e.message) }
+  leftovers = saved.leftovers(hotel) catch e { fail Failure.cannot_start(e.message) }
   pace = Pace { at_once: options.at_once, nudge_wait: options.nudge_wait }
-  var tonight = Window.until(options.until.moment())
-  outcome = with Http = client.new_pool(quiet: true) {
-    worker.run(hotel, Controller.new(api), pace, edit tonight) catch e {
+  tonight = Window.until(options.until.moment())
+  ending = with Http = client.new_pool(quiet: true) {
+    worker.run(hotel, Controller.new(api), pace, tonight, saved, leftovers) catch e {
       fail Failure.broke_down(e.message)
     }
   }
 
-  print(outcome.render())
-  outcome
+  print(ending.report.render())
+  if ending.trouble is some(message) { fail Failure.broke_down(message) }
+  ending.report
 }
 
 fn carry_out(options: Options) -> Report {

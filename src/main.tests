@@ -1,6 +1,8 @@
 // These tests run the real main on a simulated machine.
+import tasks
 import server/scenarios {
-  CommandResult, Peers, move_clock, peer_address, run_command, set_peer, start_command, wait,
+  Behavior, CommandResult, Peers, becomes_true, power_loss, set_disk_fault, set_peer_behavior,
+  write_file, move_clock, peer_address, run_command, set_peer, start_command, wait,
 }
 import ./fake_controller { FakeController, site_json }
 import ./samples { hotel_of, random_hotel }
@@ -28,7 +30,7 @@ fn with_hotel(hotel: Site, scene: fn()) {
 fn night_of(length: Duration) -> Text {
   end = Clock.now() + length
   Peers.set_window_end(end)
-  "run site.json --until {end}"
+  "run site.json --until {end} --state state"
 }
 
 // a and b swap channels, and share a room.
@@ -189,5 +191,88 @@ test "nothing is moved unless every point's channel is known" {
     set_peer("controller", :status(401))
     run = run_command(night_of(1h))
     expect run.exit_code == 3 and run.stderr.contains("401") and Peers.retunes.is_empty()
+  })
+}
+
+test "a retune that's still on its way after a power cut holds its channel, even in a new plan" {
+  with_hotel(hotel_of([(1, 2), (3, 3)], [(0, 1)]), () => {
+    set_peer_behavior("controller", Behavior { path: "/retune", response: :late(20s) })
+    process = start_command(night_of(1h))
+    expect becomes_true(10s, () => process.stderr().contains("retuning a: "))
+    power_loss()
+
+    // Now b is to have the channel that a was sent to.
+    write_file("site.json", site_json(hotel_of([(1, 1), (3, 2)], [(0, 1)])))
+    set_peer_behavior("controller", Behavior { path: "/retune" })
+    expect run_command(night_of(1h)).exit_code == 0
+    wait(1m)
+    expect Peers.retunes == ["b 2"]
+  })
+}
+
+test "no retune is sent unless it's in the journal" {
+  with_hotel(swap(), () => {
+    process = start_command(night_of(1h))
+    wait(500ms)
+    set_disk_fault(:full)
+    expect process.wait_for_exit(2m) == 3 and Peers.retunes.is_empty()
+    expect process.stdout().contains("unmoved: 2")
+    expect process.stderr().contains("the journal couldn't be saved")
+    set_disk_fault(:ok)
+  })
+}
+
+test "no retune is sent after the disk has stalled, since the survey is then out of date" {
+  with_hotel(swap(), () => {
+    process = start_command(night_of(5m))
+    wait(500ms)
+    set_disk_fault(:slow(20s))
+    wait(5s)
+    Peers.set_condition(1, :down)
+    expect process.wait_for_exit(1h) == 1 and Peers.retunes.is_empty()
+  })
+}
+
+test "a journal that's damaged, or about another hotel, is refused" {
+  with_hotel(swap(), () => {
+    _ = run_command(night_of(0s))
+    write_file(
+      "state/journal.json",
+      each(
+        `{"unconfirmed": [`,
+        `{"unconfirmed": [{"point": "z", "from": 1, "to": 2, "revision": 0}]}`,
+      ),
+    )
+    run = run_command(night_of(1h))
+    expect run.exit_code == 2 and run.stderr.contains("journal") and Peers.retunes.is_empty()
+  })
+}
+
+test "of two runs that start together, one is turned away" {
+  with_hotel(swap(), () => {
+    command = night_of(1h)
+    runs = simulate(only: [], () => tasks.map_index(2, _ => run_command(command)))
+    expect runs.map(run => run.exit_code).sorted() == [0, 2]
+    expect runs.any(run => run.stderr == "shuffle: another run is using the state folder\n")
+    expect Peers.retunes == ["a 11", "b 1", "a 6"]
+  })
+}
+
+test "whatever fails, no rule is broken, the report is true and the next night finishes" {
+  set_time_limit(120s)
+
+  // a and b swap, and c, which moves alongside them, gives up a channel that d wants.
+  hotel = hotel_of([(1, 6), (6, 1), (2, 3), (4, 2)], [(0, 1), (2, 3)], [11], [[0, 1], [2, 3]])
+  with_hotel(hotel, () => {
+    first = simulate(() => run_command(night_of(3m)))
+    for id, point in hotel.points {
+      if first.stdout.contains("{point.name}: channel {point.new_channel}\n") {
+        expect Peers.channels()[id] == point.new_channel
+      }
+    }
+
+    expect run_command(night_of(1h)).exit_code == 0
+    wait(1m)
+    expect Peers.channels() == [6, 1, 3, 2] and Peers.retunes.size == 5
   })
 }

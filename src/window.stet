@@ -21,3 +21,6 @@ fn Window.time_left(edit self) -> Duration {
 pub fn Window.allows_moves(edit self) -> Bool { @time_left() > wind_down }
 
 pub fn Window.has_closed(edit self) -> Bool { @time_left() <= 0s }
+
+// Allows no more moves, but leaves time to confirm those that have been sent.
+pub fn Window.close_early(edit self) { @deadline = min(@deadline, Clock.monotonic() + wind_down) }

@@ -6,6 +6,7 @@ import system
 import tasks
 import ./airspace { Airspace, Radio, Reading }
 import ./controller { Controller }
+import ./journal { Journal, Leftovers }
 import ./night { Night, NudgeResult, Pace, Request }
 import ./report { Report }
 import ./schedule { Schedule }
@@ -13,8 +14,12 @@ import ./site { Site }
 import ./window { Window }
 
 const survey_interval: Duration = 1s
+const max_survey_age: Duration = 15s  // a retune that rests on an older survey isn't sent
 
 pub data Trouble { message: Text }
+
+// `trouble` says why the run stopped early, if it had to.
+pub data Ending { report: Report, trouble: Text? }
 
 // Carries the results of nudges back to the task that decides.
 shared port Nudges = NudgeResults { add, collect }
@@ -25,22 +30,40 @@ fn NudgeResults.add(edit self, result: NudgeResult) { @results.push(result) }
 
 fn NudgeResults.collect(edit self) -> List<NudgeResult> { replace(edit @results, []) }
 
-pub fn run(hotel: Site, api: Controller, pace: Pace, edit window: Window) -> Report {
-  var state = Night.new(first_survey(hotel, api), Schedule.new(), pace)
+type Worker {
+  api: Controller,
+  state: Night,
+  window: Window,
+  journal: Journal,
+  trouble: Text? = none,
+  was_reachable: Bool = true,
+}
+
+pub fn run(
+  hotel: Site,
+  api: Controller,
+  pace: Pace,
+  window: Window,
+  take journal: Journal,
+  leftovers: Leftovers,
+) -> Ending {
+  air = first_survey(hotel, api, leftovers)
+  state = Night.new(air, Schedule.new(leftovers.script), pace)
+  var worker = Worker { api, state, window, journal }
   with Nudges = NudgeResults {} {
     queue.Queue<Request>.new(64).feed_workers(
-      produce: start => direct(edit state, api, edit window, request => { _ = start(request) }),
+      produce: start => worker.direct(request => { _ = start(request) }),
       work: request => send(hotel, api, request),
     ) catch e {
       panic("a request's task stopped: {e}")
     }
   }
 
-  state.report()
+  Ending { report: worker.state.report(), trouble: worker.trouble }
 }
 
 // No move is safe while any point's channel is unknown.
-fn first_survey(hotel: Site, api: Controller) -> Airspace {
+fn first_survey(hotel: Site, api: Controller, leftovers: Leftovers) -> Airspace {
   survey = backoff.retry_any_failure(() => api.survey(hotel), first_delay: 2s) catch e {
     fail Trouble { message: "can't survey the points: {e.operator_message()}" }
   }
@@ -51,35 +74,55 @@ fn first_survey(hotel: Site, api: Controller) -> Airspace {
     radios.push(Radio { reading })
   }
 
+  for id, move in leftovers.moves { radios[id].stage = :unconfirmed(move) }
   Airspace.new(hotel, radios)
 }
 
-fn direct(edit state: Night, api: Controller, edit window: Window, start: fn(Request)) {
+fn Worker.direct(edit self, start: fn(Request)) {
   started = Clock.monotonic()
-  var was_reachable = true
   loop {
-    if survey_or_log(state.air.hotel, api, edit was_reachable) is some(survey) {
-      is_open = window.allows_moves()
-      round = state.advance(survey, Nudges.collect(), Clock.monotonic() - started, is_open)
-      for request in round.requests { start(request) }
+    asked_at = Clock.monotonic()
+    if @survey() is some(survey) {
+      is_open = @window.allows_moves()
+      round = @state.advance(survey, Nudges.collect(), Clock.monotonic() - started, is_open)
       for line in round.news { log(line) }
-      if state.is_over(is_open) { return }
+
+      // The disk or the log may have stalled, so the time is checked last. A retune that's held
+      // back is canceled later, like one that was lost.
+      may_retune =
+        @record() and @window.allows_moves() and Clock.monotonic() - asked_at <= max_survey_age
+      for request in round.requests {
+        if may_retune or request is not :retune(_) { start(request) }
+      }
+
+      if @state.is_over(is_open) { return }
     }
 
-    if window.has_closed() or tasks.sleep(survey_interval) is not :woke { return }
+    if @window.has_closed() or tasks.sleep(survey_interval) is not :woke { return }
   }
 }
 
+// Returns whether the journal has every unconfirmed move. If it can't be saved, the night ends.
+fn Worker.record(edit self) -> Bool {
+  @journal.record(@state.air, @state.schedule.script) catch e {
+    @trouble = "stopped early, since the journal couldn't be saved: {e}"
+    @window.close_early()
+    return false
+  }
+
+  true
+}
+
 // Logs only the start and the end of an outage.
-fn survey_or_log(hotel: Site, api: Controller, edit was_reachable: Bool) -> List<Reading?>? {
-  survey = api.survey(hotel) catch e {
-    if was_reachable { log("waiting for the controller: {e.operator_message()}") }
-    was_reachable = false
+fn Worker.survey(edit self) -> List<Reading?>? {
+  survey = @api.survey(@state.air.hotel) catch e {
+    if @was_reachable { log("waiting for the controller: {e.operator_message()}") }
+    @was_reachable = false
     return none
   }
 
-  if not was_reachable { log("the controller is back") }
-  was_reachable = true
+  if not @was_reachable { log("the controller is back") }
+  @was_reachable = true
   survey
 }
 
