@@ -276,3 +276,26 @@ test "whatever fails, no rule is broken, the report is true and the next night f
     expect Peers.channels() == [6, 1, 3, 2] and Peers.retunes.size == 5
   })
 }
+
+test "a signal lets the moves in progress finish, and then reports" {
+  with_hotel(swap(), () => {
+    process = start_command(night_of(4h))
+    expect becomes_true(10s, () => not Peers.retunes.is_empty())
+    process.signal(each(:int, :term, :hup))
+    expect process.wait_for_exit(10s) == 1 and Peers.retunes == ["a 11"]
+    expect process.stdout().contains("parked: 1\n  a: channel 11")
+  })
+}
+
+test "a second signal reports at once" {
+  with_hotel(swap(), () => {
+    Peers.set_condition(0, :dies_when_retuned)
+    process = start_command(night_of(4h))
+    expect becomes_true(10s, () => not Peers.retunes.is_empty())
+    process.signal(:int)
+    expect process.wait_for_exit(20s) is none
+    process.signal(:int)
+    expect process.wait_for_exit(1s) == 1
+    expect process.stdout().contains("unconfirmed: 1\n  a: channel 1 or 11")
+  })
+}

@@ -2,8 +2,8 @@
 // each request is sent by a task of its own, so a slow one holds up no other move.
 import backoff
 import queue
+import sockets { SignalQueue }
 import system
-import tasks
 import ./airspace { Airspace, Radio, Reading }
 import ./controller { Controller }
 import ./journal { Journal, Leftovers }
@@ -37,6 +37,7 @@ type Worker {
   journal: Journal,
   trouble: Text? = none,
   was_reachable: Bool = true,
+  was_signaled: Bool = false,
 }
 
 pub fn run(
@@ -51,12 +52,14 @@ pub fn run(
   state = Night.new(air, Schedule.new(leftovers.script), pace)
   var worker = Worker { api, state, window, journal }
   with Nudges = NudgeResults {} {
-    queue.Queue<Request>.new(64).feed_workers(
-      produce: start => worker.direct(request => { _ = start(request) }),
-      work: request => send(hotel, api, request),
-    ) catch e {
-      panic("a request's task stopped: {e}")
-    }
+    sockets.receive_signals([:int, :term, :hup], signals => {
+      queue.Queue<Request>.new(64).feed_workers(
+        produce: start => worker.direct(signals, request => { _ = start(request) }),
+        work: request => send(hotel, api, request),
+      ) catch e {
+        panic("a request's task stopped: {e}")
+      }
+    })
   }
 
   Ending { report: worker.state.report(), trouble: worker.trouble }
@@ -78,7 +81,7 @@ fn first_survey(hotel: Site, api: Controller, leftovers: Leftovers) -> Airspace 
   Airspace.new(hotel, radios)
 }
 
-fn Worker.direct(edit self, start: fn(Request)) {
+fn Worker.direct(edit self, signals: SignalQueue, start: fn(Request)) {
   started = Clock.monotonic()
   loop {
     asked_at = Clock.monotonic()
@@ -98,7 +101,13 @@ fn Worker.direct(edit self, start: fn(Request)) {
       if @state.is_over(is_open) { return }
     }
 
-    if @window.has_closed() or tasks.sleep(survey_interval) is not :woke { return }
+    if @window.has_closed() { return }
+    if signals.next(wait: survey_interval) is not none {
+      if @was_signaled { return }
+      @was_signaled = true
+      @window.close_early()
+      log("stopping once the moves in progress are confirmed, or at another signal")
+    }
   }
 }
 
