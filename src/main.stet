@@ -21,7 +21,7 @@ import ./worker
 
 // Moves a hotel's wireless access points to a new channel plan.
 data Options {
-  allowed_outages: List<Text>,  // let this room lose all its points during a move (repeatable)
+  allowed_outages: List<Text>,  // let this room lose all its points during a move
   command: Command,
 }
 
