@@ -20,3 +20,25 @@
 6. No retune is sent once the window has closed.
 7. The report lists every point once, and calls it completed only if it's confirmed on its new
    channel.
+
+## Other rules that a user would notice
+- `run` starts from the channels that the controller reports, even where the old plan differs. A
+  point on a channel that's in neither plan is reported as parked.
+- A point whose channel is the same in both plans counts as completed.
+- `run` moves nothing unless the controller lists every point of the site at the start. It ignores
+  points that aren't in the site file.
+- A point that's down, or that drops off the controller's list, keeps its channel and isn't moved.
+- If a circular wait can't be broken for good, its points stay unmoved. They aren't left parked.
+- A point is never parked on a channel that a neighbor wants.
+- A retune that hasn't been accepted after 10 s is canceled, and so is one from an earlier run.
+- After a failed nudge or retune, a point rests for 10 s, and for twice as long after each further
+  failure, up to about 43 minutes. It's tried until the window closes.
+- A point that doesn't come back from a retune keeps its place in `--at-once`, so a fault that kills
+  points stops the night after that many.
+- `run` ends before the window closes if nothing is left to do. It stays while points are unfinished
+  and any point is down or failing, or while the controller is out of reach.
+- With an `--until` that has passed, `run` cancels leftover retunes and reports.
+- If the journal can't be saved, no more retunes are sent, and the run reports and ends.
+- A journal that's damaged, or has an unconfirmed move of a point that's not in the site file, stops
+  a run from starting. Staff check that point, and then remove its entry from journal.json. They do
+  the same if the controller's revisions have been reset, which leaves a move unconfirmed for good.

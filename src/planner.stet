@@ -21,10 +21,12 @@ pub type Obstacle = cannot_move | waits_for(PointId) | no_spare
 pub data Plan { steps: List<Step>, obstacles: Map<PointId, Obstacle> }
 
 pub fn plan(hotel: Site, positions: [Position]) -> Plan {
+  old_channels = Set.of(hotel.points.map(point => point.old_channel))
+
   // A rehearsal that leaves points parked is thrown away, and the next may not park those.
   var never_park = Set<PointId>()
   loop {
-    var rehearsal = Rehearsal { hotel, positions }
+    var rehearsal = Rehearsal { hotel, old_channels, positions }
     rehearsal.run(never_park)
     if rehearsal.parked.is_empty() {
       return Plan { steps: rehearsal.steps, obstacles: rehearsal.obstacles }
@@ -36,6 +38,7 @@ pub fn plan(hotel: Site, positions: [Position]) -> Plan {
 
 type Rehearsal {
   hotel: read Site,
+  old_channels: Set<Channel>,
   positions: List<Position>,
   steps: List<Step> = [],
   obstacles: Map<PointId, Obstacle> = Map(),
@@ -138,13 +141,16 @@ fn Rehearsal.untangle(edit self, start: PointId, never_park: Set<PointId>) {
   for at, point in path { @obstacles[point] = :waits_for(path.get(at + 1) else holder) }
 }
 
-// Prefers the lowest channel. Points that share a channel are seldom neighbors, so parking them
-// all takes just one spare.
+// Points that share a channel are seldom neighbors, so they can share a spare. So this prefers to
+// park the lowest channel on the cycle, and each old channel tries a different spare first.
 fn Rehearsal.choose_parking(self, cycle: [PointId], never_park: Set<PointId>) -> Step? {
+  spares = @hotel.spare_channels
   for point in cycle.sorted_by(point => @positions[point].channel) {
     if never_park.has(point) { continue }
-    if @hotel.spare_channels.first_where(spare => @can_park_on(point, spare)) is some(to) {
-      return Step { point, to }
+    first = @old_channels.count(channel => channel < @positions[point].channel)
+    for offset in 0..spares.size {
+      to = spares[(first + offset) % spares.size]
+      if @can_park_on(point, to) { return Step { point, to } }
     }
   }
 

@@ -98,6 +98,14 @@ test "one spare is enough for a plan that permutes the channels" (
   expect plan(hotel, old_positions(hotel)).obstacles.is_empty()
 }
 
+test "any plan can be reached with one spare fewer than the old plan has channels" (
+  seed: u32,
+  channel_count: Channels,
+) {
+  hotel = random_hotel(seed, 300, channel_count, channel_count - 1)
+  expect plan(hotel, old_positions(hotel)).obstacles.is_empty()
+}
+
 // Searches every order of moves in which a point goes home directly or by way of one spare.
 fn is_solvable(hotel: Site) -> Bool {
   var unvisited: List<List<Channel>> = [hotel.points.map(point => point.old_channel)]
@@ -132,5 +140,5 @@ test "it solves nearly all the small, dense hotels that a full search can" {
     }
   }
 
-  expect missed <= if spares == 1 { 6 } else { 0 }
+  expect missed <= if spares == 1 { 5 } else { 0 }
 }
