@@ -20,13 +20,24 @@ pub type Obstacle = cannot_move | waits_for(PointId) | no_spare
 // The steps bring home every point that has no obstacle.
 pub data Plan { steps: List<Step>, obstacles: Map<PointId, Obstacle> }
 
+// Which spare a point tries first. With one for each old channel, enough spares never run out.
+// With too few, it's sometimes better for every point to try the same one.
+type SpareChoice = by_channel(old_channels: Set<Channel>) | first_listed
+
 pub fn plan(hotel: Site, positions: [Position]) -> Plan {
   old_channels = Set.of(hotel.points.map(point => point.old_channel))
+  first = plan_with(hotel, positions, :by_channel(old_channels))
+  if first.obstacles.is_empty() or hotel.spare_channels.size < 2 { return first }
 
+  second = plan_with(hotel, positions, :first_listed)
+  if second.obstacles.size < first.obstacles.size { second } else { first }
+}
+
+fn plan_with(hotel: Site, positions: [Position], spare_choice: SpareChoice) -> Plan {
   // A rehearsal that leaves points parked is thrown away, and the next may not park those.
   var never_park = Set<PointId>()
   loop {
-    var rehearsal = Rehearsal { hotel, old_channels, positions }
+    var rehearsal = Rehearsal { hotel, spare_choice, positions }
     rehearsal.run(never_park)
     if rehearsal.parked.is_empty() {
       return Plan { steps: rehearsal.steps, obstacles: rehearsal.obstacles }
@@ -38,7 +49,7 @@ pub fn plan(hotel: Site, positions: [Position]) -> Plan {
 
 type Rehearsal {
   hotel: read Site,
-  old_channels: Set<Channel>,
+  spare_choice: SpareChoice,
   positions: List<Position>,
   steps: List<Step> = [],
   obstacles: Map<PointId, Obstacle> = Map(),
@@ -142,12 +153,16 @@ fn Rehearsal.untangle(edit self, start: PointId, never_park: Set<PointId>) {
 }
 
 // Points that share a channel are seldom neighbors, so they can share a spare. So this prefers to
-// park the lowest channel on the cycle, and each old channel tries a different spare first.
+// park the lowest channel on the cycle.
 fn Rehearsal.choose_parking(self, cycle: [PointId], never_park: Set<PointId>) -> Step? {
   spares = @hotel.spare_channels
   for point in cycle.sorted_by(point => @positions[point].channel) {
     if never_park.has(point) { continue }
-    first = @old_channels.count(channel => channel < @positions[point].channel)
+    first = match @spare_choice {
+      :by_channel(channels) => channels.count(channel => channel < @positions[point].channel)
+      :first_listed => 0
+    }
+
     for offset in 0..spares.size {
       to = spares[(first + offset) % spares.size]
       if @can_park_on(point, to) { return Step { point, to } }
