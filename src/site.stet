@@ -37,18 +37,27 @@ pub type Site {
   claim every id, room in @rooms {
     every point in room.points { point < @points.size and @points[point].rooms.has(id) }
   }
-  claim every point in @points {
-    every room in point.rooms { room < @rooms.size }
+  // A room knows every point that covers it.
+  claim every id, point in @points {
+    every room in point.rooms { room < @rooms.size and @rooms[room].points.has(id) }
   }
 
 pub fn Site.new(take spare_channels: List<Channel>) -> Site { Site { spare_channels } }
 
 pub fn Site.add_point(edit self, name: Str, old_channel: Channel, new_channel: Channel) -> PointId {
+  claim result == old @points.size
+  claim @points == old @points + [Point { name, old_channel, new_channel }]
+  claim @rooms == old @rooms and @spare_channels == old @spare_channels
+
   @points.push(Point { name, old_channel, new_channel })
   @points.size - 1
 }
 
 pub fn Site.add_room(edit self, name: Str, is_outage_allowed: Bool) -> RoomId {
+  claim result == old @rooms.size
+  claim @rooms == old @rooms + [Room { name, is_outage_allowed }]
+  claim @points == old @points and @spare_channels == old @spare_channels
+
   @rooms.push(Room { name, is_outage_allowed })
   @rooms.size - 1
 }
@@ -57,6 +66,17 @@ pub fn Site.add_interference(edit self, a: PointId, b: PointId) {
   require a < @points.size and b < @points.size and a != b
   require @points[a].new_channel != @points[b].new_channel
 
+  // The two become neighbors, and nothing else changes.
+  claim @points.size == old @points.size
+  claim every id, was in old @points {
+    @points[id] == Point { ..was, neighbors: @points[id].neighbors } and every other: PointId {
+      @points[id].neighbors.has(other)
+        == (was.neighbors.has(other) or (id == a and other == b) or (id == b and other == a))
+    }
+  }
+
+  claim @rooms == old @rooms and @spare_channels == old @spare_channels
+
   if @points[a].neighbors.has(b) { return }
   @points[a].neighbors.push(b)
   @points[b].neighbors.push(a)
@@ -64,6 +84,17 @@ pub fn Site.add_interference(edit self, a: PointId, b: PointId) {
 
 pub fn Site.add_coverage(edit self, point: PointId, room: RoomId) {
   require point < @points.size and room < @rooms.size
+
+  // The room gains the point, and nothing else changes.
+  claim @points.size == old @points.size and @rooms.size == old @rooms.size
+  claim every id, was in old @rooms {
+    @rooms[id] == Room { ..was, points: @rooms[id].points } and every other: PointId {
+      @rooms[id].points.has(other) == (was.points.has(other) or (id == room and other == point))
+    }
+  }
+
+  claim every id, was in old @points { @points[id] == Point { ..was, rooms: @points[id].rooms } }
+  claim @spare_channels == old @spare_channels
 
   if @points[point].rooms.has(room) { return }
   @points[point].rooms.push(room)
