@@ -28,6 +28,8 @@ pub fn Radio.occupies(self, channel: Channel) -> Bool {
   // **Both channels.** A point with an unconfirmed move is on both, whatever the controller says.
   claim if @stage is :unconfirmed(move) and (channel == move.from or channel == move.to) { result }
   claim if channel == @reading.channel or @reading.next_channel == channel { result }
+  claim if @stage == :reserved(channel) { result }
+  claim if @is_working() { result == (channel == @reading.channel) }
 
   is_claimed = match @stage {
     :idle => false
@@ -49,6 +51,7 @@ pub fn Radio.is_working(self) -> Bool {
 
 pub type Airspace { pub readonly hotel: Site, pub readonly radios: List<Radio> }
   claim @radios.size == @hotel.points.size
+  claim every method { identical(@hotel, old @hotel) }
   // **Only the controller ends the doubt.** A move stays unconfirmed until the point is seen
   // serving at a later revision, after which the move can no longer arrive.
   claim every method {
@@ -64,6 +67,7 @@ pub type Airspace { pub readonly hotel: Site, pub readonly radios: List<Radio> }
 
 pub fn Airspace.new(take hotel: Site, take radios: List<Radio>) -> Airspace {
   require radios.size == hotel.points.size
+  claim identical(result.hotel, hotel) and result.radios == radios
 
   Airspace { hotel, radios }
 }
@@ -94,15 +98,43 @@ spec fn does_no_harm(before: Airspace, after: Airspace) -> Bool {
     })
 }
 
+spec fn is_taken_near(air: Airspace, point: PointId, channel: Channel) -> Bool {
+  any id, other in air.hotel.points {
+    other.neighbors.has(point) and air.radios[id].occupies(channel)
+  }
+}
+
+// Whether a room that has to stay covered has no working point but this one.
+spec fn is_needed(air: Airspace, point: PointId) -> Bool {
+  any room in air.hotel.rooms {
+    room.points.has(point)
+      and not room.is_outage_allowed
+      and every id in room.points { id == point or not air.radios[id].is_working() }
+  }
+}
+
 fn Airspace.can_do_without(self, room: RoomId, point: PointId) -> Bool {
   @hotel.rooms[room].is_outage_allowed
     or @hotel.rooms[room].points.any(other => other != point and @radios[other].is_working())
 }
 
 fn Airspace.is_safe(self, point: PointId, to: Channel) -> Bool {
+  require point < @radios.size
+
+  // A move is refused for these reasons, and for no others.
+  claim result
+    == (@radios[point].reading.is_serving
+      and @radios[point].reading.next_channel is none
+      and not is_taken_near(self, point, to)
+      and not is_needed(self, point))
+
   @radios[point].reading.is_steady()
     and @hotel.points[point].neighbors.all(other => not @radios[other].occupies(to))
     and @hotel.points[point].rooms.all(room => @can_do_without(room, point))
+}
+
+spec fn with_stage(radios: [Radio], point: PointId, stage: Stage) -> [Radio] {
+  radios.with_item_at(point, Radio { ..radios[point], stage })
 }
 
 // Holds a channel for a point, and stops counting on it for coverage. Returns false if that
@@ -111,6 +143,7 @@ pub fn Airspace.reserve(edit self, point: PointId, to: Channel) -> Bool {
   require point < @radios.size
   claim does_no_harm(old self, self)
   claim result == ((old @radios)[point].stage is :idle and (old self).is_safe(point, to))
+  claim @radios == if result { with_stage(old @radios, point, :reserved(to)) } else { old @radios }
 
   if @radios[point].stage is not :idle or not @is_safe(point, to) { return false }
   @radios[point].stage = :reserved(to)
@@ -120,6 +153,7 @@ pub fn Airspace.reserve(edit self, point: PointId, to: Channel) -> Bool {
 // Gives up a reservation.
 pub fn Airspace.release(edit self, point: PointId) {
   require point < @radios.size and @radios[point].stage is :reserved(_)
+  claim @radios == with_stage(old @radios, point, :idle)
 
   @radios[point].stage = :idle
 }
@@ -135,7 +169,10 @@ pub fn Airspace.commit(edit self, point: PointId) -> Retune? {
     retune.point == point
       and retune.move.from == @radios[point].reading.channel
       and retune.move.revision == @radios[point].reading.revision
-      and @radios[point].stage == :unconfirmed(retune.move)
+      and (old @radios)[point].stage == :reserved(retune.move.to)
+      and @radios == with_stage(old @radios, point, :unconfirmed(retune.move))
+  } else {
+    @radios == old @radios
   }
 
   // **No clash.** No point that interferes with this one may be on its new channel.
@@ -165,6 +202,27 @@ pub fn Airspace.commit(edit self, point: PointId) -> Retune? {
 // A point with no reading, or with an outdated one, keeps its channels but can't be relied on.
 pub fn Airspace.observe(edit self, point: PointId, reading: Reading?) -> Move? {
   require point < @radios.size
+  claim @radios == (old @radios).with_item_at(point, @radios[point])
+
+  // **The picture is the controller's.** A current reading is stored as it is. Without one, the
+  // point keeps every channel that it held, and covers no room.
+  claim if reading is some(latest) and latest.revision >= (old @radios)[point].reading.revision {
+    @radios[point].reading == latest
+  } else {
+    @radios[point].reading == Reading { ..(old @radios)[point].reading, is_serving: false }
+      and @radios[point].stage == (old @radios)[point].stage
+      and not @radios[point].is_working()
+  }
+
+  // A move is settled as soon as its point is seen serving at a later revision.
+  claim if (old @radios)[point].stage is :unconfirmed(move)
+      and @radios[point].reading.revision > move.revision
+      and @radios[point].reading.is_serving
+      and @radios[point].reading.next_channel is none {
+    result == move and @radios[point].stage is :idle
+  } else {
+    result is none and @radios[point].stage == (old @radios)[point].stage
+  }
 
   edit radio = @radios[point]
   if reading is some(latest) and latest.revision >= radio.reading.revision {
