@@ -81,6 +81,9 @@ fn run_night(hotel: Site, options: Run) -> Report {
 }
 
 fn carry_out(options: Options) -> Report {
+  // The exit code comes from the report that was shown.
+  claim if succeeds { last Report.render(shown) returned _ and shown == result }
+
   match options.command {
     :plan(file) => show_plan(read_site(file, options.allowed_outages))
     :run(file, run) => run_night(read_site(file, options.allowed_outages), run)
@@ -92,6 +95,13 @@ fn report_error(exit_code: u8, message: Str) -> u8 {
 }
 
 fn main() -> u8 {
+  // **An honest exit code.** A command exits with 0 just if its report has every point completed.
+  claim every carry_out(_) returned report {
+    result == if (every entry in report.entries { entry.outcome is :completed }) { 0 } else { 1 }
+  }
+
+  claim if carry_out failed _ { result == 2 or result == 3 }
+
   options = cli.read<Options>("shuffle") catch e { return cli.report(e) }
   outcome = carry_out(options) catch failure {
     return match failure {

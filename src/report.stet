@@ -27,16 +27,26 @@ spec fn is_true_of(outcome: Outcome, point: Point, radio: Radio) -> Bool {
   }
 }
 
+// A move in doubt shows both its ends.
+spec fn shows_channels_of(channels: Text, radio: Radio) -> Bool {
+  match (radio.stage, radio.reading.next_channel) {
+    (:unconfirmed(move), _) => channels == "channel {move.from} or {move.to}"
+    (_, some(next)) => channels == "channel {radio.reading.channel} or {next}"
+    (_, none) => channels == "channel {radio.reading.channel}"
+  }
+}
+
 pub fn Report.new(
   air: Airspace,
   troubled: Set<PointId>,
   obstacles: Map<PointId, Obstacle>,
 ) -> Report {
-  // **An honest report.** Every point has one entry, whose outcome is true of it.
+  // **An honest report.** Every point has one entry, whose outcome and channels are true of it.
   claim result.entries.size == air.hotel.points.size
   claim every id, entry in result.entries {
     entry.name == air.hotel.points[id].name
       and is_true_of(entry.outcome, air.hotel.points[id], air.radios[id])
+      and shows_channels_of(entry.channels, air.radios[id])
   }
 
   var entries = List<Entry>()
@@ -87,7 +97,24 @@ fn reason(air: Airspace, troubled: Set<PointId>, point: PointId, obstacle: Obsta
   }
 }
 
-pub fn Report.is_complete(self) -> Bool { @entries.all(entry => entry.outcome is :completed) }
+pub fn Report.is_complete(self) -> Bool {
+  claim result == every entry in @entries { entry.outcome is :completed }
+
+  @entries.all(entry => entry.outcome is :completed)
+}
+
+// **No false all-clear.** A report is complete just if every point is confirmed on its new channel.
+pub proof fn complete_means_all_home(
+  air: Airspace,
+  troubled: Set<PointId>,
+  obstacles: Map<PointId, Obstacle>,
+) {
+  claim if Report.new(air, troubled, obstacles) returns report {
+    report.is_complete() == every id, radio in air.radios {
+      not is_in_doubt(radio) and radio.reading.channel == air.hotel.points[id].new_channel
+    }
+  }
+}
 
 pub fn Report.render(self) -> Text {
   var text = ""
