@@ -7,7 +7,7 @@ const retune_time: Duration = 4s
 
 pub type Condition = healthy | down | unlisted | refuses | dies_when_retuned
 
-data FakePoint {
+pub data FakePoint {
   channel: Channel,
   retune: (Channel, Moment)? = none,  // where it's going, and when it gets there
   revision: Int = 0,
@@ -37,6 +37,11 @@ pub fn FakeController.allow_outage(edit self, room: Str) { @allowed_outages.push
 
 pub fn FakeController.set_condition(edit self, point: PointId, condition: Condition) {
   @points[point].condition = condition
+}
+
+// Moves a point without the program's asking.
+pub fn FakeController.set_channel(edit self, point: PointId, channel: Channel) {
+  (@points[point].channel, @points[point].retune) = (channel, none)
 }
 
 pub fn FakeController.channels(self) -> List<Channel> { @points.map(point => point.channel) }

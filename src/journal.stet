@@ -32,13 +32,47 @@ pub fn Journal.open(folder: Path) -> Journal {
 }
 
 pub fn Journal.leftovers(self, hotel: Site) -> Leftovers {
-  saved = read(@path) catch e { fail Unusable { message: "can't read the journal: {e}" } }
-  var ids = Map<Text, PointId>(), moves = Map<PointId, Move>()
-  for id, point in hotel.points { ids[point.name] = id }
+  claim if succeeds {
+    any read(path) returned saved { path == @path and identical(result, restore(saved, hotel)) }
+  }
 
-  for move in saved.unconfirmed {
+  saved = read(@path) catch e { fail Unusable { message: "can't read the journal: {e}" } }
+  restore(saved, hotel)
+}
+
+spec fn is_entry_for(entry: SavedMove, name: Text, move: Move) -> Bool {
+  entry == SavedMove { point: name, from: move.from, to: move.to, revision: move.revision }
+}
+
+fn restore(saved: Saved, hotel: Site) -> Leftovers {
+  claim if succeeds {
+    every entry in saved.unconfirmed {
+      any id, point in hotel.points {
+        result.moves.get(id) is some(move) and is_entry_for(entry, point.name, move)
+      }
+    }
+  }
+
+  var ids = Map<Text, PointId>(), moves = Map<PointId, Move>()
+  for id, point in hotel.points {
+    invariant every name, known in ids { known < id and hotel.points[known].name == name }
+
+    ids[point.name] = id
+  }
+
+  for at, move in saved.unconfirmed {
+    invariant every entry in saved.unconfirmed[..at] {
+      ids.get(entry.point) is some(known)
+        and moves.get(known) is some(kept)
+        and is_entry_for(entry, entry.point, kept)
+    }
+
     id = ids.get(move.point) else fail Unusable {
       message: "the journal has an unconfirmed move of {move.point}, which isn't in the site file",
+    }
+
+    if moves.has(id) {
+      fail Unusable { message: "the journal has two moves of {move.point}" }
     }
 
     moves[id] = Move { from: move.from, to: move.to, revision: move.revision }
@@ -54,16 +88,21 @@ fn read(path: Path) -> Saved {
   json.decode_saved<Saved>(contents)
 }
 
-// Once this returns, the moves and the script will survive a power cut.
-pub fn Journal.record(edit self, air: Airspace, script: [Step]) {
-  var latest = Saved {
+fn Saved.new(air: Airspace, script: [Step]) -> Saved {
+  claim every id, radio in air.radios {
+    if radio.stage is :unconfirmed(move) {
+      any entry in result.unconfirmed { is_entry_for(entry, air.hotel.points[id].name, move) }
+    }
+  }
+
+  var saved = Saved {
     script: script.map(step => SavedStep { point: air.hotel.points[step.point].name, to: step.to }),
   }
 
   for id, radio in air.radios {
     :unconfirmed(move) = radio.stage else continue
     point = air.hotel.points[id].name
-    latest.unconfirmed.push(SavedMove {
+    saved.unconfirmed.push(SavedMove {
       point,
       from: move.from,
       to: move.to,
@@ -71,6 +110,31 @@ pub fn Journal.record(edit self, air: Airspace, script: [Step]) {
     })
   }
 
+  saved
+}
+
+// **Both channels, on the next night.** An unconfirmed move comes back whole, for the point of the
+// same name, however the site file has been edited. Otherwise that run doesn't start.
+pub proof fn no_move_is_forgotten(air: Airspace, script: [Step], next_hotel: Site) {
+  claim if Saved.new(air, script) returns saved and restore(saved, next_hotel) returns leftovers {
+    every id, radio in air.radios {
+      if radio.stage is :unconfirmed(move) {
+        any next_id, point in next_hotel.points {
+          point.name == air.hotel.points[id].name and leftovers.moves.get(next_id) == move
+        }
+      }
+    }
+  }
+}
+
+// Once this returns, the moves and the script will survive a power cut.
+pub fn Journal.record(edit self, air: Airspace, script: [Step]) {
+  claim if succeeds { @saved == Saved.new(air, script) } else { @saved is none }
+  claim if succeeds and @saved != old @saved and @saved is some(saved) {
+    any io.save(path, contents, _) returned _ { path == @path and json.spells(contents, saved) }
+  }
+
+  latest = Saved.new(air, script)
   if @saved == latest { return }
   @saved = none  // A save that fails may have replaced the file.
   io.save(@path, json.encode(latest))

@@ -210,6 +210,38 @@ test "a retune that's still on its way after a power cut holds its channel, even
   })
 }
 
+test "a move that's unconfirmed holds its old channel on later nights, until its point is back" {
+  with_hotel(hotel_of([(1, 2), (3, 1)], [(0, 1)]), () => {
+    Peers.set_condition(0, :dies_when_retuned)
+    expect run_command(night_of(2m)).exit_code == 1
+
+    // The controller now lists a on its new channel alone, so only the journal knows of the old.
+    Peers.set_condition(0, :down)
+    Peers.set_channel(0, 2)
+    for _ in 0..2 {
+      run = run_command(night_of(2m))
+      expect run.exit_code == 1 and Peers.retunes == ["a 2"]
+      expect run.stdout.contains("unconfirmed: 1\n  a: channel 1 or 2 (wants 2)\n")
+    }
+
+    Peers.set_condition(0, :healthy)
+    expect run_command(night_of(1h)).exit_code == 0 and Peers.retunes == ["a 2", "b 1"]
+  })
+}
+
+test "a window that has closed still cancels a retune that's on its way" {
+  with_hotel(hotel_of([(1, 2)]), () => {
+    set_peer_behavior("controller", Behavior { path: "/retune", response: :late(20s) })
+    process = start_command(night_of(1h))
+    expect becomes_true(10s, () => process.stderr().contains("retuning a: "))
+    power_loss()
+
+    expect run_command(night_of(-1h)).exit_code == 1
+    wait(1m)
+    expect Peers.retunes.is_empty() and Peers.points[0].revision == 1
+  })
+}
+
 test "no retune is sent unless it's in the journal" {
   with_hotel(swap(), () => {
     process = start_command(night_of(1h))
@@ -241,6 +273,11 @@ test "a journal that's damaged, or about another hotel, is refused" {
       each(
         `{"unconfirmed": [`,
         `{"unconfirmed": [{"point": "z", "from": 1, "to": 2, "revision": 0}]}`,
+        `{"unconfirmd": [{"point": "a", "from": 1, "to": 2, "revision": 0}]}`,
+        """
+          \{"unconfirmed": [\{"point": "a", "from": 1, "to": 2, "revision": 0},
+                           \{"point": "a", "from": 1, "to": 3, "revision": 0}]}
+          """,
       ),
     )
     run = run_command(night_of(1h))

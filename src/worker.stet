@@ -67,6 +67,13 @@ pub fn run(
 
 // No move is safe while any point's channel is unknown.
 fn first_survey(hotel: Site, api: Controller, leftovers: Leftovers) -> Airspace {
+  // A move from an earlier run starts out unconfirmed, whatever the survey says.
+  claim if succeeds {
+    identical(result.hotel, hotel) and every id, move in leftovers.moves {
+      result.radios.get(id) is some(radio) and radio.stage == :unconfirmed(move)
+    }
+  }
+
   survey = backoff.retry_any_failure(() => api.survey(hotel), first_delay: 2s) catch e {
     fail Trouble { message: "can't survey the points: {e.operator_message()}" }
   }
