@@ -118,7 +118,7 @@ fn Airspace.can_do_without(self, room: RoomId, point: PointId) -> Bool {
     or @hotel.rooms[room].points.any(other => other != point and @radios[other].is_working())
 }
 
-fn Airspace.is_safe(self, point: PointId, to: Channel) -> Bool {
+pub fn Airspace.is_safe(self, point: PointId, to: Channel) -> Bool {
   require point < @radios.size
 
   // A move is refused for these reasons, and for no others.

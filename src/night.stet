@@ -30,6 +30,7 @@ pub data NudgeResult { point: PointId, is_accepted: Bool }
 pub data Round { requests: List<Request> = [], news: List<Text> = [] }
 
 type Phase =
+  | unnudged(to: Channel)  // stays so only while its devices have nowhere to go
   | nudging(to: Channel)
   | draining(to: Channel, until: Duration)
   | retuning(since: Duration, cancel_at: Duration)
@@ -76,9 +77,13 @@ pub fn Night.advance(
   @schedule.update(@air.hotel, outlook.positions(@air, @troubled()))
 
   if is_open {
+    // Dropping a move frees a point to take devices, and starting one rules it out, so the order
+    // matters.
     due = @schedule.due(@air.hotel)
-    @retune_drained(due, edit round)
-    @start_moves(due, edit round)
+    @drop_overtaken(due, edit round)
+    @retune_ready(edit round)
+    @start_moves(due)
+    @nudge_devices(edit round)
   } else {
     @drop_reservations()
   }
@@ -167,37 +172,54 @@ fn Night.cancel_lost_retunes(edit self, edit round: Round) {
   }
 }
 
-fn Night.retune_drained(edit self, due: [Step], edit round: Round) {
-  for point, phase in copy @active {
-    :draining(to, until) = phase else continue
-    if @air.radios[point].reading.devices > 0 and @now < until { continue }
+// The channel that a point is to be sent to, once there's nothing more to do for its devices.
+fn Night.ready_for(self, point: PointId) -> Channel? {
+  match try @active.get(point) {
+    :unnudged(to) if refuges(@air, point).is_empty() => to
+    :draining(to, until) if @air.radios[point].reading.devices == 0 or @now >= until => to
+    else => none
+  }
+}
 
-    if due.has(Step { point, to }) and @air.commit(point) is some(retune) {
-      @active[point] = :retuning(@now, @now + cancel_after)
-      round.requests.push(:retune(retune))
-      verb = if to == @air.hotel.points[point].new_channel { "moving" } else { "parking" }
-      round.news.push("{verb} {@name(point)}: {retune.move.from} -> {to}")
-    } else {
-      @release(point)
-      round.news.push("{@name(point)} stays for now, since things changed during its nudge")
-    }
+fn Night.drop_overtaken(edit self, due: [Step], edit round: Round) {
+  for point in @active.keys() {
+    to = @ready_for(point) else continue
+    if due.has(Step { point, to }) and @air.is_safe(point, to) { continue }
+
+    @release(point)
+    round.news.push("{@name(point)} stays for now, since things changed during its nudge")
+  }
+}
+
+fn Night.retune_ready(edit self, edit round: Round) {
+  for point in @active.keys() {
+    to = @ready_for(point) else continue
+    retune = @air.commit(point) else panic("a move that isn't safe has been dropped")
+    @active[point] = :retuning(@now, @now + cancel_after)
+    round.requests.push(:retune(retune))
+    verb = if to == @air.hotel.points[point].new_channel { "moving" } else { "parking" }
+    round.news.push("{verb} {@name(point)}: {retune.move.from} -> {to}")
   }
 }
 
 // A point that never comes back keeps its place among the active, which limits how many points a
 // faulty retune can take down.
-fn Night.start_moves(edit self, due: [Step], edit round: Round) {
+fn Night.start_moves(edit self, due: [Step]) {
   for step in due {
     if @active.size >= @pace.at_once { return }
     if @is_resting(step.point) or not @air.reserve(step.point, step.to) { continue }
+    @active[step.point] = :unnudged(step.to)
+  }
+}
 
-    toward = refuges(@air, step.point)
-    if toward.is_empty() {
-      @active[step.point] = :draining(step.to, @now)
-    } else {
-      @active[step.point] = :nudging(step.to)
-      round.requests.push(:nudge(step.point, toward))
-    }
+fn Night.nudge_devices(edit self, edit round: Round) {
+  for point in @active.keys() {
+    some(:unnudged(to)) = @active.get(point) else continue
+    toward = refuges(@air, point)
+    if toward.is_empty() { continue }
+
+    @active[point] = :nudging(to)
+    round.requests.push(:nudge(point, toward))
   }
 }
 

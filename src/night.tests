@@ -40,6 +40,39 @@ test "a point is retuned once its devices have left" {
   expect bench.at(3s) == "" and bench.night.is_over(true) and bench.night.report().is_complete()
 }
 
+test "devices aren't nudged toward a point that's down or retuning, or in another room" {
+  var bench = Bench.new(hotel_of([(1, 2), (3, 3), (4, 4), (5, 5), (6, 6), (7, 7)], rooms: [
+    [0, 1, 2, 3],
+    [0, 3, 4],
+    [4, 5],
+  ]))
+  bench.readings[1].is_serving = false
+  bench.readings[2].next_channel = 9
+  expect bench.at(0s) == "nudge 0 toward [3, 4]"
+}
+
+test "points that start together don't nudge their devices toward each other" {
+  var bench = Bench.new(hotel_of([(1, 2), (3, 4), (6, 6)], rooms: [[0, 1, 2]]))
+  expect bench.at(0s) == "nudge 0 toward [2], nudge 1 toward [2]"
+}
+
+test "devices that had nowhere to go are nudged if a point comes back before the retune" {
+  var bench = Bench.new(hotel_of([(1, 2), (6, 6)], rooms: [[0, 1]], allows_outages: true))
+  bench.readings[1].is_serving = false
+  expect bench.at(0s) == ""
+  is_back = each(false, true)
+  bench.readings[1].is_serving = is_back
+  expect bench.at(1s) == if is_back { "nudge 0 toward [1]" } else { "retune 0 to 2" }
+}
+
+test "devices that had nowhere to go are nudged if the room's other move is dropped" {
+  hotel = hotel_of([(1, 2), (3, 4), (6, 6)], [(1, 2)], rooms: [[0, 1]], allows_outages: true)
+  var bench = Bench.new(hotel)
+  expect bench.at(0s) == ""
+  bench.readings[2].next_channel = 4
+  expect bench.at(1s) == "nudge 0 toward [1]"
+}
+
 test "a device that won't leave holds up the move only for the nudge's wait" {
   var bench = one_move()
   _ = bench.at(0s)
