@@ -56,6 +56,32 @@ pub fn Night.new(take air: Airspace, take schedule: Schedule, pace: Pace) -> Nig
   Night { air, schedule, pace, active }
 }
 
+// Whether `other` is a working point that shares a room with `point`.
+spec fn is_refuge(air: Airspace, point: PointId, other: PointId) -> Bool {
+  other != point and any room in air.hotel.rooms {
+    room.points.has(point) and room.points.has(other) and air.radios[other].is_working()
+  }
+}
+
+spec fn are_refuges(air: Airspace, point: PointId, points: [PointId]) -> Bool {
+  every other: PointId { points.has(other) == is_refuge(air, point, other) }
+}
+
+spec fn is_draining(active: Map<PointId, Phase>, point: PointId) -> Bool {
+  active.get(point) is some(:draining(_, _))
+}
+
+// Whether the controller has accepted this move's nudge, in an earlier round or in this one.
+spec fn was_nudged(active: Map<PointId, Phase>, nudges: [NudgeResult], point: PointId) -> Bool {
+  is_draining(active, point)
+    or (active.get(point) is some(:nudging(_))
+      and nudges.has(NudgeResult { point, is_accepted: true }))
+}
+
+spec fn is_unconfirmed(air: Airspace, retune: Retune) -> Bool {
+  air.radios.get(retune.point) is some(radio) and radio.stage == :unconfirmed(retune.move)
+}
+
 // Takes in a survey, which has a reading for each point that the controller listed.
 pub fn Night.advance(
   edit self,
@@ -66,13 +92,50 @@ pub fn Night.advance(
 ) -> Round {
   require survey.size == @air.radios.size
 
+  // **A closed window.** Nothing is asked for but cancels.
+  claim is_open or every request in result.requests { request is :cancel(_, _) }
+
+  // **Nudged first.** A retune follows an accepted nudge, unless there's nowhere to go. Its move is
+  // already unconfirmed, so the journal gets it.
+  claim every request in result.requests {
+    if request is :retune(retune) {
+      is_unconfirmed(@air, retune)
+        and (was_nudged(old @active, nudges, retune.point) or are_refuges(@air, retune.point, []))
+    }
+  }
+
+  claim every point: PointId {
+    if is_draining(@active, point) { was_nudged(old @active, nudges, point) }
+  }
+
+  // **Somewhere to go.** A nudge names just the working points that share a room with its own.
+  claim every request in result.requests {
+    if request is :nudge(point, toward) {
+      not toward.is_empty() and are_refuges(@air, point, toward)
+    }
+  }
+
   @now = now
   var round = Round {}
   for point, reading in survey {
+    invariant round.requests.is_empty()
+    invariant every id, phase in @active { (old @active).get(id) == phase }
+
     if @air.observe(point, reading) is some(move) { @settle(point, move, edit round) }
   }
 
-  for nudge in nudges { @hear_nudge(nudge, edit round) }
+  for nudge in nudges {
+    invariant round.requests.is_empty()
+    invariant every point: PointId {
+      (if is_draining(@active, point) { was_nudged(old @active, nudges, point) })
+        and if @active.get(point) is some(:nudging(_)) {
+          (old @active).get(point) is some(:nudging(_))
+        }
+    }
+
+    @hear_nudge(nudge, edit round)
+  }
+
   @cancel_lost_retunes(edit round)
   @schedule.update(@air.hotel, outlook.positions(@air, @troubled()))
 
@@ -99,6 +162,12 @@ pub fn Night.is_over(self, is_open: Bool) -> Bool {
 }
 
 pub fn Night.report(self) -> Report { Report.new(@air, @troubled(), @schedule.obstacles) }
+
+spec fn starts_no_draining(before: Night, after: Night) -> Bool {
+  every point: PointId {
+    if is_draining(after.active, point) { is_draining(before.active, point) }
+  }
+}
 
 fn Night.name(self, point: PointId) -> Str { @air.hotel.points[point].name }
 
@@ -143,7 +212,11 @@ fn Night.release(edit self, point: PointId) {
 }
 
 fn Night.drop_reservations(edit self) {
+  claim starts_no_draining(old self, self)
+
   for point in @active.keys() {
+    invariant starts_no_draining(old self, self)
+
     if @air.radios[point].stage is :reserved(_) { @release(point) }
   }
 }
@@ -161,7 +234,17 @@ fn Night.hear_nudge(edit self, nudge: NudgeResult, edit round: Round) {
 }
 
 fn Night.cancel_lost_retunes(edit self, edit round: Round) {
+  claim starts_no_draining(old self, self)
+  claim every request in round.requests {
+    (old round.requests).has(request) or request is :cancel(_, _)
+  }
+
   for point, phase in copy @active {
+    invariant starts_no_draining(old self, self)
+    invariant every request in round.requests {
+      (old round.requests).has(request) or request is :cancel(_, _)
+    }
+
     :retuning(since, cancel_at) = phase else continue
     :unconfirmed(move) = @air.radios[point].stage else panic("a retuning point has a move")
     if @now < cancel_at or @air.radios[point].reading.revision > move.revision { continue }
@@ -182,7 +265,13 @@ fn Night.ready_for(self, point: PointId) -> Channel? {
 }
 
 fn Night.drop_overtaken(edit self, due: [Step], edit round: Round) {
+  claim starts_no_draining(old self, self)
+  claim round.requests == old round.requests
+
   for point in @active.keys() {
+    invariant starts_no_draining(old self, self)
+    invariant round.requests == old round.requests
+
     to = @ready_for(point) else continue
     if due.has(Step { point, to }) and @air.is_safe(point, to) { continue }
 
@@ -192,7 +281,23 @@ fn Night.drop_overtaken(edit self, due: [Step], edit round: Round) {
 }
 
 fn Night.retune_ready(edit self, edit round: Round) {
+  claim starts_no_draining(old self, self)
+  claim every request in round.requests {
+    (old round.requests).has(request)
+      or (request is :retune(sent)
+        and is_unconfirmed(@air, sent)
+        and (is_draining(old @active, sent.point) or are_refuges(@air, sent.point, [])))
+  }
+
   for point in @active.keys() {
+    invariant starts_no_draining(old self, self)
+    invariant every request in round.requests {
+      (old round.requests).has(request)
+        or (request is :retune(sent)
+          and is_unconfirmed(@air, sent)
+          and (is_draining(old @active, sent.point) or are_refuges(@air, sent.point, [])))
+    }
+
     to = @ready_for(point) else continue
     retune = @air.commit(point) else panic("a move that isn't safe has been dropped")
     @active[point] = :retuning(@now, @now + cancel_after)
@@ -205,7 +310,15 @@ fn Night.retune_ready(edit self, edit round: Round) {
 // A point that never comes back keeps its place among the active, which limits how many points a
 // faulty retune can take down.
 fn Night.start_moves(edit self, due: [Step]) {
+  claim starts_no_draining(old self, self)
+  claim identical(@air.hotel, old @air.hotel)
+  claim every id, was in old @air.radios { was.is_working() or @air.radios.get(id) == was }
+
   for step in due {
+    invariant starts_no_draining(old self, self)
+    invariant identical(@air.hotel, old @air.hotel)
+    invariant every id, was in old @air.radios { was.is_working() or @air.radios.get(id) == was }
+
     if @active.size >= @pace.at_once { return }
     if @is_resting(step.point) or not @air.reserve(step.point, step.to) { continue }
     @active[step.point] = :unnudged(step.to)
@@ -213,7 +326,23 @@ fn Night.start_moves(edit self, due: [Step]) {
 }
 
 fn Night.nudge_devices(edit self, edit round: Round) {
+  claim starts_no_draining(old self, self)
+  claim identical(@air, old @air)
+  claim every request in round.requests {
+    (old round.requests).has(request)
+      or (request is :nudge(id, points) and not points.is_empty() and are_refuges(@air, id, points))
+  }
+
   for point in @active.keys() {
+    invariant starts_no_draining(old self, self)
+    invariant identical(@air, old @air)
+    invariant every request in round.requests {
+      (old round.requests).has(request)
+        or (request is :nudge(id, points)
+          and not points.is_empty()
+          and are_refuges(@air, id, points))
+    }
+
     some(:unnudged(to)) = @active.get(point) else continue
     toward = refuges(@air, point)
     if toward.is_empty() { continue }
@@ -225,9 +354,27 @@ fn Night.nudge_devices(edit self, edit round: Round) {
 
 // The working points that share a room with this one.
 fn refuges(air: Airspace, point: PointId) -> List<PointId> {
+  claim are_refuges(air, point, result)
+
   var found = Set<PointId>()
-  for room in air.hotel.points[point].rooms {
-    for other in air.hotel.rooms[room].points {
+  for at, room in air.hotel.points[point].rooms {
+    invariant every id: PointId {
+      found.has(id)
+        == (id != point and any done in air.hotel.points[point].rooms[..at] {
+          air.hotel.rooms[done].points.has(id) and air.radios[id].is_working()
+        })
+    }
+
+    spec earlier = found
+    for seen, other in air.hotel.rooms[room].points {
+      invariant every id: PointId {
+        found.has(id)
+          == (earlier.has(id)
+            or (id != point
+              and air.hotel.rooms[room].points[..seen].has(id)
+              and air.radios[id].is_working()))
+      }
+
       if other != point and air.radios[other].is_working() { found.add(other) }
     }
   }
