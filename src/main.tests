@@ -265,6 +265,28 @@ test "no retune is sent after the disk has stalled, since the survey is then out
   })
 }
 
+test "no retune is sent after a short stall that reaches the window's last minute" {
+  with_hotel(swap(), () => {
+    is_near_end = each(false, true)
+    process = start_command(night_of(if is_near_end { 63s } else { 1h }))
+    wait(500ms)
+    set_disk_fault(:slow(3s))
+    expect process.wait_for_exit(1h) == if is_near_end { 1 } else { 0 }
+    expect process.stderr().contains("parking a") and Peers.retunes.is_empty() == is_near_end
+  })
+}
+
+test "no retune is sent if the date jumps past the window while the journal is being saved" {
+  with_hotel(swap(), () => {
+    process = start_command(night_of(1h))
+    wait(500ms)
+    set_disk_fault(:slow(3s))
+    expect becomes_true(2s, () => process.stderr().contains("parking a"))
+    move_clock(2h)
+    expect process.wait_for_exit(1m) == 1 and Peers.retunes.is_empty()
+  })
+}
+
 test "a journal that's damaged, or about another hotel, is refused" {
   with_hotel(swap(), () => {
     _ = run_command(night_of(0s))

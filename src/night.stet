@@ -78,7 +78,7 @@ spec fn was_nudged(active: Map<PointId, Phase>, nudges: [NudgeResult], point: Po
       and nudges.has(NudgeResult { point, is_accepted: true }))
 }
 
-spec fn is_unconfirmed(air: Airspace, retune: Retune) -> Bool {
+pub spec fn is_unconfirmed(air: Airspace, retune: Retune) -> Bool {
   air.radios.get(retune.point) is some(radio) and radio.stage == :unconfirmed(retune.move)
 }
 

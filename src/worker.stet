@@ -89,6 +89,13 @@ fn first_survey(hotel: Site, api: Controller, leftovers: Leftovers) -> Airspace 
 }
 
 fn Worker.direct(edit self, signals: SignalQueue, start: fn(Request)) {
+  // **Saved first.** A retune is only handed over once the journal has its move.
+  claim before hand_over(request, _) {
+    if request is :retune(retune) {
+      last Journal.record(_, air, _) returned _ and night.is_unconfirmed(air, retune)
+    }
+  }
+
   started = Clock.monotonic()
   loop {
     asked_at = Clock.monotonic()
@@ -97,12 +104,10 @@ fn Worker.direct(edit self, signals: SignalQueue, start: fn(Request)) {
       round = @state.advance(survey, Nudges.collect(), Clock.monotonic() - started, is_open)
       for line in round.news { log(line) }
 
-      // The disk or the log may have stalled, so the time is checked last. A retune that's held
-      // back is canceled later, like one that was lost.
-      may_retune =
-        @record() and @window.allows_moves() and Clock.monotonic() - asked_at <= max_survey_age
+      // A retune that's held back is canceled later, like one that was lost.
+      is_recorded = @record()
       for request in round.requests {
-        if may_retune or request is not :retune(_) { start(request) }
+        if is_recorded or request is not :retune(_) { @dispatch(request, asked_at, start) }
       }
 
       if @state.is_over(is_open) { return }
@@ -117,6 +122,24 @@ fn Worker.direct(edit self, signals: SignalQueue, start: fn(Request)) {
     }
   }
 }
+
+// The disk, the log or the wait for an earlier request's task may have stalled, so the time is
+// checked last, and for each retune.
+fn Worker.dispatch(edit self, request: Request, asked_at: MonotonicTime, start: fn(Request)) {
+  // **Not too late.** The window is asked anew for each retune.
+  claim before hand_over(handed, _) {
+    if handed is :retune(_) { last Window.allows_moves returned true }
+  }
+
+  if request is :retune(_) {
+    if not @window.allows_moves() or Clock.monotonic() - asked_at > max_survey_age { return }
+  }
+
+  hand_over(request, start)
+}
+
+// A claim can't name a callback, so this names its calls.
+fn hand_over(request: Request, start: fn(Request)) { start(request) }
 
 // Returns whether the journal has every unconfirmed move. If it can't be saved, the night ends.
 fn Worker.record(edit self) -> Bool {
