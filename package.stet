@@ -5,3 +5,5 @@ limits src/main.stet
   may read args
   may connect to $CONTROLLER_URL with CONTROLLER_TOKEN
   may edit $--state
+  only src/worker may use src/controller.Controller.retune
+  only src/night may use src/airspace.Airspace.commit

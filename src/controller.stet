@@ -26,8 +26,21 @@ data NudgeBody is Json { point: Text, toward: List<Text> }
 data RetuneBody is Json { point: Text, channel: Channel, revision: Int }
 data CancelBody is Json { point: Text, revision: Int }
 
+spec fn is_reading_of(reading: Reading?, status: Status?) -> Bool {
+  said = status else return reading is none
+  reading is some(kept)
+    and (kept.channel, kept.next_channel, kept.is_serving, kept.devices, kept.revision)
+      == (said.channel, said.next_channel, said.is_serving, said.devices, said.revision)
+}
+
 // Returns a reading for each of the hotel's points, or none for one that isn't listed.
 pub fn Controller.survey(self, hotel: Site) -> List<Reading?> {
+  claim if succeeds {
+    result.size == hotel.points.size and any web.Client.get_json<Statuses>(_, _) returned reply {
+      every id, point in hotel.points { is_reading_of(result[id], reply.points.get(point.name)) }
+    }
+  }
+
   statuses = @api.get_json<Statuses>("/points")
   hotel.points.map(point => statuses.points.get(point.name).map(status => Reading {
     channel: status.channel,
@@ -39,25 +52,41 @@ pub fn Controller.survey(self, hotel: Site) -> List<Reading?> {
 }
 
 pub fn Controller.nudge(self, hotel: Site, point: PointId, toward: [PointId]) {
+  claim before Controller.post<NudgeBody>(_, _, sent) {
+    hotel.points.get(point)?.name == sent.point
+      and sent.toward.size == toward.size
+      and every at, other in toward { hotel.points.get(other)?.name == sent.toward[at] }
+  }
+
   body = NudgeBody {
     point: hotel.points[point].name,
     toward: toward.map(other => copy hotel.points[other].name),
   }
 
-  _ = @api.post("/nudge", :json(json.encode(body)))
+  @post("/nudge", body)
 }
 
 pub fn Controller.retune(self, hotel: Site, retune: Retune) {
+  claim before Controller.post<RetuneBody>(_, _, sent) {
+    hotel.points.get(retune.point)?.name == sent.point
+      and sent.channel == retune.move.to
+      and sent.revision == retune.move.revision
+  }
+
   body = RetuneBody {
     point: hotel.points[retune.point].name,
     channel: retune.move.to,
     revision: retune.move.revision,
   }
 
-  _ = @api.post("/retune", :json(json.encode(body)))
+  @post("/retune", body)
 }
 
 pub fn Controller.cancel(self, hotel: Site, point: PointId, revision: Int) {
   body = CancelBody { point: hotel.points[point].name, revision }
-  _ = @api.post("/cancel", :json(json.encode(body)))
+  @post("/cancel", body)
+}
+
+fn Controller.post<T: Json>(self, path: Url, body: T) {
+  _ = @api.post(path, :json(json.encode(body)))
 }

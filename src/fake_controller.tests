@@ -22,6 +22,7 @@ pub shared type FakeController {
   pub points: List<FakePoint> = [],
   pub allowed_outages: List<Text> = [],
   pub window_end: Moment = Moment.epoch(),
+  pub nudges: List<Text> = [],   // such as "a toward b c"
   pub retunes: List<Text> = [],  // each that was accepted, such as "a 11"
   pub most_at_once: Int = 0,
 }
@@ -52,10 +53,9 @@ pub FakeController is Peers {
     @finish_retunes(request.at)
     if request.route == ["GET", "points"] { return FakeResponse { body: @statuses() } }
 
-    name = request.text_at("point")
-    id = @hotel.points.find_where(point => point.name == name) else panic("an unknown point")
+    id = @find(request.text_at("point"))
     match request.route {
-      ["POST", "nudge"] => @points[id].is_nudged = true
+      ["POST", "nudge"] => @nudge(id, request)
       ["POST", _] if request.int_at("revision") != @points[id].revision => return FakeResponse {
         status: 409,
       }
@@ -67,6 +67,10 @@ pub FakeController is Peers {
 
     FakeResponse { status: 202 }
   }
+}
+
+fn FakeController.find(self, name: Str) -> PointId {
+  @hotel.points.find_where(point => point.name == name) else panic("an unknown point")
 }
 
 fn FakeController.finish_retunes(edit self, now: Moment) {
@@ -92,6 +96,18 @@ fn FakeController.statuses(self) -> Text {
   }
 
   json.object().raw("points", listed.finish()).finish()
+}
+
+fn FakeController.nudge(edit self, id: PointId, request: PeerRequest) {
+  toward = List.filled_by(request.int_at("toward.size"), at => request.text_at("toward.{at}"))
+  expect not toward.is_empty()
+  for name in toward {
+    other = @find(name)
+    expect other != id and @hotel.rooms.any(room => room.points.has(id) and room.points.has(other))
+  }
+
+  @points[id].is_nudged = true
+  @nudges.push("{@hotel.points[id].name} toward {toward.join(" ")}")
 }
 
 fn FakeController.retune(edit self, id: PointId, channel: Channel, now: Moment) {

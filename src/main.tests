@@ -1,8 +1,9 @@
 // These tests run the real main on a simulated machine.
 import tasks
 import server/scenarios {
-  Behavior, CommandResult, Peers, becomes_true, power_loss, set_disk_fault, set_peer_behavior,
-  write_file, move_clock, peer_address, run_command, set_peer, start_command, wait,
+  Behavior, CommandResult, PeerResponse, Peers, becomes_true, checkpoint, power_loss,
+  set_disk_fault, set_peer_behavior, write_file, move_clock, peer_address, run_command, set_peer,
+  start_command, wait,
 }
 import ./fake_controller { FakeController, site_json }
 import ./samples { hotel_of, random_hotel }
@@ -88,6 +89,26 @@ test "a night breaks a circular wait, and ends as soon as it's done" {
     expect run.stdout
       == "completed: 2\n  a: channel 6\n  b: channel 1\nparked: 0\nunmoved: 0\nunconfirmed: 0\n"
     expect Peers.retunes == ["a 11", "b 1", "a 6"]
+  })
+}
+
+test "the controller is told which working points the devices should go to" {
+  with_hotel(hotel_of([(1, 1), (2, 9), (3, 3), (4, 4)], rooms: [[0, 1, 2], [1, 3]]), () => {
+    Peers.set_condition(2, :down)
+    expect run_command(night_of(1h)).exit_code == 0
+    expect Peers.nudges == ["b toward a d"] and Peers.retunes == ["b 9"]
+  })
+}
+
+test "a point isn't retuned while its nudges fail" {
+  with_hotel(swap(), () => {
+    response: PeerResponse = each(:status(422), :status(500), :stall, :drop)
+    set_peer_behavior("controller", Behavior { path: "/nudge", response })
+    since = checkpoint()
+    run = run_command(night_of(2m))
+    expect run.exit_code == 1 and run.stdout.contains("unmoved: 2")
+    expect since.outgoing_calls("POST /nudge").size > 1
+    expect since.outgoing_calls("POST /retune").is_empty()
   })
 }
 
