@@ -9,6 +9,10 @@
   the reason for the new plan. A new plan with such a pair is refused.
 - **Where does a move that's still unconfirmed go in the report?** It's none of completed, parked
   and unmoved, so it has a fourth heading.
+- **May a point still be parked once another move has broken its circular wait?** The moves are then
+  planned again. Rarely, the new plan would leave more points parked or unmoved, and then the old
+  one is followed, park and all. I read rule 5 as allowing that, since the park was planned to break
+  a circular wait and is the only known way home. It costs that point one more retune.
 
 ## Rules that must always hold
 1. No move puts a point on a channel that an interfering neighbor is on, or may be on.

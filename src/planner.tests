@@ -1,4 +1,4 @@
-import ./samples { hotel_of, random_hotel }
+import ./samples { hotel_of, is_on_cycle, random_hotel }
 
 type Count = Int where 2 <= it <= 40
 type Channels = Int where 2 <= it <= 5
@@ -44,20 +44,6 @@ test "nobody is parked for a cycle that also waits for a point that can't move" 
     steps: [],
     obstacles: Map.of_pairs([(0, :waits_for(2)), (1, :waits_for(0)), (2, :cannot_move)]),
   }
-}
-
-// Whether following "waits for" from a point can lead back to it.
-fn is_on_cycle(hotel: Site, channels: [Channel], start: PointId) -> Bool {
-  var reached = Set<PointId>(), unvisited: List<PointId> = [start]
-  while unvisited.pop() is some(point) {
-    for other in hotel.points[point].neighbors {
-      if channels[other] == hotel.points[point].new_channel and reached.add(other) {
-        unvisited.push(other)
-      }
-    }
-  }
-
-  reached.has(start)
 }
 
 test "steps never clash, park only on a cycle, and leave nobody parked" (

@@ -58,3 +58,17 @@ pub fn random_hotel(
 
   hotel
 }
+
+// Whether following "waits for" from a point can lead back to it.
+pub fn is_on_cycle(hotel: Site, channels: [Channel], start: PointId) -> Bool {
+  var reached = Set<PointId>(), unvisited: List<PointId> = [start]
+  while unvisited.pop() is some(point) {
+    for other in hotel.points[point].neighbors {
+      if channels[other] == hotel.points[point].new_channel and reached.add(other) {
+        unvisited.push(other)
+      }
+    }
+  }
+
+  reached.has(start)
+}

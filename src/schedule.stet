@@ -1,12 +1,14 @@
 // Follows the planner's steps while moves overlap, fail or are left over from another night.
+import graph { Graph }
 import ./planner { Obstacle, Plan, Position, Step }
-import ./site { Channel, PointId, Site }
+import ./site { Channel, Point, PointId, Site }
 
 pub type Schedule {
   positions: List<Position> = [],   // as of the last update
   pub readonly script: List<Step>,  // keeps finished steps too, in case a move is undone
   pub readonly remaining: List<Step> = [],
   pub readonly obstacles: Map<PointId, Obstacle> = Map(),
+  stale_parks: Size = 0,  // those that were kept, since planning afresh did worse
 }
 
 // `script` is an earlier run's, which is taken up if it still fits the hotel.
@@ -18,13 +20,17 @@ pub fn Schedule.update(edit self, hotel: Site, take positions: List<Position>) {
   if positions == @positions { return }
 
   is_routine = positions.map(at => at.can_move) == @positions.map(at => at.can_move)
-  if is_routine and replay(hotel, positions, @script) is some((steps, _)) and not steps.is_empty() {
+  if is_routine
+      and replay(hotel, positions, @script) is some((steps, _))
+      and not steps.is_empty()
+      and count_stale_parks(hotel, positions, steps) <= @stale_parks {
     @remaining = steps
   } else {
     best = best_plan(hotel, positions, @script)
     (@script, @remaining, @obstacles) = (best.steps, best.steps, best.obstacles)
   }
 
+  @stale_parks = count_stale_parks(hotel, positions, @remaining)
   @positions = positions
 }
 
@@ -56,10 +62,31 @@ fn best_plan(hotel: Site, positions: [Position], script: [Step]) -> Plan {
   if cost(hotel, positions, fresh) < cost(hotel, positions, continued) { fresh } else { continued }
 }
 
-// Leaving a point parked is worst, then leaving one unmoved, and then making more moves.
-fn cost(hotel: Site, positions: [Position], plan: Plan) -> (Int, Int, Int) {
+// Leaving a point parked is worst, then leaving one unmoved, then a stale park, and then more
+// moves.
+fn cost(hotel: Site, positions: [Position], plan: Plan) -> (Int, Int, Int, Int) {
   parked = plan.obstacles.keys().count(id => positions[id].channel != hotel.points[id].old_channel)
-  (parked, plan.obstacles.size, plan.steps.size)
+  (parked, plan.obstacles.size, count_stale_parks(hotel, positions, plan.steps), plan.steps.size)
+}
+
+// A step that parks a point is stale if something else has broken that point's circular wait.
+fn count_stale_parks(hotel: Site, positions: [Position], steps: [Step]) -> Size {
+  waits = Graph.of(hotel.points, (edit edges, point) => {
+    for other in point.neighbors {
+      if positions[other].holds(point.new_channel) { edges.add(other) }
+    }
+  })
+
+  components = waits.strongly_connected_components()
+  steps.count(step => {
+    step.to != hotel.points[step.point].new_channel
+      and not waits.is_on_cycle(components, step.point)
+  })
+}
+
+fn is_spare_for(hotel: Site, point: Point, channel: Channel) -> Bool {
+  hotel.spare_channels.has(channel)
+    and point.neighbors.all(other => hotel.points[other].new_channel != channel)
 }
 
 // Returns the steps that are still to do and where they lead. Returns none if one can't be done,
@@ -72,7 +99,7 @@ fn replay(hotel: Site, start: [Position], script: [Step]) -> (List<Step>, List<P
     if channel == step.to or channel == point.new_channel { continue }
 
     is_possible = positions[step.point].can_move
-      and (step.to == point.new_channel or hotel.spare_channels.has(step.to))
+      and (step.to == point.new_channel or is_spare_for(hotel, point, step.to))
       and not point.neighbors.any(other => positions[other].holds(step.to))
     if not is_possible { return none }
     positions[step.point].channel = step.to

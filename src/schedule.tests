@@ -1,5 +1,5 @@
 import random
-import ./samples { hotel_of, random_hotel }
+import ./samples { hotel_of, is_on_cycle, random_hotel }
 
 type Count = Int where 2 <= it <= 40
 type Channels = Int where 2 <= it <= 5
@@ -49,16 +49,48 @@ test "a script isn't taken up once its spare or its target has changed" {
   expect replay(hotel_of([(1, 3), (2, 1)], [(0, 1)], [2, 9]), at([1, 2]), script) is none
 }
 
+test "a script isn't taken up if it parks a point on a channel that a neighbor now wants" {
+  hotel = hotel_of([(1, 2), (2, 1), (3, 9)], [(0, 1), (0, 2)], [9])
+  var schedule =
+    Schedule.new([Step { point: 0, to: 9 }, Step { point: 1, to: 1 }, Step { point: 0, to: 2 }])
+  schedule.update(hotel, at([1, 2, 3]))
+
+  // b is parked instead, since it isn't c's neighbor.
+  expect schedule.remaining.map(step => (step.point, step.to)) == [(2, 9), (1, 9), (0, 2), (1, 1)]
+}
+
+test "nobody is parked for a circular wait that someone else has broken" {
+  hotel = hotel_of([(1, 2), (2, 3), (3, 1)], [(0, 1), (1, 2), (2, 0)], [9])
+  var schedule = Schedule.new()
+  schedule.update(hotel, at([1, 2, 3]))
+  schedule.update(hotel, at([1, 2, 7]))
+  expect schedule.remaining
+    == [Step { point: 1, to: 3 }, Step { point: 0, to: 2 }, Step { point: 2, to: 1 }]
+}
+
 // Takes the due steps in a random order, and often restarts with only the script.
 fn check_any_order(hotel: Site, seed: u32) {
   var rng = random.new(u64(seed))
   var channels = hotel.points.map(point => point.old_channel)
   first_plan = planner.plan(hotel, at(channels))
 
-  var schedule = Schedule.new()
+  var schedule = Schedule.new(), kept_stale = List<Step>()
   loop {
     if rng.below(4) == 0 { schedule = Schedule.new(schedule.script) }
     schedule.update(hotel, at(channels))
+
+    // A park outlives its circular wait only if a new plan would leave behind another point.
+    stale = schedule.remaining.filter(step => {
+      step.to != hotel.points[step.point].new_channel
+        and not is_on_cycle(hotel, channels, step.point)
+    })
+
+    if stale.any(step => not kept_stale.has(step)) {
+      expect planner.plan(hotel, at(channels)).obstacles
+        .any((id, _) => not schedule.obstacles.has(id))
+    }
+
+    kept_stale = stale
     free = schedule.due(hotel).filter(step => {
       hotel.points[step.point].neighbors.all(other => channels[other] != step.to)
     })
@@ -82,4 +114,13 @@ test "no order of due steps and restarts gets stuck, or leaves a point parked" (
   is_rotation: Bool,
 ) {
   check_any_order(random_hotel(seed, count, channel_count, 1, is_rotation), seed)
+}
+
+// About one park in fifty has its circular wait broken by a later one that goes first.
+test "a park that another has made needless is dropped" {
+  check_any_order(random_hotel(u32(each(0..60)), 25, 4, 2), 0)
+}
+
+test "such a park is kept if the planner finds no other way home" {
+  check_any_order(random_hotel(2150023540, 9, 4, 1), 2150023540)
 }
