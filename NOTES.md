@@ -42,6 +42,7 @@
 - `run` ends before the window closes if nothing is left to do. It stays while points are unfinished
   and any point is down or failing, or while the controller is out of reach.
 - With an `--until` that has passed, `run` cancels leftover retunes and reports.
+- A signal that comes before the first survey ends the run at once, with no report.
 - If the journal can't be saved, no more retunes are sent, and the run reports and ends.
 - A journal that's damaged, or has an unconfirmed move of a point that's not in the site file, stops
   a run from starting. Staff check that point, and then remove its entry from journal.json. They do

@@ -32,6 +32,9 @@ pub fn FakeController.install(edit self, take hotel: Site) {
   @hotel = hotel
 }
 
+// Leaves the points where they are.
+pub fn FakeController.set_plan(edit self, take hotel: Site) { @hotel = hotel }
+
 pub fn FakeController.set_window_end(edit self, end: Moment) { @window_end = end }
 
 pub fn FakeController.allow_outage(edit self, room: Str) { @allowed_outages.push(room) }
@@ -73,7 +76,7 @@ fn FakeController.find(self, name: Str) -> PointId {
   @hotel.points.find_where(point => point.name == name) else panic("an unknown point")
 }
 
-fn FakeController.finish_retunes(edit self, now: Moment) {
+pub fn FakeController.finish_retunes(edit self, now: Moment) {
   for edit point in @points {
     if point.retune is some((channel, done_at)) and done_at <= now {
       if point.condition is :dies_when_retuned { continue }
@@ -112,8 +115,9 @@ fn FakeController.nudge(edit self, id: PointId, request: PeerRequest) {
 
 fn FakeController.retune(edit self, id: PointId, channel: Channel, now: Moment) {
   expect now < @window_end and @points[id].is_serving()
+  expect channel == @hotel.points[id].new_channel or @hotel.spare_channels.has(channel)
   for other in @hotel.points[id].neighbors {
-    expect @points[other].channel != channel
+    expect @points[other].channel != channel and @hotel.points[other].new_channel != channel
     if @points[other].retune is some((next, _)) { expect next != channel }
   }
 

@@ -5,8 +5,9 @@ import server/scenarios {
   set_disk_fault, set_peer_behavior, write_file, move_clock, peer_address, run_command, set_peer,
   start_command, wait,
 }
-import ./fake_controller { FakeController, site_json }
+import ./fake_controller { Condition, FakeController, site_json }
 import ./samples { hotel_of, random_hotel }
+import ./site { PointId }
 
 with scenarios, Peers = FakeController {}
 
@@ -223,7 +224,9 @@ test "a retune that's still on its way after a power cut holds its channel, even
     power_loss()
 
     // Now b is to have the channel that a was sent to.
-    write_file("site.json", site_json(hotel_of([(1, 1), (3, 2)], [(0, 1)])))
+    replanned = hotel_of([(1, 1), (3, 2)], [(0, 1)])
+    Peers.set_plan(replanned)
+    write_file("site.json", site_json(replanned))
     set_peer_behavior("controller", Behavior { path: "/retune" })
     expect run_command(night_of(1h)).exit_code == 0
     wait(1m)
@@ -338,6 +341,56 @@ test "of two runs that start together, one is turned away" {
   })
 }
 
+// Checks a line such as "  a: channel 1 or 2 (wants 2)" against where its point really is, and
+// returns that point.
+fn check_line(hotel: Site, heading: Str, line: Str) -> PointId {
+  [label, "channel", ..] = line.words().list() else panic("not a point's line: {line}")
+  id = hotel.points.find_where(point => "{point.name}:" == label) else panic("no {label}")
+  shown = line.cut('(').0.words().filter_map(word => word.to_int())
+  (point, real) = (hotel.points[id], Peers.points[id])
+  if heading == "unconfirmed" {
+    expect shown.size == 2 and shown[0] != shown[1] and shown.has(real.channel)
+    expect shown[1] == (real.retune?.0 else shown[1])
+    return id
+  }
+
+  expect real.retune is none and shown == [Int(real.channel)]
+  expect (heading == "completed") == (real.channel == point.new_channel)
+  expect (heading == "parked") == not [point.old_channel, point.new_channel].has(real.channel)
+  id
+}
+
+// Checks a run's whole report and its exit code, once all that it sent has taken effect.
+fn check_report(hotel: Site, run: CommandResult) {
+  wait(1m)
+  Peers.finish_retunes(Clock.now())
+  if run.stderr.contains("the report was lost") {
+    expect run.exit_code == 3
+    return
+  }
+
+  if run.stdout.is_empty() {
+    // It was killed, or else it failed or got SIGTERM before the night began.
+    expect run.exit_code == 137
+      or (run.exit_code is 2 | 3 | 143 and Peers.nudges.is_empty() and Peers.retunes.is_empty())
+    return
+  }
+
+  lines = run.stdout.lines()
+  var listed = List<PointId>(), at = 0
+  for heading in ["completed", "parked", "unmoved", "unconfirmed"] {
+    count = lines[at].strip_prefix("{heading}: ")?.to_int() else panic("no {heading} heading")
+    for line in lines[at + 1..at + 1 + count] { listed.push(check_line(hotel, heading, line)) }
+    at += 1 + count
+  }
+
+  expect at == lines.size
+    and listed.sorted() == List.filled_by(hotel.points.size, id => PointId(id))
+  is_complete = lines[0] == "completed: {hotel.points.size}"
+  broke_down = run.stderr.contains("the journal couldn't be saved")
+  expect run.exit_code == if broke_down { 3 } else if is_complete { 0 } else { 1 }
+}
+
 test "whatever fails, no rule is broken, the report is true and the next night finishes" {
   set_time_limit(120s)
 
@@ -351,10 +404,66 @@ test "whatever fails, no rule is broken, the report is true and the next night f
       }
     }
 
+    check_report(hotel, first)
     expect run_command(night_of(1h)).exit_code == 0
     wait(1m)
     expect Peers.channels() == [6, 1, 3, 2] and Peers.retunes.size == 5
   })
+}
+
+type PointCount = Int where 2 <= it <= 7
+type FewAtOnce = Int where 1 <= it <= 3
+type OpenSeconds = Int where 2 <= it <= 40
+
+// A hotel with enough spares, and a first night that may be too short for it.
+data FirstNight {
+  seed: u32,
+  points: PointCount,
+  at_once: FewAtOnce,
+  open_seconds: OpenSeconds,
+  allows_an_outage: Bool,
+  ailing_point: u8,
+  ailment: Condition,
+}
+
+// `run_first` runs the first night's command.
+fn check_two_nights(first: FirstNight, run_first: fn(Str) -> CommandResult) {
+  hotel = random_hotel(first.seed, first.points, 3, 2)
+  with_hotel(hotel, () => {
+    var options = " --at-once {first.at_once}"
+    if first.allows_an_outage {
+      Peers.allow_outage("r1")
+      options.add(" --allow-outage r1")
+    }
+
+    ailing = Int(first.ailing_point) % first.points
+    Peers.set_condition(ailing, first.ailment)
+    check_report(hotel, run_first(night_of(1m + 1s * first.open_seconds) + options))
+
+    Peers.set_condition(ailing, :healthy)
+    second = run_command(night_of(1h) + options)
+    check_report(hotel, second)
+    expect second.exit_code == 0 and Peers.most_at_once <= first.at_once
+  })
+}
+
+test "in any hotel, a flaky controller breaks no rule and leaves the report true" (
+  first: FirstNight,
+) {
+  set_time_limit(120s)
+  check_two_nights(first, command => {
+    set_peer("controller", :flaky(15))
+    run = run_command(command)
+    set_peer("controller", :ok)
+    run
+  })
+}
+
+test "in any hotel, whatever fails, the report is true and the next night finishes" (
+  first: FirstNight,
+) {
+  set_time_limit(120s)
+  check_two_nights(first, command => simulate(() => run_command(command)))
 }
 
 test "a signal lets the moves in progress finish, and then reports" {
