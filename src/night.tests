@@ -1,5 +1,6 @@
+import random
 import ./airspace { Radio }
-import ./samples { hotel_of }
+import ./samples { hotel_of, random_hotel }
 import ./site { Site }
 
 // A night, and the readings that the test gives it.
@@ -126,4 +127,106 @@ test "moves run side by side up to the limit, and one that ends makes room" {
   bench.readings[1] = Reading { channel: 2, revision: 1 }
   _ = bench.at(3s)
   expect bench.at(4s) == "retune 2 to 2"
+}
+
+// Points that fail, recover and get retuned by others at any time, and retunes that arrive late.
+type Storm {
+  hotel: Site,
+  rng: random.Rng,
+  points: List<Reading>,
+  in_transit: List<Retune> = [],  // sent, and neither accepted nor canceled
+  nudged: Set<PointId> = Set(),   // since their last retune
+  nudge_results: List<NudgeResult> = [],
+}
+
+// Returns the points that someone else has just retuned.
+fn Storm.stir(edit self, is_calm: Bool) -> List<PointId> {
+  var meddled = List<PointId>()
+  for id, edit point in @points {
+    if point.next_channel is some(next) and @rng.below(2) == 0 {
+      (point.channel, point.next_channel) = (next, none)
+    }
+
+    if not is_calm and point.next_channel is none and @rng.below(40) == 0 {
+      (point.next_channel, point.revision) = (Channel(@rng.below(4) + 1), point.revision + 1)
+      meddled.push(id)
+    }
+
+    point.is_serving = is_calm or @rng.below(10) > 0
+    point.devices = @rng.below(2)
+  }
+
+  for retune in replace(edit @in_transit, []) {
+    edit point = @points[retune.point]
+    if point.revision != retune.move.revision { continue }
+    if @rng.below(2) == 0 {
+      @in_transit.push(retune)
+    } else {
+      (point.next_channel, point.revision) = (retune.move.to, point.revision + 1)
+    }
+  }
+
+  meddled
+}
+
+// The points that share `room` with `point`, were just seen serving, and have no retune coming.
+fn Storm.backups(self, survey: [Reading?], point: PointId, room: Int) -> List<PointId> {
+  @hotel.rooms[room].points.filter(other => {
+    other != point
+      and survey[other] is some(Reading { is_serving: true, next_channel: none, .. })
+      and not @in_transit.any(retune => retune.point == other)
+  })
+}
+
+fn Storm.receive(edit self, request: Request, survey: [Reading?], is_calm: Bool) {
+  match request {
+    :nudge(point, toward) => {
+      backups = @hotel.points[point].rooms.flat_map(room => @backups(survey, point, room))
+      expect toward.all(other => backups.has(other))
+      is_accepted = is_calm or @rng.below(5) > 0
+      if is_accepted { @nudged.add(point) }
+      @nudge_results.push(NudgeResult { point, is_accepted })
+    }
+    :retune(retune) => {
+      (point, to) = (retune.point, retune.move.to)
+      expect @nudged.swap_remove(point)
+      expect @hotel.points[point].rooms.all(room => not @backups(survey, point, room).is_empty())
+      for other in @hotel.points[point].neighbors {
+        expect @points[other].channel != to and @points[other].next_channel != to
+        expect not @in_transit.any(sent => sent.point == other and sent.move.to == to)
+      }
+
+      @in_transit.push(retune)
+    }
+    :cancel(point, revision) => if @points[point].revision == revision {
+      @points[point].revision += 1
+    }
+  }
+}
+
+test "no rule is broken while points come and go, and the night finishes once they settle" (
+  seed: u32,
+) {
+  hotel = random_hotel(seed, 8, 3, 8)
+  points = hotel.points.map(point => Reading { channel: point.old_channel })
+  var storm = Storm { hotel, rng: random.new(u64(seed)), points }
+  var night = Bench.new(hotel, at_once: 3).night
+  for tick in 0..1000 {
+    is_calm = tick >= 40
+    meddled = storm.stir(is_calm)
+    var survey = storm.points.map(point => some(point))
+    if not is_calm and storm.rng.below(3) == 0 {
+      // An unlisted point is taken to keep its channel, since nothing shows another's retune of it.
+      unlisted = storm.rng.below(8)
+      if not meddled.has(unlisted) { survey[unlisted] = none }
+    }
+
+    round = night.advance(survey, replace(edit storm.nudge_results, []), 4s * tick, true)
+    for request in round.requests { storm.receive(request, survey, is_calm) }
+    expect night.air.radios.count(radio => radio.stage is not :idle) <= 3
+    if is_calm and night.is_over(true) { break }
+  }
+
+  expect night.report().is_complete()
+  expect storm.points.map(point => point.channel) == hotel.points.map(point => point.new_channel)
 }
