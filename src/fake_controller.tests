@@ -5,7 +5,7 @@ import ./site { Channel, PointId, Site }
 
 const retune_time: Duration = 4s
 
-pub type Condition = healthy | down | unlisted | refuses | dies_when_retuned
+pub type Condition = healthy | down | unlisted | refuses | dies_when_retuned | keeps_devices
 
 pub data FakePoint {
   channel: Channel,
@@ -92,7 +92,7 @@ fn FakeController.statuses(self) -> Text {
     var status = json.object()
       .put("channel", point.channel)
       .put("is_serving", point.is_serving())
-      .put("devices", if point.is_nudged { 0 } else { 2 })
+      .put("devices", if point.is_nudged and point.condition is not :keeps_devices { 0 } else { 2 })
       .put("revision", point.revision)
     if point.retune is some((channel, _)) { status = status.put("next_channel", channel) }
     listed = listed.raw(@hotel.points[id].name, status.finish())

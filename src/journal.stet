@@ -84,6 +84,13 @@ fn restore(saved: Saved, hotel: Site) -> Leftovers {
 }
 
 fn read(path: Path) -> Saved {
+  // Only a journal that's missing counts as empty.
+  claim if succeeds {
+    io.read failed io.Error { reason: :missing, .. } or any io.read(from, _) returned contents {
+      from == path and result == json.decode_saved<Saved>(contents)
+    }
+  }
+
   contents = io.read(path) catch io.Error { reason: :missing, .. } { return Saved {} }
   json.decode_saved<Saved>(contents)
 }

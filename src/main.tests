@@ -7,7 +7,7 @@ import server/scenarios {
 }
 import ./fake_controller { Condition, FakeController, site_json }
 import ./samples { hotel_of, random_hotel }
-import ./site { PointId }
+import ./site { Channel, PointId }
 
 with scenarios, Peers = FakeController {}
 
@@ -113,6 +113,36 @@ test "a point isn't retuned while its nudges fail" {
   })
 }
 
+test "devices that won't leave get the nudge's whole wait" {
+  with_hotel(swap(), () => {
+    (option, allowed) = each(("", 30s), (" --nudge-wait 50s", 50s))
+    Peers.set_condition(0, :keeps_devices)
+    process = start_command(night_of(1h) + option)
+    wait(allowed)
+    expect Peers.retunes.is_empty()
+    expect becomes_true(3s, () => Peers.retunes == ["a 11"]) and process.wait_for_exit(5m) == 0
+  })
+}
+
+test "a fault that kills every point that's retuned takes down only eight" {
+  with_hotel(hotel_of(List.filled(10, (Channel(1), Channel(2)))), () => {
+    for point in 0..10 { Peers.set_condition(point, :dies_when_retuned) }
+    for _ in 0..2 {
+      start = Clock.now()
+      expect run_command(night_of(5m)).stdout.contains("unconfirmed: 8") and Peers.retunes.size == 8
+      expect 5m <= Clock.now() - start < 5m + 2s
+    }
+  })
+}
+
+test "a night starts from the controller's channels, and one in neither plan counts as parked" {
+  with_hotel(swap(), () => {
+    Peers.set_channel(1, 9)
+    expect run_command(night_of(0s)).stdout.contains("parked: 1\n  b: channel 9")
+    expect run_command(night_of(1h)).exit_code == 0 and Peers.retunes == ["a 6", "b 1"]
+  })
+}
+
 test "several points move at once, up to the limit" {
   hotel = random_hotel(1, 24, 4, 1, is_rotation: true)
   with_hotel(hotel, () => {
@@ -135,6 +165,19 @@ test "a window that closes partway leaves a point parked, and the next night fin
 
       """
     expect run_command(night_of(1h)).exit_code == 0 and Peers.retunes == ["a 11", "b 1", "a 6"]
+  })
+}
+
+// In this hotel, planning afresh each night would leave a point parked for good.
+test "the journal carries a parked point's way home across nights of one move each" {
+  with_hotel(random_hotel(56612, 8, 5, 1), () => {
+    for nights in 1..=16 {
+      run = run_command(night_of(63s) + " --at-once 1")
+      expect Peers.retunes.size == nights
+      if run.exit_code == 0 { break }
+    }
+
+    expect Peers.channels() == Peers.hotel.points.map(point => point.new_channel)
   })
 }
 
@@ -328,6 +371,14 @@ test "a journal that's damaged, or about another hotel, is refused" {
     )
     run = run_command(night_of(1h))
     expect run.exit_code == 2 and run.stderr.contains("journal") and Peers.retunes.is_empty()
+  })
+}
+
+test "a journal that can't be read isn't taken for an empty one" {
+  with_hotel(swap(), () => {
+    write_file("state/journal.json/inside", "")
+    run = run_command(night_of(1h))
+    expect run.exit_code == 2 and run.stderr.contains("can't read the journal")
   })
 }
 

@@ -91,6 +91,16 @@ test "a nudge that fails is tried again after longer and longer rests" {
   }
 }
 
+test "rests stop growing at about 43 minutes" {
+  var bench = one_move(), now = 0s
+  _ = bench.at(now)
+  for seconds in [10, 20, 40, 80, 160, 320, 640, 1280, 2560, 2560, 2560] {
+    _ = bench.at(now, refused)
+    now += 1s * seconds
+    expect bench.at(now - 1s) == "" and bench.at(now) == "nudge 0 toward [1]"
+  }
+}
+
 test "a retune that's lost is canceled until the controller agrees, and then begun again" {
   var bench = one_move()
   bench.readings[0].devices = 0
