@@ -215,8 +215,6 @@ fn Night.drop_reservations(edit self) {
   claim starts_no_draining(old self, self)
 
   for point in @active.keys() {
-    invariant starts_no_draining(old self, self)
-
     if @air.radios[point].stage is :reserved(_) { @release(point) }
   }
 }
@@ -240,11 +238,6 @@ fn Night.cancel_lost_retunes(edit self, edit round: Round) {
   }
 
   for point, phase in copy @active {
-    invariant starts_no_draining(old self, self)
-    invariant every request in round.requests {
-      (old round.requests).has(request) or request is :cancel(_, _)
-    }
-
     :retuning(since, cancel_at) = phase else continue
     :unconfirmed(move) = @air.radios[point].stage else panic("a retuning point has a move")
     if @now < cancel_at or @air.radios[point].reading.revision > move.revision { continue }
@@ -269,9 +262,6 @@ fn Night.drop_overtaken(edit self, due: [Step], edit round: Round) {
   claim round.requests == old round.requests
 
   for point in @active.keys() {
-    invariant starts_no_draining(old self, self)
-    invariant round.requests == old round.requests
-
     to = @ready_for(point) else continue
     if due.has(Step { point, to }) and @air.is_safe(point, to) { continue }
 
@@ -315,10 +305,6 @@ fn Night.start_moves(edit self, due: [Step]) {
   claim every id, was in old @air.radios { was.is_working() or @air.radios.get(id) == was }
 
   for step in due {
-    invariant starts_no_draining(old self, self)
-    invariant identical(@air.hotel, old @air.hotel)
-    invariant every id, was in old @air.radios { was.is_working() or @air.radios.get(id) == was }
-
     if @active.size >= @pace.at_once { return }
     if @is_resting(step.point) or not @air.reserve(step.point, step.to) { continue }
     @active[step.point] = :unnudged(step.to)
@@ -334,15 +320,6 @@ fn Night.nudge_devices(edit self, edit round: Round) {
   }
 
   for point in @active.keys() {
-    invariant starts_no_draining(old self, self)
-    invariant identical(@air, old @air)
-    invariant every request in round.requests {
-      (old round.requests).has(request)
-        or (request is :nudge(id, points)
-          and not points.is_empty()
-          and are_refuges(@air, id, points))
-    }
-
     some(:unnudged(to)) = @active.get(point) else continue
     toward = refuges(@air, point)
     if toward.is_empty() { continue }

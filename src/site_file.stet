@@ -116,8 +116,6 @@ fn add_points(edit hotel: Site, file: SiteFile) -> Map<Text, PointId> {
         and file.new_plan.get(point.name) == point.new_channel
     }
 
-    invariant is_index_of(ids, hotel)
-
     check_name(name)
     new_channel = file.new_plan.get(name)
       else fail Invalid { message: "new_plan leaves out {name}" }
