@@ -29,7 +29,10 @@ pub fn Radio.occupies(self, channel: Channel) -> Bool {
   claim if @stage is :unconfirmed(move) and (channel == move.from or channel == move.to) { result }
   claim if channel == @reading.channel or @reading.next_channel == channel { result }
   claim if @stage == :reserved(channel) { result }
-  claim if @is_working() { result == (channel == @reading.channel) }
+  claim if result and channel != @reading.channel and @reading.next_channel != channel {
+    @stage == :reserved(channel)
+      or (@stage is :unconfirmed(move) and (channel == move.from or channel == move.to))
+  }
 
   is_claimed = match @stage {
     :idle => false
