@@ -74,20 +74,28 @@ raise the revision as it accepts one. That's how a retune that was lost is kept 
 
 ## What's proved, and what's tested
 
-Proved, about the program's picture of the hotel, which is the site as it was read and the latest
-survey:
-- A retune is only approved if no interfering neighbor is on its channel or moving to or from it.
-- It's only approved if each of the point's rooms has another point that's serving and not moving,
-  or staff have allowed an outage there.
-- Within a run, a point with an unconfirmed move holds both channels and covers no room until it's
-  seen serving at a later revision.
-- The report has one entry for each point, with the outcome that's true of it.
+The proofs are about the program's picture of the hotel: the site file, the journal and the latest
+survey. They say nothing of a run that panics, and they trust the controller to keep to its API.
 
-Only tested: reading the site file and the surveys, sending just what was approved, nudging first,
-the limit on moves at once, the window, the journal, the report's text, and all of the planning,
-including how many spares are enough and that it parks only points that it can bring home. The tests
-run the program against a fake controller that checks the rules, with lost and late calls, kills,
-power cuts and a failing disk. A script runs the built program on 2,000 points.
+| | Proved | Where the proof stops, and tests take over |
+|-|-|-|
+| The site | A file that's accepted gives just its own points, channels, neighbors and coverage. An outage is allowed in just the rooms that staff named. | Which files are accepted. |
+| Surveys | A reply is matched to the points by name, and a current reading is stored as it came. A point with a missing or outdated one keeps its channels and covers no room. | That each survey is taken in before the next moves are chosen. |
+| Clashes and coverage | A retune is only approved if no neighbor is on its channel or moving to or from it, and each of its rooms has another working point or an allowed outage. A working point's move is found unsafe for no other reason. | That safe moves are in fact made, and how many at once. |
+| Unconfirmed moves | The point holds both channels and covers no room until it's seen serving at a later revision. The journal that's written has the whole move, and a run that reads it gets that move back or doesn't start. | That the file outlasts a crash, and that two runs are kept apart. |
+| Nudges | A nudge names just the working points that share a room with its own. A retune is only approved after its nudge is reported as accepted, or if there's no such point. | That only a successful call is reported so, and the wait for devices to leave. |
+| Sending | A retune is only handed over for sending once the journal has its move, and with over a minute of the window left. A nudge's and a retune's body say what was approved. | That nothing is sent by another way, the bodies' JSON and addresses, and cancels. |
+| The report | Each point has one entry, whose outcome and channels are true of it. `plan` and `run` exit with 0 only if every point is confirmed on its new channel. | The printed layout, and the reasons that it gives. |
+
+All of the planning is only tested, including how many spares are enough, and that it parks a point
+only to break a circular wait and only if it can bring it home.
+
+The tests run the whole program on generated hotels, against a fake controller that checks the
+rules, with lost and late calls, ailing points, kills, power cuts and a failing disk. They then
+compare the exit code, and each point's heading and channels in the report, with where the points
+really are. A script runs the built program on 2,000 points.
 
 Surveys are a second apart, so a point that fails, or that someone else retunes, between a survey
-and a retune's arrival isn't noticed in time. Turn off the controller's own channel selection first.
+and a retune's arrival isn't noticed in time. Nor is someone else's retune of a point that the
+controller has stopped listing. Turn off the controller's own channel selection first. A retune
+could also go out late if the machine freezes for over a minute just after the window was checked.
