@@ -539,3 +539,14 @@ test "a second signal reports at once" {
     expect process.stdout().contains("unconfirmed: 1\n  a: channel 1 or 11")
   })
 }
+
+test "no retune is sent after a signal that comes during a survey" {
+  with_hotel(swap(), () => {
+    set_peer_behavior("controller", Behavior { path: "/points", response: :slow(5s) })
+    process = start_command(night_of(4h))
+    expect becomes_true(20s, () => not Peers.nudges.is_empty())
+    wait(2s)
+    process.signal(:int)
+    expect process.wait_for_exit(2m) == 1 and Peers.retunes == []
+  })
+}
