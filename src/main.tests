@@ -1,7 +1,7 @@
 // These tests run the real main on a simulated machine.
 import tasks
 import server/scenarios {
-  Behavior, CommandResult, PeerResponse, Peers, becomes_true, checkpoint, power_loss,
+  Behavior, CommandResult, HostProcess, PeerResponse, Peers, becomes_true, checkpoint, power_loss,
   set_disk_fault, set_peer_behavior, write_file, move_clock, peer_address, run_command, set_peer,
   start_command, wait,
 }
@@ -548,5 +548,31 @@ test "no retune is sent after a signal that comes during a survey" {
     wait(2s)
     process.signal(:int)
     expect process.wait_for_exit(2m) == 1 and Peers.retunes == []
+  })
+}
+
+type Tenths = Int where 0 <= it <= 300
+type LagSeconds = Int where 0 <= it <= 3
+
+// Starts a night in which surveys and saves take a while, and runs it for `tenths` of a second.
+fn start_slow_night(survey_lag: LagSeconds, disk_lag: LagSeconds, tenths: Tenths) -> HostProcess {
+  set_peer_behavior("controller", Behavior { path: "/points", response: :slow(1s * survey_lag) })
+  process = start_command(night_of(4h))
+  expect becomes_true(10s, () => not Peers.nudges.is_empty())
+  set_disk_fault(:slow(500ms * disk_lag))
+  wait(100ms * tenths)
+  process
+}
+
+test "whenever a signal comes, no retune is sent after it" (
+  survey_lag: LagSeconds,
+  disk_lag: LagSeconds,
+  tenths: Tenths,
+) {
+  with_hotel(swap(), () => {
+    process = start_slow_night(survey_lag, disk_lag, tenths)
+    process.signal(:int)
+    Peers.set_window_end(Clock.now() + 100ms)  // One that's already on its way may still arrive.
+    expect process.wait_for_exit(2m) == if Peers.retunes.size == 3 { 0 } else { 1 }
   })
 }

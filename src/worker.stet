@@ -126,9 +126,11 @@ fn Worker.direct(edit self, signals: SignalQueue, start: fn(Request)) {
 // The disk, the log or the wait for an earlier request's task may have stalled, so the time is
 // checked last, and for each retune.
 fn Worker.dispatch(edit self, request: Request, asked_at: MonotonicTime, start: fn(Request)) {
-  // **Not too late.** The window is asked anew for each retune.
+  // **Not too late.** For each retune, the window is asked anew, and no signal is waiting.
   claim before hand_over(handed, _) {
-    if handed is :retune(_) { last Window.allows_moves returned true }
+    if handed is :retune(_) {
+      last Window.allows_moves returned true and last SignalQueue.next returned none
+    }
   }
 
   if request is :retune(_) {
