@@ -37,7 +37,7 @@ type Worker {
   journal: Journal,
   trouble: Text? = none,
   was_reachable: Bool = true,
-  was_signaled: Bool = false,
+  signals_heard: Size = 0,
 }
 
 pub fn run(
@@ -100,32 +100,47 @@ fn Worker.direct(edit self, signals: SignalQueue, start: fn(Request)) {
   loop {
     asked_at = Clock.monotonic()
     if @survey() is some(survey) {
-      is_open = @window.allows_moves()
+      is_open = @allows_moves(signals)
       round = @state.advance(survey, Nudges.collect(), Clock.monotonic() - started, is_open)
       for line in round.news { log(line) }
 
       // A retune that's held back is canceled later, like one that was lost.
       is_recorded = @record()
       for request in round.requests {
-        if is_recorded or request is not :retune(_) { @dispatch(request, asked_at, start) }
+        if is_recorded or request is not :retune(_) { @dispatch(request, asked_at, signals, start) }
       }
 
       if @state.is_over(is_open) { return }
     }
 
     if @window.has_closed() { return }
-    if signals.next(wait: survey_interval) is not none {
-      if @was_signaled { return }
-      @was_signaled = true
-      @window.close_early()
-      log("stopping once the moves in progress are confirmed, or at another signal")
-    }
+    if signals.next(wait: survey_interval) is not none { @hear_signal() }
+    if @signals_heard >= 2 { return }
   }
+}
+
+fn Worker.hear_signal(edit self) {
+  @signals_heard += 1
+  @window.close_early()
+  if @signals_heard == 1 {
+    log("stopping once the moves in progress are confirmed, or at another signal")
+  }
+}
+
+fn Worker.allows_moves(edit self, signals: SignalQueue) -> Bool {
+  while signals.next(wait: 0s) is not none { @hear_signal() }
+  @window.allows_moves()
 }
 
 // The disk, the log or the wait for an earlier request's task may have stalled, so the time is
 // checked last, and for each retune.
-fn Worker.dispatch(edit self, request: Request, asked_at: MonotonicTime, start: fn(Request)) {
+fn Worker.dispatch(
+  edit self,
+  request: Request,
+  asked_at: MonotonicTime,
+  signals: SignalQueue,
+  start: fn(Request),
+) {
   // **Not too late.** For each retune, the window is asked anew, and no signal is waiting.
   claim before hand_over(handed, _) {
     if handed is :retune(_) {
@@ -134,7 +149,7 @@ fn Worker.dispatch(edit self, request: Request, asked_at: MonotonicTime, start: 
   }
 
   if request is :retune(_) {
-    if not @window.allows_moves() or Clock.monotonic() - asked_at > max_survey_age { return }
+    if not @allows_moves(signals) or Clock.monotonic() - asked_at > max_survey_age { return }
   }
 
   hand_over(request, start)
