@@ -576,3 +576,18 @@ test "whenever a signal comes, no retune is sent after it" (
     expect process.wait_for_exit(2m) == if Peers.retunes.size == 3 { 0 } else { 1 }
   })
 }
+
+test "a second signal reports at once while the controller hangs" {
+  with_hotel(swap(), () => {
+    process = start_command(night_of(4h))
+    expect becomes_true(10s, () => not Peers.retunes.is_empty())
+    set_peer("controller", :stall)
+    for _ in 0..2 {
+      wait(2s)
+      process.signal(:int)
+    }
+
+    expect process.wait_for_exit(1s) == 1
+    expect process.stdout().contains("unconfirmed: 1\n  a: channel 1 or 11")
+  })
+}
