@@ -591,3 +591,23 @@ test "a second signal reports at once while the controller hangs" {
     expect process.stdout().contains("unconfirmed: 1\n  a: channel 1 or 11")
   })
 }
+
+type Route = points | nudge | retune
+
+test "whatever the run is waiting for, a second signal gets a true report at once" (
+  disk_lag: LagSeconds,
+  tenths: Tenths,
+  hanging: Route,
+  tenths_to_signal: Tenths,
+) {
+  with_hotel(swap(), () => {
+    process = start_slow_night(0, disk_lag, tenths)
+    set_peer_behavior("controller", Behavior { path: "/{hanging.name}", response: :stall })
+    for pause in [100ms * tenths_to_signal, 300ms] {
+      if process.wait_for_exit(pause) is none { process.signal(:int) }
+    }
+
+    exit_code = process.wait_for_exit(100ms) else panic("it's still running")
+    check_report(swap(), CommandResult { exit_code, stdout: process.stdout() })
+  })
+}
