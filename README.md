@@ -41,7 +41,7 @@ Add `--allow-outage fitness`, and the gym's point moves too.
 | `--nudge-wait 30s` | How long nudged devices get to leave before their point is retuned anyway. |
 
 Ctrl-C, SIGTERM or SIGHUP closes the window early: moves that were sent get up to a minute to be
-confirmed. A second signal reports at once.
+confirmed. A second signal reports at once, or as soon as the disk has answered.
 
 It exits with 0 if every point is completed, 1 if some aren't, 2 if it couldn't start because of an
 option, a setting, a file or another run, and 3 if the controller couldn't be surveyed at the start

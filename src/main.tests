@@ -607,7 +607,8 @@ test "whatever the run is waiting for, a second signal gets a true report at onc
       if process.wait_for_exit(pause) is none { process.signal(:int) }
     }
 
-    exit_code = process.wait_for_exit(100ms) else panic("it's still running")
+    // A disk operation that has begun can't be canceled.
+    exit_code = process.wait_for_exit(100ms + 500ms * disk_lag) else panic("it's still running")
     check_report(swap(), CommandResult { exit_code, stdout: process.stdout() })
   })
 }

@@ -4,6 +4,7 @@ import backoff
 import queue
 import sockets { SignalQueue }
 import system
+import tasks
 import ./airspace { Airspace, Radio, Reading }
 import ./controller { Controller }
 import ./journal { Journal, Leftovers }
@@ -30,6 +31,15 @@ fn NudgeResults.add(edit self, result: NudgeResult) { @results.push(result) }
 
 fn NudgeResults.collect(edit self) -> List<NudgeResult> { replace(edit @results, []) }
 
+// Says whether a signal has come, whichever task read it.
+shared port Stop = StopFlag { request, is_requested }
+
+type StopFlag { is_set: Bool = false }
+
+fn StopFlag.request(edit self) { @is_set = true }
+
+fn StopFlag.is_requested(self) -> Bool { @is_set }
+
 type Worker {
   api: Controller,
   state: Night,
@@ -37,7 +47,6 @@ type Worker {
   journal: Journal,
   trouble: Text? = none,
   was_reachable: Bool = true,
-  signals_heard: Size = 0,
 }
 
 pub fn run(
@@ -51,18 +60,35 @@ pub fn run(
   air = first_survey(hotel, api, leftovers)
   state = Night.new(air, Schedule.new(leftovers.script), pace)
   var worker = Worker { api, state, window, journal }
-  with Nudges = NudgeResults {} {
-    sockets.receive_signals([:int, :term, :hup], signals => {
+  with Nudges = NudgeResults {}, Stop = StopFlag {} {
+    until_second_signal(signals => {
       queue.Queue<Request>.new(64).feed_workers(
         produce: start => worker.direct(signals, request => { _ = start(request) }),
         work: request => send(hotel, api, request),
       ) catch e {
-        panic("a request's task stopped: {e}")
+        if not tasks.is_canceled() { panic("a request's task stopped: {e}") }
       }
     })
   }
 
   Ending { report: worker.state.report(), trouble: worker.trouble }
+}
+
+// The first signal requests a stop, and the second cancels `work`.
+fn until_second_signal(work: fn(SignalQueue)) {
+  sockets.receive_signals([:int, :term, :hup], signals => {
+    tasks.cancel_when(
+      () => work(signals),
+      () => {
+        while signals.next() is not none and not Stop.is_requested() { request_stop() }
+      },
+    )
+  })
+}
+
+fn request_stop() {
+  Stop.request()
+  log("stopping once the moves in progress are confirmed, or at another signal")
 }
 
 // No move is safe while any point's channel is unknown.
@@ -99,8 +125,9 @@ fn Worker.direct(edit self, signals: SignalQueue, start: fn(Request)) {
   started = Clock.monotonic()
   loop {
     asked_at = Clock.monotonic()
-    if @survey() is some(survey) {
-      is_open = @allows_moves(signals)
+    latest = @survey()
+    is_open = @allows_moves(signals)
+    if latest is some(survey) {
       round = @state.advance(survey, Nudges.collect(), Clock.monotonic() - started, is_open)
       for line in round.news { log(line) }
 
@@ -113,23 +140,19 @@ fn Worker.direct(edit self, signals: SignalQueue, start: fn(Request)) {
       if @state.is_over(is_open) { return }
     }
 
-    if @window.has_closed() { return }
-    if signals.next(wait: survey_interval) is not none { @hear_signal() }
-    if @signals_heard >= 2 { return }
+    if @window.has_closed() or tasks.sleep(survey_interval) is not :woke { return }
   }
 }
 
-fn Worker.hear_signal(edit self) {
-  @signals_heard += 1
-  @window.close_early()
-  if @signals_heard == 1 {
-    log("stopping once the moves in progress are confirmed, or at another signal")
-  }
-}
-
+// A signal closes the window, even if the task that waits for it hasn't woken yet.
 fn Worker.allows_moves(edit self, signals: SignalQueue) -> Bool {
-  while signals.next(wait: 0s) is not none { @hear_signal() }
-  @window.allows_moves()
+  if not Stop.is_requested() {
+    if signals.next(wait: 0s) is none { return @window.allows_moves() }
+    request_stop()
+  }
+
+  @window.close_early()
+  false
 }
 
 // The disk, the log or the wait for an earlier request's task may have stalled, so the time is
@@ -141,10 +164,12 @@ fn Worker.dispatch(
   signals: SignalQueue,
   start: fn(Request),
 ) {
-  // **Not too late.** For each retune, the window is asked anew, and no signal is waiting.
+  // **Not too late.** For each retune, the window is asked anew, and no signal has come.
   claim before hand_over(handed, _) {
     if handed is :retune(_) {
-      last Window.allows_moves returned true and last SignalQueue.next returned none
+      last Window.allows_moves returned true
+        and last SignalQueue.next returned none
+        and last Stop.is_requested returned false
     }
   }
 
@@ -161,6 +186,7 @@ fn hand_over(request: Request, start: fn(Request)) { start(request) }
 // Returns whether the journal has every unconfirmed move. If it can't be saved, the night ends.
 fn Worker.record(edit self) -> Bool {
   @journal.record(@state.air, @state.schedule.script) catch e {
+    if tasks.is_canceled() { return false }
     @trouble = "stopped early, since the journal couldn't be saved: {e}"
     @window.close_early()
     return false
@@ -172,6 +198,7 @@ fn Worker.record(edit self) -> Bool {
 // Logs only the start and the end of an outage.
 fn Worker.survey(edit self) -> List<Reading?>? {
   survey = @api.survey(@state.air.hotel) catch e {
+    if tasks.is_canceled() { return none }
     if @was_reachable { log("waiting for the controller: {e.operator_message()}") }
     @was_reachable = false
     return none
