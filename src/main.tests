@@ -296,6 +296,17 @@ test "a move that's unconfirmed holds its old channel on later nights, until its
   })
 }
 
+test "the report has the channel of a point that staff retuned while its move was unconfirmed" {
+  with_hotel(hotel_of([(1, 2)]), () => {
+    Peers.set_condition(0, :dies_when_retuned)
+    expect run_command(night_of(2m)).exit_code == 1
+
+    Peers.set_condition(0, :down)
+    Peers.set_channel(0, 9)
+    expect run_command(night_of(0s)).stdout.lines().last() == "  a: channel 1 or 2 or 9 (wants 2)"
+  })
+}
+
 test "a window that has closed still cancels a retune that's on its way" {
   with_hotel(hotel_of([(1, 2)]), () => {
     set_peer_behavior("controller", Behavior { path: "/retune", response: :late(20s) })
