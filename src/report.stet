@@ -2,12 +2,12 @@
 import ./airspace { Airspace, Radio }
 import ./outlook
 import ./planner { Obstacle }
-import ./site { Point, PointId }
+import ./site { Channel, Point, PointId }
 
 pub type Outcome = completed | parked | unmoved | unconfirmed
 
-// `channels` is such as "channel 6", and `remark` is empty if there's nothing to explain.
-pub data Entry { name: Text, outcome: Outcome, channels: Text, remark: Text }
+// `remark` is empty if there's nothing to explain.
+pub data Entry { name: Text, outcome: Outcome, channels: List<Channel>, remark: Text }
 
 pub data Report { entries: List<Entry> }
 
@@ -27,13 +27,10 @@ spec fn is_true_of(outcome: Outcome, point: Point, radio: Radio) -> Bool {
   }
 }
 
-// A move in doubt shows both its ends.
-spec fn shows_channels_of(channels: Text, radio: Radio) -> Bool {
-  match (radio.stage, radio.reading.next_channel) {
-    (:unconfirmed(move), _) => channels == "channel {move.from} or {move.to}"
-    (_, some(next)) => channels == "channel {radio.reading.channel} or {next}"
-    (_, none) => channels == "channel {radio.reading.channel}"
-  }
+spec fn may_be_on(radio: Radio, channel: Channel) -> Bool {
+  radio.reading.channel == channel
+    or radio.reading.next_channel == channel
+    or (radio.stage is :unconfirmed(_) and radio.occupies(channel))
 }
 
 pub fn Report.new(
@@ -41,12 +38,15 @@ pub fn Report.new(
   troubled: Set<PointId>,
   obstacles: Map<PointId, Obstacle>,
 ) -> Report {
-  // **An honest report.** Every point has one entry, whose outcome and channels are true of it.
+  // **An honest report.** Every point has one entry, whose outcome is true of it, and which has
+  // just the channels that it may be on.
   claim result.entries.size == air.hotel.points.size
   claim every id, entry in result.entries {
     entry.name == air.hotel.points[id].name
       and is_true_of(entry.outcome, air.hotel.points[id], air.radios[id])
-      and shows_channels_of(entry.channels, air.radios[id])
+      and every channel: Channel {
+        entry.channels.has(channel) == may_be_on(air.radios[id], channel)
+      }
   }
 
   var entries = List<Entry>()
@@ -75,10 +75,10 @@ fn outcome_of(point: Point, radio: Radio) -> Outcome {
   if radio.reading.channel == point.old_channel { :unmoved } else { :parked }
 }
 
-fn channels_of(radio: Radio) -> Text {
-  if radio.stage is :unconfirmed(move) { return "channel {move.from} or {move.to}" }
-  if radio.reading.next_channel is some(next) { return "channel {radio.reading.channel} or {next}" }
-  "channel {radio.reading.channel}"
+fn channels_of(radio: Radio) -> List<Channel> {
+  if radio.stage is :unconfirmed(move) { return [move.from, move.to] }
+  if radio.reading.next_channel is some(next) { return [radio.reading.channel, next] }
+  [radio.reading.channel]
 }
 
 fn reason(air: Airspace, troubled: Set<PointId>, point: PointId, obstacle: Obstacle?) -> Text {
@@ -123,7 +123,8 @@ pub fn Report.render(self) -> Text {
     text.add("{outcome.name}: {entries.size}\n")
     for entry in entries {
       remark = if entry.remark.is_empty() { "" } else { " ({entry.remark})" }
-      text.add("  {entry.name}: {entry.channels}{remark}\n")
+      channels = entry.channels.map(channel => "{channel}").join(" or ")
+      text.add("  {entry.name}: channel {channels}{remark}\n")
     }
   }
 
