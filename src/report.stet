@@ -76,9 +76,11 @@ fn outcome_of(point: Point, radio: Radio) -> Outcome {
 }
 
 fn channels_of(radio: Radio) -> List<Channel> {
-  if radio.stage is :unconfirmed(move) { return [move.from, move.to] }
-  if radio.reading.next_channel is some(next) { return [radio.reading.channel, next] }
-  [radio.reading.channel]
+  var channels = List<Channel>()
+  if radio.stage is :unconfirmed(move) { channels = [move.from, move.to] }
+  channels.push_unique(radio.reading.channel)
+  if radio.reading.next_channel is some(next) { channels.push_unique(next) }
+  channels
 }
 
 fn reason(air: Airspace, troubled: Set<PointId>, point: PointId, obstacle: Obstacle?) -> Text {
