@@ -92,6 +92,30 @@ test "any plan can be reached with one spare fewer than the old plan has channel
   expect plan(hotel, old_positions(hotel)).obstacles.is_empty()
 }
 
+test "enough spares are still enough if channels that the plans use are listed too" {
+  hotel = hotel_of(
+    [(2, 3), (2, 1), (3, 2), (1, 2), (2, 3), (3, 2), (2, 3), (1, 2), (1, 1)],
+    [
+      (3, 0),
+      (3, 1),
+      (4, 2),
+      (5, 0),
+      (5, 1),
+      (5, 4),
+      (6, 2),
+      (6, 3),
+      (6, 5),
+      (7, 1),
+      (7, 4),
+      (7, 6),
+      (8, 4),
+      (8, 6),
+    ],
+    [1, 2, 101, 102],
+  )
+  expect plan(hotel, old_positions(hotel)).obstacles.size == 0
+}
+
 // Searches every order of moves in which a point goes home directly or by way of one spare.
 fn is_solvable(hotel: Site) -> Bool {
   var unvisited: List<List<Channel>> = [hotel.points.map(point => point.old_channel)]
