@@ -75,20 +75,36 @@ test "steps never clash, park only on a cycle, and leave nobody parked" (
   }
 }
 
+// Spares that add nothing: channels that the plans may use, and repeats of the first unused one.
+fn poor_spares(picks: [u8]) -> List<Channel> {
+  choices: [Channel] = [1, 2, 3, 101]
+  picks.map(pick => choices[pick % 4])
+}
+
 test "one spare is enough for a plan that permutes the channels" (
   seed: u32,
   count: Count,
   channel_count: Channels,
+  others: List<u8>,
 ) {
-  hotel = random_hotel(seed, count, channel_count, 1, is_rotation: true)
+  hotel = random_hotel(
+    seed,
+    count,
+    channel_count,
+    1,
+    is_rotation: true,
+    other_spares: poor_spares(others),
+  )
   expect plan(hotel, old_positions(hotel)).obstacles.is_empty()
 }
 
 test "any plan can be reached with one spare fewer than the old plan has channels" (
   seed: u32,
   channel_count: Channels,
+  others: List<u8>,
 ) {
-  hotel = random_hotel(seed, 300, channel_count, channel_count - 1)
+  hotel =
+    random_hotel(seed, 1000, channel_count, channel_count - 1, other_spares: poor_spares(others))
   expect plan(hotel, old_positions(hotel)).obstacles.is_empty()
 }
 

@@ -26,19 +26,21 @@ pub fn hotel_of(
 }
 
 // Makes a hotel of `count` points on channels 1 to `channels`, where neighbors differ in both
-// plans. With `is_rotation`, the new plan just permutes the channels. Spares are numbered from 101.
+// plans. With `is_rotation`, the new plan just permutes the channels. Spares are numbered from 101,
+// and come after `other_spares`.
 pub fn random_hotel(
   seed: u32,
   count: Int,
   channels: Int,
   spares: Int,
   is_rotation: Bool = false,
+  other_spares: [Channel] = [],
 ) -> Site {
   var rng = random.new(u64(seed))
   var permuted = List.filled_by(channels, i => Channel(i + 1))
   rng.shuffle(edit permuted)
 
-  var hotel = Site.new(List.filled_by(spares, i => Channel(101 + i)))
+  var hotel = Site.new(other_spares + List.filled_by(spares, i => Channel(101 + i)))
   for id in 0..count {
     old_channel = rng.below(channels) + 1
     new_channel = permuted[if is_rotation { old_channel - 1 } else { rng.below(channels) }]
