@@ -26,18 +26,42 @@ type SpareChoice = by_channel(old_channels: Set<Channel>) | first_listed
 
 pub fn plan(hotel: Site, positions: [Position]) -> Plan {
   old_channels = Set.of(hotel.points.map(point => point.old_channel))
-  first = plan_with(hotel, positions, :by_channel(old_channels))
-  if first.obstacles.is_empty() or hotel.spare_channels.size < 2 { return first }
+  listed = hotel.spare_channels
+  var best = plan_with(hotel, positions, listed, :by_channel(old_channels))
+  if not best.obstacles.is_empty() and listed.size > 1 {
+    best = better(best, plan_with(hotel, positions, listed, :first_listed))
+  }
 
-  second = plan_with(hotel, positions, :first_listed)
+  // Only these can be counted on, and the others may have pushed two old channels onto one of them.
+  unused = unused_spares(hotel)
+  if not best.obstacles.is_empty() and unused != listed {
+    best = better(best, plan_with(hotel, positions, unused, :by_channel(old_channels)))
+  }
+
+  best
+}
+
+fn better(take first: Plan, take second: Plan) -> Plan {
   if second.obstacles.size < first.obstacles.size { second } else { first }
 }
 
-fn plan_with(hotel: Site, positions: [Position], spare_choice: SpareChoice) -> Plan {
+// The spares that neither plan uses, once each.
+fn unused_spares(hotel: Site) -> List<Channel> {
+  Set.of(hotel.spare_channels).keys().filter(spare => {
+    hotel.points.all(point => point.old_channel != spare and point.new_channel != spare)
+  })
+}
+
+fn plan_with(
+  hotel: Site,
+  positions: [Position],
+  spares: [Channel],
+  spare_choice: SpareChoice,
+) -> Plan {
   // A rehearsal that leaves points parked is thrown away, and the next may not park those.
   var never_park = Set<PointId>()
   loop {
-    var rehearsal = Rehearsal { hotel, spare_choice, positions }
+    var rehearsal = Rehearsal { hotel, spares, spare_choice, positions }
     rehearsal.run(never_park)
     if rehearsal.parked.is_empty() {
       return Plan { steps: rehearsal.steps, obstacles: rehearsal.obstacles }
@@ -49,6 +73,7 @@ fn plan_with(hotel: Site, positions: [Position], spare_choice: SpareChoice) -> P
 
 type Rehearsal {
   hotel: read Site,
+  spares: [Channel],
   spare_choice: SpareChoice,
   positions: List<Position>,
   steps: List<Step> = [],
@@ -155,7 +180,6 @@ fn Rehearsal.untangle(edit self, start: PointId, never_park: Set<PointId>) {
 // Points that share a channel are seldom neighbors, so they can share a spare. So this prefers to
 // park the lowest channel on the cycle.
 fn Rehearsal.choose_parking(self, cycle: [PointId], never_park: Set<PointId>) -> Step? {
-  spares = @hotel.spare_channels
   for point in cycle.sorted_by(point => @positions[point].channel) {
     if never_park.has(point) { continue }
     first = match @spare_choice {
@@ -163,8 +187,8 @@ fn Rehearsal.choose_parking(self, cycle: [PointId], never_park: Set<PointId>) ->
       :first_listed => 0
     }
 
-    for offset in 0..spares.size {
-      to = spares[(first + offset) % spares.size]
+    for offset in 0..@spares.size {
+      to = @spares[(first + offset) % @spares.size]
       if @can_park_on(point, to) { return Step { point, to } }
     }
   }
