@@ -181,6 +181,18 @@ test "the journal carries a parked point's way home across nights of one move ea
   })
 }
 
+test "a parked point's way home outlasts a night on which a point is down" {
+  with_hotel(random_hotel(56612, 8, 5, 1), () => {
+    for _ in 0..each(1..12) { _ = run_command(night_of(63s) + " --at-once 1") }
+    down = each(0..8)
+    Peers.set_condition(down, :down)
+    _ = run_command(night_of(0s))
+    Peers.set_condition(down, :healthy)
+    run = run_command(night_of(1h))
+    expect run.stdout.contains("parked: 0") and run.exit_code == 0
+  })
+}
+
 test "nothing is moved in a window that has closed" {
   with_hotel(swap(), () => {
     run = run_command(night_of(-1h))
