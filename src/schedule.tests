@@ -124,3 +124,77 @@ test "a park that another has made needless is dropped" {
 test "such a park is kept if the planner finds no other way home" {
   check_any_order(random_hotel(2150023540, 9, 4, 1), 2150023540)
 }
+
+// For a while, points stop being movable, moves overlap or are undone, and the run restarts.
+fn check_setbacks(hotel: Site, edit rng: random.Rng) {
+  var channels = hotel.points.map(point => point.old_channel)
+  first_plan = planner.plan(hotel, at(channels))
+
+  var schedule = Schedule.new(), moving_from = Map<PointId, Channel>()
+  for tick in 0..1000 {
+    is_calm = tick >= 60
+    for point, from in copy moving_from {
+      if not is_calm and rng.below(2) == 0 { continue }
+      if not is_calm and rng.below(4) == 0 { channels[point] = from }
+      _ = moving_from.swap_remove(point)
+    }
+
+    var positions = at(channels)
+    if not is_calm and rng.below(3) == 0 { positions[rng.below(channels.size)].can_move = false }
+    if rng.below(4) == 0 { schedule = Schedule.new(schedule.script) }
+    schedule.update(hotel, positions)
+    if is_calm and schedule.remaining.is_empty() { break }
+
+    free = schedule.due(hotel).filter(step => {
+      not moving_from.has(step.point) and hotel.points[step.point].neighbors.all(other => {
+        channels[other] != step.to and moving_from.get(other) != step.to
+      })
+    })
+
+    step = rng.choice(free) else continue
+    expect positions[step.point].can_move
+    moving_from[step.point] = channels[step.point]
+    channels[step.point] = step.to
+  }
+
+  expect schedule.script.size <= 2 * hotel.points.size
+  for id, point in hotel.points {
+    expect channels[id] == point.new_channel
+      or (channels[id] == point.old_channel and first_plan.obstacles.has(id))
+  }
+}
+
+// Whether planning afresh from partway through would leave more points behind. That's rare.
+fn needs_its_script(hotel: Site) -> Bool {
+  var channels = hotel.points.map(point => point.old_channel)
+  first_plan = planner.plan(hotel, at(channels))
+  for step in first_plan.steps {
+    channels[step.point] = step.to
+    if planner.plan(hotel, at(channels)).obstacles.size > first_plan.obstacles.size { return true }
+  }
+
+  false
+}
+
+test "setbacks that pass leave nobody parked, and keep nobody from home" (seed: u32) {
+  var rng = random.new(u64(seed))
+  for attempt in 0..100 {
+    hotel = random_hotel(u32(rng.below(1 << 32)), 16, 5, 1 + rng.below(2))
+    if attempt == 0 or needs_its_script(hotel) { check_setbacks(hotel, edit rng) }
+  }
+}
+
+test "a point that stays down doesn't hold up a tangle that it's no part of" {
+  var hotel = random_hotel(56612, 8, 5, 1)
+  bystander = hotel.add_point("bystander", 1, 2)
+  var positions = at(hotel.points.map(point => point.old_channel)), schedule = Schedule.new()
+  fails_at = each(0..12)
+  for tick in 0..20 {
+    if tick == fails_at { positions[bystander].can_move = false }
+    schedule.update(hotel, positions)
+    step = schedule.remaining.first_where(step => step.point != bystander) else break
+    positions[step.point].channel = step.to
+  }
+
+  for id in 0..bystander { expect positions[id].channel == hotel.points[id].new_channel }
+}
