@@ -4,15 +4,19 @@ import ./planner { Obstacle, Plan, Position, Step }
 import ./site { Channel, Point, PointId, Site }
 
 pub type Schedule {
-  positions: List<Position> = [],   // as of the last update
-  pub readonly script: List<Step>,  // keeps finished steps too, in case a move is undone
+  positions: List<Position> = [],  // as of the last update
+  chosen: List<Step>,              // keeps finished steps too, in case a move is undone
+  shelved: List<Step> = [],        // earlier steps for the points that those don't bring home
   pub readonly remaining: List<Step> = [],
   pub readonly obstacles: Map<PointId, Obstacle> = Map(),
   stale_parks: Size = 0,  // those that were kept, since planning afresh did worse
 }
 
 // `script` is an earlier run's, which is taken up if it still fits the hotel.
-pub fn Schedule.new(take script: List<Step> = []) -> Schedule { Schedule { script } }
+pub fn Schedule.new(take script: List<Step> = []) -> Schedule { Schedule { chosen: script } }
+
+// What a later run needs in order to carry on.
+pub fn Schedule.script(self) -> List<Step> { @chosen + @shelved }
 
 // Keeps to the same steps while they still work, since planning afresh from halfway can miss the
 // way home for points that are already parked.
@@ -20,18 +24,43 @@ pub fn Schedule.update(edit self, hotel: Site, take positions: List<Position>) {
   if positions == @positions { return }
 
   is_routine = positions.map(at => at.can_move) == @positions.map(at => at.can_move)
+  steps = @chosen.filter(step => not is_finished(hotel, positions, step))
   if is_routine
-      and replay(hotel, positions, @script) is some((steps, _))
       and not steps.is_empty()
+      and replay(hotel, positions, steps).0 == steps
       and count_stale_parks(hotel, positions, steps) <= @stale_parks {
     @remaining = steps
   } else {
-    best = best_plan(hotel, positions, @script)
-    (@script, @remaining, @obstacles) = (best.steps, best.steps, best.obstacles)
+    @replan(hotel, positions)
   }
 
   @stale_parks = count_stale_parks(hotel, positions, @remaining)
   @positions = positions
+}
+
+// Steps that can't be taken now are kept for later. They'll still fit, since the new steps end with
+// all their points home, and a point that's home is in nobody's way.
+fn Schedule.replan(edit self, hotel: Site, positions: [Position]) {
+  script = for_this_plan(hotel, @script())
+  finished = script.filter(step => is_finished(hotel, positions, step))
+  unfinished = script.filter(step => not is_finished(hotel, positions, step))
+  best = best_plan(hotel, positions, unfinished)
+  moved = Set.of(best.steps.map(step => step.point))
+
+  @chosen = finished + best.steps
+  @shelved = unfinished.filter(step => not moved.has(step.point))
+  (@remaining, @obstacles) = (best.steps, best.obstacles)
+}
+
+// Leaves out the points whose new channel has been edited since the script was saved.
+fn for_this_plan(hotel: Site, script: [Step]) -> List<Step> {
+  steps = Set.of(script)
+  script.filter(step => steps.has(Step { ..step, to: hotel.points[step.point].new_channel }))
+}
+
+fn is_finished(hotel: Site, positions: [Position], step: Step) -> Bool {
+  channel = positions[step.point].channel
+  channel == step.to or channel == hotel.points[step.point].new_channel
 }
 
 // The steps that needn't wait for an earlier one to start. Running a step early can only get in the
@@ -51,10 +80,10 @@ pub fn Schedule.due(self, hotel: Site) -> List<Step> {
   due
 }
 
-// Finishes the current script and plans on from there, unless starting afresh does better.
+// Does what it can of the script and plans on from there, unless starting afresh does better.
 fn best_plan(hotel: Site, positions: [Position], script: [Step]) -> Plan {
   fresh = planner.plan(hotel, positions)
-  (steps, reached) = replay(hotel, positions, script) else return fresh
+  (steps, reached) = replay(hotel, positions, script)
   if steps.is_empty() { return fresh }
 
   rest = planner.plan(hotel, reached)
@@ -89,26 +118,25 @@ fn is_spare_for(hotel: Site, point: Point, channel: Channel) -> Bool {
     and point.neighbors.all(other => hotel.points[other].new_channel != channel)
 }
 
-// Returns the steps that are still to do and where they lead. Returns none if one can't be done,
-// or if they'd leave a point anywhere but home, as a script for another plan would.
-fn replay(hotel: Site, start: [Position], script: [Step]) -> (List<Step>, List<Position>)? {
-  var steps = List<Step>(), positions = copy start
-  for step in script {
-    point = hotel.points[step.point]
-    channel = positions[step.point].channel
-    if channel == step.to or channel == point.new_channel { continue }
+// Returns the steps that can be done without leaving a point anywhere but home, and where they
+// lead.
+fn replay(hotel: Site, start: [Position], script: [Step]) -> (List<Step>, List<Position>) {
+  var candidates = copy script
+  loop {
+    var steps = List<Step>(), positions = copy start
+    for step in candidates {
+      point = hotel.points[step.point]
+      is_possible = positions[step.point].can_move
+        and not is_finished(hotel, positions, step)
+        and (step.to == point.new_channel or is_spare_for(hotel, point, step.to))
+        and not point.neighbors.any(other => positions[other].holds(step.to))
+      if not is_possible { continue }
+      positions[step.point].channel = step.to
+      steps.push(step)
+    }
 
-    is_possible = positions[step.point].can_move
-      and (step.to == point.new_channel or is_spare_for(hotel, point, step.to))
-      and not point.neighbors.any(other => positions[other].holds(step.to))
-    if not is_possible { return none }
-    positions[step.point].channel = step.to
-    steps.push(step)
+    candidates =
+      steps.filter(step => positions[step.point].channel == hotel.points[step.point].new_channel)
+    if candidates.size == steps.size { return (steps, positions) }
   }
-
-  if steps.any(step => positions[step.point].channel != hotel.points[step.point].new_channel) {
-    return none
-  }
-
-  (steps, positions)
 }

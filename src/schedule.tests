@@ -44,9 +44,9 @@ test "a script isn't taken up once its spare or its target has changed" {
     Step { point: 1, to: 1 },
     Step { point: 0, to: 2 },
   ]
-  expect replay(hotel_of([(1, 2), (2, 1)], [(0, 1)], [9]), at([1, 2]), script) is not none
-  expect replay(hotel_of([(1, 2), (2, 1)], [(0, 1)], [8]), at([1, 2]), script) is none
-  expect replay(hotel_of([(1, 3), (2, 1)], [(0, 1)], [2, 9]), at([1, 2]), script) is none
+  expect replay(hotel_of([(1, 2), (2, 1)], [(0, 1)], [9]), at([1, 2]), script).0 == script
+  expect replay(hotel_of([(1, 2), (2, 1)], [(0, 1)], [8]), at([1, 2]), script).0.is_empty()
+  expect replay(hotel_of([(1, 3), (2, 1)], [(0, 1)], [2, 9]), at([1, 2]), script).0.is_empty()
 }
 
 test "a script isn't taken up if it parks a point on a channel that a neighbor now wants" {
@@ -76,7 +76,7 @@ fn check_any_order(hotel: Site, seed: u32) {
 
   var schedule = Schedule.new(), kept_stale = List<Step>()
   loop {
-    if rng.below(4) == 0 { schedule = Schedule.new(schedule.script) }
+    if rng.below(4) == 0 { schedule = Schedule.new(schedule.script()) }
     schedule.update(hotel, at(channels))
 
     // A park outlives its circular wait only if a new plan would leave behind another point.
@@ -141,7 +141,7 @@ fn check_setbacks(hotel: Site, edit rng: random.Rng) {
 
     var positions = at(channels)
     if not is_calm and rng.below(3) == 0 { positions[rng.below(channels.size)].can_move = false }
-    if rng.below(4) == 0 { schedule = Schedule.new(schedule.script) }
+    if rng.below(4) == 0 { schedule = Schedule.new(schedule.script()) }
     schedule.update(hotel, positions)
     if is_calm and schedule.remaining.is_empty() { break }
 
@@ -157,7 +157,7 @@ fn check_setbacks(hotel: Site, edit rng: random.Rng) {
     channels[step.point] = step.to
   }
 
-  expect schedule.script.size <= 2 * hotel.points.size
+  expect schedule.script().size <= 2 * hotel.points.size
   for id, point in hotel.points {
     expect channels[id] == point.new_channel
       or (channels[id] == point.old_channel and first_plan.obstacles.has(id))

@@ -185,7 +185,7 @@ fn hand_over(request: Request, start: fn(Request)) { start(request) }
 
 // Returns whether the journal has every unconfirmed move. If it can't be saved, the night ends.
 fn Worker.record(edit self) -> Bool {
-  @journal.record(@state.air, @state.schedule.script) catch e {
+  @journal.record(@state.air, @state.schedule.script()) catch e {
     if tasks.is_canceled() { return false }
     @trouble = "stopped early, since the journal couldn't be saved: {e}"
     @window.close_early()
