@@ -308,6 +308,17 @@ test "a move that's unconfirmed holds its old channel on later nights, until its
   })
 }
 
+test "nobody is parked for the sake of a point that died on an earlier night" {
+  // a and b swap, and a also waits for c.
+  with_hotel(hotel_of([(1, 2), (2, 1), (2, 3)], [(0, 1), (0, 2)], [9]), () => {
+    Peers.set_condition(2, :dies_when_retuned)
+    _ = run_command(night_of(2m) + " --at-once 1")
+    run = run_command(night_of(2m))
+    expect Peers.retunes == ["c 3"]
+    expect run.stdout.contains("a: channel 1 (wants 2, but c is in the way)")
+  })
+}
+
 test "the report has the channel of a point that staff retuned while its move was unconfirmed" {
   with_hotel(hotel_of([(1, 2)]), () => {
     Peers.set_condition(0, :dies_when_retuned)
