@@ -551,6 +551,23 @@ test "in any hotel, whatever fails, the report is true and the next night finish
   check_two_nights(first, command => simulate(() => run_command(command)))
 }
 
+test "a night that meets no new fault brings home every point that it parks" (
+  seed: u32,
+  dying: u8,
+) {
+  set_time_limit(120s)
+  hotel = random_hotel(seed, 10, 3, 2)
+  with_hotel(hotel, () => {
+    Peers.set_condition(dying % 10, :dies_when_retuned)
+    _ = run_command(night_of(3m) + " --at-once 1")
+    before = Peers.channels()
+    _ = run_command(night_of(3m))
+    for id, channel in Peers.channels() {
+      expect channel == before[id] or channel == hotel.points[id].new_channel
+    }
+  })
+}
+
 test "a signal lets the moves in progress finish, and then reports" {
   with_hotel(swap(), () => {
     process = start_command(night_of(4h))
