@@ -33,7 +33,7 @@ type Phase =
   | unnudged(to: Channel)  // stays so only while its devices have nowhere to go
   | nudging(to: Channel)
   | draining(to: Channel, until: Duration)
-  | retuning(since: Duration, cancel_at: Duration)
+  | retuning(overdue_at: Duration, cancel_at: Duration)
 
 data Setback { failures: Size = 0, rest_until: Duration = 0s }
 
@@ -46,7 +46,8 @@ pub type Night {
   now: Duration = 0s,
 }
 
-// Moves that `air` has from an earlier run are canceled at once, unless they've arrived.
+// Moves that `air` has from an earlier run are overdue from the start. They're canceled at once,
+// unless they've arrived.
 pub fn Night.new(take air: Airspace, take schedule: Schedule, pace: Pace) -> Night {
   var active = Map<PointId, Phase>()
   for point, radio in air.radios {
@@ -182,7 +183,7 @@ fn Night.troubled(self) -> Set<PointId> {
   }
 
   for point, phase in @active {
-    if phase is :retuning(since, _) and @now >= since + overdue_after { troubled.add(point) }
+    if phase is :retuning(overdue_at, _) and @now >= overdue_at { troubled.add(point) }
   }
 
   troubled
@@ -238,11 +239,11 @@ fn Night.cancel_lost_retunes(edit self, edit round: Round) {
   }
 
   for point, phase in copy @active {
-    :retuning(since, cancel_at) = phase else continue
+    :retuning(overdue_at, cancel_at) = phase else continue
     :unconfirmed(move) = @air.radios[point].stage else panic("a retuning point has a move")
     if @now < cancel_at or @air.radios[point].reading.revision > move.revision { continue }
 
-    @active[point] = :retuning(since, @now + cancel_after)
+    @active[point] = :retuning(overdue_at, @now + cancel_after)
     round.requests.push(:cancel(point, move.revision))
     round.news.push("canceling the retune of {@name(point)}, which hasn't been accepted")
   }
@@ -290,7 +291,7 @@ fn Night.retune_ready(edit self, edit round: Round) {
 
     to = @ready_for(point) else continue
     retune = @air.commit(point) else panic("a move that isn't safe has been dropped")
-    @active[point] = :retuning(@now, @now + cancel_after)
+    @active[point] = :retuning(@now + overdue_after, @now + cancel_after)
     round.requests.push(:retune(retune))
     verb = if to == @air.hotel.points[point].new_channel { "moving" } else { "parking" }
     round.news.push("{verb} {@name(point)}: {retune.move.from} -> {to}")
