@@ -330,6 +330,16 @@ test "the report has the channel of a point that staff retuned while its move wa
   })
 }
 
+test "a slow retune doesn't darken a room whose other point fails meanwhile" {
+  with_hotel(swap(), () => {
+    set_peer_behavior("controller", Behavior { path: "/retune", response: :slow(8s) })
+    process = start_command(night_of(2m))
+    expect becomes_true(10s, () => process.stderr().contains("parking a"))
+    Peers.set_condition(1, :down)
+    expect process.wait_for_exit(3m) == 1 and Peers.retunes.is_empty()
+  })
+}
+
 test "a window that has closed still cancels a retune that's on its way" {
   with_hotel(hotel_of([(1, 2)]), () => {
     set_peer_behavior("controller", Behavior { path: "/retune", response: :late(20s) })

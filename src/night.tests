@@ -113,6 +113,16 @@ test "a retune that's lost is canceled until the controller agrees, and then beg
   expect bench.at(32s) == "nudge 0 toward [1]"
 }
 
+test "a retune that's on its way is canceled as soon as the room's other point fails" {
+  var bench = one_move()
+  bench.readings[0].devices = 0
+  _ = bench.at(0s)
+  expect bench.at(1s, accepted) == "retune 0 to 2"
+  bench.readings[1].is_serving = false
+  expect bench.at(2s) == "cancel 0"
+  expect bench.at(3s) == "" and bench.at(12s) == "cancel 0"
+}
+
 test "a move is dropped if the room's other point fails, and waits for it to recover" {
   var bench = one_move()
   _ = bench.at(0s)
