@@ -198,6 +198,15 @@ fn Storm.backups(self, survey: [Reading?], point: PointId, room: Int) -> List<Po
   })
 }
 
+fn Storm.check_harmless(self, retune: Retune, survey: [Reading?]) {
+  (point, to) = (retune.point, retune.move.to)
+  expect @hotel.points[point].rooms.all(room => not @backups(survey, point, room).is_empty())
+  for other in @hotel.points[point].neighbors {
+    expect @points[other].channel != to and @points[other].next_channel != to
+    expect not @in_transit.any(sent => sent.point == other and sent.move.to == to)
+  }
+}
+
 fn Storm.receive(edit self, request: Request, survey: [Reading?], is_calm: Bool) {
   match request {
     :nudge(point, toward) => {
@@ -208,14 +217,8 @@ fn Storm.receive(edit self, request: Request, survey: [Reading?], is_calm: Bool)
       @nudge_results.push(NudgeResult { point, is_accepted })
     }
     :retune(retune) => {
-      (point, to) = (retune.point, retune.move.to)
-      expect @nudged.swap_remove(point)
-      expect @hotel.points[point].rooms.all(room => not @backups(survey, point, room).is_empty())
-      for other in @hotel.points[point].neighbors {
-        expect @points[other].channel != to and @points[other].next_channel != to
-        expect not @in_transit.any(sent => sent.point == other and sent.move.to == to)
-      }
-
+      expect @nudged.swap_remove(retune.point)
+      @check_harmless(retune, survey)
       @in_transit.push(retune)
     }
     :cancel(point, revision) => if @points[point].revision == revision {
@@ -243,6 +246,11 @@ test "no rule is broken while points come and go, and the night finishes once th
 
     round = night.advance(survey, replace(edit storm.nudge_results, []), 4s * tick, true)
     for request in round.requests { storm.receive(request, survey, is_calm) }
+    for retune in storm.in_transit {
+      may_arrive = storm.points[retune.point].revision == retune.move.revision
+      if may_arrive { storm.check_harmless(retune, survey) }
+    }
+
     expect night.air.radios.count(radio => radio.stage is not :idle) <= 3
     if is_calm and night.is_over(true) { break }
   }
