@@ -95,7 +95,9 @@ rules, with lost and late calls, ailing points, kills, power cuts and a failing 
 compare the exit code, and each point's heading and channels in the report, with where the points
 really are. A script runs the built program on 2,000 points.
 
-Surveys are a second apart, so a point that fails, or that someone else retunes, between a survey
-and a retune's arrival isn't noticed in time. Nor is someone else's retune of a point that the
-controller has stopped listing. Turn off the controller's own channel selection first. A retune
-could also go out late if the machine freezes for over a minute just after the window was checked.
+A point may fail, or someone else may retune it, after the survey that a retune rests on. That
+survey is at most 15 s old when the retune is handed over. The next one, a second later, gets the
+retune canceled, but by then it has usually arrived. Someone else's retune of a point that the
+controller has stopped listing isn't noticed at all. Turn off the controller's own channel selection
+first. A retune could also go out late if the machine freezes for over a minute just after the
+window was checked.

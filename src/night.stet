@@ -2,7 +2,8 @@
 // times are measured from the start of the run.
 //
 // A move is reserved, nudged, retuned and confirmed. A retune is sent once, and only a survey says
-// what became of it. One that doesn't show up is canceled, so that it can't arrive later.
+// what became of it. One that doesn't show up, or turns unsafe on its way, is canceled so that it
+// can't arrive later.
 import ./airspace { Airspace, Move, Reading, Retune }
 import ./outlook
 import ./planner { Step }
@@ -33,7 +34,7 @@ type Phase =
   | unnudged(to: Channel)  // stays so only while its devices have nowhere to go
   | nudging(to: Channel)
   | draining(to: Channel, until: Duration)
-  | retuning(overdue_at: Duration, cancel_at: Duration)
+  | retuning(overdue_at: Duration, cancel_at: Duration, was_canceled: Bool)
 
 data Setback { failures: Size = 0, rest_until: Duration = 0s }
 
@@ -51,7 +52,7 @@ pub type Night {
 pub fn Night.new(take air: Airspace, take schedule: Schedule, pace: Pace) -> Night {
   var active = Map<PointId, Phase>()
   for point, radio in air.radios {
-    if radio.stage is :unconfirmed(_) { active[point] = :retuning(0s, 0s) }
+    if radio.stage is :unconfirmed(_) { active[point] = :retuning(0s, 0s, false) }
   }
 
   Night { air, schedule, pace, active }
@@ -183,7 +184,7 @@ fn Night.troubled(self) -> Set<PointId> {
   }
 
   for point, phase in @active {
-    if phase is :retuning(overdue_at, _) and @now >= overdue_at { troubled.add(point) }
+    if phase is :retuning(overdue_at, _, _) and @now >= overdue_at { troubled.add(point) }
   }
 
   troubled
@@ -239,11 +240,12 @@ fn Night.cancel_lost_retunes(edit self, edit round: Round) {
   }
 
   for point, phase in copy @active {
-    :retuning(overdue_at, cancel_at) = phase else continue
+    :retuning(overdue_at, cancel_at, was_canceled) = phase else continue
     :unconfirmed(move) = @air.radios[point].stage else panic("a retuning point has a move")
-    if @now < cancel_at or @air.radios[point].reading.revision > move.revision { continue }
+    if @air.radios[point].reading.revision > move.revision { continue }
+    if @now < cancel_at and (was_canceled or @air.is_safe(point, move.to)) { continue }
 
-    @active[point] = :retuning(overdue_at, @now + cancel_after)
+    @active[point] = :retuning(overdue_at, @now + cancel_after, true)
     round.requests.push(:cancel(point, move.revision))
     round.news.push("canceling the retune of {@name(point)}, which hasn't been accepted")
   }
@@ -291,7 +293,7 @@ fn Night.retune_ready(edit self, edit round: Round) {
 
     to = @ready_for(point) else continue
     retune = @air.commit(point) else panic("a move that isn't safe has been dropped")
-    @active[point] = :retuning(@now + overdue_after, @now + cancel_after)
+    @active[point] = :retuning(@now + overdue_after, @now + cancel_after, false)
     round.requests.push(:retune(retune))
     verb = if to == @air.hotel.points[point].new_channel { "moving" } else { "parking" }
     round.news.push("{verb} {@name(point)}: {retune.move.from} -> {to}")
