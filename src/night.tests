@@ -57,6 +57,16 @@ test "points that start together don't nudge their devices toward each other" {
   expect bench.at(0s) == "nudge 0 toward [2], nudge 1 toward [2]"
 }
 
+test "a point doesn't start moving while devices are being sent to it" {
+  var bench = Bench.new(hotel_of([(1, 2), (3, 4), (6, 6)], rooms: [[0, 1, 2]]))
+  bench.readings[2].is_serving = false
+  expect bench.at(0s) == "nudge 0 toward [1]"
+  bench.readings[2].is_serving = true
+  expect bench.at(1s) == "" and bench.at(2s, accepted) == ""
+  bench.readings[0].devices = 0
+  expect bench.at(3s) == "retune 0 to 2, nudge 1 toward [2]"
+}
+
 test "devices that had nowhere to go are nudged if a point comes back before the retune" {
   var bench = Bench.new(hotel_of([(1, 2), (6, 6)], rooms: [[0, 1]], allows_outages: true))
   bench.readings[1].is_serving = false
