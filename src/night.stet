@@ -307,6 +307,15 @@ fn Night.start_moves(edit self, due: [Step]) {
   claim identical(@air.hotel, old @air.hotel)
   claim every id, was in old @air.radios { was.is_working() or @air.radios.get(id) == was }
 
+  // **Still there.** A point isn't taken away while another's devices may be on their way to it.
+  claim every point, phase in old @active {
+    if phase is :nudging(_) | :draining(_, _) {
+      every other: PointId {
+        if is_refuge(old @air, point, other) { is_refuge(@air, point, other) }
+      }
+    }
+  }
+
   for step in due {
     if @active.size >= @pace.at_once { return }
     if @is_resting(step.point) or not @air.reserve(step.point, step.to) { continue }
