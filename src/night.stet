@@ -316,11 +316,29 @@ fn Night.start_moves(edit self, due: [Step]) {
     }
   }
 
+  receiving = @receiving_devices()
   for step in due {
     if @active.size >= @pace.at_once { return }
-    if @is_resting(step.point) or not @air.reserve(step.point, step.to) { continue }
-    @active[step.point] = :unnudged(step.to)
+    if @is_resting(step.point) or receiving.has(step.point) { continue }
+    if @air.reserve(step.point, step.to) { @active[step.point] = :unnudged(step.to) }
   }
+}
+
+fn Night.receiving_devices(self) -> Set<PointId> {
+  claim every point, phase in @active {
+    if phase is :nudging(_) | :draining(_, _) {
+      every other: PointId {
+        if is_refuge(@air, point, other) { result.has(other) }
+      }
+    }
+  }
+
+  var receiving = Set<PointId>()
+  for point, phase in @active {
+    if phase is :nudging(_) | :draining(_, _) { receiving.extend(refuges(@air, point)) }
+  }
+
+  receiving
 }
 
 fn Night.nudge_devices(edit self, edit round: Round) {
