@@ -259,6 +259,20 @@ test "a night outlasts a controller that's down for a while, or flaky" {
   })
 }
 
+test "devices are nudged again if the controller has been out of reach since their nudge" {
+  with_hotel(swap(), () => {
+    Peers.set_condition(0, :keeps_devices)
+    process = start_command(night_of(4h))
+    wait(3s)
+    set_peer("controller", :down)
+    wait(10m)
+    set_peer("controller", :ok)
+    expect becomes_true(1m, () => not Peers.retunes.is_empty())
+    expect Peers.nudges == ["a toward b", "a toward b"]
+    expect process.wait_for_exit(5m) == 0
+  })
+}
+
 test "nothing is moved unless every point's channel is known" {
   with_hotel(swap(), () => {
     Peers.set_condition(1, :unlisted)
