@@ -165,7 +165,8 @@ type Storm {
   rng: random.Rng,
   points: List<Reading>,
   in_transit: List<Retune> = [],  // sent, and neither accepted nor canceled
-  nudged: Set<PointId> = Set(),   // since their last retune
+  now: Duration = 0s,
+  nudged_at: Map<PointId, Duration> = Map(),  // since their last retune
   nudge_results: List<NudgeResult> = [],
 }
 
@@ -223,11 +224,11 @@ fn Storm.receive(edit self, request: Request, survey: [Reading?], is_calm: Bool)
       backups = @hotel.points[point].rooms.flat_map(room => @backups(survey, point, room))
       expect toward.all(other => backups.has(other))
       is_accepted = is_calm or @rng.below(5) > 0
-      if is_accepted { @nudged.add(point) }
+      if is_accepted { @nudged_at[point] = @now }
       @nudge_results.push(NudgeResult { point, is_accepted })
     }
     :retune(retune) => {
-      expect @nudged.swap_remove(retune.point)
+      expect @nudged_at.swap_remove(retune.point) is some(at) and @now - at < 3m
       @check_harmless(retune, survey)
       @in_transit.push(retune)
     }
@@ -254,7 +255,9 @@ test "no rule is broken while points come and go, and the night finishes once th
       if not meddled.has(unlisted) { survey[unlisted] = none }
     }
 
-    round = night.advance(survey, replace(edit storm.nudge_results, []), 4s * tick, true)
+    was_out_of_reach = not is_calm and storm.rng.below(15) == 0
+    storm.now += if was_out_of_reach { 1s * storm.rng.below(600) } else { 4s }
+    round = night.advance(survey, replace(edit storm.nudge_results, []), storm.now, true)
     for request in round.requests { storm.receive(request, survey, is_calm) }
     for retune in storm.in_transit {
       may_arrive = storm.points[retune.point].revision == retune.move.revision
