@@ -35,6 +35,7 @@
 - If a circular wait can't be broken for good, its points stay unmoved. They aren't left parked.
 - A point is never parked on a channel that a neighbor wants.
 - A point doesn't start moving while a point that shares a room with it is nudging its devices away.
+- After more than a minute with no survey, moves that haven't been sent start again from the nudge.
 - A retune that hasn't been accepted after 10 s is canceled, and so is one from an earlier run.
   It's canceled sooner if a survey shows that it's no longer safe.
 - After a failed nudge or retune, a point rests for 10 s, and for twice as long after each further

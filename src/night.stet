@@ -12,8 +12,9 @@ import ./schedule { Schedule }
 import ./site { Channel, PointId }
 
 const cancel_after: Duration = 10s
-const overdue_after: Duration = 2m  // then other points stop being parked for this move's sake
-const first_rest: Duration = 10s    // after a failed move, and doubled after each further one
+const overdue_after: Duration = 2m   // then other points stop being parked for this move's sake
+const first_rest: Duration = 10s     // after a failed move, and doubled after each further one
+const max_survey_gap: Duration = 1m  // after a longer one, devices are nudged afresh
 const max_doublings = 8
 const failures_until_troubled = 3
 
@@ -117,6 +118,7 @@ pub fn Night.advance(
     }
   }
 
+  is_after_gap = now - @now > max_survey_gap
   @now = now
   var round = Round {}
   for point, reading in survey {
@@ -138,6 +140,7 @@ pub fn Night.advance(
     @hear_nudge(nudge, edit round)
   }
 
+  if is_after_gap { @drop_reservations() }
   @cancel_lost_retunes(edit round)
   @schedule.update(@air.hotel, outlook.positions(@air, @troubled()))
 
@@ -222,7 +225,7 @@ fn Night.drop_reservations(edit self) {
 }
 
 fn Night.hear_nudge(edit self, nudge: NudgeResult, edit round: Round) {
-  // The move may have been dropped as the window closed.
+  // The move may have been dropped as the window closed, or after a gap in the surveys.
   some(:nudging(to)) = @active.get(nudge.point) else return
   if nudge.is_accepted {
     @active[nudge.point] = :draining(to, @now + @pace.nudge_wait)
