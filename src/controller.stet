@@ -52,6 +52,7 @@ pub fn Controller.survey(self, hotel: Site) -> List<Reading?> {
 }
 
 pub fn Controller.nudge(self, hotel: Site, point: PointId, toward: [PointId]) {
+  claim if succeeds { web.Client.post returned _ }
   claim before Controller.post<NudgeBody>(_, _, sent) {
     hotel.points.get(point)?.name == sent.point
       and sent.toward.size == toward.size

@@ -101,6 +101,7 @@ fn main() -> u8 {
   }
 
   claim if carry_out failed _ { result == 2 or result == 3 }
+  claim cli.read failed _ or carry_out called
 
   options = cli.read<Options>("shuffle") catch e { return cli.report(e) }
   outcome = carry_out(options) catch failure {

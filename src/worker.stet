@@ -211,6 +211,11 @@ fn Worker.survey(edit self) -> List<Reading?>? {
 
 // A retune or a cancel that fails may still take effect, so its failure is only logged.
 fn send(hotel: Site, api: Controller, request: Request) {
+  // A nudge only counts as accepted if the call for that point succeeded.
+  claim before Nudges.add(nudge) {
+    if nudge.is_accepted { Controller.nudge(point: nudge.point) returned _ }
+  }
+
   match request {
     :nudge(point, toward) => {
       api.nudge(hotel, point, toward) catch e {
