@@ -48,6 +48,11 @@ pub fn FakeController.set_channel(edit self, point: PointId, channel: Channel) {
   (@points[point].channel, @points[point].retune) = (channel, none)
 }
 
+// Puts a point back to revision 0, as replacing it would.
+pub fn FakeController.reset(edit self, point: PointId, channel: Channel) {
+  @points[point] = FakePoint { channel }
+}
+
 pub fn FakeController.channels(self) -> List<Channel> { @points.map(point => point.channel) }
 
 pub FakeController is Peers {

@@ -238,6 +238,18 @@ test "a point that dies while retuning holds both channels, and its room's other
   })
 }
 
+test "a point that's reset onto its old channel keeps a neighbor off it, and isn't completed" {
+  with_hotel(hotel_of([(1, 2), (3, 1)], [(0, 1)]), () => {
+    process = start_command(night_of(2m))
+    expect becomes_true(20s, () => process.stderr().contains("a is confirmed"))
+    Peers.reset(0, 1)
+    expect process.wait_for_exit(3m) == 1 and Peers.retunes == ["a 2"]
+    expect process.stdout().contains("b: channel 3 (wants 1, but a is in the way)")
+    expect process.stdout().contains("unconfirmed: 1\n  a: channel 2 or 1 (wants 2)")
+    expect run_command(night_of(1h)).exit_code == 0 and Peers.channels() == [2, 1]
+  })
+}
+
 test "a point that refuses its retune is reported, and the others go on" {
   with_hotel(hotel_of([(1, 2), (3, 4)]), () => {
     Peers.set_condition(0, :refuses)
