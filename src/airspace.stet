@@ -217,6 +217,12 @@ pub fn Airspace.observe(edit self, point: PointId, reading: Reading?) -> Move? {
       and not @radios[point].is_working()
   }
 
+  // **No blind eye.** Whatever its revision, a point holds the channels that it's listed on.
+  claim if reading is some(latest) {
+    @radios[point].occupies(latest.channel)
+      and if latest.next_channel is some(next) { @radios[point].occupies(next) }
+  }
+
   // A move is settled as soon as its point is seen serving at a later revision.
   claim if (old @radios)[point].stage is :unconfirmed(move)
       and @radios[point].reading.revision > move.revision
