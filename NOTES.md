@@ -32,6 +32,8 @@
 - `run` moves nothing unless the controller lists every point of the site at the start. It ignores
   points that aren't in the site file.
 - A point that's down, or that drops off the controller's list, keeps its channel and isn't moved.
+- A point whose revision goes back counts as down until it catches up, or until the next run. If
+  it's listed on another channel meanwhile, it holds that one too, and is reported as unconfirmed.
 - If a circular wait can't be broken for good, its points stay unmoved. They aren't left parked.
 - A point is never parked on a channel that a neighbor wants.
 - A point doesn't start moving while a point that shares a room with it is nudging its devices away.

@@ -80,7 +80,7 @@ survey. They say nothing of a run that panics, and they trust the controller to 
 | | Proved | Where the proof stops, and tests take over |
 |-|-|-|
 | The site | A file that's accepted gives just its own points, channels, neighbors and coverage. An outage is allowed in just the rooms that staff named. | Which files are accepted. |
-| Surveys | A reply is matched to the points by name, and a current reading is stored as it came. A point with a missing or outdated one keeps its channels and covers no room. | That each survey is taken in before the next moves are chosen. |
+| Surveys | A reply is matched to the points by name, and a current reading is stored as it came. A point with a missing or outdated one keeps its channels, also holds any that it's listed on, and covers no room. | That each survey is taken in before the next moves are chosen. |
 | Clashes and coverage | A retune is only approved if no neighbor is on its channel or moving to or from it, and each of its rooms has another working point or an allowed outage. A working point's move is found unsafe for no other reason. | That safe moves are in fact made, and how many at once. |
 | Unconfirmed moves | The point holds both channels and covers no room until it's seen serving at a later revision. The journal that's written has the whole move, and a run that reads it gets that move back or doesn't start. | That the file outlasts a crash, and that two runs are kept apart. |
 | Nudges | A nudge names just the working points that share a room with its own. A retune is only approved after its nudge is reported as accepted, or if there's no such point. | That only a successful call is reported so, and the wait for devices to leave. |

@@ -22,15 +22,22 @@ pub type Stage =
   | reserved(Channel)  // its guests are being nudged, and nothing has been sent that could move it
   | unconfirmed(Move)
 
-pub data Radio { reading: Reading, stage: Stage = :idle }
+pub data Radio {
+  reading: Reading,
+  stage: Stage = :idle,
+  // Other channels that it has since been listed on at an earlier revision. That may have been an
+  // outdated reply, or the point may have been reset.
+  disputed: List<Channel> = [],
+}
 
 pub fn Radio.occupies(self, channel: Channel) -> Bool {
   // **Both channels.** A point with an unconfirmed move is on both, whatever the controller says.
   claim if @stage is :unconfirmed(move) and (channel == move.from or channel == move.to) { result }
   claim if channel == @reading.channel or @reading.next_channel == channel { result }
-  claim if @stage == :reserved(channel) { result }
+  claim if @stage == :reserved(channel) or @disputed.has(channel) { result }
   claim if result and channel != @reading.channel and @reading.next_channel != channel {
     @stage == :reserved(channel)
+      or @disputed.has(channel)
       or (@stage is :unconfirmed(move) and (channel == move.from or channel == move.to))
   }
 
@@ -40,7 +47,14 @@ pub fn Radio.occupies(self, channel: Channel) -> Bool {
     :unconfirmed(move) => channel == move.from or channel == move.to
   }
 
-  is_claimed or @reading.channel == channel or @reading.next_channel == channel
+  is_claimed
+    or @reading.channel == channel
+    or @reading.next_channel == channel
+    or @disputed.has(channel)
+}
+
+fn Radio.dispute(edit self, channel: Channel) {
+  if channel != @reading.channel { @disputed.push_unique(channel) }
 }
 
 pub fn Reading.is_steady(self) -> Bool { @is_serving and @next_channel is none }
@@ -201,6 +215,10 @@ pub fn Airspace.commit(edit self, point: PointId) -> Retune? {
   Retune { point, move }
 }
 
+spec fn is_listed_on(reading: Reading?, channel: Channel) -> Bool {
+  reading is some(listed) and (listed.channel == channel or listed.next_channel == channel)
+}
+
 // Takes in what the controller says about a point, and returns the move that this settles, if any.
 // A point with no reading, or with an outdated one, keeps its channels but can't be relied on.
 pub fn Airspace.observe(edit self, point: PointId, reading: Reading?) -> Move? {
@@ -208,19 +226,23 @@ pub fn Airspace.observe(edit self, point: PointId, reading: Reading?) -> Move? {
   claim @radios == (old @radios).with_item_at(point, @radios[point])
 
   // **The picture is the controller's.** A current reading is stored as it is. Without one, the
-  // point keeps every channel that it held, and covers no room.
+  // point keeps every channel that it held, gains any that it's listed on, and covers no room.
   claim if reading is some(latest) and latest.revision >= (old @radios)[point].reading.revision {
-    @radios[point].reading == latest
+    @radios[point].reading == latest and @radios[point].disputed.is_empty()
   } else {
     @radios[point].reading == Reading { ..(old @radios)[point].reading, is_serving: false }
       and @radios[point].stage == (old @radios)[point].stage
       and not @radios[point].is_working()
+      and every channel: Channel {
+        @radios[point].disputed.has(channel)
+          == ((old @radios)[point].disputed.has(channel)
+            or (is_listed_on(reading, channel) and channel != @radios[point].reading.channel))
+      }
   }
 
   // **No blind eye.** Whatever its revision, a point holds the channels that it's listed on.
-  claim if reading is some(latest) {
-    @radios[point].occupies(latest.channel)
-      and if latest.next_channel is some(next) { @radios[point].occupies(next) }
+  claim every channel: Channel {
+    if is_listed_on(reading, channel) { @radios[point].occupies(channel) }
   }
 
   // A move is settled as soon as its point is seen serving at a later revision.
@@ -235,9 +257,13 @@ pub fn Airspace.observe(edit self, point: PointId, reading: Reading?) -> Move? {
 
   edit radio = @radios[point]
   if reading is some(latest) and latest.revision >= radio.reading.revision {
-    radio.reading = latest
+    (radio.reading, radio.disputed) = (latest, [])
   } else {
     radio.reading.is_serving = false
+    if reading is some(outdated) {
+      radio.dispute(outdated.channel)
+      if outdated.next_channel is some(next) { radio.dispute(next) }
+    }
   }
 
   :unconfirmed(move) = radio.stage else return none

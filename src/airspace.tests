@@ -48,6 +48,16 @@ test "a retune is refused if the room's other point failed during the nudge" {
   expect air.commit(0) is none
 }
 
+test "an outdated reading's channels are held until a current one comes" {
+  var air = at_rest(hotel_of([(1, 6), (6, 7)], [(0, 1)]))
+  _ = air.observe(1, Reading { channel: 7, revision: 1 })
+  _ = air.observe(1, Reading { channel: 6, next_channel: 9 })
+  _ = air.observe(1, none)
+  expect not air.is_safe(0, each(6, 7, 9))
+  _ = air.observe(1, Reading { channel: 7, revision: 1 })
+  expect air.is_safe(0, 6) and air.is_safe(0, 9)
+}
+
 test "a missing or outdated reading frees no channel and covers no room" {
   var air = at_rest(hotel_of([(1, 2), (6, 7)], rooms: [[0, 1]]))
   _ = air.observe(1, Reading { channel: 7, revision: 1 })

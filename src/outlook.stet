@@ -37,7 +37,7 @@ pub fn positions(air: Airspace, troubled: Set<PointId>) -> List<Position> {
       :unconfirmed(move) => Position { channel: move.to, can_move }
       :idle | :reserved(_) => Position {
         channel: radio.reading.channel,
-        other_channel: radio.reading.next_channel,
+        other_channel: radio.reading.next_channel else radio.disputed.last(),
         can_move,
       }
     }

@@ -12,7 +12,9 @@ pub data Entry { name: Text, outcome: Outcome, channels: List<Channel>, remark: 
 pub data Report { entries: List<Entry> }
 
 spec fn is_in_doubt(radio: Radio) -> Bool {
-  radio.stage is :unconfirmed(_) or radio.reading.next_channel is not none
+  radio.stage is :unconfirmed(_)
+    or radio.reading.next_channel is not none
+    or not radio.disputed.is_empty()
 }
 
 spec fn is_true_of(outcome: Outcome, point: Point, radio: Radio) -> Bool {
@@ -30,6 +32,7 @@ spec fn is_true_of(outcome: Outcome, point: Point, radio: Radio) -> Bool {
 spec fn may_be_on(radio: Radio, channel: Channel) -> Bool {
   radio.reading.channel == channel
     or radio.reading.next_channel == channel
+    or radio.disputed.has(channel)
     or (radio.stage is :unconfirmed(_) and radio.occupies(channel))
 }
 
@@ -67,7 +70,9 @@ pub fn Report.new(
 }
 
 fn outcome_of(point: Point, radio: Radio) -> Outcome {
-  if radio.stage is :unconfirmed(_) or radio.reading.next_channel is not none {
+  if radio.stage is :unconfirmed(_)
+      or radio.reading.next_channel is not none
+      or not radio.disputed.is_empty() {
     return :unconfirmed
   }
 
@@ -76,10 +81,13 @@ fn outcome_of(point: Point, radio: Radio) -> Outcome {
 }
 
 fn channels_of(radio: Radio) -> List<Channel> {
+  claim every channel: Channel { result.has(channel) == may_be_on(radio, channel) }
+
   var channels = List<Channel>()
   if radio.stage is :unconfirmed(move) { channels = [move.from, move.to] }
   channels.push_unique(radio.reading.channel)
   if radio.reading.next_channel is some(next) { channels.push_unique(next) }
+  for channel in radio.disputed { channels.push_unique(channel) }
   channels
 }
 
