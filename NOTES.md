@@ -13,6 +13,17 @@
   planned again. Rarely, the new plan would leave more points parked or unmoved, and then the old
   one is followed, park and all. I read rule 5 as allowing that, since the park was planned to break
   a circular wait and is the only known way home. It costs that point one more retune.
+- **Should a parked point go back if its way on fails?** A point is parked on the expectation that
+  the moves it waits for will work. If one then keeps failing, it stays on its spare, and a later
+  night carries on. Sending it back, where that's still possible, would cost two more retunes.
+- **Should a point that drops off the controller's list freeze its neighbors?** It's taken to keep
+  its channel, so if someone else retunes it meanwhile, a neighbor can be moved onto that channel.
+  Freezing would prevent that, but one unplugged point would then hold up all its neighbors.
+- **Should one bad entry spoil a survey?** A reply that breaks the API is refused whole, even if
+  the entry, such as one with channel 0, is for a point outside the site file. Nothing moves until
+  it's mended. The alternative is to treat just that point as unlisted.
+- **Is an allowed outage a last resort?** All of that room's points may move at once, even where
+  taking turns would keep it covered. Taking turns would be slower.
 
 ## Rules that must always hold
 1. No move puts a point on a channel that an interfering neighbor is on, or may be on.
@@ -34,7 +45,7 @@
 - A point that's down, or that drops off the controller's list, keeps its channel and isn't moved.
 - A point whose revision goes back counts as down until it catches up, or until the next run. If
   it's listed on another channel meanwhile, it holds that one too, and is reported as unconfirmed.
-- If a circular wait can't be broken for good, its points stay unmoved. They aren't left parked.
+- If a circular wait is known to have no way through, its points stay unmoved, and none is parked.
 - A point is never parked on a channel that a neighbor wants.
 - A point doesn't start moving while a point that shares a room with it is nudging its devices away.
 - After more than a minute with no survey, moves that haven't been sent start again from the nudge.
