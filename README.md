@@ -84,7 +84,7 @@ survey. They say nothing of a run that panics, and they trust the controller to 
 | Clashes and coverage | A retune is only approved if no neighbor is on its channel or moving to or from it, and each of its rooms has another working point or an allowed outage. A working point's move is found unsafe for no other reason. | That safe moves are in fact made, and how many at once. |
 | Unconfirmed moves | The point holds both channels and covers no room until it's seen serving at a later revision. The journal that's written has the whole move, and a run that reads it gets that move back or doesn't start. | That the file outlasts a crash, and that two runs are kept apart. |
 | Nudges | A nudge names just the working points that share a room with its own. None of them starts a move during the nudge or its wait. A retune is only approved after its nudge is reported as accepted, or if there's no such point. Only a call that succeeded is reported so. | The wait for devices to leave, and that the nudge was recent. |
-| Sending | A retune is only handed over for sending once the journal has its move, with over a minute of the window left, and with no signal waiting or noted. A nudge's and a retune's body say what was approved. | That a signal is noted once it's read, that nothing is sent by another way, the bodies' JSON and addresses, and cancels. |
+| Sending | A retune is only handed over for sending once the journal has its move, with over a minute of the window left, and with no signal waiting. It isn't sent once a signal has been noted. A nudge's and a retune's body say what was approved. | That a signal is noted once it's read, that nothing is sent by another way, the bodies' JSON and addresses, and cancels. |
 | The report | Each point has one entry, whose outcome is true of it, and which has just the channels that it may be on. `plan` and `run` exit with 0 only if their report has every point completed. | That the report is made from the night's last picture, its printed wording, and the reasons that it gives. |
 
 All of the planning is only tested, including how many spares are enough, and that it parks a point

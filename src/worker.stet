@@ -164,12 +164,10 @@ fn Worker.dispatch(
   signals: SignalQueue,
   start: fn(Request),
 ) {
-  // **Not too late.** For each retune, the window is asked anew, and no signal has come.
+  // **Not too late.** For each retune, the window is asked anew, and no signal is waiting.
   claim before hand_over(handed, _) {
     if handed is :retune(_) {
-      last Window.allows_moves returned true
-        and last SignalQueue.next returned none
-        and last Stop.is_requested returned false
+      last Window.allows_moves returned true and last SignalQueue.next returned none
     }
   }
 
@@ -216,6 +214,9 @@ fn send(hotel: Site, api: Controller, request: Request) {
     if nudge.is_accepted { Controller.nudge(point: nudge.point) returned _ }
   }
 
+  // A signal may have come while a retune waited for its task.
+  claim before Controller.retune(_, _, _) { last Stop.is_requested returned false }
+
   match request {
     :nudge(point, toward) => {
       api.nudge(hotel, point, toward) catch e {
@@ -225,6 +226,7 @@ fn send(hotel: Site, api: Controller, request: Request) {
 
       Nudges.add(NudgeResult { point, is_accepted: true })
     }
+    :retune(_) if Stop.is_requested() => {}
     :retune(retune) => api.retune(hotel, retune) catch e {
       log("retuning {hotel.points[retune.point].name}: {e.operator_message()}")
     }
