@@ -1,29 +1,9 @@
 # Notes
 
 ## Open questions about the spec
-- **How are the points reached?** The spec names no vendor. I assumed one wireless controller with a
-  small HTTP API, which README.md gives. A real controller needs an adapter in front of it.
-- **Do overlapping channels interfere?** The spec says "the same channel", so only equal numbers
-  clash. On 2.4 GHz, or with wide channels, use channels that don't overlap, for the spares too.
-- **What if the old plan already has neighbors on one channel?** That's accepted, since it may be
-  the reason for the new plan. A new plan with such a pair is refused.
-- **Where does a move that's still unconfirmed go in the report?** It's none of completed, parked
-  and unmoved, so it has a fourth heading.
-- **May a point still be parked once another move has broken its circular wait?** The moves are then
-  planned again. Rarely, the new plan would leave more points parked or unmoved, and then the old
-  one is followed, park and all. I read rule 5 as allowing that, since the park was planned to break
-  a circular wait and is the only known way home. It costs that point one more retune.
-- **Should a parked point go back if its way on fails?** A point is parked on the expectation that
-  the moves it waits for will work. If one then keeps failing, it stays on its spare, and a later
-  night carries on. Sending it back, where that's still possible, would cost two more retunes.
-- **Should a point that drops off the controller's list freeze its neighbors?** It's taken to keep
-  its channel, so if someone else retunes it meanwhile, a neighbor can be moved onto that channel.
-  Freezing would prevent that, but one unplugged point would then hold up all its neighbors.
 - **Should one bad entry spoil a survey?** A reply that breaks the API is refused whole, even if
   the entry, such as one with channel 0, is for a point outside the site file. Nothing moves until
   it's mended. The alternative is to treat just that point as unlisted.
-- **Is an allowed outage a last resort?** All of that room's points may move at once, even where
-  taking turns would keep it covered. Taking turns would be slower.
 
 ## Rules that must always hold
 1. No move puts a point on a channel that an interfering neighbor is on, or may be on.
@@ -32,21 +12,32 @@
 3. No move takes away a room's last working point, unless staff have allowed that for the room.
 4. Guests' devices are nudged elsewhere before their point is retuned, if there's anywhere to go.
 5. A point is parked only to break a circular wait, and only if there's a way on to its new channel.
+   A planned park may go ahead after its circular wait is broken, but only if planning afresh would
+   leave more points parked or unmoved.
 6. No retune is sent once the window has closed.
 7. The report lists every point once, and calls it completed only if it's confirmed on its new
    channel.
 
 ## Other rules that a user would notice
+- The points are reached through one controller, whose HTTP API README.md gives. A controller with
+  another API needs an adapter in front of it.
+- Only equal channel numbers clash. On 2.4 GHz, or with wide channels, use channels that don't
+  overlap, for the spares too.
+- An old plan with neighbors on one channel is accepted, and such a new plan is refused.
+- The report has a fourth heading, for points that are unconfirmed.
+- An allowed outage isn't a last resort: that room's points may all move at once.
 - `run` starts from the channels that the controller reports, even where the old plan differs. A
   point on a channel that's in neither plan is reported as parked.
 - A point whose channel is the same in both plans counts as completed.
 - `run` moves nothing unless the controller lists every point of the site at the start. It ignores
   points that aren't in the site file.
 - A point that's down, or that drops off the controller's list, keeps its channel and isn't moved.
+  It doesn't freeze its neighbors.
 - A point whose revision goes back counts as down until it catches up, or until the next run. If
   it's listed on another channel meanwhile, it holds that one too, and is reported as unconfirmed.
 - If a circular wait is known to have no way through, its points stay unmoved, and none is parked.
 - A point is never parked on a channel that a neighbor wants.
+- A parked point whose way on keeps failing stays on its spare, and a later night carries on.
 - A point doesn't start moving while a point that shares a room with it is nudging its devices away.
 - After more than a minute with no survey, moves that haven't been sent start again from the nudge.
 - A retune that hasn't been accepted after 10 s is canceled, and so is one from an earlier run.

@@ -58,6 +58,10 @@ one fewer than the old plan has channels is enough for any plan. That supposes t
 move, and that no neighbors share a channel in the old plan. With fewer spares the search may miss
 an order that exists, so try `plan` first.
 
+A point is parked only to break a circular wait, and only if there's a way on to its new channel. A
+planned park may go ahead after its circular wait is broken, but only if planning afresh would leave
+more points parked or unmoved.
+
 ## The controller
 
 Each call has `Authorization: Bearer $CONTROLLER_TOKEN`, and bodies are JSON.
@@ -87,8 +91,7 @@ survey. They say nothing of a run that panics, and they trust the controller to 
 | Sending | A retune is only handed over for sending once the journal has its move, with over a minute of the window left, and with no signal waiting. It isn't sent once a signal has been noted. A nudge's and a retune's body say what was approved. | That a signal is noted once it's read, that nothing is sent by another way, the bodies' JSON and addresses, and cancels. |
 | The report | Each point has one entry, whose outcome is true of it, and which has just the channels that it may be on. `plan` and `run` exit with 0 only if their report has every point completed. | That the report is made from the night's last picture, its printed wording, and the reasons that it gives. |
 
-All of the planning is only tested, including how many spares are enough, and that it parks a point
-only to break a circular wait and only if it can bring it home.
+All of the planning is only tested, including how many spares are enough and when a point is parked.
 
 The tests run the whole program on generated hotels, against a fake controller that checks the
 rules, with lost and late calls, ailing points, kills, power cuts and a failing disk. They then

@@ -38,6 +38,22 @@ fn night_of(length: Duration) -> Text {
 // a and b swap channels, and share a room.
 fn swap() -> Site { hotel_of([(1, 6), (6, 1)], [(0, 1)], [11], [[0, 1]]) }
 
+// a, b and c all interfere. a waits for b, and c stays.
+fn chain(rooms: [List<PointId>] = [[0, 1]]) -> Site {
+  hotel_of([(36, 40), (40, 48), (44, 44)], [(0, 1), (0, 2), (1, 2)], rooms: rooms)
+}
+
+const chain_completed = """
+  completed: 3
+    a: channel 40
+    b: channel 48
+    c: channel 44
+  parked: 0
+  unmoved: 0
+  unconfirmed: 0
+
+  """
+
 test "a site file that's missing or wrong is refused" {
   with_site(`{"old_plan": {"a": 1}, "new_plan": {}, "interference": {}, "coverage": {}}`, () => {
     expect run_command("plan x")
@@ -72,6 +88,37 @@ test "plan says when a circular wait needs a spare" {
   with_site(two_swaps.replace("[11]", "[]"), () => {
     expect run_command("plan site.json").stdout
       .contains("a: channel 1 (wants 6, but no spare channel was found to break its circular wait)")
+  })
+}
+
+test "neighbors may share a channel in the old plan, but not in the new" {
+  contents = site_json(chain())
+  from = each(36, 44)
+  with_site(contents.replace("36", "{from}"), () => {
+    expect run_command("plan site.json")
+      == CommandResult { stdout: "move b: 40 -> 48\nmove a: {from} -> 40\n{chain_completed}" }
+
+    write_file("site.json", contents.replace("48", "44"))
+    run = run_command("plan site.json")
+    expect run.exit_code == 2 and run.stdout == "" and run.stderr.contains("interfere")
+  })
+}
+
+test "a room's only point holds up those that wait for it, until staff allow an outage" {
+  with_hotel(chain([[0, 1], [1]]), () => {
+    expected = """
+      completed: 1
+        c: channel 44
+      parked: 0
+      unmoved: 2
+        a: channel 36 (wants 40, but b is in the way)
+        b: channel 40 (wants 48, but it's the only working point for room 102)
+      unconfirmed: 0
+
+      """
+    expect run_command("plan site.json") == CommandResult { exit_code: 1, stdout: expected }
+    expect run_command("plan site.json --allow-outage 102")
+      == CommandResult { stdout: "move b: 40 -> 48\nmove a: 36 -> 40\n{chain_completed}" }
   })
 }
 
