@@ -25,6 +25,7 @@ pub shared type FakeController {
   pub nudges: List<Text> = [],   // such as "a toward b c"
   pub retunes: List<Text> = [],  // each that was accepted, such as "a 11"
   pub most_at_once: Int = 0,
+  pub outsiders: List<(Text, Text)> = [],  // names that aren't in the hotel, and their JSON
 }
 
 pub fn FakeController.install(edit self, take hotel: Site) {
@@ -51,6 +52,11 @@ pub fn FakeController.set_channel(edit self, point: PointId, channel: Channel) {
 // Puts a point back to revision 0, as replacing it would.
 pub fn FakeController.reset(edit self, point: PointId, channel: Channel) {
   @points[point] = FakePoint { channel }
+}
+
+// Lists a point that isn't in the hotel.
+pub fn FakeController.add_outsider(edit self, name: Str, entry: Str) {
+  @outsiders.push((name, entry))
 }
 
 pub fn FakeController.channels(self) -> List<Channel> { @points.map(point => point.channel) }
@@ -91,19 +97,25 @@ pub fn FakeController.finish_retunes(edit self, now: Moment) {
 }
 
 fn FakeController.statuses(self) -> Text {
-  var listed = json.object()
+  var listed = copy @outsiders
   for id, point in @points {
     if point.condition is :unlisted { continue }
     var status = json.object()
       .put("channel", point.channel)
       .put("is_serving", point.is_serving())
-      .put("devices", if point.is_nudged and point.condition is not :keeps_devices { 0 } else { 2 })
+      .put("devices", if point.is_nudged and point.condition is not :keeps_devices { 0 } else { 3 })
       .put("revision", point.revision)
     if point.retune is some((channel, _)) { status = status.put("next_channel", channel) }
-    listed = listed.raw(@hotel.points[id].name, status.finish())
+    listed.push((@hotel.points[id].name, status.finish()))
   }
 
-  json.object().raw("points", listed.finish()).finish()
+  points_json(listed)
+}
+
+// Writes a survey's reply from names and their JSON. Unlike json.object, it can repeat a name.
+pub fn points_json(entries: [(Text, Text)]) -> Text {
+  members = entries.map(((name, entry)) => "{json.quote(name)}: {entry}")
+  "\{\"points\": \{{members.join(", ")}}}"
 }
 
 fn FakeController.nudge(edit self, id: PointId, request: PeerRequest) {

@@ -344,6 +344,18 @@ test "nothing is moved unless every point's channel is known" {
   })
 }
 
+test "an entry for a point outside the site file doesn't stop the night" {
+  with_hotel(chain(), () => {
+    Peers.add_outsider(
+      "store",
+      each("null", `{}`, `{"channel": 0, "is_serving": true, "devices": 3, "revision": 0}`),
+    )
+    run = run_command(night_of(3m))
+    expect run.exit_code == 0 and run.stdout == chain_completed
+    expect Peers.retunes == ["b 48", "a 40"] and not run.stderr.contains("store")
+  })
+}
+
 test "a retune that's still on its way after a power cut holds its channel, even in a new plan" {
   with_hotel(hotel_of([(1, 2), (3, 3)], [(0, 1)]), () => {
     set_peer_behavior("controller", Behavior { path: "/retune", response: :late(20s) })
