@@ -1,6 +1,6 @@
 // The wireless controller's HTTP API, which README.md describes.
 import error
-import json { Json }
+import json { Json, RawJson }
 import web
 import ./airspace { Reading, Retune }
 import ./site { Channel, PointId, Site }
@@ -21,34 +21,77 @@ data Status is Json {
   revision: Int,
 }
 
-data Statuses is Json { points: Map<Text, Status> }
+type RawObject = RawJson where it.text().starts_with("\{"), "must be an object"
+
+// The entries are left unread, so that one can't spoil the rest. A Map would refuse the whole reply
+// for one name that's repeated.
+data Statuses is Json { points: RawObject }
 data NudgeBody is Json { point: Text, toward: List<Text> }
 data RetuneBody is Json { point: Text, channel: Channel, revision: Int }
 data CancelBody is Json { point: Text, revision: Int }
 
-spec fn is_reading_of(reading: Reading?, status: Status?) -> Bool {
-  said = status else return reading is none
-  reading is some(kept)
-    and (kept.channel, kept.next_channel, kept.is_serving, kept.devices, kept.revision)
-      == (said.channel, said.next_channel, said.is_serving, said.devices, said.revision)
+data Member { name: Text, value: RawJson }
+
+// An object's members, with any that repeat a name. Other values have none.
+fn members_of(value: RawJson) -> List<Member> {
+  options = json.Options { max_depth: 1, keep_deeper_raw: true, allow_duplicates: true }
+  {
+    doc = json.parse_with(value.text(), options)
+    members = doc.root().as_object() else return []
+    members.map(member => Member { name: member.name, value: member.value.raw() })
+  } catch e {
+    panic("a RawJson always parses: {e}")
+  }
+}
+
+spec fn says(entry: Member, reading: Reading) -> Bool {
+  json.means(json.unmarked(entry.value.text()), Status {
+    channel: reading.channel,
+    next_channel: reading.next_channel,
+    is_serving: reading.is_serving,
+    devices: reading.devices,
+    revision: reading.revision,
+  })
+}
+
+spec fn is_reading_of(reading: Reading?, entries: [Member]) -> Bool {
+  kept = reading else return entries.is_empty()
+  entries is [entry] and says(entry, kept)
 }
 
 // Returns a reading for each of the hotel's points, or none for one that isn't listed.
 pub fn Controller.survey(self, hotel: Site) -> List<Reading?> {
+  // **Only its own entry.** No entry under another name has any effect on a point's reading.
   claim if succeeds {
     result.size == hotel.points.size and any web.Client.get_json<Statuses>(_, _) returned reply {
-      every id, point in hotel.points { is_reading_of(result[id], reply.points.get(point.name)) }
+      any members_of(object) returned entries {
+        identical(object, reply.points) and every id, point in hotel.points {
+          is_reading_of(result[id], entries.filter(entry => entry.name == point.name))
+        }
+      }
     }
   }
 
   statuses = @api.get_json<Statuses>("/points")
-  hotel.points.map(point => statuses.points.get(point.name).map(status => Reading {
+  by_name = members_of(statuses.points).group_by(entry => copy entry.name)
+  hotel.points.map(point => by_name.get(point.name).map(entries => reading_of(entries)))
+}
+
+fn reading_of(entries: [Member]) -> Reading {
+  claim if succeeds { is_reading_of(result, entries) }
+
+  [entry] = entries else fail error.other("a point is listed more than once")
+  status = json.decode<Status>(entry.value.text()) catch e {
+    fail error.other("an entry is bad: {e}")
+  }
+
+  Reading {
     channel: status.channel,
     next_channel: status.next_channel,
     is_serving: status.is_serving,
     devices: status.devices,
     revision: status.revision,
-  }))
+  }
 }
 
 pub fn Controller.nudge(self, hotel: Site, point: PointId, toward: [PointId]) {
