@@ -159,6 +159,14 @@ test "moves run side by side up to the limit, and one that ends makes room" {
   expect bench.at(4s) == "retune 2 to 2"
 }
 
+test "nobody is parked on the way to either channel that an outdated entry names" {
+  // a and b swap, and c is a's neighbor.
+  var bench = Bench.new(hotel_of([(1, 2), (2, 1), (5, 5)], [(0, 1), (0, 2)], [9]))
+  bench.readings[2] = Reading { channel: 2, next_channel: 7, revision: -1 }
+  expect bench.at(0s) == "" and bench.at(1s) == ""
+  expect bench.night.report().entries[0].remark == "wants 2, but c is in the way"
+}
+
 // Points that fail, recover and get retuned by others at any time, and retunes that arrive late.
 type Storm {
   hotel: Site,
