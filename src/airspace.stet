@@ -53,6 +53,13 @@ pub fn Radio.occupies(self, channel: Channel) -> Bool {
     or @disputed.has(channel)
 }
 
+pub spec fn may_be_on(radio: Radio, channel: Channel) -> Bool {
+  radio.reading.channel == channel
+    or radio.reading.next_channel == channel
+    or radio.disputed.has(channel)
+    or (radio.stage is :unconfirmed(_) and radio.occupies(channel))
+}
+
 fn Radio.dispute(edit self, channel: Channel) {
   if channel != @reading.channel { @disputed.push_unique(channel) }
 }

@@ -1,8 +1,8 @@
 // Says where the points will be once the moves in progress end, and which of them could move then.
 // `troubled` has the points whose move is overdue, or whose moves keep failing.
-import ./airspace { Airspace }
+import ./airspace { Airspace, Radio, may_be_on }
 import ./planner { Position }
-import ./site { PointId, RoomId }
+import ./site { Channel, PointId, RoomId }
 
 pub type Hindrance = troubled | out_of_service | last_point_of(RoomId)
 
@@ -24,7 +24,20 @@ fn will_serve(air: Airspace, troubled: Set<PointId>, point: PointId) -> Bool {
   if radio.stage is :unconfirmed(_) { not troubled.has(point) } else { radio.reading.is_steady() }
 }
 
+spec fn is_leaving(radio: Radio, channel: Channel) -> Bool {
+  radio.stage is :unconfirmed(move) and channel == move.from and channel != move.to
+}
+
 pub fn positions(air: Airspace, troubled: Set<PointId>) -> List<Position> {
+  // **No hidden channel.** The planner is told of every channel that a point may be on, except one
+  // that it's expected to leave.
+  claim result.size == air.radios.size and every id, radio in air.radios {
+    every channel: Channel {
+      result[id].holds(channel)
+        == (may_be_on(radio, channel) and (troubled.has(id) or not is_leaving(radio, channel)))
+    }
+  }
+
   List.filled_by(air.radios.size, point => {
     radio = air.radios[point]
     can_move = hindrance(air, troubled, point) is none

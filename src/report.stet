@@ -1,5 +1,5 @@
 // The morning's report: where each point is, and why it isn't on its new channel.
-import ./airspace { Airspace, Radio }
+import ./airspace { Airspace, Radio, may_be_on }
 import ./outlook
 import ./planner { Obstacle }
 import ./site { Channel, Point, PointId }
@@ -27,13 +27,6 @@ spec fn is_true_of(outcome: Outcome, point: Point, radio: Radio) -> Bool {
     :parked =>
       not is_in_doubt(radio) and channel != point.old_channel and channel != point.new_channel
   }
-}
-
-spec fn may_be_on(radio: Radio, channel: Channel) -> Bool {
-  radio.reading.channel == channel
-    or radio.reading.next_channel == channel
-    or radio.disputed.has(channel)
-    or (radio.stage is :unconfirmed(_) and radio.occupies(channel))
 }
 
 pub fn Report.new(
