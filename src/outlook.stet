@@ -39,20 +39,18 @@ pub fn positions(air: Airspace, troubled: Set<PointId>) -> List<Position> {
   }
 
   List.filled_by(air.radios.size, point => {
-    radio = air.radios[point]
-    can_move = hindrance(air, troubled, point) is none
-    match radio.stage {
-      :unconfirmed(move) if troubled.has(point) => Position {
-        channel: move.from,
-        other_channel: move.to,
-        can_move,
-      }
-      :unconfirmed(move) => Position { channel: move.to, can_move }
-      :idle | :reserved(_) => Position {
-        channel: radio.reading.channel,
-        other_channel: radio.reading.next_channel else radio.disputed.last(),
-        can_move,
-      }
-    }
+    position_of(air.radios[point], troubled.has(point), hindrance(air, troubled, point) is none)
   })
+}
+
+fn position_of(radio: Radio, is_troubled: Bool, can_move: Bool) -> Position {
+  var channel = radio.reading.channel, others = copy radio.disputed
+  if radio.reading.next_channel is some(next) { others.push(next) }
+  if radio.stage is :unconfirmed(move) {
+    others = (others + [channel]).filter(other => other != move.from and other != move.to)
+    channel = if is_troubled { move.from } else { move.to }
+    if is_troubled { others.push(move.to) }
+  }
+
+  Position { channel, other_channels: others, can_move: can_move and others.is_empty() }
 }

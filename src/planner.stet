@@ -4,12 +4,12 @@ import ./site { Channel, PointId, Site }
 
 pub data Position {
   channel: Channel,
-  other_channel: Channel? = none,  // a point that's stuck partway through a move holds two
+  other_channels: List<Channel> = [],  // those that it may be on instead, which it holds too
   can_move: Bool = true,
-} where other_channel is none or not can_move
+} where other_channels.is_empty() or not can_move
 
 pub fn Position.holds(self, channel: Channel) -> Bool {
-  @channel == channel or @other_channel == channel
+  @channel == channel or @other_channels.has(channel)
 }
 
 pub data Step { point: PointId, to: Channel }
@@ -99,7 +99,7 @@ fn Rehearsal.run(edit self, never_park: Set<PointId>) {
 fn Rehearsal.target(self, point: PointId) -> Channel { @hotel.points[point].new_channel }
 
 fn Rehearsal.is_home(self, point: PointId) -> Bool {
-  @positions[point].channel == @target(point) and @positions[point].other_channel is none
+  @positions[point].channel == @target(point) and @positions[point].other_channels.is_empty()
 }
 
 fn Rehearsal.is_waiting(self, point: PointId) -> Bool {
