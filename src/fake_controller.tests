@@ -13,6 +13,7 @@ pub data FakePoint {
   revision: Int = 0,
   is_nudged: Bool = false,
   condition: Condition = :healthy,
+  garbled: (Text, Int)? = none,  // what's listed in place of its entry, and from which survey on
 }
 
 fn FakePoint.is_serving(self) -> Bool { @retune is none and @condition is not :down }
@@ -25,6 +26,7 @@ pub shared type FakeController {
   pub nudges: List<Text> = [],   // such as "a toward b c"
   pub retunes: List<Text> = [],  // each that was accepted, such as "a 11"
   pub most_at_once: Int = 0,
+  pub surveys: Int = 0,
   pub outsiders: List<(Text, Text)> = [],  // names that aren't in the hotel, and their JSON
 }
 
@@ -59,13 +61,23 @@ pub fn FakeController.add_outsider(edit self, name: Str, entry: Str) {
   @outsiders.push((name, entry))
 }
 
+// Lists `entry` for a point, after that many more surveys with its true one.
+pub fn FakeController.garble(edit self, point: PointId, entry: Str, after_surveys: Int = 0) {
+  @points[point].garbled = (entry, @surveys + after_surveys + 1)
+}
+
+pub fn FakeController.mend(edit self, point: PointId) { @points[point].garbled = none }
+
 pub fn FakeController.channels(self) -> List<Channel> { @points.map(point => point.channel) }
 
 pub FakeController is Peers {
   fn respond(edit self, request: PeerRequest) -> FakeResponse {
     expect request.header("authorization") == "Bearer placeholder"
     @finish_retunes(request.at)
-    if request.route == ["GET", "points"] { return FakeResponse { body: @statuses() } }
+    if request.route == ["GET", "points"] {
+      @surveys += 1
+      return FakeResponse { body: @statuses() }
+    }
 
     id = @find(request.text_at("point"))
     match request.route {
@@ -100,6 +112,11 @@ fn FakeController.statuses(self) -> Text {
   var listed = copy @outsiders
   for id, point in @points {
     if point.condition is :unlisted { continue }
+    if point.garbled is some((entry, from)) and @surveys >= from {
+      listed.push((@hotel.points[id].name, entry))
+      continue
+    }
+
     var status = json.object()
       .put("channel", point.channel)
       .put("is_serving", point.is_serving())

@@ -344,15 +344,107 @@ test "nothing is moved unless every point's channel is known" {
   })
 }
 
+const on_channel_0 = `{"channel": 0, "is_serving": true, "devices": 3, "revision": 0}`
+
 test "an entry for a point outside the site file doesn't stop the night" {
   with_hotel(chain(), () => {
-    Peers.add_outsider(
-      "store",
-      each("null", `{}`, `{"channel": 0, "is_serving": true, "devices": 3, "revision": 0}`),
-    )
+    Peers.add_outsider("store", each("null", `{}`, on_channel_0))
     run = run_command(night_of(3m))
     expect run.exit_code == 0 and run.stdout == chain_completed
     expect Peers.retunes == ["b 48", "a 40"] and not run.stderr.contains("store")
+  })
+}
+
+// The lines of a log that name a point, without their times.
+fn lines_naming(log: Str, name: Str) -> List<Text> {
+  log.lines().filter(line => line.words().has(name)).map(line => line.words().list()[1..].join(" "))
+}
+
+test "a bad entry doesn't hold up the points that don't depend on it" {
+  with_hotel(chain(), () => {
+    Peers.garble(2, on_channel_0, after_surveys: 1)
+    run = run_command(night_of(3m))
+    expect run.exit_code == 0 and Peers.retunes == ["b 48", "a 40"]
+    expect run.stdout == chain_completed.replace("44", "44 (it's out of service)")
+    expect lines_naming(run.stderr, "c")
+      == ["the controller's entry for c is bad: channel must be at least 1"]
+  })
+}
+
+test "a point holds a channel that its bad entry names" {
+  with_hotel(chain(), () => {
+    entry = each(
+      `{"channel": 48, "is_serving": true, "devices": 3}`,
+      `{"channel": 0, "next_channel": 48, "is_serving": true, "devices": 3, "revision": 0}`,
+    )
+    Peers.garble(2, entry, after_surveys: 1)
+    run = run_command(night_of(3m))
+    expect run.exit_code == 1 and Peers.retunes.is_empty() and run.stdout == """
+      completed: 0
+      parked: 0
+      unmoved: 2
+        a: channel 36 (wants 40, but b is in the way)
+        b: channel 40 (wants 48, but c is in the way)
+      unconfirmed: 1
+        c: channel 44 or 48 (wants 44)
+
+      """
+  })
+}
+
+test "a bad entry covers no room, and the night goes on once it's mended" {
+  with_hotel(chain([[0, 1], [1, 2]]), () => {
+    entry =
+      each(`{"channel": 44, "is_serving": true, "devices": null, "revision": 0}`, `{"channel": 48}`)
+    Peers.garble(2, entry, after_surveys: 1)
+    process = start_command(night_of(3m))
+    wait(20s)
+    expect Peers.retunes.is_empty()
+    Peers.mend(2)
+    expect process.wait_for_exit(3m) == 0 and Peers.retunes == ["b 48", "a 40"]
+    expect process.stdout() == chain_completed
+  })
+}
+
+test "a bad entry confirms no move" {
+  with_hotel(chain(), () => {
+    process = start_command(night_of(3m))
+    expect becomes_true(10s, () => not Peers.retunes.is_empty())
+    Peers.garble(1, `{"channel": 48, "is_serving": true, "revision": 1}`)
+    expect process.wait_for_exit(4m) == 1 and Peers.retunes == ["b 48"]
+    expect process.stdout().contains("unconfirmed: 1\n  b: channel 40 or 48 (wants 48)\n")
+  })
+}
+
+test "a bad entry at the start stops the run, and the message says what's wrong" {
+  with_hotel(chain(), () => {
+    Peers.garble(2, on_channel_0)
+    stderr = "shuffle: the controller's entry for c is bad: channel must be at least 1\n"
+    expect run_command(night_of(3m)) == CommandResult { exit_code: 3, stderr }
+    expect Peers.nudges.is_empty() and Peers.retunes.is_empty()
+  })
+}
+
+test "a bad entry is logged each time that it turns bad, and not while it stays so" {
+  with_hotel(chain(), () => {
+    Peers.set_condition(1, :down)  // This keeps the night going.
+    Peers.garble(2, on_channel_0, after_surveys: 1)
+    process = start_command(night_of(3m))
+    wait(5s)
+    set_peer("controller", :down)
+    wait(5s)
+    set_peer("controller", :ok)
+    Peers.garble(2, `{}`)
+    wait(20s)
+    if each(false, true) { Peers.mend(2) } else { Peers.set_condition(2, :unlisted) }
+    wait(5s)
+    Peers.garble(2, "null")
+    Peers.set_condition(2, :healthy)
+    expect process.wait_for_exit(3m) == 1
+    expect lines_naming(process.stderr(), "c") == [
+      "the controller's entry for c is bad: channel must be at least 1",
+      "the controller's entry for c is bad: it is null",
+    ]
   })
 }
 
