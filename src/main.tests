@@ -755,6 +755,75 @@ test "a night that meets no new fault brings home every point that it parks" (
   })
 }
 
+// Each spoils an entry by replacing a part of its JSON.
+table Flaw         | sound: Str      | bad: Str {
+  no_revision      | `"revision"`    | `"version"`
+  odd_revision     | `"revision": 1` | `"revision": 1.5`
+  null_devices     | `"devices": 3`  | `"devices": null`
+  negative_devices | `"devices": 3`  | `"devices": -3`
+  repeated_devices | `"devices": 3`  | `"devices": 3, "devices": 3`
+  quoted_serving   | "true"          | `"true"`
+}
+
+// Two of these aren't channels, three are in the plans, and two are spares.
+const listable_channels: [Int] = [-1, 0, 1, 2, 3, 101, 102]
+
+// The points that can't leave their old channel while `stuck` covers no room and holds `held`.
+fn held_up_by(hotel: Site, stuck: PointId, held: [Int]) -> Set<PointId> {
+  var found = Set.of(hotel.points[stuck].rooms.flat_map(room => copy hotel.rooms[room].points))
+  for _ in hotel.points {
+    for id, point in hotel.points {
+      for other in point.neighbors {
+        is_in_way = found.has(other) and hotel.points[other].old_channel == point.new_channel
+        if is_in_way or (other == stuck and held.has(point.new_channel)) { found.add(id) }
+      }
+    }
+  }
+
+  found
+}
+
+test "in any hotel, a bad entry holds up just the points that depend on its own" (
+  seed: u32,
+  points: PointCount,
+  picks: [u8; 3],
+  flaw: Flaw,
+) {
+  set_time_limit(120s)
+  hotel = random_hotel(seed, points, 3, 8)
+  stuck = PointId(Int(picks[0]) % points)
+  named = picks[1..].map(pick => listable_channels[Int(pick) % listable_channels.size])
+  var entry: Text = """
+    \{"channel": {named[0]}, "next_channel": {named[1]},
+     "is_serving": true, "devices": 3, "revision": 1}
+    """
+  if named.all(channel => channel > 0) { entry = entry.replace(flaw.sound, flaw.bad) }
+  held =
+    Set.of([Int(hotel.points[stuck].old_channel)] + named.filter(channel => channel > 0)).keys()
+
+  with_hotel(hotel, () => {
+    Peers.garble(stuck, entry, after_surveys: 1)
+    run = run_command(night_of(3m))
+    waiting = held_up_by(hotel, stuck, held)
+    for id, point in hotel.points {
+      expect Peers.channels()[id]
+        == if waiting.has(id) { point.old_channel } else { point.new_channel }
+      if waiting.has(id) { expect Peers.points[id].revision == 0 }
+      if point.neighbors.has(stuck) {
+        expect held.all(channel => not Peers.retunes.has("{point.name} {channel}"))
+      }
+    }
+
+    name = hotel.points[stuck].name
+    shown = held.map(channel => "{channel}").join(" or ")
+    doubts = if held.size > 1 { "1\n  {name}: channel {shown} (" } else { "0" }
+    is_complete =
+      held.size == 1 and Peers.channels() == hotel.points.map(point => point.new_channel)
+    expect run.stdout.contains("unconfirmed: {doubts}") and lines_naming(run.stderr, name).size == 1
+    expect run.exit_code == if is_complete { 0 } else { 1 }
+  })
+}
+
 test "a signal lets the moves in progress finish, and then reports" {
   with_hotel(swap(), () => {
     process = start_command(night_of(4h))
