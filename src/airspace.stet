@@ -12,6 +12,18 @@ pub data Reading {
   revision: Int = 0,
 }
 
+// A point's entry in a survey. All that's taken from a bad one is the valid channels that it names.
+pub type Listing = sound(Reading) | bad(problem: Text, channels: List<Channel>) | unlisted
+
+fn Listing.channels(self) -> List<Channel> {
+  match self {
+    :sound(Reading { channel, next_channel: some(next), .. }) => [channel, next]
+    :sound(reading) => [reading.channel]
+    :bad(_, channels) => channels
+    :unlisted => []
+  }
+}
+
 pub data Move { from: Channel, to: Channel, revision: Int }
 
 // Permission to send a move to the controller.
@@ -25,8 +37,8 @@ pub type Stage =
 pub data Radio {
   reading: Reading,
   stage: Stage = :idle,
-  // Other channels that it has since been listed on at an earlier revision. That may have been an
-  // outdated reply, or the point may have been reset.
+  // Other channels that it has since been listed on, in a bad entry or at an earlier revision. The
+  // latter may have been an outdated reply, or the point may have been reset.
   disputed: List<Channel> = [],
 }
 
@@ -60,8 +72,15 @@ pub spec fn may_be_on(radio: Radio, channel: Channel) -> Bool {
     or (radio.stage is :unconfirmed(_) and radio.occupies(channel))
 }
 
-fn Radio.dispute(edit self, channel: Channel) {
-  if channel != @reading.channel { @disputed.push_unique(channel) }
+fn Radio.dispute(edit self, channels: [Channel]) {
+  claim every channel: Channel {
+    @disputed.has(channel)
+      == ((old @disputed).has(channel) or (channels.has(channel) and channel != @reading.channel))
+  }
+
+  for channel in channels {
+    if channel != @reading.channel { @disputed.push_unique(channel) }
+  }
 }
 
 pub fn Reading.is_steady(self) -> Bool { @is_serving and @next_channel is none }
@@ -222,19 +241,20 @@ pub fn Airspace.commit(edit self, point: PointId) -> Retune? {
   Retune { point, move }
 }
 
-spec fn is_listed_on(reading: Reading?, channel: Channel) -> Bool {
-  reading is some(listed) and (listed.channel == channel or listed.next_channel == channel)
+spec fn is_listed_on(listing: Listing, channel: Channel) -> Bool {
+  (listing is :sound(listed) and (listed.channel == channel or listed.next_channel == channel))
+    or (listing is :bad(_, named) and named.has(channel))
 }
 
 // Takes in what the controller says about a point, and returns the move that this settles, if any.
-// A point with no reading, or with an outdated one, keeps its channels but can't be relied on.
-pub fn Airspace.observe(edit self, point: PointId, reading: Reading?) -> Move? {
+// A point whose entry is missing, bad or outdated keeps its channels but can't be relied on.
+pub fn Airspace.observe(edit self, point: PointId, listing: Listing) -> Move? {
   require point < @radios.size
   claim @radios == (old @radios).with_item_at(point, @radios[point])
 
   // **The picture is the controller's.** A current reading is stored as it is. Without one, the
   // point keeps every channel that it held, gains any that it's listed on, and covers no room.
-  claim if reading is some(latest) and latest.revision >= (old @radios)[point].reading.revision {
+  claim if listing is :sound(latest) and latest.revision >= (old @radios)[point].reading.revision {
     @radios[point].reading == latest and @radios[point].disputed.is_empty()
   } else {
     @radios[point].reading == Reading { ..(old @radios)[point].reading, is_serving: false }
@@ -243,13 +263,14 @@ pub fn Airspace.observe(edit self, point: PointId, reading: Reading?) -> Move? {
       and every channel: Channel {
         @radios[point].disputed.has(channel)
           == ((old @radios)[point].disputed.has(channel)
-            or (is_listed_on(reading, channel) and channel != @radios[point].reading.channel))
+            or (is_listed_on(listing, channel) and channel != @radios[point].reading.channel))
       }
   }
 
-  // **No blind eye.** Whatever its revision, a point holds the channels that it's listed on.
+  // **No blind eye.** A point holds the channels that its entry names, even if it's bad or
+  // outdated.
   claim every channel: Channel {
-    if is_listed_on(reading, channel) { @radios[point].occupies(channel) }
+    if is_listed_on(listing, channel) { @radios[point].occupies(channel) }
   }
 
   // A move is settled as soon as its point is seen serving at a later revision.
@@ -263,14 +284,11 @@ pub fn Airspace.observe(edit self, point: PointId, reading: Reading?) -> Move? {
   }
 
   edit radio = @radios[point]
-  if reading is some(latest) and latest.revision >= radio.reading.revision {
+  if listing is :sound(latest) and latest.revision >= radio.reading.revision {
     (radio.reading, radio.disputed) = (latest, [])
   } else {
     radio.reading.is_serving = false
-    if reading is some(outdated) {
-      radio.dispute(outdated.channel)
-      if outdated.next_channel is some(next) { radio.dispute(next) }
-    }
+    radio.dispute(listing.channels())
   }
 
   :unconfirmed(move) = radio.stage else return none

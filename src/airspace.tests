@@ -22,11 +22,11 @@ test "an unconfirmed move holds both channels until the point is serving at a la
     Reading { channel: 1, next_channel: 11, revision: 1 },
     Reading { channel: 11, is_serving: false, revision: 1 },
   ] {
-    expect air.observe(0, reading) is none
+    expect air.observe(0, :sound(reading)) is none
     expect not air.reserve(1, 1) and not air.reserve(1, 11)
   }
 
-  expect air.observe(0, Reading { channel: 11, revision: 1 })
+  expect air.observe(0, :sound(Reading { channel: 11, revision: 1 }))
     == Move { from: 1, to: 11, revision: 0 }
   expect air.reserve(1, 1)
 }
@@ -44,23 +44,42 @@ test "a room's points move one at a time, unless staff allow an outage" {
 test "a retune is refused if the room's other point failed during the nudge" {
   var air = at_rest(hotel_of([(1, 2), (6, 7)], rooms: [[0, 1]]))
   expect air.reserve(0, 2)
-  _ = air.observe(1, Reading { channel: 6, is_serving: false })
+  _ = air.observe(1, :sound(Reading { channel: 6, is_serving: false }))
   expect air.commit(0) is none
 }
 
 test "an outdated reading's channels are held until a current one comes" {
   var air = at_rest(hotel_of([(1, 6), (6, 7)], [(0, 1)]))
-  _ = air.observe(1, Reading { channel: 7, revision: 1 })
-  _ = air.observe(1, Reading { channel: 6, next_channel: 9 })
-  _ = air.observe(1, none)
+  _ = air.observe(1, :sound(Reading { channel: 7, revision: 1 }))
+  _ = air.observe(1, :sound(Reading { channel: 6, next_channel: 9 }))
+  _ = air.observe(1, :unlisted)
   expect not air.is_safe(0, each(6, 7, 9))
-  _ = air.observe(1, Reading { channel: 7, revision: 1 })
+  _ = air.observe(1, :sound(Reading { channel: 7, revision: 1 }))
   expect air.is_safe(0, 6) and air.is_safe(0, 9)
 }
 
-test "a missing or outdated reading frees no channel and covers no room" {
+test "a missing, bad or outdated entry frees no channel and covers no room" {
   var air = at_rest(hotel_of([(1, 2), (6, 7)], rooms: [[0, 1]]))
-  _ = air.observe(1, Reading { channel: 7, revision: 1 })
-  _ = air.observe(1, if each(false, true) { Reading { channel: 6 } } else { none })
+  _ = air.observe(1, :sound(Reading { channel: 7, revision: 1 }))
+  listing: Listing = each(:unlisted, :bad("", [6]), :sound(Reading { channel: 6 }))
+  _ = air.observe(1, listing)
   expect air.radios[1].occupies(7) and not air.reserve(0, 2)
+}
+
+test "a bad entry's channels are held until a sound and current one comes" {
+  var air = at_rest(hotel_of([(1, 2), (6, 7)], [(0, 1)]))
+  current = Listing.sound(Reading { channel: 6, revision: 1 })
+  listings: List<Listing> = [
+    current,
+    :bad("", [8, 9]),
+    :bad("", [10]),
+    :bad("", []),
+    :unlisted,
+    :sound(Reading { channel: 6 }),
+  ]
+  for listing in listings { _ = air.observe(1, listing) }
+  named: Channel = each(8, 9, 10)
+  expect not air.is_safe(0, named)
+  _ = air.observe(1, current)
+  expect air.is_safe(0, named)
 }

@@ -1,8 +1,7 @@
 // The wireless controller's HTTP API, which README.md describes.
-import error
 import json { Json, RawJson }
 import web
-import ./airspace { Reading, Retune }
+import ./airspace { Listing, Reading, Retune }
 import ./site { Channel, PointId, Site }
 
 pub type Controller { api: web.Client }
@@ -54,19 +53,25 @@ spec fn says(entry: Member, reading: Reading) -> Bool {
   })
 }
 
-spec fn is_reading_of(reading: Reading?, entries: [Member]) -> Bool {
-  kept = reading else return entries.is_empty()
-  entries is [entry] and says(entry, kept)
+spec fn is_listing_of(listing: Listing, entries: [Member]) -> Bool {
+  match listing {
+    :sound(reading) => entries is [entry] and says(entry, reading)
+    :bad(_, _) => entries.size > 1
+      or (entries is [entry] and every reading: Reading { not says(entry, reading) })
+    :unlisted => entries.is_empty()
+  }
 }
 
-// Returns a reading for each of the hotel's points, or none for one that isn't listed.
-pub fn Controller.survey(self, hotel: Site) -> List<Reading?> {
-  // **Only its own entry.** No entry under another name has any effect on a point's reading.
+// Returns a listing for each of the hotel's points.
+pub fn Controller.survey(self, hotel: Site) -> List<Listing> {
+  // **Only its own entry.** A point's listing goes by the entries under its name, and no entry
+  // fails the survey.
+  claim if web.Client.get_json<Statuses> returned _ { succeeds }
   claim if succeeds {
     result.size == hotel.points.size and any web.Client.get_json<Statuses>(_, _) returned reply {
       any members_of(object) returned entries {
         identical(object, reply.points) and every id, point in hotel.points {
-          is_reading_of(result[id], entries.filter(entry => entry.name == point.name))
+          is_listing_of(result[id], entries.filter(entry => entry.name == point.name))
         }
       }
     }
@@ -74,24 +79,35 @@ pub fn Controller.survey(self, hotel: Site) -> List<Reading?> {
 
   statuses = @api.get_json<Statuses>("/points")
   by_name = members_of(statuses.points).group_by(entry => copy entry.name)
-  hotel.points.map(point => by_name.get(point.name).map(entries => reading_of(entries)))
+  hotel.points.map(point => {
+    entries = by_name.get(point.name) else return Listing.unlisted
+    listing_of(entries)
+  })
 }
 
-fn reading_of(entries: [Member]) -> Reading {
-  claim if succeeds { is_reading_of(result, entries) }
+fn listing_of(entries: [Member]) -> Listing {
+  require not entries.is_empty()
+  claim is_listing_of(result, entries)
 
-  [entry] = entries else fail error.other("a point is listed more than once")
+  [entry] = entries else return :bad("it appears more than once", entries.flat_map(named_channels))
   status = json.decode<Status>(entry.value.text()) catch e {
-    fail error.other("an entry is bad: {e}")
+    subject: Str = if e.path.is_empty() { "it" } else { e.path }
+    return :bad("{subject} {e.reason}", named_channels(entry))
   }
 
-  Reading {
+  :sound(Reading {
     channel: status.channel,
     next_channel: status.next_channel,
     is_serving: status.is_serving,
     devices: status.devices,
     revision: status.revision,
-  }
+  })
+}
+
+fn named_channels(entry: Member) -> List<Channel> {
+  members_of(entry.value)
+    .filter(field => field.name is "channel" | "next_channel")
+    .filter_map(field => json.try_decode<Channel>(field.value.text()))
 }
 
 pub fn Controller.nudge(self, hotel: Site, point: PointId, toward: [PointId]) {

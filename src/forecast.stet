@@ -18,7 +18,7 @@ pub fn Forecast.new(hotel: Site) -> Forecast {
       point = hotel.points[step.point]
       verb = if step.to == point.new_channel { "move" } else { "park" }
       moves.add("{verb} {point.name}: {air.radios[step.point].reading.channel} -> {step.to}\n")
-      _ = air.observe(step.point, Reading { channel: step.to })
+      _ = air.observe(step.point, :sound(Reading { channel: step.to }))
     }
   }
 

@@ -406,6 +406,16 @@ test "a bad entry covers no room, and the night goes on once it's mended" {
   })
 }
 
+test "a retune that's on its way is canceled if a neighbor's bad entry names its channel" {
+  with_hotel(chain(), () => {
+    set_peer_behavior("controller", Behavior { path: "/retune", response: :slow(8s) })
+    process = start_command(night_of(3m))
+    expect becomes_true(10s, () => process.stderr().contains("moving b"))
+    Peers.garble(2, `{"channel": 48}`)
+    expect process.wait_for_exit(3m) == 1 and Peers.retunes.is_empty()
+  })
+}
+
 test "a bad entry confirms no move" {
   with_hotel(chain(), () => {
     process = start_command(night_of(3m))

@@ -4,7 +4,7 @@
 // A move is reserved, nudged, retuned and confirmed. A retune is sent once, and only a survey says
 // what became of it. One that doesn't show up, or turns unsafe on its way, is canceled so that it
 // can't arrive later.
-import ./airspace { Airspace, Move, Reading, Retune }
+import ./airspace { Airspace, Listing, Move, Retune }
 import ./outlook
 import ./planner { Step }
 import ./report { Report }
@@ -85,10 +85,10 @@ pub spec fn is_unconfirmed(air: Airspace, retune: Retune) -> Bool {
   air.radios.get(retune.point) is some(radio) and radio.stage == :unconfirmed(retune.move)
 }
 
-// Takes in a survey, which has a reading for each point that the controller listed.
+// Takes in a survey, which has a listing for each point.
 pub fn Night.advance(
   edit self,
-  survey: [Reading?],
+  survey: [Listing],
   nudges: [NudgeResult],
   now: Duration,
   is_open: Bool,
@@ -121,11 +121,11 @@ pub fn Night.advance(
   is_after_gap = now - @now > max_survey_gap
   @now = now
   var round = Round {}
-  for point, reading in survey {
+  for point, listing in survey {
     invariant round.requests.is_empty()
     invariant every id, phase in @active { (old @active).get(id) == phase }
 
-    if @air.observe(point, reading) is some(move) { @settle(point, move, edit round) }
+    if @air.observe(point, listing) is some(move) { @settle(point, move, edit round) }
   }
 
   for nudge in nudges {

@@ -1,5 +1,5 @@
 import random
-import ./airspace { Radio }
+import ./airspace { Radio, Reading }
 import ./samples { hotel_of, random_hotel }
 import ./site { Site }
 
@@ -15,7 +15,7 @@ fn Bench.new(take hotel: Site, at_once: AtOnce = 8) -> Bench {
 
 // Runs a round, and describes its requests.
 fn Bench.at(edit self, now: Duration, nudges: [NudgeResult] = [], is_open: Bool = true) -> Text {
-  round = @night.advance(@readings.map(reading => some(reading)), nudges, now, is_open)
+  round = @night.advance(@readings.map(reading => Listing.sound(reading)), nudges, now, is_open)
   round.requests
     .map(request => match request {
       :nudge(point, toward) => "nudge {point} toward {toward}"
@@ -209,15 +209,15 @@ fn Storm.stir(edit self, is_calm: Bool) -> List<PointId> {
 }
 
 // The points that share `room` with `point`, were just seen serving, and have no retune coming.
-fn Storm.backups(self, survey: [Reading?], point: PointId, room: Int) -> List<PointId> {
+fn Storm.backups(self, survey: [Listing], point: PointId, room: Int) -> List<PointId> {
   @hotel.rooms[room].points.filter(other => {
     other != point
-      and survey[other] is some(Reading { is_serving: true, next_channel: none, .. })
+      and survey[other] is :sound(Reading { is_serving: true, next_channel: none, .. })
       and not @in_transit.any(retune => retune.point == other)
   })
 }
 
-fn Storm.check_harmless(self, retune: Retune, survey: [Reading?]) {
+fn Storm.check_harmless(self, retune: Retune, survey: [Listing]) {
   (point, to) = (retune.point, retune.move.to)
   expect @hotel.points[point].rooms.all(room => not @backups(survey, point, room).is_empty())
   for other in @hotel.points[point].neighbors {
@@ -226,7 +226,7 @@ fn Storm.check_harmless(self, retune: Retune, survey: [Reading?]) {
   }
 }
 
-fn Storm.receive(edit self, request: Request, survey: [Reading?], is_calm: Bool) {
+fn Storm.receive(edit self, request: Request, survey: [Listing], is_calm: Bool) {
   match request {
     :nudge(point, toward) => {
       backups = @hotel.points[point].rooms.flat_map(room => @backups(survey, point, room))
@@ -256,11 +256,17 @@ test "no rule is broken while points come and go, and the night finishes once th
   for tick in 0..1000 {
     is_calm = tick >= 40
     meddled = storm.stir(is_calm)
-    var survey = storm.points.map(point => some(point))
+    var survey = storm.points.map(point => Listing.sound(point))
     if not is_calm and storm.rng.below(3) == 0 {
       // An unlisted point is taken to keep its channel, since nothing shows another's retune of it.
       unlisted = storm.rng.below(8)
-      if not meddled.has(unlisted) { survey[unlisted] = none }
+      if not meddled.has(unlisted) { survey[unlisted] = :unlisted }
+    }
+
+    if not is_calm and storm.rng.below(3) == 0 {
+      garbled = storm.rng.below(8)
+      real = storm.points[garbled]
+      survey[garbled] = :bad("", [real.channel, real.next_channel else real.channel])
     }
 
     was_out_of_reach = not is_calm and storm.rng.below(15) == 0

@@ -5,13 +5,13 @@ import queue
 import sockets { SignalQueue }
 import system
 import tasks
-import ./airspace { Airspace, Radio, Reading }
+import ./airspace { Airspace, Listing, Radio }
 import ./controller { Controller }
 import ./journal { Journal, Leftovers }
 import ./night { Night, NudgeResult, Pace, Request }
 import ./report { Report }
 import ./schedule { Schedule }
-import ./site { Site }
+import ./site { PointId, Site }
 import ./window { Window }
 
 const survey_interval: Duration = 1s
@@ -47,6 +47,7 @@ type Worker {
   journal: Journal,
   trouble: Text? = none,
   was_reachable: Bool = true,
+  had_bad_entry: Set<PointId> = Set(),  // in the last survey
 }
 
 pub fn run(
@@ -106,12 +107,19 @@ fn first_survey(hotel: Site, api: Controller, leftovers: Leftovers) -> Airspace 
 
   var radios = List<Radio>()
   for id, point in hotel.points {
-    reading = survey[id] else fail Trouble { message: "the controller doesn't list {point.name}" }
-    radios.push(Radio { reading })
+    match survey[id] {
+      :sound(reading) => radios.push(Radio { reading })
+      :bad(problem, _) => fail Trouble { message: describe_bad_entry(point.name, problem) }
+      :unlisted => fail Trouble { message: "the controller doesn't list {point.name}" }
+    }
   }
 
   for id, move in leftovers.moves { radios[id].stage = :unconfirmed(move) }
   Airspace.new(hotel, radios)
+}
+
+fn describe_bad_entry(name: Str, problem: Str) -> Text {
+  "the controller's entry for {name} is bad: {problem}"
 }
 
 fn Worker.direct(edit self, signals: SignalQueue, start: fn(Request)) {
@@ -194,7 +202,7 @@ fn Worker.record(edit self) -> Bool {
 }
 
 // Logs only the start and the end of an outage.
-fn Worker.survey(edit self) -> List<Reading?>? {
+fn Worker.survey(edit self) -> List<Listing>? {
   survey = @api.survey(@state.air.hotel) catch e {
     if tasks.is_canceled() { return none }
     if @was_reachable { log("waiting for the controller: {e.operator_message()}") }
@@ -204,7 +212,19 @@ fn Worker.survey(edit self) -> List<Reading?>? {
 
   if not @was_reachable { log("the controller is back") }
   @was_reachable = true
+  @log_newly_bad_entries(survey)
   survey
+}
+
+fn Worker.log_newly_bad_entries(edit self, survey: [Listing]) {
+  already_logged = replace(edit @had_bad_entry, Set())
+  for point, listing in survey {
+    :bad(problem, _) = listing else continue
+    @had_bad_entry.add(point)
+    if not already_logged.has(point) {
+      log(describe_bad_entry(@state.air.hotel.points[point].name, problem))
+    }
+  }
 }
 
 // A retune or a cancel that fails may still take effect, so its failure is only logged.
