@@ -1,9 +1,7 @@
 # Notes
 
 ## Open questions about the spec
-- **Should one bad entry spoil a survey?** A reply that breaks the API is refused whole, even if
-  the entry, such as one with channel 0, is for a point outside the site file. Nothing moves until
-  it's mended. The alternative is to treat just that point as unlisted.
+None.
 
 ## Rules that must always hold
 1. No move puts a point on a channel that an interfering neighbor is on, or may be on.
@@ -17,6 +15,9 @@
 6. No retune is sent once the window has closed.
 7. The report lists every point once, and calls it completed only if it's confirmed on its new
    channel.
+8. An entry for a point outside the site file changes no move, no report and no exit code.
+9. A bad entry never frees a channel, covers a room or confirms a move.
+10. No point is moved onto a channel that a neighbor's bad entry names.
 
 ## Other rules that a user would notice
 - The points are reached through one controller, whose HTTP API README.md gives. A controller with
@@ -29,12 +30,15 @@
 - `run` starts from the channels that the controller reports, even where the old plan differs. A
   point on a channel that's in neither plan is reported as parked.
 - A point whose channel is the same in both plans counts as completed.
-- `run` moves nothing unless the controller lists every point of the site at the start. It ignores
-  points that aren't in the site file.
 - A point that's down, or that drops off the controller's list, keeps its channel and isn't moved.
   It doesn't freeze its neighbors.
 - A point whose revision goes back counts as down until it catches up, or until the next run. If
   it's listed on another channel meanwhile, it holds that one too, and is reported as unconfirmed.
+- A bad entry's `revision` isn't used. An entry is current if its revision is no lower than that of
+  any sound one before it in the run.
+- An entry that stays bad isn't logged again, even if what's wrong changes or a survey fails. It's
+  logged again if it was sound or missing in between.
+- If several entries are bad or missing at the start, the message names the first in the site file.
 - If a circular wait is known to have no way through, its points stay unmoved, and none is parked.
 - A point is never parked on a channel that a neighbor wants.
 - A parked point whose way on keeps failing stays on its spare, and a later night carries on.

@@ -76,6 +76,17 @@ Each call has `Authorization: Bearer $CONTROLLER_TOKEN`, and bodies are JSON.
 The controller has to refuse a retune or a cancel unless `revision` is the point's current one, and
 raise the revision as it accepts one. That's how a retune that was lost is kept from arriving later.
 
+A reply that isn't JSON, or has no `points` object, is a failed survey. Entries for points outside
+the site file are ignored, whatever JSON they hold. An entry for one of the site's points is *bad*
+if it isn't an object, if one of the fields above is missing (other than `next_channel`), repeated,
+mistyped or out of range, or if the point is listed twice. Channels start at 1, and devices at 0.
+
+A point with a bad entry counts as unlisted: it keeps its channels, covers no room and isn't moved,
+and the entry confirms no move. If its `channel` or `next_channel` is a valid channel that the point
+wasn't known to be on, it holds that one too, and is reported as unconfirmed, until it has a sound
+and current entry again. Standard error says what's wrong each time that an entry turns bad. At the
+start of a run, a bad or missing entry stops it with exit code 3.
+
 ## What's proved, and what's tested
 
 The proofs are about the program's picture of the hotel: the site file, the journal and the latest
@@ -84,14 +95,16 @@ survey. They say nothing of a run that panics, and they trust the controller to 
 | | Proved | Where the proof stops, and tests take over |
 |-|-|-|
 | The site | A file that's accepted gives just its own points, channels, neighbors and coverage. An outage is allowed in just the rooms that staff named. | Which files are accepted. |
-| Surveys | A reply is matched to the points by name, and a current reading is stored as it came. A point with a missing or outdated one keeps its channels, also holds any that it's listed on, and covers no room. | That each survey is taken in before the next moves are chosen. |
+| Surveys | Each point is judged by just the entries under its name, and no entry, once split from the reply, fails the survey. An entry is bad just if it's repeated or doesn't fit the API, and a sound, current one is stored as it came. A point with a missing, bad or outdated one keeps its channels, also holds any that were found in the entry, covers no room and has no move confirmed. | Splitting a reply into entries, finding the channels in a bad one, and the messages. That each survey is taken in before the next moves are chosen. |
 | Clashes and coverage | A retune is only approved if no neighbor is on its channel or moving to or from it, and each of its rooms has another working point or an allowed outage. A working point's move is found unsafe for no other reason. | That safe moves are in fact made, and how many at once. |
 | Unconfirmed moves | The point holds both channels and covers no room until it's seen serving at a later revision. The journal that's written has the whole move, and a run that reads it gets that move back or doesn't start. | That the file outlasts a crash, and that two runs are kept apart. |
 | Nudges | A nudge names just the working points that share a room with its own. None of them starts a move during the nudge or its wait. A retune is only approved after its nudge is reported as accepted, or if there's no such point. Only a call that succeeded is reported so. | The wait for devices to leave, and that the nudge was recent. |
 | Sending | A retune is only handed over for sending once the journal has its move, with over a minute of the window left, and with no signal waiting. It isn't sent once a signal has been noted. A nudge's and a retune's body say what was approved. | That a signal is noted once it's read, that nothing is sent by another way, the bodies' JSON and addresses, and cancels. |
 | The report | Each point has one entry, whose outcome is true of it, and which has just the channels that it may be on. `plan` and `run` exit with 0 only if their report has every point completed. | That the report is made from the night's last picture, its printed wording, and the reasons that it gives. |
 
-All of the planning is only tested, including how many spares are enough and when a point is parked.
+The positions that are worked out for the planner are proved to hold every channel that a point may
+be on, except one that it's expected to leave. The planning itself is only tested, including how
+many spares are enough and when a point is parked.
 
 The tests run the whole program on generated hotels, against a fake controller that checks the
 rules, with lost and late calls, ailing points, kills, power cuts and a failing disk. They then
