@@ -4,7 +4,9 @@
 None.
 
 ## Rules that must always hold
-1. No move puts a point on a channel that an interfering neighbor is on, or may be on.
+1. No move puts a point where it overlaps any channel that an interfering neighbor is on, or may be
+   on. A channel that doesn't fit its point overlaps every channel. Without `radios`, only equal
+   channels overlap.
 2. A point whose move isn't confirmed counts as being on both channels, and as covering no room,
    even after a crash or on the next night.
 3. No move takes away a room's last working point, unless staff have allowed that for the room.
@@ -17,21 +19,21 @@ None.
    channel.
 8. An entry for a point outside the site file changes no move, no report and no exit code.
 9. A bad entry never frees a channel, covers a room or confirms a move.
-10. No point is moved onto a channel that a neighbor's bad entry names.
+10. No point is moved to where it overlaps a channel that a neighbor's bad entry names.
+11. No point is sent to a channel that it doesn't support, even by a step saved on an earlier night.
 
 ## Other rules that a user would notice
 - The points are reached through one controller, whose HTTP API README.md gives. A controller with
   another API needs an adapter in front of it.
-- Only equal channel numbers clash. On 2.4 GHz, or with wide channels, use channels that don't
-  overlap, for the spares too.
-- An old plan with neighbors on one channel is accepted, and such a new plan is refused.
+- An old plan in which neighbors overlap is accepted, and such a new plan is refused.
+- A `radios` or a `channels` that's null is refused, and doesn't count as left out.
 - The report has a fourth heading, for points that are unconfirmed.
 - An allowed outage isn't a last resort: that room's points may all move at once.
 - `run` starts from the channels that the controller reports, even where the old plan differs. A
   point on a channel that's in neither plan is reported as parked.
 - A point whose channel is the same in both plans counts as completed.
 - A point that's down, or that drops off the controller's list, keeps its channel and isn't moved.
-  It doesn't freeze its neighbors.
+  It doesn't freeze its neighbors, unless that channel doesn't fit it.
 - A point whose revision goes back counts as down until it catches up, or until the next run. If
   it's listed on another channel meanwhile, it holds that one too, and is reported as unconfirmed.
 - A bad entry's `revision` isn't used. An entry is current if its revision is no lower than that of
@@ -40,7 +42,10 @@ None.
   logged again if it was sound or missing in between.
 - If several entries are bad or missing at the start, the message names the first in the site file.
 - If a circular wait is known to have no way through, its points stay unmoved, and none is parked.
-- A point is never parked on a channel that a neighbor wants.
+- A point is never parked where it overlaps a channel that a neighbor wants.
+- A point that's found on a channel that fits it, but that it doesn't support, overlaps as usual.
+- A point on a channel that doesn't fit it isn't parked just to free its neighbors. It has to be on
+  a circular wait, like any other.
 - A parked point whose way on keeps failing stays on its spare, and a later night carries on.
 - A point doesn't start moving while a point that shares a room with it is nudging its devices away.
 - After more than a minute with no survey, moves that haven't been sent start again from the nudge.
