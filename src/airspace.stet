@@ -53,16 +53,20 @@ pub fn Radio.occupies(self, channel: Channel) -> Bool {
       or (@stage is :unconfirmed(move) and (channel == move.from or channel == move.to))
   }
 
+  @occupies_any(held => held == channel)
+}
+
+fn Radio.occupies_any(self, matches: fn(Channel) -> Bool) -> Bool {
   is_claimed = match @stage {
     :idle => false
-    :reserved(to) => channel == to
-    :unconfirmed(move) => channel == move.from or channel == move.to
+    :reserved(to) => matches(to)
+    :unconfirmed(move) => matches(move.from) or matches(move.to)
   }
 
   is_claimed
-    or @reading.channel == channel
-    or @reading.next_channel == channel
-    or @disputed.has(channel)
+    or matches(@reading.channel)
+    or (@reading.next_channel is some(next) and matches(next))
+    or @disputed.any(matches)
 }
 
 pub spec fn may_be_on(radio: Radio, channel: Channel) -> Bool {
@@ -117,10 +121,11 @@ pub fn Airspace.new(take hotel: Site, take radios: List<Radio>) -> Airspace {
 
 // The two harms, stated over the whole hotel.
 
-spec fn has_clash(air: Airspace, a: Int, b: Int, channel: Channel) -> Bool {
+spec fn has_clash(air: Airspace, a: Int, a_channel: Channel, b: Int, b_channel: Channel) -> Bool {
   air.hotel.points[a].neighbors.has(b)
-    and air.radios[a].occupies(channel)
-    and air.radios[b].occupies(channel)
+    and air.radios[a].occupies(a_channel)
+    and air.radios[b].occupies(b_channel)
+    and air.hotel.overlaps(a, a_channel, b, b_channel)
 }
 
 spec fn is_covered(air: Airspace, room: Int) -> Bool {
@@ -131,8 +136,10 @@ spec fn does_no_harm(before: Airspace, after: Airspace) -> Bool {
   count = before.radios.size
   (every a in 0..count {
     every b in 0..count {
-      every channel: Channel {
-        if has_clash(after, a, b, channel) { has_clash(before, a, b, channel) }
+      every x: Channel {
+        every y: Channel {
+          if has_clash(after, a, x, b, y) { has_clash(before, a, x, b, y) }
+        }
       }
     }
   })
@@ -143,7 +150,9 @@ spec fn does_no_harm(before: Airspace, after: Airspace) -> Bool {
 
 spec fn is_taken_near(air: Airspace, point: PointId, channel: Channel) -> Bool {
   any id, other in air.hotel.points {
-    other.neighbors.has(point) and air.radios[id].occupies(channel)
+    other.neighbors.has(point) and any held: Channel {
+      air.radios[id].occupies(held) and air.hotel.overlaps(point, channel, id, held)
+    }
   }
 }
 
@@ -161,6 +170,12 @@ fn Airspace.can_do_without(self, room: RoomId, point: PointId) -> Bool {
     or @hotel.rooms[room].points.any(other => other != point and @radios[other].is_working())
 }
 
+fn Airspace.is_in_way(self, other: PointId, point: PointId, to: Channel) -> Bool {
+  require other < @radios.size and point < @radios.size
+
+  @radios[other].occupies_any(held => @hotel.overlaps(point, to, other, held))
+}
+
 pub fn Airspace.is_safe(self, point: PointId, to: Channel) -> Bool {
   require point < @radios.size
 
@@ -168,11 +183,13 @@ pub fn Airspace.is_safe(self, point: PointId, to: Channel) -> Bool {
   claim result
     == (@radios[point].reading.is_serving
       and @radios[point].reading.next_channel is none
+      and @hotel.points[point].tuner.supports(to)
       and not is_taken_near(self, point, to)
       and not is_needed(self, point))
 
   @radios[point].reading.is_steady()
-    and @hotel.points[point].neighbors.all(other => not @radios[other].occupies(to))
+    and @hotel.points[point].tuner.supports(to)
+    and @hotel.points[point].neighbors.all(other => not @is_in_way(other, point, to))
     and @hotel.points[point].rooms.all(room => @can_do_without(room, point))
 }
 
@@ -218,12 +235,20 @@ pub fn Airspace.commit(edit self, point: PointId) -> Retune? {
     @radios == old @radios
   }
 
-  // **No clash.** No point that interferes with this one may be on its new channel.
+  // **No clash.** No point that interferes with this one may be on a channel that overlaps its new
+  // one.
   claim if result is some(retune) {
     every id, other in @hotel.points {
-      if other.neighbors.has(point) { not @radios[id].occupies(retune.move.to) }
+      every held: Channel {
+        if other.neighbors.has(point) and @radios[id].occupies(held) {
+          held != retune.move.to and not @hotel.overlaps(point, retune.move.to, id, held)
+        }
+      }
     }
   }
+
+  // **A channel that it can use,** whoever proposed the move.
+  claim if result is some(retune) { @hotel.points[point].tuner.supports(retune.move.to) }
 
   // **No dark room.** Each of its rooms has a working point left, unless staff allow otherwise.
   claim if result is not none {

@@ -1,4 +1,6 @@
 import ./samples { hotel_of }
+import ./spectrum_model { ghz_2_4, mhz_20, mhz_40, mhz_80 }
+import ./tuner { Tuner }
 
 fn at_rest(take hotel: Site) -> Airspace {
   radios = hotel.points.map(point => Radio { reading: Reading { channel: point.old_channel } })
@@ -82,4 +84,53 @@ test "a bad entry's channels are held until a sound and current one comes" {
   expect not air.is_safe(0, named)
   _ = air.observe(1, current)
   expect air.is_safe(0, named)
+}
+
+test "a wide point's move holds both of its blocks, from its reservation until it's confirmed" {
+  var air = at_rest(hotel_of([(36, 52), (149, 44)], [(0, 1)], tuners: [mhz_80, mhz_20]))
+  expect air.is_safe(1, 64) and air.reserve(0, 52)
+  expect not air.is_safe(1, 44) and not air.is_safe(1, 64)
+  expect air.commit(0) is not none
+  _ = air.observe(0, :sound(Reading { channel: each(36, 52), is_serving: false, revision: 1 }))
+  expect not air.is_safe(1, 44) and not air.is_safe(1, 64) and air.is_safe(1, 100)
+  _ = air.observe(0, :sound(Reading { channel: 52, revision: 1 }))
+  expect air.is_safe(1, 44)
+}
+
+// Each way that an entry can put a point on `channel`, if it was on 100 at revision 0.
+fn each_listing_on(channel: Channel) -> Listing {
+  each(
+    Listing.sound(Reading { channel }),
+    :sound(Reading { channel: 100, next_channel: channel }),
+    :sound(Reading { channel, revision: -1 }),
+    :bad("", [channel]),
+  )
+}
+
+test "a point holds the whole block of any channel that it's listed on" {
+  var air = at_rest(hotel_of([(149, 44), (100, 100)], [(0, 1)], tuners: [mhz_20, mhz_80]))
+  _ = air.observe(1, each_listing_on(48))
+  expect not air.is_safe(0, 44) and air.is_safe(0, 52)
+}
+
+test "a channel that doesn't fit its point blocks a neighbor in either band, but not the point" {
+  var air = at_rest(hotel_of([(1, 6), (100, 100)], [(0, 1)], tuners: [ghz_2_4, mhz_80]))
+  _ = air.observe(1, each_listing_on(165))
+  expect not air.is_safe(0, 6)
+  _ = air.observe(1, :sound(Reading { channel: 165 }))
+  expect air.is_safe(1, 100)
+}
+
+test "a move has to clear a neighbor that it overlaps already, but not its own old block" {
+  air = at_rest(hotel_of([(149, 153), (161, 144), (36, 40)], [(0, 1)], tuners: [
+    mhz_80,
+    mhz_40,
+    mhz_80,
+  ]))
+  expect not air.is_safe(0, 153) and air.is_safe(1, 144) and air.is_safe(2, 40)
+}
+
+test "a channel that a point doesn't support can't be reserved" {
+  var air = at_rest(hotel_of([(36, 52)], tuners: [Tuner { ..mhz_80, channels: [52] }]))
+  expect not air.reserve(0, each(6, 36, 56, 165)) and air.reserve(0, 52)
 }

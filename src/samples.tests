@@ -1,19 +1,22 @@
 // Small hotels for the tests.
 import random
 import ./site { Channel, PointId, Site }
+import ./tuner { Tuner }
 
 // Makes points named a, b, c and so on, from each one's old and new channel. `rooms` lists the
-// points that cover rooms 101, 102 and so on.
+// points that cover rooms 101, 102 and so on. `tuners` is empty, or has one for each point.
 pub fn hotel_of(
   plans: [(Channel, Channel)],
   interference: [(PointId, PointId)] = [],
   spares: [Channel] = [],
   rooms: [List<PointId>] = [],
   allows_outages: Bool = false,
+  tuners: [Tuner] = [],
 ) -> Site {
   var hotel = Site.new(spares)
   for id, (old_channel, new_channel) in plans {
-    _ = hotel.add_point("{Char(u8(97 + id))}", old_channel, new_channel)
+    radio = if tuners.is_empty() { Tuner {} } else { tuners[id] }
+    _ = hotel.add_point("{Char(u8(97 + id))}", old_channel, new_channel, radio)
   }
 
   for (a, b) in interference { hotel.add_interference(a, b) }

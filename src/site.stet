@@ -1,4 +1,5 @@
 // The hotel: its points and their two plans, who interferes with whom, and who covers which room.
+import ./tuner { Tuner }
 
 pub type Channel = Int where it >= 1
 
@@ -10,6 +11,7 @@ pub data Point {
   name: Text,
   old_channel: Channel,
   new_channel: Channel,
+  tuner: Tuner = Tuner {},
   neighbors: List<PointId> = [],
   rooms: List<RoomId> = [],
 }
@@ -30,7 +32,12 @@ pub type Site {
   // The new plan keeps neighbors apart, so nobody waits for a point that's finished.
   claim every point in @points {
     every other in point.neighbors {
-      other < @points.size and @points[other].new_channel != point.new_channel
+      other < @points.size
+        and not point.tuner.overlaps(
+          point.new_channel,
+          @points[other].tuner,
+          @points[other].new_channel,
+        )
     }
   }
   // A point knows every room that relies on it.
@@ -44,12 +51,25 @@ pub type Site {
 
 pub fn Site.new(take spare_channels: List<Channel>) -> Site { Site { spare_channels } }
 
-pub fn Site.add_point(edit self, name: Str, old_channel: Channel, new_channel: Channel) -> PointId {
+// Whether `a` on `a_channel` would overlap `b` on `b_channel`.
+pub fn Site.overlaps(self, a: PointId, a_channel: Channel, b: PointId, b_channel: Channel) -> Bool {
+  require a < @points.size and b < @points.size
+
+  @points[a].tuner.overlaps(a_channel, @points[b].tuner, b_channel)
+}
+
+pub fn Site.add_point(
+  edit self,
+  name: Str,
+  old_channel: Channel,
+  new_channel: Channel,
+  tuner: Tuner = Tuner {},
+) -> PointId {
   claim result == old @points.size
-  claim @points == old @points + [Point { name, old_channel, new_channel }]
+  claim @points == old @points + [Point { name, old_channel, new_channel, tuner }]
   claim @rooms == old @rooms and @spare_channels == old @spare_channels
 
-  @points.push(Point { name, old_channel, new_channel })
+  @points.push(Point { name, old_channel, new_channel, tuner })
   @points.size - 1
 }
 
@@ -64,7 +84,7 @@ pub fn Site.add_room(edit self, name: Str, is_outage_allowed: Bool) -> RoomId {
 
 pub fn Site.add_interference(edit self, a: PointId, b: PointId) {
   require a < @points.size and b < @points.size and a != b
-  require @points[a].new_channel != @points[b].new_channel
+  require not @overlaps(a, @points[a].new_channel, b, @points[b].new_channel)
 
   // The two become neighbors, and nothing else changes.
   claim @points.size == old @points.size
