@@ -12,6 +12,26 @@ pub fn Position.holds(self, channel: Channel) -> Bool {
   @channel == channel or @other_channels.has(channel)
 }
 
+// Whether `point`, on `channel`, would overlap a channel that `holder` holds.
+pub fn is_in_way(
+  hotel: Site,
+  positions: [Position],
+  holder: PointId,
+  point: PointId,
+  channel: Channel,
+) -> Bool {
+  position = positions[holder]
+  hotel.overlaps(point, channel, holder, position.channel)
+    or position.other_channels.any(held => hotel.overlaps(point, channel, holder, held))
+}
+
+// Whether `point`, on `channel`, would overlap a neighbor's new channel.
+pub fn is_wanted_near(hotel: Site, point: PointId, channel: Channel) -> Bool {
+  hotel.points[point].neighbors.any(
+    other => hotel.overlaps(point, channel, other, hotel.points[other].new_channel)
+  )
+}
+
 pub data Step { point: PointId, to: Channel }
 
 // Why a point can't get home.
@@ -106,8 +126,10 @@ fn Rehearsal.is_waiting(self, point: PointId) -> Bool {
   not @is_home(point) and not @obstacles.has(point)
 }
 
-fn Rehearsal.neighbor_on(self, point: PointId, channel: Channel) -> PointId? {
-  @hotel.points[point].neighbors.first_where(other => @positions[other].holds(channel))
+fn Rehearsal.neighbor_in_way(self, point: PointId, channel: Channel) -> PointId? {
+  @hotel.points[point].neighbors.first_where(
+    other => is_in_way(@hotel, @positions, other, point, channel)
+  )
 }
 
 fn Rehearsal.move(edit self, point: PointId, to: Channel) {
@@ -120,7 +142,7 @@ fn Rehearsal.send_home_if_free(edit self, first: PointId) {
   var candidates: List<PointId> = [first]
   while candidates.pop() is some(point) {
     if @is_home(point) or not @positions[point].can_move { continue }
-    if @neighbor_on(point, @target(point)) is not none { continue }
+    if @neighbor_in_way(point, @target(point)) is not none { continue }
 
     @move(point, @target(point))
     _ = @parked.swap_remove(point)
@@ -138,7 +160,7 @@ fn Rehearsal.fixed_obstacles(self) -> Map<PointId, Obstacle> {
   var unvisited = obstacles.keys()
   while unvisited.pop() is some(holder) {
     for point in @hotel.points[holder].neighbors {
-      if @positions[holder].holds(@target(point))
+      if is_in_way(@hotel, @positions, holder, point, @target(point))
           and not @is_home(point)
           and not obstacles.has(point) {
         obstacles[point] = :waits_for(holder)
@@ -165,7 +187,7 @@ fn Rehearsal.untangle(edit self, start: PointId, never_park: Set<PointId>) {
   var path = List<PointId>(), seen = Set<PointId>(), holder = start
   while not @obstacles.has(holder) and seen.add(holder) {
     path.push(holder)
-    holder = @neighbor_on(holder, @target(holder)) else panic("every free point has gone home")
+    holder = @neighbor_in_way(holder, @target(holder)) else panic("every free point has gone home")
   }
 
   if path.find(holder) is some(cycle_start) {
@@ -182,13 +204,14 @@ fn Rehearsal.untangle(edit self, start: PointId, never_park: Set<PointId>) {
 fn Rehearsal.choose_parking(self, cycle: [PointId], never_park: Set<PointId>) -> Step? {
   for point in cycle.sorted_by(point => @positions[point].channel) {
     if never_park.has(point) { continue }
+    spares = @spares.filter(spare => @hotel.points[point].tuner.supports(spare))
     first = match @spare_choice {
       :by_channel(channels) => channels.count(channel => channel < @positions[point].channel)
       :first_listed => 0
     }
 
-    for offset in 0..@spares.size {
-      to = @spares[(first + offset) % @spares.size]
+    for offset in 0..spares.size {
+      to = spares[(first + offset) % spares.size]
       if @can_park_on(point, to) { return Step { point, to } }
     }
   }
@@ -196,11 +219,9 @@ fn Rehearsal.choose_parking(self, cycle: [PointId], never_park: Set<PointId>) ->
   none
 }
 
-// A parked point is never on a channel that a neighbor wants, so it's never on a cycle again.
+// A parked point never overlaps a channel that a neighbor wants, so it's never on a cycle again.
 fn Rehearsal.can_park_on(self, point: PointId, spare: Channel) -> Bool {
-  @hotel.points[point].neighbors.all(
-    other => not @positions[other].holds(spare) and @target(other) != spare
-  )
+  @neighbor_in_way(point, spare) is none and not is_wanted_near(@hotel, point, spare)
 }
 
 fn Rehearsal.park(edit self, step: Step) {

@@ -1,4 +1,5 @@
-import ./samples { hotel_of, is_on_cycle, random_hotel }
+import ./samples { hotel_of, is_on_cycle, mixed_hotel, overlapped, random_hotel }
+import ./spectrum_model { ghz_2_4, mhz_80 }
 
 type Count = Int where 2 <= it <= 40
 type Channels = Int where 2 <= it <= 5
@@ -46,6 +47,42 @@ test "nobody is parked for a cycle that also waits for a point that can't move" 
   }
 }
 
+test "a point on a channel that doesn't fit it can be on a circular wait, and is parked" {
+  hotel = hotel_of([(165, 36), (36, 52), (1, 6)], [(0, 1), (0, 2)], [13, 100], tuners: [
+    mhz_80,
+    mhz_80,
+    ghz_2_4,
+  ])
+  expect steps_for(hotel) == "a100 b52 a36 c6"
+}
+
+fn check_steps(hotel: Site, positions: [Position]) {
+  found = plan(hotel, positions)
+  wanted = hotel.points.map(point => point.new_channel)
+  var channels = positions.map(position => position.channel)
+  for step in found.steps {
+    point = hotel.points[step.point]
+    expect positions[step.point].can_move and spectrum_model.supports(point.tuner, step.to)
+    expect overlapped(hotel, channels, step.point, step.to).is_empty()
+    expect overlapped(hotel, wanted, step.point, step.to).is_empty()
+    if step.to != point.new_channel {
+      expect hotel.spare_channels.has(step.to) and is_on_cycle(hotel, channels, step.point)
+    }
+
+    channels[step.point] = step.to
+  }
+
+  for id, point in hotel.points {
+    expect channels[id]
+      == if found.obstacles.has(id) { positions[id].channel } else { point.new_channel }
+    match found.obstacles.get(id) else continue {
+      :cannot_move => expect not positions[id].can_move
+      :waits_for(holder) => expect overlapped(hotel, channels, id, point.new_channel).has(holder)
+      :no_spare => expect is_on_cycle(hotel, channels, id)
+    }
+  }
+}
+
 test "steps never clash, park only on a cycle, and leave nobody parked" (
   seed: u32,
   count: Count,
@@ -56,23 +93,23 @@ test "steps never clash, park only on a cycle, and leave nobody parked" (
   hotel = random_hotel(seed, count, channel_count, spares)
   var positions = old_positions(hotel)
   if fixed < count { positions[fixed].can_move = false }
-  found = plan(hotel, positions)
+  check_steps(hotel, positions)
+}
 
-  var channels = positions.map(position => position.channel)
-  for step in found.steps {
-    point = hotel.points[step.point]
-    expect step.point != fixed and point.neighbors.all(other => channels[other] != step.to)
-    if step.to != point.new_channel {
-      expect hotel.spare_channels.has(step.to) and is_on_cycle(hotel, channels, step.point)
-    }
-
-    channels[step.point] = step.to
+test "steps keep the rules with mixed radios, even if some are on channels that don't fit them" (
+  seed: u32,
+  count: Count,
+  fixed: u8,
+  strays: List<(u8, Channel)>,
+) {
+  hotel = mixed_hotel(seed, count)
+  var positions = old_positions(hotel)
+  if fixed < count { positions[fixed].can_move = false }
+  for (point, channel) in strays {
+    if point < count { positions[point].channel = channel }
   }
 
-  for id, point in hotel.points {
-    expect channels[id]
-      == if found.obstacles.has(id) { point.old_channel } else { point.new_channel }
-  }
+  check_steps(hotel, positions)
 }
 
 // Spares that add nothing: channels that the plans may use, and repeats of the first unused one.

@@ -1,6 +1,7 @@
 // Small hotels for the tests.
 import random
 import ./site { Channel, PointId, Site }
+import ./spectrum_model { ghz_2_4, mhz_20, mhz_40, mhz_80 }
 import ./tuner { Tuner }
 
 // Makes points named a, b, c and so on, from each one's old and new channel. `rooms` lists the
@@ -54,24 +55,70 @@ pub fn random_hotel(
       if differs and rng.below(4) > 0 { hotel.add_interference(point, other) }
     }
 
-    if id > 0 {
-      room = hotel.add_room("r{id}", false)
-      hotel.add_coverage(point - 1, room)
-      hotel.add_coverage(point, room)
-    }
+    if id > 0 { share_room_with_previous(edit hotel, point) }
   }
 
   hotel
+}
+
+fn share_room_with_previous(edit hotel: Site, point: PointId) {
+  room = hotel.add_room("r{point}", false)
+  hotel.add_coverage(point - 1, room)
+  hotel.add_coverage(point, room)
+}
+
+// These are close enough together that points often wait for each other.
+pub const crowded_channels: [Channel] = [1, 3, 6, 8, 36, 40, 44, 52, 60, 64, 165]
+const mixed_spares: [Channel] = [5, 11, 13, 48, 100, 104, 112, 149, 153, 165]
+
+// Makes a hotel with both bands and all the widths, where some points support only some channels.
+// Its spares may overlap each other or the plans, and a few neighbors overlap in the old plan.
+pub fn mixed_hotel(seed: u32, count: Int) -> Site {
+  var rng = random.new(u64(seed))
+  var hotel = Site.new(mixed_spares.filter(_ => rng.below(3) > 0))
+  for id in 0..count {
+    var radio = copy [ghz_2_4, mhz_20, mhz_40, mhz_80][rng.below(4)]
+    fitting = crowded_channels.filter(channel => spectrum_model.fits(radio, channel))
+    (from, to) = (fitting[rng.below(fitting.size)], fitting[rng.below(fitting.size)])
+    if rng.below(2) == 0 {
+      spares = mixed_spares.filter(spare => spectrum_model.fits(radio, spare) and rng.below(2) == 0)
+      radio.channels = spares + [to]
+    }
+
+    point = hotel.add_point("p{id}", from, to, radio)
+    for other in max(id - 8, 0)..id {
+      near = copy hotel.points[other]
+      if spectrum_model.overlap(radio, to, near.tuner, near.new_channel) { continue }
+      if rng.below(4) == 0
+          or not spectrum_model.overlap(radio, from, near.tuner, near.old_channel) {
+        hotel.add_interference(point, other)
+      }
+    }
+
+    if id > 0 { share_room_with_previous(edit hotel, point) }
+  }
+
+  hotel
+}
+
+// The neighbors that `point` would overlap on `to`, if the points were on `channels`.
+pub fn overlapped(hotel: Site, channels: [Channel], point: PointId, to: Channel) -> List<PointId> {
+  hotel.points[point].neighbors.filter(other => {
+    spectrum_model.overlap(
+      hotel.points[point].tuner,
+      to,
+      hotel.points[other].tuner,
+      channels[other],
+    )
+  })
 }
 
 // Whether following "waits for" from a point can lead back to it.
 pub fn is_on_cycle(hotel: Site, channels: [Channel], start: PointId) -> Bool {
   var reached = Set<PointId>(), unvisited: List<PointId> = [start]
   while unvisited.pop() is some(point) {
-    for other in hotel.points[point].neighbors {
-      if channels[other] == hotel.points[point].new_channel and reached.add(other) {
-        unvisited.push(other)
-      }
+    for other in overlapped(hotel, channels, point, hotel.points[point].new_channel) {
+      if reached.add(other) { unvisited.push(other) }
     }
   }
 

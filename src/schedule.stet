@@ -1,7 +1,7 @@
 // Follows the planner's steps while moves overlap, fail or are left over from another night.
 import graph { Graph }
-import ./planner { Obstacle, Plan, Position, Step }
-import ./site { Channel, Point, PointId, Site }
+import ./planner { Obstacle, Plan, Position, Step, is_in_way }
+import ./site { Channel, PointId, Site }
 
 pub type Schedule {
   positions: List<Position> = [],  // as of the last update
@@ -64,17 +64,17 @@ fn is_finished(hotel: Site, positions: [Position], step: Step) -> Bool {
 }
 
 // The steps that needn't wait for an earlier one to start. Running a step early can only get in the
-// way of the same point's earlier step, or of a neighbor's earlier step to the same channel.
+// way of the same point's earlier step, or of a neighbor's earlier step that it overlaps.
 pub fn Schedule.due(self, hotel: Site) -> List<Step> {
-  var due = List<Step>(), earlier_points = Set<PointId>(), earlier_steps = Set<Step>()
+  var due = List<Step>(), earlier = Map<PointId, List<Channel>>()
   for step in @remaining {
-    is_first = earlier_points.add(step.point)
-    neighbors = hotel.points[step.point].neighbors
-    if is_first and not neighbors.any(point => earlier_steps.has(Step { point, to: step.to })) {
-      due.push(step)
-    }
+    must_wait = earlier.has(step.point) or hotel.points[step.point].neighbors.any(other => {
+      earlier.get(other) is some(channels)
+        and channels.any(channel => hotel.overlaps(step.point, step.to, other, channel))
+    })
 
-    _ = earlier_steps.add(step)
+    if not must_wait { due.push(step) }
+    earlier.get_or_insert(step.point, []).push(step.to)
   }
 
   due
@@ -100,9 +100,10 @@ fn cost(hotel: Site, positions: [Position], plan: Plan) -> (Int, Int, Int, Int) 
 
 // A step that parks a point is stale if something else has broken that point's circular wait.
 fn count_stale_parks(hotel: Site, positions: [Position], steps: [Step]) -> Size {
-  waits = Graph.of(hotel.points, (edit edges, point) => {
+  waits = Graph.filled_by(hotel.points.size, (edit edges, id) => {
+    point = hotel.points[id]
     for other in point.neighbors {
-      if positions[other].holds(point.new_channel) { edges.add(other) }
+      if is_in_way(hotel, positions, other, id, point.new_channel) { edges.add(other) }
     }
   })
 
@@ -113,9 +114,10 @@ fn count_stale_parks(hotel: Site, positions: [Position], steps: [Step]) -> Size 
   })
 }
 
-fn is_spare_for(hotel: Site, point: Point, channel: Channel) -> Bool {
+fn is_spare_for(hotel: Site, point: PointId, channel: Channel) -> Bool {
   hotel.spare_channels.has(channel)
-    and point.neighbors.all(other => hotel.points[other].new_channel != channel)
+    and hotel.points[point].tuner.supports(channel)
+    and not planner.is_wanted_near(hotel, point, channel)
 }
 
 // Returns the steps that can be done without leaving a point anywhere but home, and where they
@@ -128,8 +130,10 @@ fn replay(hotel: Site, start: [Position], script: [Step]) -> (List<Step>, List<P
       point = hotel.points[step.point]
       is_possible = positions[step.point].can_move
         and not is_finished(hotel, positions, step)
-        and (step.to == point.new_channel or is_spare_for(hotel, point, step.to))
-        and not point.neighbors.any(other => positions[other].holds(step.to))
+        and (step.to == point.new_channel or is_spare_for(hotel, step.point, step.to))
+        and not point.neighbors.any(
+          other => is_in_way(hotel, positions, other, step.point, step.to)
+        )
       if not is_possible { continue }
       positions[step.point].channel = step.to
       steps.push(step)

@@ -1,5 +1,7 @@
 import random
-import ./samples { hotel_of, is_on_cycle, random_hotel }
+import ./samples { hotel_of, is_on_cycle, mixed_hotel, overlapped, random_hotel }
+import ./spectrum_model { mhz_80 }
+import ./tuner { Tuner }
 
 type Count = Int where 2 <= it <= 40
 type Channels = Int where 2 <= it <= 5
@@ -15,6 +17,24 @@ test "steps that don't touch are due together, and a shared spare is used in tur
 
   schedule.update(hotel, at([2, 1, 3, 4, 6]))
   expect schedule.due(hotel).filter(step => step.to == 9) == [Step { point: 2, to: 9 }]
+}
+
+test "spares that overlap are used in turn by neighbors" {
+  on_149 = Tuner { ..mhz_80, channels: [36, 52, 149] }
+  on_153 = Tuner { ..mhz_80, channels: [100, 116, 153] }
+  hotel = hotel_of(
+    [(36, 52), (52, 36), (100, 116), (116, 100)],
+    [(0, 1), (2, 3), (0, 2)],
+    [149, 153],
+    tuners: [on_149, on_149, on_153, on_153],
+  )
+  var schedule = Schedule.new()
+  schedule.update(hotel, at([36, 52, 100, 116]))
+  expect schedule.due(hotel).has(Step { point: 0, to: 149 })
+  expect not schedule.due(hotel).has(Step { point: 2, to: 153 })
+
+  schedule.update(hotel, at([52, 36, 100, 116]))
+  expect schedule.due(hotel).has(Step { point: 2, to: 153 })
 }
 
 test "a move that's undone is scheduled again" {
@@ -59,6 +79,19 @@ test "a script isn't taken up if it parks a point on a channel that a neighbor n
   expect schedule.remaining.map(step => (step.point, step.to)) == [(2, 9), (1, 9), (0, 2), (1, 1)]
 }
 
+test "a script's spare has to be supported, and clear of where neighbors are and want to be" {
+  limited = Tuner { ..mhz_80, channels: [52, 104, 120, 149] }
+  hotel = hotel_of(
+    [(36, 52), (52, 36), (100, 116)],
+    [(0, 1), (0, 2)],
+    [104, 120, 132, 149],
+    tuners: [limited, mhz_80, mhz_80],
+  )
+  spare = each(hotel.spare_channels)
+  script = [Step { point: 0, to: spare }, Step { point: 1, to: 36 }, Step { point: 0, to: 52 }]
+  expect replay(hotel, at([36, 52, 100]), script).0.size == if spare == 149 { 3 } else { 0 }
+}
+
 test "nobody is parked for a circular wait that someone else has broken" {
   hotel = hotel_of([(1, 2), (2, 3), (3, 1)], [(0, 1), (1, 2), (2, 0)], [9])
   var schedule = Schedule.new()
@@ -91,9 +124,8 @@ fn check_any_order(hotel: Site, seed: u32) {
     }
 
     kept_stale = stale
-    free = schedule.due(hotel).filter(step => {
-      hotel.points[step.point].neighbors.all(other => channels[other] != step.to)
-    })
+    free = schedule.due(hotel)
+      .filter(step => { overlapped(hotel, channels, step.point, step.to).is_empty() })
 
     step = rng.choice(free) else break
     channels[step.point] = step.to
@@ -145,10 +177,11 @@ fn check_setbacks(hotel: Site, edit rng: random.Rng) {
     schedule.update(hotel, positions)
     if is_calm and schedule.remaining.is_empty() { break }
 
+    origins = List.filled_by(channels.size, id => moving_from.get(id) else channels[id])
     free = schedule.due(hotel).filter(step => {
-      not moving_from.has(step.point) and hotel.points[step.point].neighbors.all(other => {
-        channels[other] != step.to and moving_from.get(other) != step.to
-      })
+      not moving_from.has(step.point)
+        and overlapped(hotel, channels, step.point, step.to).is_empty()
+        and overlapped(hotel, origins, step.point, step.to).is_empty()
     })
 
     step = rng.choice(free) else continue
@@ -182,6 +215,16 @@ test "setbacks that pass leave nobody parked, and keep nobody from home" (seed: 
     hotel = random_hotel(u32(rng.below(1 << 32)), 16, 5, 1 + rng.below(2))
     if attempt == 0 or needs_its_script(hotel) { check_setbacks(hotel, edit rng) }
   }
+}
+
+test "with mixed radios, no order of due steps, restarts or setbacks leaves a point parked" (
+  seed: u32,
+  count: Count,
+) {
+  hotel = mixed_hotel(seed, count)
+  check_any_order(hotel, seed)
+  var rng = random.new(u64(seed))
+  check_setbacks(hotel, edit rng)
 }
 
 test "a point that stays down doesn't hold up a tangle that it's no part of" {
