@@ -2,14 +2,25 @@
 // anything misspelled or left out is refused.
 import json { Json }
 import ./site { Channel, PointId, RoomId, Site }
+import ./tuner { Band, Tuner, Width }
 
-data SiteFile is Json {
+type BandName = Text where it is "2.4" | "5", `must be "2.4" or "5"`
+
+data RadioEntry { band: BandName, width: Width, channels: List<Channel>? }
+  where band == "5" or width == 20, `must have width 20 in band "2.4"`
+
+RadioEntry is Json { null_is_none = false }
+
+data SiteFile {
   old_plan: Map<Text, Channel>,
   new_plan: Map<Text, Channel>,
   interference: Map<Text, List<Text>>,
   coverage: Map<Text, List<Text>>,
   spare_channels: List<Channel> = [],
+  radios: Map<Text, RadioEntry>?,
 }
+
+SiteFile is Json { null_is_none = false }
 
 pub data Invalid { message: Text }
 
@@ -17,12 +28,23 @@ spec fn lists(section: Map<Text, List<Text>>, point: Text, item: Text) -> Bool {
   section.get(point) is some(items) and items.has(item)
 }
 
-// Each of the file's points is there once, with its two channels, and there are no others.
+spec fn has_radio_of(point: site.Point, file: SiteFile) -> Bool {
+  radios = file.radios else return point.tuner == Tuner {}
+  radios.get(point.name) is some(entry)
+    and (point.tuner.band is :ghz_2_4) == (entry.band == "2.4")
+    and (point.tuner.band is :ghz_5) == (entry.band == "5")
+    and point.tuner.width == entry.width
+    and point.tuner.channels == entry.channels
+}
+
+// Each of the file's points is there once, with its two channels and its radio, and there are no
+// others.
 spec fn has_plans_of(hotel: Site, file: SiteFile) -> Bool {
   hotel.points.size == file.old_plan.size and every id, point in hotel.points {
     point.name == file.old_plan.entry_list()[id].key
       and point.old_channel == file.old_plan.entry_list()[id].value
       and file.new_plan.get(point.name) == point.new_channel
+      and has_radio_of(point, file)
   }
 }
 
@@ -79,8 +101,25 @@ pub fn parse(contents: [u8], allowed_outages: [Text] = []) -> Site {
     identical(result, site_of(json.decode_strict<SiteFile>(contents), allowed_outages))
   }
 
-  file = json.decode_strict<SiteFile>(contents) catch e { fail Invalid { message: "{e}" } }
+  file = json.decode_strict<SiteFile>(contents) catch e {
+    fail Invalid { message: describe(e, contents) }
+  }
+
   site_of(file, allowed_outages)
+}
+
+data UnreadRadios is Json { radios: json.RawJson }
+
+fn has_radios(contents: [u8]) -> Bool {
+  _ = json.decode<UnreadRadios>(contents) catch _ { return false }
+  true
+}
+
+// The library's message hides a Map's keys, but the refusal of a file with `radios` names the
+// point.
+fn describe(problem: json.Error, contents: [u8]) -> Text {
+  if problem.path.is_empty() or not has_radios(contents) { return "{problem}" }
+  "{json.quote(problem.path)}: {problem.reason}"
 }
 
 fn site_of(file: SiteFile, allowed_outages: [Text]) -> Site {
@@ -114,16 +153,52 @@ fn add_points(edit hotel: Site, file: SiteFile) -> Map<Text, PointId> {
       point.name == file.old_plan.entry_list()[id].key
         and point.old_channel == file.old_plan.entry_list()[id].value
         and file.new_plan.get(point.name) == point.new_channel
+        and has_radio_of(point, file)
     }
 
     check_name(name)
     new_channel = file.new_plan.get(name)
       else fail Invalid { message: "new_plan leaves out {name}" }
-    ids[name] = hotel.add_point(name, old_channel, new_channel)
+    radio = tuner_of(file, name)
+    check_channels(name, radio, old_channel, new_channel)
+    ids[name] = hotel.add_point(name, old_channel, new_channel, radio)
   }
 
   for name, _ in file.new_plan { _ = find_point(ids, name, "new_plan") }
+  if file.radios is some(radios) {
+    for name, _ in radios { _ = find_point(ids, name, "radios") }
+  }
+
   ids
+}
+
+fn tuner_of(file: SiteFile, name: Str) -> Tuner {
+  radios = file.radios else return Tuner {}
+  entry = radios.get(name) else fail Invalid { message: "radios leaves out {name}" }
+  band: Band = if entry.band == "5" { :ghz_5 } else { :ghz_2_4 }
+  Tuner { band, width: entry.width, channels: entry.channels }
+}
+
+fn check_channels(name: Str, radio: Tuner, old_channel: Channel, new_channel: Channel) {
+  check_fit(name, radio, old_channel, "old_plan")
+  check_fit(name, radio, new_channel, "new_plan")
+  if radio.channels is some(channels) {
+    for channel in channels { check_fit(name, radio, channel, "radios") }
+  }
+
+  if not radio.supports(new_channel) {
+    fail Invalid {
+      message: "new_plan gives {name} channel {new_channel}, which it doesn't support",
+    }
+  }
+}
+
+fn check_fit(name: Str, radio: Tuner, channel: Channel, section: Str) {
+  if not radio.fits(channel) {
+    fail Invalid {
+      message: "{section} gives {name} channel {channel}, which doesn't fit its band and width",
+    }
+  }
 }
 
 fn add_interference(edit hotel: Site, file: SiteFile, ids: Map<Text, PointId>) {
@@ -161,16 +236,21 @@ fn add_interference(edit hotel: Site, file: SiteFile, ids: Map<Text, PointId>) {
         fail Invalid { message: "{name} is listed as interfering with itself" }
       }
 
-      channel = hotel.points[point].new_channel
-      if hotel.points[other].new_channel == channel {
-        fail Invalid {
-          message: "new_plan puts {name} and {other_name} on channel {channel}, but they interfere",
-        }
-      }
-
+      check_apart(hotel.points[point], hotel.points[other])
       hotel.add_interference(point, other)
     }
   }
+}
+
+fn check_apart(a: site.Point, b: site.Point) {
+  if not a.tuner.overlaps(a.new_channel, b.tuner, b.new_channel) { return }
+  channels: Text = if a.new_channel == b.new_channel {
+    "channel {a.new_channel}"
+  } else {
+    "overlapping channels {a.new_channel} and {b.new_channel}"
+  }
+
+  fail Invalid { message: "new_plan puts {a.name} and {b.name} on {channels}, but they interfere" }
 }
 
 fn add_coverage(
