@@ -2,6 +2,8 @@
 import json
 import server/scenarios { FakeResponse, PeerRequest, Peers }
 import ./site { Channel, PointId, Site }
+import ./spectrum_model
+import ./tuner { Tuner }
 
 const retune_time: Duration = 4s
 
@@ -150,9 +152,13 @@ fn FakeController.nudge(edit self, id: PointId, request: PeerRequest) {
 fn FakeController.retune(edit self, id: PointId, channel: Channel, now: Moment) {
   expect now < @window_end and @points[id].is_serving()
   expect channel == @hotel.points[id].new_channel or @hotel.spare_channels.has(channel)
+  radio = @hotel.points[id].tuner
+  expect spectrum_model.supports(radio, channel)
   for other in @hotel.points[id].neighbors {
-    expect @points[other].channel != channel and @hotel.points[other].new_channel != channel
-    if @points[other].retune is some((next, _)) { expect next != channel }
+    neighbor = @hotel.points[other]
+    var taken: List<Channel> = [@points[other].channel, neighbor.new_channel]
+    if @points[other].retune is some((next, _)) { taken.push(next) }
+    expect not taken.any(held => spectrum_model.overlap(radio, channel, neighbor.tuner, held))
   }
 
   for room in @hotel.rooms {
@@ -167,6 +173,13 @@ fn FakeController.retune(edit self, id: PointId, channel: Channel, now: Moment) 
   @most_at_once = max(@most_at_once, @points.count(point => point.retune is not none))
 }
 
+data WrittenRadio is json.Json { band: Text, width: Int, channels: List<Channel>? }
+
+fn WrittenRadio.new(radio: Tuner) -> WrittenRadio {
+  band = if radio.band is :ghz_5 { "5" } else { "2.4" }
+  WrittenRadio { band, width: radio.width, channels: radio.channels }
+}
+
 pub fn site_json(hotel: Site) -> Text {
   old_plan = Map.of(hotel.points, point => (point.name, point.old_channel))
   new_plan = Map.of(hotel.points, point => (point.name, point.new_channel))
@@ -178,11 +191,14 @@ pub fn site_json(hotel: Site) -> Text {
     (point.name, point.rooms.map(room => hotel.rooms[room].name))
   })
 
-  json.object()
+  file = json.object()
     .put("old_plan", old_plan)
     .put("new_plan", new_plan)
     .put("interference", interference)
     .put("coverage", coverage)
     .put("spare_channels", hotel.spare_channels)
-    .finish()
+  if hotel.points.all(point => point.tuner.band is :unknown) { return file.finish() }
+
+  radios = Map.of(hotel.points, point => (point.name, WrittenRadio.new(point.tuner)))
+  file.put("radios", radios).finish()
 }

@@ -6,8 +6,10 @@ import server/scenarios {
   start_command, wait,
 }
 import ./fake_controller { Condition, FakeController, site_json }
-import ./samples { hotel_of, random_hotel }
+import ./samples { hotel_of, mixed_hotel, random_hotel }
 import ./site { Channel, PointId }
+import ./spectrum_model { ghz_2_4, mhz_20, mhz_40, mhz_80 }
+import ./tuner { Tuner }
 
 with scenarios, Peers = FakeController {}
 
@@ -927,5 +929,152 @@ test "whatever the run is waiting for, a second signal gets a true report at onc
     // A disk operation that has begun can't be canceled.
     exit_code = process.wait_for_exit(100ms + 500ms * disk_lag) else panic("it's still running")
     check_report(swap(), CommandResult { exit_code, stdout: process.stdout() })
+  })
+}
+
+fn supporting(radio: Tuner, channels: [Channel]) -> Tuner {
+  Tuner { ..radio, channels: copy channels }
+}
+
+// a wants a channel inside the block that b is leaving.
+fn narrow_and_wide() -> Site {
+  hotel_of([(149, 44), (36, 52)], [(0, 1)], tuners: [mhz_20, mhz_80])
+}
+
+// The same, and c, which is a's neighbor, stays.
+fn narrow_and_two_wide() -> Site {
+  hotel_of([(149, 44), (36, 52), (100, 100)], [(0, 1), (0, 2)], tuners: [mhz_20, mhz_80, mhz_80])
+}
+
+// At 2.4 GHz, neither spare helps: 149 doesn't fit, and 13 overlaps 11.
+fn triangle(tuners: [Tuner] = [ghz_2_4, ghz_2_4, ghz_2_4]) -> Site {
+  hotel_of([(1, 6), (6, 11), (11, 1)], [(0, 1), (0, 2), (1, 2)], [149, 13], tuners: tuners)
+}
+
+const triangle_unmoved = """
+  completed: 0
+  parked: 0
+  unmoved: 3
+    a: channel 1 (wants 6, but no spare channel was found to break its circular wait)
+    b: channel 6 (wants 11, but no spare channel was found to break its circular wait)
+    c: channel 11 (wants 1, but no spare channel was found to break its circular wait)
+  unconfirmed: 0
+
+  """
+
+// Checks all that `plan` prints, and that `run` makes those moves and gives that report.
+fn check_plan_and_run(hotel: Site, moves: [Str], expected: Str, exit_code: Int) {
+  with_hotel(hotel, () => {
+    stdout = moves.map(move => "{move}\n").join("") + expected
+    expect run_command("plan site.json") == CommandResult { exit_code, stdout }
+
+    run = run_command(night_of(3m))
+    expect run.exit_code == exit_code and run.stdout == expected
+    expect Peers.retunes == moves.map(move => {
+      words = move.words().list()
+      "{words[1].trim_suffix(":")} {words[4]}"
+    })
+  })
+}
+
+fn both_completed(a: Channel, b: Channel) -> Text {
+  "completed: 2\n  a: channel {a}\n  b: channel {b}\nparked: 0\nunmoved: 0\nunconfirmed: 0\n"
+}
+
+test "a point waits for a neighbor whose block has its new channel" {
+  check_plan_and_run(
+    narrow_and_wide(),
+    ["move b: 36 -> 52", "move a: 149 -> 44"],
+    both_completed(44, 52),
+    0,
+  )
+}
+
+test "the point that's parked is one that supports a spare" {
+  hotel = hotel_of([(36, 48), (44, 40)], [(0, 1)], [6, 165, 149], tuners: [
+    supporting(mhz_40, [48]),
+    mhz_40,
+  ])
+  moves = ["park b: 44 -> 149", "move a: 36 -> 48", "move b: 149 -> 40"]
+  check_plan_and_run(hotel, moves, both_completed(48, 40), 0)
+}
+
+test "spares that don't fit, or that overlap a neighbor, break no circular wait" {
+  check_plan_and_run(triangle(), [], triangle_unmoved, 1)
+}
+
+test "at 2.4 GHz, a neighbor three channels away is in the way, and one four away isn't" {
+  hotel = hotel_of([(11, 1), (4, 12), (13, 8)], [(1, 0), (1, 2)], rooms: [[1]], tuners: [
+    ghz_2_4,
+    ghz_2_4,
+    ghz_2_4,
+  ])
+  expected = """
+    completed: 1
+      c: channel 8
+    parked: 0
+    unmoved: 2
+      a: channel 11 (wants 1, but b is in the way)
+      b: channel 4 (wants 12, but it's the only working point for room 101)
+    unconfirmed: 0
+
+    """
+  check_plan_and_run(hotel, ["move c: 13 -> 8"], expected, 1)
+}
+
+test "a spare is passed over if its block has a channel that a neighbor is on, or wants" {
+  hotel = hotel_of(
+    [(36, 52), (56, 40), (112, 112), (165, 128)],
+    [(0, 1), (0, 2), (0, 3)],
+    [100, 116, 149],
+    [[3]],
+    tuners: [mhz_80, supporting(mhz_80, [40, 56]), mhz_20, mhz_20],
+  )
+  expected = """
+    completed: 3
+      a: channel 52
+      b: channel 40
+      c: channel 112
+    parked: 0
+    unmoved: 1
+      d: channel 165 (wants 128, but it's the only working point for room 101)
+    unconfirmed: 0
+
+    """
+  moves = ["park a: 36 -> 149", "move b: 56 -> 40", "move a: 149 -> 52"]
+  check_plan_and_run(hotel, moves, expected, 1)
+}
+
+test "a point moves within its block only once a neighbor that it overlaps has left" {
+  hotel = hotel_of([(149, 153), (161, 144)], [(0, 1)], tuners: [mhz_80, mhz_40])
+  moves = ["move b: 161 -> 144", "move a: 149 -> 153"]
+  check_plan_and_run(hotel, moves, both_completed(153, 144), 0)
+}
+
+test "both commands refuse radios that don't fit the site, and name the point" {
+  misfit = "which doesn't fit its band and width"
+  cases: List<(Text, Text, Text)> = [
+    (`,"b":{"band":"5","width":80}`, "", "radios leaves out b"),
+    ("80", "160", `"radios.b.width": must be 20, 40 or 80`),
+    ("36", "165", "old_plan gives b channel 165, {misfit}"),
+    ("36", "38", "old_plan gives b channel 38, {misfit}"),
+    ("80", `80,"channels":[52,6]`, "radios gives b channel 6, {misfit}"),
+    ("80", `80,"channels":[]`, "new_plan gives b channel 52, which it doesn't support"),
+    ("80", `20,"channels":[36,40,44,48]`, "new_plan gives b channel 52, which it doesn't support"),
+    ("52", "36", "new_plan puts a and b on overlapping channels 44 and 36, but they interfere"),
+  ]
+  (before, after, message) = each(cases)
+  with_site(site_json(narrow_and_wide()).replace(before, after), () => {
+    refusal = CommandResult { exit_code: 2, stderr: "shuffle: site.json: {message}\n" }
+    expect run_command("plan site.json") == refusal and run_command(night_of(3m)) == refusal
+  })
+}
+
+test "a new plan is refused if a narrow point is inside a wide neighbor's block" {
+  contents = site_json(hotel_of([(52, 36), (149, 100)], [(0, 1)], tuners: [mhz_80, mhz_20]))
+  with_site(contents.replace("100", "48"), () => {
+    run = run_command("plan site.json")
+    expect run.exit_code == 2 and run.stdout == ""
+    expect run.stderr.contains("a and b on overlapping channels 36 and 48, but they interfere")
   })
 }
