@@ -1078,3 +1078,125 @@ test "a new plan is refused if a narrow point is inside a wide neighbor's block"
     expect run.stderr.contains("a and b on overlapping channels 36 and 48, but they interfere")
   })
 }
+
+test "a wide point that never comes back holds its old block, on later nights too" {
+  with_hotel(narrow_and_wide(), () => {
+    Peers.set_condition(1, :dies_when_retuned)
+    for _ in 0..2 {
+      run = run_command(night_of(3m))
+      expect run.exit_code == 1 and Peers.retunes == ["b 52"]
+      expect run.stdout.contains("unconfirmed: 1\n  b: channel 36 or 52 (wants 52)\n")
+    }
+  })
+}
+
+test "a wide point holds the whole block of a channel that its bad entry names" {
+  with_hotel(narrow_and_two_wide(), () => {
+    Peers.garble(2, `{"channel": 48, "is_serving": true, "devices": 3}`, after_surveys: 1)
+    run = run_command(night_of(3m))
+    expect run.exit_code == 1 and Peers.retunes == ["b 52"]
+    expect run.stdout.contains("unmoved: 1\n  a: channel 149 (wants 44, but c is in the way)\n")
+    expect run.stdout.contains("unconfirmed: 1\n  c: channel 100 or 48 (wants 100)\n")
+  })
+}
+
+test "a point on a channel that doesn't fit it holds up its neighbor until it has moved" {
+  with_hotel(narrow_and_two_wide(), () => {
+    Peers.set_channel(2, 165)
+    run = run_command(night_of(3m) + each("", " --at-once 1"))
+    expect run.exit_code == 0 and Peers.retunes.sorted() == ["a 44", "b 52", "c 100"]
+    before_a = run.stderr.cut_text("moving a").0
+    expect before_a.contains("b is confirmed") and before_a.contains("c is confirmed")
+    expect not run.stderr.contains("is bad")
+  })
+}
+
+test "a saved park isn't sent once radios say that its point doesn't support the spare" {
+  with_hotel(triangle(tuners: []), () => {
+    Peers.set_condition(0, :refuses)
+    process = start_command(night_of(3m))
+    expect becomes_true(10s, () => process.stderr().contains("retuning a: "))
+    expect process.stderr().contains("parking a: 1 -> 149")
+    process.signal(:kill)
+    expect process.wait_for_exit(1s) == 137
+
+    Peers.set_plan(triangle())
+    write_file("site.json", site_json(triangle()))
+    since = checkpoint()
+    run = run_command(night_of(3m))
+    expect run.exit_code == 1 and run.stdout == triangle_unmoved
+    expect since.outgoing_calls("POST /retune").is_empty()
+  })
+}
+
+test "a saved move to a channel that doesn't fit its point holds up a neighbor in the other band" {
+  with_hotel(hotel_of([(1, 1), (36, 40)], [(0, 1)], tuners: [ghz_2_4, mhz_20]), () => {
+    write_file(
+      "state/journal.json",
+      `{"unconfirmed": [{"point": "a", "from": 1, "to": 149, "revision": 0}]}`,
+    )
+    Peers.set_condition(0, :down)
+    run = run_command(night_of(3m))
+    expect run.exit_code == 1 and Peers.retunes.is_empty()
+    expect run.stdout.contains("b: channel 36 (wants 40, but a is in the way)")
+
+    Peers.set_condition(0, :healthy)
+    expect run_command(night_of(3m)).exit_code == 0 and Peers.retunes == ["b 40"]
+  })
+}
+
+test "neighbors whose spares overlap take turns to park" {
+  hotel = hotel_of(
+    [(36, 52), (52, 36), (100, 116), (116, 100)],
+    [(0, 1), (2, 3), (0, 2)],
+    [149, 153],
+    tuners: [
+      supporting(mhz_80, [52, 149]),
+      supporting(mhz_80, [36]),
+      supporting(mhz_80, [116, 153]),
+      supporting(mhz_80, [100]),
+    ],
+  )
+  with_hotel(hotel, () => {
+    expect run_command("plan site.json").exit_code == 0
+    expect run_command(night_of(3m)).exit_code == 0
+    expect Peers.retunes == ["a 149", "b 36", "a 52", "c 153", "d 100", "c 116"]
+  })
+}
+
+test "with mixed radios, whatever fails, the report is true and the next night does as planned" (
+  first: FirstNight,
+) {
+  set_time_limit(120s)
+  hotel = mixed_hotel(first.seed, first.points)
+  with_hotel(hotel, () => {
+    planned = run_command("plan site.json")
+    ailing = Int(first.ailing_point) % first.points
+    Peers.set_condition(ailing, first.ailment)
+    command = night_of(1m + 1s * first.open_seconds) + " --at-once {first.at_once}"
+    check_report(hotel, simulate(() => run_command(command)))
+
+    Peers.set_condition(ailing, :healthy)
+    second = run_command(night_of(1h))
+    check_report(hotel, second)
+    expect second.stdout.contains("parked: 0\n")
+    if planned.exit_code == 0 { expect second.exit_code == 0 }
+  })
+}
+
+test "with mixed radios, a point that's found on any channel has no neighbor moved over it" (
+  seed: u32,
+  stray: u8,
+  channel: Channel,
+) {
+  set_time_limit(120s)
+  hotel = mixed_hotel(seed, 12)
+  with_hotel(hotel, () => {
+    Peers.set_channel(stray % 12, channel)
+    before = Peers.channels()
+    check_report(hotel, run_command(night_of(1h)))
+    for id, reached in Peers.channels() {
+      expect reached == before[id] or reached == hotel.points[id].new_channel
+    }
+  })
+}
