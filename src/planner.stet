@@ -1,6 +1,7 @@
 // Finds an order of moves by rehearsing them one at a time. A point is "home" when it's on its new
 // channel. The planner only proposes: the airspace decides whether a move is safe when it's due.
 import ./site { Channel, PointId, Site }
+import ./tuner { Band }
 
 pub data Position {
   channel: Channel,
@@ -44,25 +45,39 @@ pub data Plan { steps: List<Step>, obstacles: Map<PointId, Obstacle> }
 // With too few, it's sometimes better for every point to try the same one.
 type SpareChoice = by_channel(old_channels: Set<Channel>) | first_listed
 
-pub fn plan(hotel: Site, positions: [Position]) -> Plan {
-  old_channels = Set.of(hotel.points.map(point => point.old_channel))
-  listed = hotel.spare_channels
-  var best = plan_with(hotel, positions, listed, :by_channel(old_channels))
-  if not best.obstacles.is_empty() and listed.size > 1 {
-    best = better(best, plan_with(hotel, positions, listed, :first_listed))
-  }
+data Strategy { spares: List<Channel>, choice: SpareChoice }
 
-  // Only these can be counted on, and the others may have pushed two old channels onto one of them.
-  unused = unused_spares(hotel)
-  if not best.obstacles.is_empty() and unused != listed {
-    best = better(best, plan_with(hotel, positions, unused, :by_channel(old_channels)))
+// Each band gets the strategy that suits it, so that one can't spoil the other's chances.
+pub fn plan(hotel: Site, positions: [Position]) -> Plan {
+  by_channel = SpareChoice.by_channel(Set.of(hotel.points.map(point => point.old_channel)))
+  usual = Strategy { spares: hotel.spare_channels, choice: by_channel }
+  var chosen = Band.all.map(_ => copy usual), best = plan_with(hotel, positions, chosen)
+  if best.obstacles.is_empty() { return best }
+
+  for strategy in alternatives_to(usual, hotel) {
+    for band in Band.all {
+      if not best.obstacles.any((id, _) => hotel.points[id].tuner.band == band) { continue }
+
+      var tried = copy chosen
+      tried[Int(band)] = strategy
+      found = plan_with(hotel, positions, tried)
+      if found.obstacles.size < best.obstacles.size { (chosen, best) = (tried, found) }
+    }
   }
 
   best
 }
 
-fn better(take first: Plan, take second: Plan) -> Plan {
-  if second.obstacles.size < first.obstacles.size { second } else { first }
+fn alternatives_to(usual: Strategy, hotel: Site) -> List<Strategy> {
+  var alternatives = List<Strategy>()
+  if usual.spares.size > 1 {
+    alternatives.push(Strategy { ..usual, choice: :first_listed })
+  }
+
+  // Only these can be counted on, and the others may have pushed two old channels onto one of them.
+  unused = unused_spares(hotel)
+  if unused != usual.spares { alternatives.push(Strategy { ..usual, spares: unused }) }
+  alternatives
 }
 
 // The spares that neither plan uses, once each.
@@ -72,16 +87,11 @@ fn unused_spares(hotel: Site) -> List<Channel> {
   })
 }
 
-fn plan_with(
-  hotel: Site,
-  positions: [Position],
-  spares: [Channel],
-  spare_choice: SpareChoice,
-) -> Plan {
+fn plan_with(hotel: Site, positions: [Position], strategies: [Strategy]) -> Plan {
   // A rehearsal that leaves points parked is thrown away, and the next may not park those.
   var never_park = Set<PointId>()
   loop {
-    var rehearsal = Rehearsal { hotel, spares, spare_choice, positions }
+    var rehearsal = Rehearsal { hotel, strategies, positions }
     rehearsal.run(never_park)
     if rehearsal.parked.is_empty() {
       return Plan { steps: rehearsal.steps, obstacles: rehearsal.obstacles }
@@ -93,8 +103,7 @@ fn plan_with(
 
 type Rehearsal {
   hotel: read Site,
-  spares: [Channel],
-  spare_choice: SpareChoice,
+  strategies: [Strategy],  // one for each band
   positions: List<Position>,
   steps: List<Step> = [],
   obstacles: Map<PointId, Obstacle> = Map(),
@@ -204,9 +213,12 @@ fn Rehearsal.untangle(edit self, start: PointId, never_park: Set<PointId>) {
 fn Rehearsal.choose_parking(self, cycle: [PointId], never_park: Set<PointId>) -> Step? {
   for point in cycle.sorted_by(point => @positions[point].channel) {
     if never_park.has(point) { continue }
-    spares = @spares.filter(spare => @hotel.points[point].tuner.supports(spare))
-    first = match @spare_choice {
-      :by_channel(channels) => channels.count(channel => channel < @positions[point].channel)
+    radio = @hotel.points[point].tuner
+    strategy = @strategies[Int(radio.band)]
+    spares = strategy.spares.filter(spare => radio.supports(spare))
+    first = match strategy.choice {
+      :by_channel(channels) =>
+        channels.count(channel => channel < @positions[point].channel and radio.fits(channel))
       :first_listed => 0
     }
 

@@ -1,5 +1,7 @@
+import random
 import ./samples { hotel_of, is_on_cycle, mixed_hotel, overlapped, random_hotel }
-import ./spectrum_model { ghz_2_4, mhz_80 }
+import ./spectrum_model { ghz_2_4, mhz_20, mhz_40, mhz_80 }
+import ./tuner { Tuner }
 
 type Count = Int where 2 <= it <= 40
 type Channels = Int where 2 <= it <= 5
@@ -145,8 +147,9 @@ test "any plan can be reached with one spare fewer than the old plan has channel
   expect plan(hotel, old_positions(hotel)).obstacles.is_empty()
 }
 
-test "enough spares are still enough if channels that the plans use are listed too" {
-  hotel = hotel_of(
+// The planner only finds this hotel's way through if it ignores the first two spares.
+fn misled_by_used_spares() -> Site {
+  hotel_of(
     [(2, 3), (2, 1), (3, 2), (1, 2), (2, 3), (3, 2), (2, 3), (1, 2), (1, 1)],
     [
       (3, 0),
@@ -166,6 +169,91 @@ test "enough spares are still enough if channels that the plans use are listed t
     ],
     [1, 2, 101, 102],
   )
+}
+
+test "enough spares are still enough if channels that the plans use are listed too" {
+  hotel = misled_by_used_spares()
+  expect plan(hotel, old_positions(hotel)).obstacles.size == 0
+}
+
+// Gives each point of `plain` the same radio, and each of its channels one of `apart`. Then it adds
+// the other band's points and spares from `mixed`, and has the two bands interfere at random.
+fn in_two_bands(plain: Site, radio: Tuner, apart: [Channel], mixed: Site, seed: u32) -> Site {
+  var rng = random.new(u64(seed)), unused = copy apart, real = Map<Channel, Channel>()
+  rng.shuffle(edit unused)
+  planned = plain.points.flat_map(point => [point.old_channel, point.new_channel])
+  for channel in Set.of(planned + plain.spare_channels) {
+    real[channel] = unused.pop() else panic("the band has too few channels")
+  }
+
+  var spares = plain.spare_channels.filter_map(spare => real.get(spare))
+    + mixed.spare_channels.filter(spare => (spare > 13) != (radio.band is :ghz_5))
+  rng.shuffle(edit spares)
+
+  var hotel = Site.new(spares), others = Map<PointId, PointId>()
+  for id, point in mixed.points {
+    if point.tuner.band == radio.band { continue }
+    added = hotel.add_point("other {id}", point.old_channel, point.new_channel, point.tuner)
+    for other in point.neighbors.filter_map(other => others.get(other)) {
+      hotel.add_interference(added, other)
+    }
+
+    others[id] = added
+  }
+
+  for id, point in plain.points {
+    [from, to] = [point.old_channel, point.new_channel].filter_map(channel => real.get(channel))
+      else panic("every planned channel has a real one")
+    added = hotel.add_point(point.name, from, to, radio)
+    for other in point.neighbors {
+      if other < id { hotel.add_interference(added, others.size + other) }
+    }
+
+    if not others.is_empty() { hotel.add_interference(added, rng.below(others.size)) }
+  }
+
+  hotel
+}
+
+fn check_band_gets_home(plain: Site, radio: Tuner, apart: [Channel], seed: u32) {
+  hotel = in_two_bands(plain, radio, apart, mixed_hotel(seed, 1000), seed)
+  obstacles = plan(hotel, old_positions(hotel)).obstacles
+  expect obstacles.count((id, _) => hotel.points[id].tuner.band == radio.band) == 0
+}
+
+test "enough spares at 5 GHz are enough whatever is at 2.4 GHz" (
+  seed: u32,
+  channel_count: Channels,
+  is_rotation: Bool,
+  others: List<u8>,
+) {
+  spares = if is_rotation { 1 } else { channel_count - 1 }
+  plain = random_hotel(seed, 300, channel_count, spares, is_rotation, poor_spares(others))
+  check_band_gets_home(plain, mhz_40, [36, 48, 52, 64, 100, 112, 116, 144, 149, 161], seed)
+}
+
+// This band has only four channels that don't overlap.
+test "enough spares at 2.4 GHz are enough whatever is at 5 GHz" (
+  seed: u32,
+  is_rotation: Bool,
+  others: List<u8>,
+) {
+  channel_count = if is_rotation { 3 } else { 2 }
+  plain = random_hotel(seed, 300, channel_count, 1, is_rotation, poor_spares(others))
+  check_band_gets_home(plain, ghz_2_4, [1, 5, 9, 13], seed)
+}
+
+test "one band can park on a channel that the plans use, while the other has to ignore those" {
+  var swaps = Site.new([9])
+  _ = swaps.add_point("distant", 9, 9, ghz_2_4)
+  for _ in 0..10 {
+    first = swaps.add_point("first", 1, 5, ghz_2_4)
+    second = swaps.add_point("second", 5, 1, ghz_2_4)
+    swaps.add_interference(first, second)
+  }
+
+  seed = u32(each(0..20))
+  hotel = in_two_bands(misled_by_used_spares(), mhz_80, [36, 52, 100, 116, 149], swaps, seed)
   expect plan(hotel, old_positions(hotel)).obstacles.size == 0
 }
 
