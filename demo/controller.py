@@ -12,6 +12,21 @@ import threading
 import time
 
 RETUNE_SECONDS = 0.5
+RANGES_AT_5_GHZ = [range(36, 65, 4), range(100, 145, 4), range(149, 166, 4)]
+
+
+def taken_up(radio, channel):
+    """A set that meets another just if they overlap. It's empty if the channel doesn't fit."""
+    if radio is None:
+        return {channel}
+    if radio["band"] == "2.4":
+        return set(range(channel, channel + 4)) if 1 <= channel <= 13 else set()
+    size = radio["width"] // 20
+    for channels in RANGES_AT_5_GHZ:
+        for start in range(0, len(channels) - size + 1, size):
+            if channel in channels[start : start + size]:
+                return set(channels[start : start + size])
+    return set()
 
 
 class Hotel:
@@ -27,6 +42,7 @@ class Hotel:
             for other in others:
                 self.neighbors[name].add(other)
                 self.neighbors[other].add(name)
+        self.radios = site.get("radios", {})
         self.rooms = site["coverage"]
         self.covering = collections.defaultdict(set)
         for name, rooms in self.rooms.items():
@@ -60,9 +76,16 @@ class Hotel:
         self.points[name].update(next_channel=channel, is_serving=False)
         self.done_at[name] = time.monotonic() + RETUNE_SECONDS
         self.most_at_once = max(self.most_at_once, len(self.done_at))
+        radio = self.radios.get(name)
+        mine = taken_up(radio, channel)
+        if not mine or (radio and channel not in radio.get("channels", [channel])):
+            self.violations.append(f"{name} doesn't support channel {channel}")
         for other in self.neighbors[name]:
-            if channel in (self.points[other]["channel"], self.points[other].get("next_channel")):
-                self.violations.append(f"{name} and {other} share channel {channel}")
+            point = self.points[other]
+            for held in {point["channel"], point.get("next_channel", point["channel"])}:
+                theirs = taken_up(self.radios.get(other), held)
+                if not theirs or mine & theirs:
+                    self.violations.append(f"{name} on {channel} overlaps {other} on {held}")
         for room in self.rooms[name]:
             if not any(self.points[other]["is_serving"] for other in self.covering[room]):
                 self.violations.append(f"room {room} has no point")

@@ -1200,3 +1200,31 @@ test "with mixed radios, a point that's found on any channel has no neighbor mov
     }
   })
 }
+
+const demo_hotel: Str = embed "../demo/hotel.json"
+
+test "the demo parks a 2.4 GHz point on a channel of its own band" {
+  with_site(demo_hotel, () => {
+    expected = """
+      move bar: 60 -> 100
+      move lobby: 36 -> 52
+      park east: 1 -> 13
+      move west: 9 -> 1
+      move middle: 5 -> 9
+      move east: 13 -> 5
+      completed: 5
+        east: channel 5
+        middle: channel 9
+        west: channel 1
+        lobby: channel 52
+        bar: channel 100
+      parked: 0
+      unmoved: 1
+        gym: channel 165 (wants 44, but it's the only working point for room fitness)
+      unconfirmed: 0
+
+      """
+    expect run_command("plan site.json") == CommandResult { exit_code: 1, stdout: expected }
+    expect run_command("plan site.json --allow-outage fitness").exit_code == 0
+  })
+}

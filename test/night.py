@@ -1,6 +1,6 @@
 #!/usr/bin/env python3
 # Runs the built program over a real socket on a hotel of 2,000 points, kills it partway, and checks
-# that a second run finishes without breaking a rule.
+# that a second run finishes without breaking a rule. It does that without radios, and with them.
 import datetime
 import json
 import os
@@ -29,24 +29,45 @@ for wing in range(WINGS):
                 if f >= 0 and p >= 0
             ]
             site["coverage"][name] = [f"room-{wing}-{floor}-{place // 2}"]
-pathlib.Path("site.json").write_text(json.dumps(site))
 
-hotel = controller.Hotel(site)
-controller.serve(hotel, int(os.environ["PORT"]))
-settings = {**os.environ, "CONTROLLER_URL": os.environ["URL"], "CONTROLLER_TOKEN": "placeholder"}
-until = datetime.datetime.now(datetime.timezone.utc) + datetime.timedelta(minutes=5)
-command = [os.environ["PROGRAM"], "run", "site.json", "--until", until.isoformat()]
-command += ["--state", "state", "--at-once", "500"]
+# Two wings in three are at 5 GHz, where each point wants another channel in a neighbor's block.
+# Each of these has a radio, and what stands for CHANNELS in the old plan and in the new.
+KINDS = [
+    ({"band": "2.4", "width": 20}, [1, 5, 9], [1, 5, 9]),
+    ({"band": "5", "width": 40}, [36, 44, 52], [40, 48, 56]),
+    ({"band": "5", "width": 80}, [36, 52, 100], [48, 60, 104]),
+]
+with_radios = {**site, "old_plan": {}, "new_plan": {}, "radios": {}, "spare_channels": [165, 13, 149]}
+for name in site["old_plan"]:
+    radio, old, new = KINDS[int(name.split("-")[1]) % 3]
+    with_radios["radios"][name] = radio
+    with_radios["old_plan"][name] = old[CHANNELS.index(site["old_plan"][name])]
+    with_radios["new_plan"][name] = new[CHANNELS.index(site["new_plan"][name])]
 
-first = subprocess.Popen(command, env=settings, stderr=subprocess.DEVNULL)
-while hotel.most_at_once < 50 and first.poll() is None:
-    time.sleep(0.01)
-first.kill()
-assert first.wait() == -9, "the first run ended before it was killed"
 
-second = subprocess.run(command, env=settings, capture_output=True, text=True)
-assert second.returncode == 0, second.stdout[-2000:] + second.stderr[-2000:]
-assert second.stdout.startswith("completed: 2000\n")
-assert hotel.violations == [], hotel.violations
-assert {name: point["channel"] for name, point in hotel.points.items()} == site["new_plan"]
-assert hotel.most_at_once <= 500
+def check_night(site, port):
+    pathlib.Path("site.json").write_text(json.dumps(site))
+    hotel = controller.Hotel(site)
+    controller.serve(hotel, port)
+    url = f"http://127.0.0.1:{port}"
+    settings = {**os.environ, "CONTROLLER_URL": url, "CONTROLLER_TOKEN": "placeholder"}
+    until = datetime.datetime.now(datetime.timezone.utc) + datetime.timedelta(minutes=5)
+    command = [os.environ["PROGRAM"], "run", "site.json", "--until", until.isoformat()]
+    command += ["--state", f"state-{port}", "--at-once", "500"]
+
+    first = subprocess.Popen(command, env=settings, stderr=subprocess.DEVNULL)
+    while hotel.most_at_once < 50 and first.poll() is None:
+        time.sleep(0.01)
+    first.kill()
+    assert first.wait() == -9, "the first run ended before it was killed"
+
+    second = subprocess.run(command, env=settings, capture_output=True, text=True)
+    assert second.returncode == 0, second.stdout[-2000:] + second.stderr[-2000:]
+    assert second.stdout.startswith("completed: 2000\n")
+    assert hotel.violations == [], hotel.violations
+    assert {name: point["channel"] for name, point in hotel.points.items()} == site["new_plan"]
+    assert hotel.most_at_once <= 500
+
+
+check_night(site, int(os.environ["PORT"]))
+check_night(with_radios, int(os.environ["PORT"]) + 1)
