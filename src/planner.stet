@@ -21,6 +21,11 @@ pub fn is_in_way(
   point: PointId,
   channel: Channel,
 ) -> Bool {
+  require holder < positions.size and holder < hotel.points.size and point < hotel.points.size
+  claim result == any held: Channel {
+    positions[holder].holds(held) and hotel.overlaps(point, channel, holder, held)
+  }
+
   position = positions[holder]
   hotel.overlaps(point, channel, holder, position.channel)
     or position.other_channels.any(held => hotel.overlaps(point, channel, holder, held))

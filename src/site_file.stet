@@ -28,6 +28,10 @@ spec fn lists(section: Map<Text, List<Text>>, point: Text, item: Text) -> Bool {
   section.get(point) is some(items) and items.has(item)
 }
 
+spec fn can_follow_plans(point: site.Point) -> Bool {
+  point.tuner.fits(point.old_channel) and point.tuner.supports(point.new_channel)
+}
+
 spec fn has_radio_of(point: site.Point, file: SiteFile) -> Bool {
   radios = file.radios else return point.tuner == Tuner {}
   radios.get(point.name) is some(entry)
@@ -45,6 +49,7 @@ spec fn has_plans_of(hotel: Site, file: SiteFile) -> Bool {
       and point.old_channel == file.old_plan.entry_list()[id].value
       and file.new_plan.get(point.name) == point.new_channel
       and has_radio_of(point, file)
+      and can_follow_plans(point)
   }
 }
 
@@ -154,6 +159,7 @@ fn add_points(edit hotel: Site, file: SiteFile) -> Map<Text, PointId> {
         and point.old_channel == file.old_plan.entry_list()[id].value
         and file.new_plan.get(point.name) == point.new_channel
         and has_radio_of(point, file)
+        and can_follow_plans(point)
     }
 
     check_name(name)
