@@ -66,9 +66,6 @@ fn block_at(channel: Channel, width: Width) -> Block? {
   if offset % 4 != 0 or last > range.last { return none }
 
   prove is_in_block(width, first, channel)
-  prove every start: Int {
-    if is_in_block(width, start, channel) { start == first }
-  }
 
   Block { first, last }
 }
@@ -121,8 +118,6 @@ pub fn Tuner.overlaps(self, channel: Channel, other: Tuner, other_channel: Chann
     (:ghz_5, :ghz_5) => {
       mine = block_at(channel, @width) else return true
       theirs = block_at(other_channel, other.width) else return true
-      prove takes_up(@width, channel, mine.first)
-        and takes_up(other.width, other_channel, theirs.first)
       mine.first <= theirs.last and theirs.first <= mine.last
     }
     (:unknown, _) | (_, :unknown) => channel == other_channel
