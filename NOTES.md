@@ -27,6 +27,8 @@ None.
   another API needs an adapter in front of it.
 - An old plan in which neighbors overlap is accepted, and such a new plan is refused.
 - A `radios` or a `channels` that's null is refused, and doesn't count as left out.
+- A refusal for a field's name, type or range names the point only if the file has `radios`. It
+  gives a path such as `old_plan.lobby`, in which a name of over about 100 bytes is cut short.
 - The report has a fourth heading, for points that are unconfirmed.
 - An allowed outage isn't a last resort: that room's points may all move at once.
 - `run` starts from the channels that the controller reports, even where the old plan differs. A

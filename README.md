@@ -20,14 +20,14 @@ a pretend controller:
 Progress goes to standard error, and the report to standard output:
 
     completed: 5
-      east: channel 6
-      middle: channel 11
+      east: channel 5
+      middle: channel 9
       west: channel 1
-      lobby: channel 40
-      bar: channel 48
+      lobby: channel 52
+      bar: channel 100
     parked: 0
     unmoved: 1
-      gym: channel 44 (wants 36, but it's the only working point for room fitness)
+      gym: channel 165 (wants 44, but it's the only working point for room fitness)
     unconfirmed: 0
 
 Add `--allow-outage fitness`, and the gym's point moves too.
@@ -51,12 +51,58 @@ or the journal or the report couldn't be written.
 
 See [demo/hotel.json](demo/hotel.json). `old_plan` and `new_plan` give each point's channel, and
 `coverage` its rooms. All three have to list every point. `interference` lists neighbors, and a pair
-only has to be given one way. `spare_channels` are for parking, and every point has to support them.
+only has to be given one way. `spare_channels` are for parking.
+
+### Radios
+
+`radios` is optional. If it's there, it lists every point:
+
+    "radios": {"east": {"band": "2.4", "width": 20},
+               "lobby": {"band": "5", "width": 80, "channels": [36, 52, 149]}}
+
+**Without `radios`, only equal channel numbers clash, and any point may be sent to any spare.**
+Nothing then stops a move next to a neighbor's 2.4 GHz channel or into its wide one, a new plan in
+which neighbors overlap, or a park on a channel that the radio can't tune to.
+
+| `band` | `width` | Channels that *fit* | Two points *overlap* if |
+|-|-|-|-|
+| `"2.4"` | 20 | 1 to 13 | their channels differ by less than 4 |
+| `"5"` | 20, 40 or 80 | Every fourth in 36–64, 100–144 and 149–165, but 165 only at width 20 | their blocks share a channel |
+
+Each 5 GHz range is cut, from its start, into blocks of one, two or four channels for the three
+widths. A point takes up its channel's whole block, so on 44 at width 80 it takes up 36 to 48. The
+two bands don't overlap.
+
+A point *supports* its `channels`, or all that fit it if that's left out, and is never sent to any
+other. Its old channel needn't be supported. A move has to land clear of every channel that a
+neighbor is on or may be on, even a neighbor that the point overlaps already. The report still goes
+by exact channel, so a point on 36 that wants 40 isn't completed, whatever its width.
+
+If the controller or the journal puts a point on a channel that doesn't fit it, that isn't an error.
+But none of its neighbors, in either band, can move until it has left. It moves as usual itself.
+
+A file is refused, with exit code 2 and the point's name, if:
+
+- `radios` leaves out a point, or names an unknown one.
+- A radio has an unknown field, or its band or width is missing or isn't in the table.
+- A channel in either plan, or in `channels`, doesn't fit its point.
+- A point doesn't support its new channel.
+- Neighbors overlap in the new plan. They may in the old one.
+
+### Spares
+
+Each point parks only on the spares that it supports, and one that nobody supports is unused. At
+2.4 GHz, neighbors on 1, 6 and 11 leave no room for a spare. The demo uses 1, 5 and 9, and parks on
+13.
 
 Of spares that neither plan uses, one is enough if the new plan just swaps or rotates channels, and
 one fewer than the old plan has channels is enough for any plan. That supposes that every point can
-move, and that no neighbors share a channel in the old plan. With fewer spares the search may miss
-an order that exists, so try `plan` first.
+move, and that no neighbors share a channel in the old plan.
+
+With `radios`, count each band's channels and supported spares by themselves. The promise holds for
+a band whose points have one width and support the same channels, if no two of its different planned
+or spare channels overlap, whatever the other band has. Otherwise, or with fewer spares, the search
+may miss an order that exists, so try `plan` first.
 
 A point is parked only to break a circular wait, and only if there's a way on to its new channel. A
 planned park may go ahead after its circular wait is broken, but only if planning afresh would leave
@@ -94,9 +140,10 @@ survey. They say nothing of a run that panics, and they trust the controller to 
 
 | | Proved | Where the proof stops, and tests take over |
 |-|-|-|
-| The site | A file that's accepted gives just its own points, channels, neighbors and coverage. An outage is allowed in just the rooms that staff named. | Which files are accepted. |
+| Radios | Channels fit, are supported and overlap just as "Radios" says. | |
+| The site | A file that's accepted gives just its own points, channels, radios, neighbors and coverage. Each point's old channel fits it, and its new one is supported and overlaps no neighbor's new one. An outage is allowed in just the rooms that staff named. | The other refusals, their messages, and that sound files are accepted. |
 | Surveys | Each point is judged by just the entries under its name, and no entry, once split from the reply, fails the survey. An entry is bad just if it's repeated or doesn't fit the API, and a sound, current one is stored as it came. A point with a missing, bad or outdated one keeps its channels, also holds any that were found in the entry, covers no room and has no move confirmed. | Splitting a reply into entries, finding the channels in a bad one, and the messages. That each survey is taken in before the next moves are chosen. |
-| Clashes and coverage | A retune is only approved if no neighbor is on its channel or moving to or from it, and each of its rooms has another working point or an allowed outage. A working point's move is found unsafe for no other reason. | That safe moves are in fact made, and how many at once. |
+| Clashes and coverage | A retune is only approved if its point supports the channel, no neighbor is on one that overlaps it or moving to or from such a one, and each of its rooms has another working point or an allowed outage. A working point's move is found unsafe for no other reason. | That safe moves are in fact made, and how many at once. |
 | Unconfirmed moves | The point holds both channels and covers no room until it's seen serving at a later revision. The journal that's written has the whole move, and a run that reads it gets that move back or doesn't start. | That the file outlasts a crash, and that two runs are kept apart. |
 | Nudges | A nudge names just the working points that share a room with its own. None of them starts a move during the nudge or its wait. A retune is only approved after its nudge is reported as accepted, or if there's no such point. Only a call that succeeded is reported so. | The wait for devices to leave, and that the nudge was recent. |
 | Sending | A retune is only handed over for sending once the journal has its move, with over a minute of the window left, and with no signal waiting. It isn't sent once a signal has been noted. A nudge's and a retune's body say what was approved. | That a signal is noted once it's read, that nothing is sent by another way, the bodies' JSON and addresses, and cancels. |
@@ -109,7 +156,7 @@ many spares are enough and when a point is parked.
 The tests run the whole program on generated hotels, against a fake controller that checks the
 rules, with lost and late calls, ailing points, kills, power cuts and a failing disk. They then
 compare the exit code, and each point's heading and channels in the report, with where the points
-really are. A script runs the built program on 2,000 points.
+really are. A script runs the built program on 2,000 points, with `radios` and without.
 
 A point may fail, or someone else may retune it, after the survey that a retune rests on. That
 survey is at most 15 s old when the retune is handed over. The next one, a second later, gets the
