@@ -37,7 +37,8 @@ KINDS = [
     ({"band": "5", "width": 40}, [36, 44, 52], [40, 48, 56]),
     ({"band": "5", "width": 80}, [36, 52, 100], [48, 60, 104]),
 ]
-with_radios = {**site, "old_plan": {}, "new_plan": {}, "radios": {}, "spare_channels": [165, 13, 149]}
+with_radios = {**site, "old_plan": {}, "new_plan": {}, "radios": {}}
+with_radios["spare_channels"] = [165, 13, 149]
 for name in site["old_plan"]:
     radio, old, new = KINDS[int(name.split("-")[1]) % 3]
     with_radios["radios"][name] = radio
