@@ -1,9 +1,14 @@
 # Notes
 
 ## Open questions about the spec
-None.
+- `--roll-back` is to send every point to its old channel, and to accept the same files. But an old
+  plan may have neighbors that overlap, or a channel that its point doesn't support, and going back
+  there would break rule 1 or 11. Should staff be able to override those? For now the rules win: such
+  a point stays where it is, the report says why, and the exit code is 1.
 
 ## Rules that must always hold
+A point's *target* is its new channel, or its old one in a roll-back.
+
 1. No move puts a point where it overlaps any channel that an interfering neighbor is on, or may be
    on. A channel that doesn't fit its point overlaps every channel. Without `radios`, only equal
    channels overlap.
@@ -11,16 +16,18 @@ None.
    even after a crash or on the next night.
 3. No move takes away a room's last working point, unless staff have allowed that for the room.
 4. Guests' devices are nudged elsewhere before their point is retuned, if there's anywhere to go.
-5. A point is parked only to break a circular wait, and only if there's a way on to its new channel.
+5. A point is parked only to break a circular wait, and only if there's a way on to its target.
    A planned park may go ahead after its circular wait is broken, but only if planning afresh would
    leave more points parked or unmoved.
 6. No retune is sent once the window has closed.
-7. The report lists every point once, and calls it completed only if it's confirmed on its new
-   channel.
+7. The report lists every point once, and calls it completed only if it's confirmed on its target.
+   The exit code is 0 only if every point is.
 8. An entry for a point outside the site file changes no move, no report and no exit code.
 9. A bad entry never frees a channel, covers a room or confirms a move.
 10. No point is moved to where it overlaps a channel that a neighbor's bad entry names.
 11. No point is sent to a channel that it doesn't support, even by a step saved on an earlier night.
+12. `--roll-back` holds for one run, and changes nothing about which files are accepted. Without it,
+    every point's target is its new channel, whatever ran before.
 
 ## Other rules that a user would notice
 - The points are reached through one controller, whose HTTP API README.md gives. A controller with
