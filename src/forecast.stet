@@ -1,4 +1,4 @@
-// What a long enough night would do if the points were on the old plan and nothing failed.
+// What a long enough night would do if the points were on their origins and nothing failed.
 import ./airspace { Airspace, Radio, Reading }
 import ./outlook
 import ./report { Report }
@@ -9,14 +9,17 @@ import ./site { Site }
 pub data Forecast { moves: Text, report: Report }
 
 pub fn Forecast.new(hotel: Site) -> Forecast {
-  radios = hotel.points.map(point => Radio { reading: Reading { channel: point.old_channel } })
+  radios = List.filled_by(hotel.points.size, id => Radio {
+    reading: Reading { channel: hotel.origin(id) },
+  })
+
   var air = Airspace.new(hotel, radios), plan = Schedule.new(), moves = ""
   loop {
     plan.update(hotel, outlook.positions(air, Set()))
     if plan.remaining.is_empty() { break }
     for step in plan.remaining {
       point = hotel.points[step.point]
-      verb = if step.to == point.new_channel { "move" } else { "park" }
+      verb = if step.to == hotel.target(step.point) { "move" } else { "park" }
       moves.add("{verb} {point.name}: {air.radios[step.point].reading.channel} -> {step.to}\n")
       _ = air.observe(step.point, :sound(Reading { channel: step.to }))
     }

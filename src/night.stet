@@ -298,7 +298,7 @@ fn Night.retune_ready(edit self, edit round: Round) {
     retune = @air.commit(point) else panic("a move that isn't safe has been dropped")
     @active[point] = :retuning(@now + overdue_after, @now + cancel_after, false)
     round.requests.push(:retune(retune))
-    verb = if to == @air.hotel.points[point].new_channel { "moving" } else { "parking" }
+    verb = if to == @air.hotel.target(point) { "moving" } else { "parking" }
     round.news.push("{verb} {@name(point)}: {retune.move.from} -> {to}")
   }
 }

@@ -1,5 +1,5 @@
-// Finds an order of moves by rehearsing them one at a time. A point is "home" when it's on its new
-// channel. The planner only proposes: the airspace decides whether a move is safe when it's due.
+// Finds an order of moves by rehearsing them one at a time. A point is "home" when it's on its
+// target. The planner only proposes: the airspace decides whether a move is safe when it's due.
 import ./site { Channel, PointId, Site }
 import ./tuner { Band }
 
@@ -31,10 +31,10 @@ pub fn is_in_way(
     or position.other_channels.any(held => hotel.overlaps(point, channel, holder, held))
 }
 
-// Whether `point`, on `channel`, would overlap a neighbor's new channel.
+// Whether `point`, on `channel`, would overlap a neighbor's target.
 pub fn is_wanted_near(hotel: Site, point: PointId, channel: Channel) -> Bool {
   hotel.points[point].neighbors.any(
-    other => hotel.overlaps(point, channel, other, hotel.points[other].new_channel)
+    other => hotel.overlaps(point, channel, other, hotel.target(other))
   )
 }
 
@@ -46,15 +46,16 @@ pub type Obstacle = cannot_move | waits_for(PointId) | no_spare
 // The steps bring home every point that has no obstacle.
 pub data Plan { steps: List<Step>, obstacles: Map<PointId, Obstacle> }
 
-// Which spare a point tries first. With one for each old channel, enough spares never run out.
+// Which spare a point tries first. With one for each origin, enough spares never run out.
 // With too few, it's sometimes better for every point to try the same one.
-type SpareChoice = by_channel(old_channels: Set<Channel>) | first_listed
+type SpareChoice = by_channel(origins: Set<Channel>) | first_listed
 
 data Strategy { spares: List<Channel>, choice: SpareChoice }
 
 // Each band gets the strategy that suits it, so that one can't spoil the other's chances.
 pub fn plan(hotel: Site, positions: [Position]) -> Plan {
-  by_channel = SpareChoice.by_channel(Set.of(hotel.points.map(point => point.old_channel)))
+  by_channel =
+    SpareChoice.by_channel(Set.of(List.filled_by(hotel.points.size, id => hotel.origin(id))))
   usual = Strategy { spares: hotel.spare_channels, choice: by_channel }
   var chosen = Band.all.map(_ => copy usual), best = plan_with(hotel, positions, chosen)
   if best.obstacles.is_empty() { return best }
@@ -79,7 +80,7 @@ fn alternatives_to(usual: Strategy, hotel: Site) -> List<Strategy> {
     alternatives.push(Strategy { ..usual, choice: :first_listed })
   }
 
-  // Only these can be counted on, and the others may have pushed two old channels onto one of them.
+  // Only these can be counted on, and the others may have pushed two origins onto one of them.
   unused = unused_spares(hotel)
   if unused != usual.spares { alternatives.push(Strategy { ..usual, spares: unused }) }
   alternatives
@@ -130,7 +131,7 @@ fn Rehearsal.run(edit self, never_park: Set<PointId>) {
   }
 }
 
-fn Rehearsal.target(self, point: PointId) -> Channel { @hotel.points[point].new_channel }
+fn Rehearsal.target(self, point: PointId) -> Channel { @hotel.target(point) }
 
 fn Rehearsal.is_home(self, point: PointId) -> Bool {
   @positions[point].channel == @target(point) and @positions[point].other_channels.is_empty()

@@ -1,8 +1,8 @@
-// The morning's report: where each point is, and why it isn't on its new channel.
+// The morning's report: where each point is, and why it isn't on its target.
 import ./airspace { Airspace, Radio, may_be_on }
 import ./outlook
 import ./planner { Obstacle }
-import ./site { Channel, Point, PointId }
+import ./site { Channel, Direction, Point, PointId, Site }
 
 pub type Outcome = completed | parked | unmoved | unconfirmed
 
@@ -17,15 +17,18 @@ spec fn is_in_doubt(radio: Radio) -> Bool {
     or not radio.disputed.is_empty()
 }
 
-spec fn is_true_of(outcome: Outcome, point: Point, radio: Radio) -> Bool {
+spec fn is_true_of(outcome: Outcome, point: Point, direction: Direction, radio: Radio) -> Bool {
   channel = radio.reading.channel
+  (from, to) = match direction {
+    :forward => (point.old_channel, point.new_channel)
+    :back => (point.new_channel, point.old_channel)
+  }
+
   match outcome {
     :unconfirmed => is_in_doubt(radio)
-    :completed => not is_in_doubt(radio) and channel == point.new_channel
-    :unmoved =>
-      not is_in_doubt(radio) and channel == point.old_channel and channel != point.new_channel
-    :parked =>
-      not is_in_doubt(radio) and channel != point.old_channel and channel != point.new_channel
+    :completed => not is_in_doubt(radio) and channel == to
+    :unmoved => not is_in_doubt(radio) and channel == from and channel != to
+    :parked => not is_in_doubt(radio) and channel != from and channel != to
   }
 }
 
@@ -39,7 +42,7 @@ pub fn Report.new(
   claim result.entries.size == air.hotel.points.size
   claim every id, entry in result.entries {
     entry.name == air.hotel.points[id].name
-      and is_true_of(entry.outcome, air.hotel.points[id], air.radios[id])
+      and is_true_of(entry.outcome, air.hotel.points[id], air.hotel.direction, air.radios[id])
       and every channel: Channel {
         entry.channels.has(channel) == may_be_on(air.radios[id], channel)
       }
@@ -48,12 +51,12 @@ pub fn Report.new(
   var entries = List<Entry>()
   for id, point in air.hotel.points {
     radio = air.radios[id]
-    outcome = outcome_of(point, radio)
+    outcome = outcome_of(air.hotel, id, radio)
     remark = match outcome {
       :completed => if radio.reading.is_serving { "" } else { "it's out of service" }
-      :unconfirmed => "wants {point.new_channel}"
+      :unconfirmed => "wants {air.hotel.target(id)}"
       :parked | :unmoved =>
-        "wants {point.new_channel}, but {reason(air, troubled, id, obstacles.get(id))}"
+        "wants {air.hotel.target(id)}, but {reason(air, troubled, id, obstacles.get(id))}"
     }
 
     entries.push(Entry { name: point.name, outcome, channels: channels_of(radio), remark })
@@ -62,15 +65,15 @@ pub fn Report.new(
   Report { entries }
 }
 
-fn outcome_of(point: Point, radio: Radio) -> Outcome {
+fn outcome_of(hotel: Site, point: PointId, radio: Radio) -> Outcome {
   if radio.stage is :unconfirmed(_)
       or radio.reading.next_channel is not none
       or not radio.disputed.is_empty() {
     return :unconfirmed
   }
 
-  if radio.reading.channel == point.new_channel { return :completed }
-  if radio.reading.channel == point.old_channel { :unmoved } else { :parked }
+  if radio.reading.channel == hotel.target(point) { return :completed }
+  if radio.reading.channel == hotel.origin(point) { :unmoved } else { :parked }
 }
 
 fn channels_of(radio: Radio) -> List<Channel> {
@@ -106,7 +109,8 @@ pub fn Report.is_complete(self) -> Bool {
   @entries.all(entry => entry.outcome is :completed)
 }
 
-// **No false all-clear.** A report is complete just if every point is confirmed on its new channel.
+// **No false all-clear.** A report is complete just if every point is confirmed on its new channel,
+// or on its old one in a roll-back.
 pub proof fn complete_means_all_home(
   air: Airspace,
   troubled: Set<PointId>,
@@ -114,7 +118,11 @@ pub proof fn complete_means_all_home(
 ) {
   claim if Report.new(air, troubled, obstacles) returns report {
     report.is_complete() == every id, radio in air.radios {
-      not is_in_doubt(radio) and radio.reading.channel == air.hotel.points[id].new_channel
+      not is_in_doubt(radio)
+        and radio.reading.channel == match air.hotel.direction {
+          :forward => air.hotel.points[id].new_channel
+          :back => air.hotel.points[id].old_channel
+        }
     }
   }
 }

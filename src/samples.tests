@@ -101,6 +101,11 @@ pub fn mixed_hotel(seed: u32, count: Int) -> Site {
   hotel
 }
 
+pub fn rolled_back(take hotel: Site) -> Site {
+  hotel.direction = :back
+  hotel
+}
+
 // The neighbors that `point` would overlap on `to`, if the points were on `channels`.
 pub fn overlapped(hotel: Site, channels: [Channel], point: PointId, to: Channel) -> List<PointId> {
   hotel.points[point].neighbors.filter(other => {

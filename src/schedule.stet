@@ -52,15 +52,15 @@ fn Schedule.replan(edit self, hotel: Site, positions: [Position]) {
   (@remaining, @obstacles) = (best.steps, best.obstacles)
 }
 
-// Leaves out the points whose new channel has been edited since the script was saved.
+// Leaves out the points whose target has changed since the script was saved.
 fn for_this_plan(hotel: Site, script: [Step]) -> List<Step> {
   steps = Set.of(script)
-  script.filter(step => steps.has(Step { ..step, to: hotel.points[step.point].new_channel }))
+  script.filter(step => steps.has(Step { ..step, to: hotel.target(step.point) }))
 }
 
 fn is_finished(hotel: Site, positions: [Position], step: Step) -> Bool {
   channel = positions[step.point].channel
-  channel == step.to or channel == hotel.points[step.point].new_channel
+  channel == step.to or channel == hotel.target(step.point)
 }
 
 // The steps that needn't wait for an earlier one to start. Running a step early can only get in the
@@ -94,23 +94,21 @@ fn best_plan(hotel: Site, positions: [Position], script: [Step]) -> Plan {
 // Leaving a point parked is worst, then leaving one unmoved, then a stale park, and then more
 // moves.
 fn cost(hotel: Site, positions: [Position], plan: Plan) -> (Int, Int, Int, Int) {
-  parked = plan.obstacles.keys().count(id => positions[id].channel != hotel.points[id].old_channel)
+  parked = plan.obstacles.keys().count(id => positions[id].channel != hotel.origin(id))
   (parked, plan.obstacles.size, count_stale_parks(hotel, positions, plan.steps), plan.steps.size)
 }
 
 // A step that parks a point is stale if something else has broken that point's circular wait.
 fn count_stale_parks(hotel: Site, positions: [Position], steps: [Step]) -> Size {
   waits = Graph.filled_by(hotel.points.size, (edit edges, id) => {
-    point = hotel.points[id]
-    for other in point.neighbors {
-      if is_in_way(hotel, positions, other, id, point.new_channel) { edges.add(other) }
+    for other in hotel.points[id].neighbors {
+      if is_in_way(hotel, positions, other, id, hotel.target(id)) { edges.add(other) }
     }
   })
 
   components = waits.strongly_connected_components()
   steps.count(step => {
-    step.to != hotel.points[step.point].new_channel
-      and not waits.is_on_cycle(components, step.point)
+    step.to != hotel.target(step.point) and not waits.is_on_cycle(components, step.point)
   })
 }
 
@@ -130,7 +128,7 @@ fn replay(hotel: Site, start: [Position], script: [Step]) -> (List<Step>, List<P
       point = hotel.points[step.point]
       is_possible = positions[step.point].can_move
         and not is_finished(hotel, positions, step)
-        and (step.to == point.new_channel or is_spare_for(hotel, step.point, step.to))
+        and (step.to == hotel.target(step.point) or is_spare_for(hotel, step.point, step.to))
         and not point.neighbors.any(
           other => is_in_way(hotel, positions, other, step.point, step.to)
         )
@@ -139,8 +137,7 @@ fn replay(hotel: Site, start: [Position], script: [Step]) -> (List<Step>, List<P
       steps.push(step)
     }
 
-    candidates =
-      steps.filter(step => positions[step.point].channel == hotel.points[step.point].new_channel)
+    candidates = steps.filter(step => positions[step.point].channel == hotel.target(step.point))
     if candidates.size == steps.size { return (steps, positions) }
   }
 }

@@ -18,10 +18,14 @@ pub data Point {
 
 pub data Room { name: Text, points: List<PointId> = [], is_outage_allowed: Bool = false }
 
+// Whether the points are bound for the new plan, or are being rolled back to the old one.
+pub type Direction = forward | back
+
 pub type Site {
   pub readonly spare_channels: List<Channel>,
   pub readonly points: List<Point> = [],
   pub readonly rooms: List<Room> = [],
+  pub direction: Direction = :forward,
 }
   // Interference goes both ways, so a move only has to look at its own point's neighbors.
   claim every id, point in @points {
@@ -29,7 +33,7 @@ pub type Site {
       other < @points.size and other != id and @points[other].neighbors.has(id)
     }
   }
-  // The new plan keeps neighbors apart, so nobody waits for a point that's finished.
+  // The new plan keeps neighbors apart. The old one may not.
   claim every point in @points {
     every other in point.neighbors {
       other < @points.size
@@ -50,6 +54,20 @@ pub type Site {
   }
 
 pub fn Site.new(take spare_channels: List<Channel>) -> Site { Site { spare_channels } }
+
+// The channel that a point is bound for.
+pub fn Site.target(self, point: PointId) -> Channel {
+  require point < @points.size
+
+  if @direction is :back { @points[point].old_channel } else { @points[point].new_channel }
+}
+
+// Its channel in the plan that's being left.
+pub fn Site.origin(self, point: PointId) -> Channel {
+  require point < @points.size
+
+  if @direction is :back { @points[point].new_channel } else { @points[point].old_channel }
+}
 
 // Whether `a` on `a_channel` would overlap `b` on `b_channel`.
 pub fn Site.overlaps(self, a: PointId, a_channel: Channel, b: PointId, b_channel: Channel) -> Bool {
