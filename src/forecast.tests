@@ -1,5 +1,7 @@
-import ./samples { random_hotel, rolled_back }
+import ./samples { hotel_of, random_hotel, rolled_back }
 import ./site { Channel }
+import ./spectrum_model { mhz_20 }
+import ./tuner { Tuner }
 
 type Count = Int where 2 <= it <= 60
 type Channels = Int where 2 <= it <= 5
@@ -33,4 +35,72 @@ test "a roll-back goes just as a night would with the two plans exchanged" (
   others: List<Channel> = if has_used_spare { [2] } else { [] }
   hotel = random_hotel(seed, count, channel_count, spares, other_spares: others)
   expect Forecast.new(rolled_back(hotel)) == Forecast.new(with_plans_exchanged(hotel))
+}
+
+fn roll_back_of(hotel: Site) -> Text {
+  expected = Forecast.new(rolled_back(hotel))
+  expected.moves + expected.report.render()
+}
+
+test "of two neighbors that shared an old channel, only one goes back to it" {
+  expect roll_back_of(hotel_of([(1, 2), (1, 3)], [(0, 1)], [9])) == """
+    move a: 2 -> 1
+    completed: 1
+      a: channel 1
+    parked: 0
+    unmoved: 1
+      b: channel 3 (wants 1, but a is in the way)
+    unconfirmed: 0
+
+    """
+}
+
+test "the other neighbor goes back if the first can't move" {
+  hotel = hotel_of([(1, 2), (1, 3)], [(0, 1)], rooms: [[0]])
+  expect Forecast.new(rolled_back(hotel)).moves == "move b: 3 -> 1\n"
+}
+
+test "nobody is parked for a circular wait that also waits for a point on its old channel" {
+  hotel = hotel_of([(1, 2), (2, 1), (2, 2)], [(0, 1), (1, 2)], [9])
+  expect roll_back_of(hotel) == """
+    completed: 1
+      c: channel 2
+    parked: 0
+    unmoved: 2
+      a: channel 2 (wants 1, but b is in the way)
+      b: channel 1 (wants 2, but c is in the way)
+    unconfirmed: 0
+
+    """
+}
+
+test "a point that's parked keeps its old channel from a neighbor that shared it" {
+  hotel = hotel_of([(1, 2), (2, 1), (2, 3)], [(0, 1), (1, 2), (0, 2)], [9])
+  expect roll_back_of(hotel) == """
+    park b: 1 -> 9
+    move a: 2 -> 1
+    move b: 9 -> 2
+    completed: 2
+      a: channel 1
+      b: channel 2
+    parked: 0
+    unmoved: 1
+      c: channel 3 (wants 2, but b is in the way)
+    unconfirmed: 0
+
+    """
+}
+
+test "a point isn't sent back to a channel that it doesn't support, and nobody is parked for it" {
+  limited = Tuner { ..mhz_20, channels: [40, 149] }
+  hotel = hotel_of([(36, 40), (40, 36)], [(0, 1)], [149], tuners: [limited, mhz_20])
+  expect roll_back_of(hotel) == """
+    completed: 0
+    parked: 0
+    unmoved: 2
+      a: channel 40 (wants 36, but it doesn't support that channel)
+      b: channel 36 (wants 40, but a is in the way)
+    unconfirmed: 0
+
+    """
 }

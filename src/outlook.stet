@@ -4,9 +4,14 @@ import ./airspace { Airspace, Radio, may_be_on }
 import ./planner { Position }
 import ./site { Channel, PointId, RoomId }
 
-pub type Hindrance = troubled | out_of_service | last_point_of(RoomId)
+pub type Hindrance = unsupported_target | troubled | out_of_service | last_point_of(RoomId)
 
 pub fn hindrance(air: Airspace, troubled: Set<PointId>, point: PointId) -> Hindrance? {
+  // Only a roll-back meets this, since a point needn't support its old channel.
+  if not air.hotel.points[point].tuner.supports(air.hotel.target(point)) {
+    return :unsupported_target
+  }
+
   if troubled.has(point) { return :troubled }
   if not will_serve(air, troubled, point) { return :out_of_service }
 

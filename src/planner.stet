@@ -38,6 +38,12 @@ pub fn is_wanted_near(hotel: Site, point: PointId, channel: Channel) -> Bool {
   )
 }
 
+// Whether two neighbors' targets overlap, so that only one of them can go home. Only a roll-back
+// has such rivals.
+fn are_rivals(hotel: Site, a: PointId, b: PointId) -> Bool {
+  hotel.overlaps(a, hotel.target(a), b, hotel.target(b))
+}
+
 pub data Step { point: PointId, to: Channel }
 
 // Why a point can't get home.
@@ -147,6 +153,13 @@ fn Rehearsal.neighbor_in_way(self, point: PointId, channel: Channel) -> PointId?
   )
 }
 
+// A point gives way to a rival that has been parked, which would otherwise be left on its spare.
+fn Rehearsal.parked_rival(self, point: PointId) -> PointId? {
+  @hotel.points[point].neighbors.first_where(
+    other => @parked.has(other) and are_rivals(@hotel, point, other)
+  )
+}
+
 fn Rehearsal.move(edit self, point: PointId, to: Channel) {
   @positions[point].channel = to
   @steps.push(Step { point, to })
@@ -158,6 +171,7 @@ fn Rehearsal.send_home_if_free(edit self, first: PointId) {
   while candidates.pop() is some(point) {
     if @is_home(point) or not @positions[point].can_move { continue }
     if @neighbor_in_way(point, @target(point)) is not none { continue }
+    if @parked_rival(point) is not none { continue }
 
     @move(point, @target(point))
     _ = @parked.swap_remove(point)
@@ -165,14 +179,15 @@ fn Rehearsal.send_home_if_free(edit self, first: PointId) {
   }
 }
 
-// The points that no parking could help: those that can't move, and all that wait for them.
+// The points that no parking could help: those that can't move, and all that wait for one that
+// stays. In a roll-back that may be one that's home, since neighbors may overlap in the old plan.
 fn Rehearsal.fixed_obstacles(self) -> Map<PointId, Obstacle> {
-  var obstacles = Map<PointId, Obstacle>()
+  var obstacles = Map<PointId, Obstacle>(), unvisited = List<PointId>()
   for point, position in @positions {
+    if not position.can_move or @is_home(point) { unvisited.push(point) }
     if not position.can_move and not @is_home(point) { obstacles[point] = :cannot_move }
   }
 
-  var unvisited = obstacles.keys()
   while unvisited.pop() is some(holder) {
     for point in @hotel.points[holder].neighbors {
       if is_in_way(@hotel, @positions, holder, point, @target(point))
@@ -200,7 +215,12 @@ fn Rehearsal.next_to_untangle(self, otherwise: PointId) -> PointId? {
 // obstacle for every point on the way.
 fn Rehearsal.untangle(edit self, start: PointId, never_park: Set<PointId>) {
   var path = List<PointId>(), seen = Set<PointId>(), holder = start
-  while not @obstacles.has(holder) and seen.add(holder) {
+  while @is_waiting(holder) and seen.add(holder) {
+    if @parked_rival(holder) is some(rival) {
+      @obstacles[holder] = :waits_for(rival)
+      break
+    }
+
     path.push(holder)
     holder = @neighbor_in_way(holder, @target(holder)) else panic("every free point has gone home")
   }

@@ -1,5 +1,7 @@
 import random
-import ./samples { hotel_of, is_on_cycle, mixed_hotel, overlapped, random_hotel }
+import ./samples {
+  hotel_of, is_on_cycle, mixed_hotel, overlapped, random_hotel, rolled_back, target_of,
+}
 import ./spectrum_model { ghz_2_4, mhz_20, mhz_40, mhz_80 }
 import ./tuner { Tuner }
 
@@ -60,26 +62,28 @@ test "a point on a channel that doesn't fit it can be on a circular wait, and is
 
 fn check_steps(hotel: Site, positions: [Position]) {
   found = plan(hotel, positions)
-  wanted = hotel.points.map(point => point.new_channel)
+  wanted = List.filled_by(hotel.points.size, id => target_of(hotel, id))
   var channels = positions.map(position => position.channel)
   for step in found.steps {
     point = hotel.points[step.point]
     expect positions[step.point].can_move and spectrum_model.supports(point.tuner, step.to)
     expect overlapped(hotel, channels, step.point, step.to).is_empty()
-    expect overlapped(hotel, wanted, step.point, step.to).is_empty()
-    if step.to != point.new_channel {
+    if step.to != wanted[step.point] or hotel.direction is :forward {
+      expect overlapped(hotel, wanted, step.point, step.to).is_empty()
+    }
+
+    if step.to != wanted[step.point] {
       expect hotel.spare_channels.has(step.to) and is_on_cycle(hotel, channels, step.point)
     }
 
     channels[step.point] = step.to
   }
 
-  for id, point in hotel.points {
-    expect channels[id]
-      == if found.obstacles.has(id) { positions[id].channel } else { point.new_channel }
+  for id, target in wanted {
+    expect channels[id] == if found.obstacles.has(id) { positions[id].channel } else { target }
     match found.obstacles.get(id) else continue {
       :cannot_move => expect not positions[id].can_move
-      :waits_for(holder) => expect overlapped(hotel, channels, id, point.new_channel).has(holder)
+      :waits_for(holder) => expect overlapped(hotel, channels, id, target).has(holder)
       :no_spare => expect is_on_cycle(hotel, channels, id)
     }
   }
@@ -111,6 +115,21 @@ test "steps keep the rules with mixed radios, even if some are on channels that 
     if point < count { positions[point].channel = channel }
   }
 
+  check_steps(hotel, positions)
+}
+
+test "a roll-back's steps keep the rules from anywhere, though neighbors overlap in the old plan" (
+  seed: u32,
+  count: Count,
+  strays: List<(u8, Channel)>,
+) {
+  hotel = rolled_back(mixed_hotel(seed, count))
+  var positions = hotel.points.map(point => Position {
+    channel: point.new_channel,
+    can_move: spectrum_model.supports(point.tuner, point.old_channel),
+  })
+
+  for (point, channel) in strays { positions[Int(point) % count].channel = channel }
   check_steps(hotel, positions)
 }
 

@@ -89,6 +89,7 @@ fn channels_of(radio: Radio) -> List<Channel> {
 
 fn reason(air: Airspace, troubled: Set<PointId>, point: PointId, obstacle: Obstacle?) -> Text {
   match outlook.hindrance(air, troubled, point) {
+    some(:unsupported_target) => return "it doesn't support that channel"
     some(:troubled) => return "its moves keep failing"
     some(:out_of_service) => return "it's out of service"
     some(:last_point_of(room)) =>

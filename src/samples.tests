@@ -106,6 +106,12 @@ pub fn rolled_back(take hotel: Site) -> Site {
   hotel
 }
 
+// Where a point should end up, worked out apart from the program.
+pub fn target_of(hotel: Site, id: PointId) -> Channel {
+  point = hotel.points[id]
+  if hotel.direction == :forward { point.new_channel } else { point.old_channel }
+}
+
 // The neighbors that `point` would overlap on `to`, if the points were on `channels`.
 pub fn overlapped(hotel: Site, channels: [Channel], point: PointId, to: Channel) -> List<PointId> {
   hotel.points[point].neighbors.filter(other => {
@@ -122,7 +128,7 @@ pub fn overlapped(hotel: Site, channels: [Channel], point: PointId, to: Channel)
 pub fn is_on_cycle(hotel: Site, channels: [Channel], start: PointId) -> Bool {
   var reached = Set<PointId>(), unvisited: List<PointId> = [start]
   while unvisited.pop() is some(point) {
-    for other in overlapped(hotel, channels, point, hotel.points[point].new_channel) {
+    for other in overlapped(hotel, channels, point, target_of(hotel, point)) {
       if reached.add(other) { unvisited.push(other) }
     }
   }
