@@ -1,7 +1,8 @@
 // A controller that knows where its points really are, and fails the test when a rule is broken.
 import json
 import server/scenarios { FakeResponse, PeerRequest, Peers }
-import ./site { Channel, PointId, Site }
+import ./samples { target_of }
+import ./site { Channel, Direction, PointId, Site }
 import ./spectrum_model
 import ./tuner { Tuner }
 
@@ -39,6 +40,10 @@ pub fn FakeController.install(edit self, take hotel: Site) {
 
 // Leaves the points where they are.
 pub fn FakeController.set_plan(edit self, take hotel: Site) { @hotel = hotel }
+
+pub fn FakeController.set_direction(edit self, direction: Direction) {
+  @hotel.direction = direction
+}
 
 pub fn FakeController.set_window_end(edit self, end: Moment) { @window_end = end }
 
@@ -151,12 +156,16 @@ fn FakeController.nudge(edit self, id: PointId, request: PeerRequest) {
 
 fn FakeController.retune(edit self, id: PointId, channel: Channel, now: Moment) {
   expect now < @window_end and @points[id].is_serving()
-  expect channel == @hotel.points[id].new_channel or @hotel.spare_channels.has(channel)
+  is_park = channel != target_of(@hotel, id)
+  expect not is_park or @hotel.spare_channels.has(channel)
   radio = @hotel.points[id].tuner
   expect spectrum_model.supports(radio, channel)
   for other in @hotel.points[id].neighbors {
     neighbor = @hotel.points[other]
-    var taken: List<Channel> = [@points[other].channel, neighbor.new_channel]
+    var taken: List<Channel> = [@points[other].channel]
+
+    // Only old channels may overlap each other.
+    if is_park or @hotel.direction is :forward { taken.push(target_of(@hotel, other)) }
     if @points[other].retune is some((next, _)) { taken.push(next) }
     expect not taken.any(held => spectrum_model.overlap(radio, channel, neighbor.tuner, held))
   }

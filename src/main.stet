@@ -1,5 +1,5 @@
-// shuffle plan SITE
-// shuffle run SITE --until TIME --state FOLDER
+// shuffle plan SITE [--roll-back]
+// shuffle run SITE --until TIME --state FOLDER [--roll-back]
 //
 // Moves a hotel's wireless access points to a new channel plan. CONTROLLER_URL says where their
 // controller is, and CONTROLLER_TOKEN is its token.
@@ -22,6 +22,7 @@ import ./worker
 // Moves a hotel's wireless access points to a new channel plan.
 data Options {
   allowed_outages: List<Text>,  // let this room lose all its points during a move
+  roll_back: Bool,              // send every point back to its channel in old_plan
   command: Command,
 }
 
@@ -43,11 +44,14 @@ Options is cli.Cli {
 // The ways that a command can fail. Each one holds the message for the user.
 type Failure = cannot_start(Text) | broke_down(Text)
 
-fn read_site(file: cli.File, allowed_outages: [Text]) -> Site {
+fn read_site(file: cli.File, options: Options) -> Site {
   contents = io.read(file.path()) catch e { fail Failure.cannot_start("{e}") }
-  site_file.parse(contents, allowed_outages) catch e {
+  var hotel = site_file.parse(contents, options.allowed_outages) catch e {
     fail Failure.cannot_start("{file.text()}: {e.message}")
   }
+
+  hotel.direction = if options.roll_back { :back } else { :forward }
+  hotel
 }
 
 fn print(text: Str) {
@@ -85,8 +89,8 @@ fn carry_out(options: Options) -> Report {
   claim if succeeds { last Report.render(shown) returned _ and shown == result }
 
   match options.command {
-    :plan(file) => show_plan(read_site(file, options.allowed_outages))
-    :run(file, run) => run_night(read_site(file, options.allowed_outages), run)
+    :plan(file) => show_plan(read_site(file, options))
+    :run(file, run) => run_night(read_site(file, options), run)
   }
 }
 

@@ -34,7 +34,14 @@ fn with_hotel(hotel: Site, scene: fn()) {
 fn night_of(length: Duration) -> Text {
   end = Clock.now() + length
   Peers.set_window_end(end)
+  Peers.set_direction(:forward)
   "run site.json --until {end} --state state"
+}
+
+fn roll_back_of(length: Duration) -> Text {
+  command = night_of(length) + " --roll-back"
+  Peers.set_direction(:back)
+  command
 }
 
 // a and b swap channels, and share a room.
@@ -1067,6 +1074,8 @@ test "both commands refuse radios that don't fit the site, and name the point" {
   with_site(site_json(narrow_and_wide()).replace(before, after), () => {
     refusal = CommandResult { exit_code: 2, stderr: "shuffle: site.json: {message}\n" }
     expect run_command("plan site.json") == refusal and run_command(night_of(3m)) == refusal
+    expect run_command("plan site.json --roll-back") == refusal
+    expect run_command(roll_back_of(3m)) == refusal
   })
 }
 
@@ -1227,4 +1236,184 @@ test "the demo parks a 2.4 GHz point on a channel of its own band" {
     expect run_command("plan site.json") == CommandResult { exit_code: 1, stdout: expected }
     expect run_command("plan site.json --allow-outage fitness").exit_code == 0
   })
+}
+
+const chain_rolled_back = """
+  completed: 3
+    a: channel 36
+    b: channel 40
+    c: channel 44
+  parked: 0
+  unmoved: 0
+  unconfirmed: 0
+
+  """
+
+// a and b exchange blocks, and only b can be parked.
+fn wide_swap() -> Site {
+  hotel_of([(36, 48), (44, 40)], [(0, 1)], [6, 165, 149], tuners: [
+    supporting(mhz_40, [36, 48]),
+    mhz_40,
+  ])
+}
+
+fn plan_roll_back(options: Str = "") -> CommandResult {
+  run_command("plan site.json --roll-back{options}")
+}
+
+test "a planned roll-back starts from the new plan" {
+  with_hotel(chain(), () => {
+    expect plan_roll_back()
+      == CommandResult { stdout: "move a: 40 -> 36\nmove b: 48 -> 40\n{chain_rolled_back}" }
+  })
+}
+
+test "a planned roll-back parks a point to break a circular wait" {
+  with_hotel(wide_swap(), () => {
+    moves = "park b: 40 -> 149\nmove a: 48 -> 36\nmove b: 149 -> 44\n"
+    expect plan_roll_back() == CommandResult { stdout: moves + both_completed(36, 44) }
+  })
+}
+
+test "a roll-back needs the staff's permission for an outage too" {
+  with_hotel(chain([[0, 1], [0]]), () => {
+    stdout = """
+      completed: 1
+        c: channel 44
+      parked: 0
+      unmoved: 2
+        a: channel 40 (wants 36, but it's the only working point for room 102)
+        b: channel 48 (wants 40, but a is in the way)
+      unconfirmed: 0
+
+      """
+    expect plan_roll_back() == CommandResult { exit_code: 1, stdout }
+    expect plan_roll_back(" --allow-outage 102")
+      == CommandResult { stdout: "move a: 40 -> 36\nmove b: 48 -> 40\n{chain_rolled_back}" }
+  })
+}
+
+test "a roll-back with no spare leaves a circular wait unmoved" {
+  with_hotel(hotel_of([(1, 6), (6, 1), (36, 52)], [(0, 1)]), () => {
+    stdout = """
+      move c: 52 -> 36
+      completed: 1
+        c: channel 36
+      parked: 0
+      unmoved: 2
+        a: channel 6 (wants 1, but no spare channel was found to break its circular wait)
+        b: channel 1 (wants 6, but no spare channel was found to break its circular wait)
+      unconfirmed: 0
+
+      """
+    expect plan_roll_back() == CommandResult { exit_code: 1, stdout }
+  })
+}
+
+test "a roll-back refuses a new plan in which neighbors overlap" {
+  with_site(site_json(chain()).replace("48", "44"), () => {
+    run = plan_roll_back()
+    expect run.exit_code == 2 and run.stdout == "" and run.stderr.contains("interfere")
+  })
+}
+
+test "a finished night is rolled back once, and can then be run again" {
+  with_hotel(chain(), () => {
+    expect run_command(night_of(3m)).exit_code == 0
+    back = run_command(roll_back_of(3m))
+    expect back.exit_code == 0 and back.stdout == chain_rolled_back
+    expect Peers.nudges[2..] == ["a toward b", "b toward a"]
+    expect Peers.retunes[2..] == ["a 36", "b 40"]
+
+    expect run_command(roll_back_of(3m)) == CommandResult { stdout: chain_rolled_back }
+    expect Peers.nudges.size == 4 and Peers.retunes.size == 4
+
+    again = run_command(night_of(3m))
+    expect again.exit_code == 0 and again.stdout == chain_completed
+    expect Peers.retunes[4..] == ["b 48", "a 40"]
+  })
+}
+
+test "a roll-back brings back a point that a killed night left parked" {
+  with_hotel(wide_swap(), () => {
+    Peers.set_condition(0, :refuses)
+    process = start_command(night_of(3m))
+    expect becomes_true(20s, () => process.stderr().contains("retuning a: "))
+    process.signal(:kill)
+    expect process.wait_for_exit(1s) == 137 and Peers.retunes == ["b 149"]
+
+    Peers.set_condition(0, :healthy)
+    since = checkpoint()
+    run = run_command(roll_back_of(3m))
+    expect run.exit_code == 0 and run.stdout == both_completed(36, 44)
+    expect since.outgoing_calls("POST /retune").size == 1 and Peers.retunes == ["b 149", "b 44"]
+  })
+}
+
+test "a roll-back's log calls a step to the old channel a move, and one to a spare a park" {
+  with_hotel(wide_swap(), () => {
+    _ = run_command(night_of(3m))
+    expect lines_naming(run_command(roll_back_of(3m)).stderr, "b:")
+      == ["parking b: 40 -> 149", "moving b: 149 -> 44"]
+  })
+}
+
+test "a roll-back cancels a retune that's on its way before it calls that point completed" {
+  with_hotel(hotel_of([(1, 2)]), () => {
+    set_peer_behavior("controller", Behavior { path: "/retune", response: :late(20s) })
+    process = start_command(night_of(1h))
+    expect becomes_true(10s, () => process.stderr().contains("retuning a: "))
+    power_loss()
+
+    expect run_command(roll_back_of(3m)).exit_code == 0
+    wait(1m)
+    expect Peers.retunes.is_empty() and Peers.points[0].revision == 1
+  })
+}
+
+test "a point that died on its way forward isn't rolled back until it's serving again" {
+  with_hotel(hotel_of([(1, 2)]), () => {
+    Peers.set_condition(0, :dies_when_retuned)
+    _ = run_command(night_of(2m))
+    run = run_command(roll_back_of(2m))
+    expect run.exit_code == 1
+    expect run.stdout.contains("unconfirmed: 1\n  a: channel 1 or 2 (wants 1)\n")
+
+    Peers.set_condition(0, :healthy)
+    expect run_command(roll_back_of(2m)).exit_code == 0 and Peers.retunes == ["a 2", "a 1"]
+  })
+}
+
+test "a roll-back leaves out moves that would break a rule, and ends without waiting for them" {
+  // a and b shared a channel, and c doesn't support its old one.
+  hotel = hotel_of([(36, 40), (36, 44), (52, 56)], [(0, 1)], tuners: [
+    mhz_20,
+    mhz_20,
+    supporting(mhz_20, [56]),
+  ])
+  with_hotel(hotel, () => {
+    expect run_command(night_of(3m)).exit_code == 0
+    start = Clock.now()
+    run = run_command(roll_back_of(4h))
+    expect run.exit_code == 1 and Clock.now() - start < 1m and Peers.retunes[3..] == ["a 36"]
+    expect run.stdout == """
+      completed: 1
+        a: channel 36
+      parked: 0
+      unmoved: 2
+        b: channel 44 (wants 36, but a is in the way)
+        c: channel 56 (wants 52, but it doesn't support that channel)
+      unconfirmed: 0
+
+      """
+  })
+}
+
+test "points that are on their old channels are completed, even if they couldn't be sent there" {
+  with_hotel(
+    hotel_of([(36, 40), (36, 44)], [(0, 1)], tuners: [supporting(mhz_20, [40]), mhz_20]),
+    () => {
+      expect run_command(roll_back_of(3m)) == CommandResult { stdout: both_completed(36, 36) }
+    },
+  )
 }
