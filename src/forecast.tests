@@ -25,7 +25,7 @@ fn with_plans_exchanged(hotel: Site) -> Site {
   exchanged
 }
 
-test "a roll-back goes just as a night would with the two plans exchanged" (
+test "a roll-back gets as far as a night would with the two plans exchanged" (
   seed: u32,
   count: Count,
   channel_count: Channels,
@@ -34,7 +34,11 @@ test "a roll-back goes just as a night would with the two plans exchanged" (
 ) {
   others: List<Channel> = if has_used_spare { [2] } else { [] }
   hotel = random_hotel(seed, count, channel_count, spares, other_spares: others)
-  expect Forecast.new(rolled_back(hotel)) == Forecast.new(with_plans_exchanged(hotel))
+  back = Forecast.new(rolled_back(hotel)).report
+  by_hand = Forecast.new(with_plans_exchanged(hotel)).report
+  expect back.entries.count(entry => entry.outcome is :completed)
+    >= by_hand.entries.count(entry => entry.outcome is :completed)
+  if by_hand.is_complete() { expect back == by_hand }
 }
 
 fn roll_back_of(hotel: Site) -> Text {
@@ -75,17 +79,17 @@ test "nobody is parked for a circular wait that also waits for a point on its ol
 }
 
 test "a point that's parked keeps its old channel from a neighbor that shared it" {
-  hotel = hotel_of([(1, 2), (2, 1), (2, 3)], [(0, 1), (1, 2), (0, 2)], [9])
+  hotel = hotel_of([(1, 2), (2, 1), (1, 3)], [(0, 1), (1, 2), (0, 2)], [9])
   expect roll_back_of(hotel) == """
-    park b: 1 -> 9
-    move a: 2 -> 1
-    move b: 9 -> 2
+    park a: 2 -> 9
+    move b: 1 -> 2
+    move a: 9 -> 1
     completed: 2
       a: channel 1
       b: channel 2
     parked: 0
     unmoved: 1
-      c: channel 3 (wants 2, but b is in the way)
+      c: channel 3 (wants 1, but a is in the way)
     unconfirmed: 0
 
     """

@@ -52,21 +52,37 @@ pub type Obstacle = cannot_move | waits_for(PointId) | no_spare
 // The steps bring home every point that has no obstacle.
 pub data Plan { steps: List<Step>, obstacles: Map<PointId, Obstacle> }
 
-// Which spare a point tries first. With one for each origin, enough spares never run out.
-// With too few, it's sometimes better for every point to try the same one.
-type SpareChoice = by_channel(origins: Set<Channel>) | first_listed
+// Which spare a point tries first. With one for each of a plan's channels, enough spares never run
+// out. With too few, it's sometimes better for every point to try the same one.
+type SpareChoice = by_channel(planned: Set<Channel>) | first_listed
 
-data Strategy { spares: List<Channel>, choice: SpareChoice }
+// Parking goes by the channel that a point is on, or else by its target.
+data Strategy { spares: List<Channel>, choice: SpareChoice, goes_by_target: Bool }
+
+fn Strategy.new(hotel: Site, goes_by_target: Bool) -> Strategy {
+  planned = List.filled_by(hotel.points.size, id => {
+    if goes_by_target { hotel.target(id) } else { hotel.origin(id) }
+  })
+
+  Strategy { spares: hotel.spare_channels, choice: :by_channel(Set.of(planned)), goes_by_target }
+}
 
 // Each band gets the strategy that suits it, so that one can't spoil the other's chances.
 pub fn plan(hotel: Site, positions: [Position]) -> Plan {
-  by_channel =
-    SpareChoice.by_channel(Set.of(List.filled_by(hotel.points.size, id => hotel.origin(id))))
-  usual = Strategy { spares: hotel.spare_channels, choice: by_channel }
+  // Both directions go by old channels first, so that a point that one leaves parked isn't on a
+  // spare that the other needs for its neighbor.
+  is_roll_back = hotel.direction is :back
+  usual = Strategy.new(hotel, goes_by_target: is_roll_back)
   var chosen = Band.all.map(_ => copy usual), best = plan_with(hotel, positions, chosen)
   if best.obstacles.is_empty() { return best }
 
-  for strategy in alternatives_to(usual, hotel) {
+  var alternatives = alternatives_to(usual, hotel)
+  if is_roll_back {
+    by_origin = Strategy.new(hotel, goes_by_target: false)
+    alternatives += [by_origin] + alternatives_to(by_origin, hotel)
+  }
+
+  for strategy in alternatives {
     for band in Band.all {
       if not best.obstacles.any((id, _) => hotel.points[id].tuner.band == band) { continue }
 
@@ -86,7 +102,8 @@ fn alternatives_to(usual: Strategy, hotel: Site) -> List<Strategy> {
     alternatives.push(Strategy { ..usual, choice: :first_listed })
   }
 
-  // Only these can be counted on, and the others may have pushed two origins onto one of them.
+  // Only these can be counted on, and the others may have pushed two planned channels onto one of
+  // them.
   unused = unused_spares(hotel)
   if unused != usual.spares { alternatives.push(Strategy { ..usual, spares: unused }) }
   alternatives
@@ -234,17 +251,22 @@ fn Rehearsal.untangle(edit self, start: PointId, never_park: Set<PointId>) {
   for at, point in path { @obstacles[point] = :waits_for(path.get(at + 1) else holder) }
 }
 
+fn Rehearsal.parking_key(self, point: PointId) -> Channel {
+  strategy = @strategies[Int(@hotel.points[point].tuner.band)]
+  if strategy.goes_by_target { @target(point) } else { @positions[point].channel }
+}
+
 // Points that share a channel are seldom neighbors, so they can share a spare. So this prefers to
 // park the lowest channel on the cycle.
 fn Rehearsal.choose_parking(self, cycle: [PointId], never_park: Set<PointId>) -> Step? {
-  for point in cycle.sorted_by(point => @positions[point].channel) {
+  for point in cycle.sorted_by(point => @parking_key(point)) {
     if never_park.has(point) { continue }
     radio = @hotel.points[point].tuner
     strategy = @strategies[Int(radio.band)]
     spares = strategy.spares.filter(spare => radio.supports(spare))
     first = match strategy.choice {
       :by_channel(channels) =>
-        channels.count(channel => channel < @positions[point].channel and radio.fits(channel))
+        channels.count(channel => channel < @parking_key(point) and radio.fits(channel))
       :first_listed => 0
     }
 

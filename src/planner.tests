@@ -166,6 +166,27 @@ test "any plan can be reached with one spare fewer than the old plan has channel
   expect plan(hotel, old_positions(hotel)).obstacles.is_empty()
 }
 
+test "a roll-back needs one spare fewer than either plan has channels" (
+  seed: u32,
+  channel_count: Channels,
+) {
+  // One plan has each of the drawn channels split in two.
+  drawn = random_hotel(seed, 300, channel_count, channel_count - 1)
+  is_old_split = each(false, true)
+  var hotel = rolled_back(Site.new(drawn.spare_channels))
+  for id, point in drawn.points {
+    (few, many) = (point.old_channel, point.new_channel + channel_count * (id % 2))
+    (from, to) = if is_old_split { (many, few) } else { (few, many) }
+    _ = hotel.add_point(point.name, from, to)
+    for other in point.neighbors {
+      if other < id { hotel.add_interference(id, other) }
+    }
+  }
+
+  positions = hotel.points.map(point => Position { channel: point.new_channel })
+  expect plan(hotel, positions).obstacles.is_empty()
+}
+
 // The planner only finds this hotel's way through if it ignores the first two spares.
 fn misled_by_used_spares() -> Site {
   hotel_of(

@@ -1,5 +1,5 @@
 import random
-import ./samples { hotel_of, is_on_cycle, mixed_hotel, overlapped, random_hotel }
+import ./samples { hotel_of, is_on_cycle, mixed_hotel, overlapped, random_hotel, target_of }
 import ./spectrum_model { mhz_80 }
 import ./tuner { Tuner }
 
@@ -240,4 +240,41 @@ test "a point that stays down doesn't hold up a tangle that it's no part of" {
   }
 
   for id in 0..bystander { expect positions[id].channel == hotel.points[id].new_channel }
+}
+
+// Takes up to `limit` of the due steps in a random order, with no script to start from.
+fn take_steps(hotel: Site, edit channels: List<Channel>, limit: Int, edit rng: random.Rng) {
+  var schedule = Schedule.new()
+  for _ in 0..limit {
+    schedule.update(hotel, at(channels))
+    free = schedule.due(hotel)
+      .filter(step => overlapped(hotel, channels, step.point, step.to).is_empty())
+    step = rng.choice(free) else return
+    channels[step.point] = step.to
+  }
+}
+
+// Turns round several times partway, and then has to get every point home.
+fn check_turns(take hotel: Site, seed: u32) {
+  var rng = random.new(u64(seed)), channels = hotel.points.map(point => point.old_channel)
+  for _ in 0..=rng.below(4) {
+    take_steps(hotel, edit channels, rng.below(channels.size), edit rng)
+    hotel.direction = if hotel.direction is :back { :forward } else { :back }
+  }
+
+  take_steps(hotel, edit channels, 2 * channels.size, edit rng)
+  expect channels == List.filled_by(channels.size, id => target_of(hotel, id))
+}
+
+test "spares that are enough for any plan are enough however often the direction changes" (
+  seed: u32,
+  channel_count: Channels,
+) {
+  check_turns(random_hotel(seed, 60, channel_count, channel_count - 1), seed)
+}
+
+// These fail if a roll-back parks by the channels that points are on.
+test "one spare is enough to turn round partway through a rotation of three channels" {
+  seed = u32(each(0..40))
+  check_turns(random_hotel(seed, 100, 3, 1, is_rotation: true), seed)
 }
