@@ -4,19 +4,35 @@ import io
 import json { Json }
 import ./airspace { Airspace, Move }
 import ./planner { Step }
-import ./site { Channel, PointId, Site }
+import ./site { Channel, Direction, PointId, Site }
 
 // Points are saved by name, since the site file may be edited between runs.
 data SavedMove { point: Text, from: Channel, to: Channel, revision: Int }
 data SavedStep { point: Text, to: Channel }
-data Saved { unconfirmed: List<SavedMove> = [], script: List<SavedStep> = [] }
+
+// Each direction has its own script, so that a run in one doesn't lose the other's way home.
+data Saved {
+  unconfirmed: List<SavedMove> = [],
+  script: List<SavedStep> = [],
+  roll_back_script: List<SavedStep>? = none,
+}
 
 Saved is Json { is_saved = true }
+
+fn Saved.script_for(self, direction: Direction) -> [SavedStep] {
+  if direction is :forward { return @script }
+  if @roll_back_script is some(steps) { steps } else { [] }
+}
 
 pub data Unusable { message: Text }
 
 // While a Journal is open, no other run can use its folder.
-pub type Journal { path: Path, _lock: io.Lock, saved: Saved? = none }
+pub type Journal {
+  path: Path,
+  _lock: io.Lock,
+  earlier: Saved = Saved {},  // what the last run left
+  saved: Saved? = none,
+}
 
 pub data Leftovers { moves: Map<PointId, Move>, script: List<Step> }
 
@@ -31,12 +47,13 @@ pub fn Journal.open(folder: Path) -> Journal {
   Journal { path: "{folder}/journal.json", _lock: lock }
 }
 
-pub fn Journal.leftovers(self, hotel: Site) -> Leftovers {
+pub fn Journal.leftovers(edit self, hotel: Site) -> Leftovers {
   claim if succeeds {
     any read(path) returned saved { path == @path and identical(result, restore(saved, hotel)) }
   }
 
   saved = read(@path) catch e { fail Unusable { message: "can't read the journal: {e}" } }
+  @earlier = saved
   restore(saved, hotel)
 }
 
@@ -79,7 +96,8 @@ fn restore(saved: Saved, hotel: Site) -> Leftovers {
   }
 
   // The script is only a proposal, which the schedule tries before it relies on it.
-  script = saved.script.filter_map(step => Step { point: try ids.get(step.point), to: step.to })
+  script = saved.script_for(hotel.direction)
+    .filter_map(step => Step { point: try ids.get(step.point), to: step.to })
   Leftovers { moves, script }
 }
 
@@ -95,15 +113,17 @@ fn read(path: Path) -> Saved {
   json.decode_saved<Saved>(contents)
 }
 
-fn Saved.new(air: Airspace, script: [Step]) -> Saved {
+fn Saved.new(air: Airspace, script: [Step], earlier: Saved) -> Saved {
   claim every id, radio in air.radios {
     if radio.stage is :unconfirmed(move) {
       any entry in result.unconfirmed { is_entry_for(entry, air.hotel.points[id].name, move) }
     }
   }
 
-  var saved = Saved {
-    script: script.map(step => SavedStep { point: air.hotel.points[step.point].name, to: step.to }),
+  steps = script.map(step => SavedStep { point: air.hotel.points[step.point].name, to: step.to })
+  var saved = match air.hotel.direction {
+    :forward => Saved { script: steps, roll_back_script: earlier.roll_back_script }
+    :back => Saved { script: earlier.script, roll_back_script: steps }
   }
 
   for id, radio in air.radios {
@@ -121,9 +141,11 @@ fn Saved.new(air: Airspace, script: [Step]) -> Saved {
 }
 
 // **Both channels, on the next night.** An unconfirmed move comes back whole, for the point of the
-// same name, however the site file has been edited. Otherwise that run doesn't start.
-pub proof fn no_move_is_forgotten(air: Airspace, script: [Step], next_hotel: Site) {
-  claim if Saved.new(air, script) returns saved and restore(saved, next_hotel) returns leftovers {
+// same name, however the site file has been edited and in either direction. Otherwise that run
+// doesn't start.
+pub proof fn no_move_is_forgotten(air: Airspace, script: [Step], earlier: Saved, next_hotel: Site) {
+  claim if Saved.new(air, script, earlier) returns saved
+      and restore(saved, next_hotel) returns leftovers {
     every id, radio in air.radios {
       if radio.stage is :unconfirmed(move) {
         any next_id, point in next_hotel.points {
@@ -136,12 +158,12 @@ pub proof fn no_move_is_forgotten(air: Airspace, script: [Step], next_hotel: Sit
 
 // Once this returns, the moves and the script will survive a power cut.
 pub fn Journal.record(edit self, air: Airspace, script: [Step]) {
-  claim if succeeds { @saved == Saved.new(air, script) } else { @saved is none }
+  claim if succeeds { @saved == Saved.new(air, script, @earlier) } else { @saved is none }
   claim if succeeds and @saved != old @saved and @saved is some(saved) {
     any io.save(path, contents, _) returned _ { path == @path and json.spells(contents, saved) }
   }
 
-  latest = Saved.new(air, script)
+  latest = Saved.new(air, script, @earlier)
   if @saved == latest { return }
   @saved = none  // A save that fails may have replaced the file.
   io.save(@path, json.encode(latest))

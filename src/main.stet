@@ -69,7 +69,7 @@ fn run_night(hotel: Site, options: Run) -> Report {
     fail Failure.cannot_start("{e}")
   }
 
-  saved = Journal.open(options.state.path()) catch e { fail Failure.cannot_start(e.message) }
+  var saved = Journal.open(options.state.path()) catch e { fail Failure.cannot_start(e.message) }
   leftovers = saved.leftovers(hotel) catch e { fail Failure.cannot_start(e.message) }
   pace = Pace { at_once: options.at_once, nudge_wait: options.nudge_wait }
   tonight = Window.until(options.until.moment())

@@ -2,8 +2,8 @@
 import tasks
 import server/scenarios {
   Behavior, CommandResult, HostProcess, PeerResponse, Peers, becomes_true, checkpoint, power_loss,
-  set_disk_fault, set_peer_behavior, write_file, move_clock, peer_address, run_command, set_peer,
-  start_command, wait,
+  read_file, set_disk_fault, set_peer_behavior, write_file, move_clock, peer_address, run_command,
+  set_peer, start_command, wait,
 }
 import ./fake_controller { Condition, FakeController, site_json }
 import ./samples { hotel_of, mixed_hotel, random_hotel }
@@ -1416,4 +1416,40 @@ test "points that are on their old channels are completed, even if they couldn't
       expect run_command(roll_back_of(3m)) == CommandResult { stdout: both_completed(36, 36) }
     },
   )
+}
+
+test "a parked point's way home outlasts a roll-back that moves nothing" {
+  with_hotel(random_hotel(56612, 8, 5, 1), () => {
+    for _ in 0..each(1..12) { _ = run_command(night_of(63s) + " --at-once 1") }
+    expect run_command(roll_back_of(0s)).exit_code == 1
+    expect run_command(night_of(1h)).exit_code == 0
+  })
+}
+
+test "the journal keeps a script for each direction, and has none for a roll-back until there's one" {
+  with_hotel(hotel_of([(1, 2)]), () => {
+    forward = `{"unconfirmed":[],"script":[{"point":"a","to":2}]}`
+    both = forward.replace("]}", `],"roll_back_script":[{"point":"a","to":1}]}`)
+    _ = run_command(night_of(3m))
+    expect read_file("state/journal.json") == forward
+    _ = run_command(roll_back_of(3m))
+    expect read_file("state/journal.json") == both
+    _ = run_command(night_of(3m))
+    expect read_file("state/journal.json") == both
+  })
+}
+
+test "a roll-back takes up its own script" {
+  with_hotel(swap(), () => {
+    _ = run_command(night_of(3m))
+    write_file(
+      "state/journal.json",
+      """
+        \{"roll_back_script":
+          [\{"point": "b", "to": 11}, \{"point": "a", "to": 1}, \{"point": "b", "to": 6}]}
+        """,
+    )
+    expect run_command(roll_back_of(3m)).exit_code == 0
+    expect Peers.retunes[3..] == ["b 11", "a 1", "b 6"]
+  })
 }

@@ -14,7 +14,7 @@ fn three_free_moves() -> Site { hotel_of([(1, 2), (1, 2), (1, 2)]) }
 fn direct_with_full_queue() -> u8 {
   hotel = three_free_moves()
   api = Controller.new(web.from_env(url: "CONTROLLER_URL", bearer: "CONTROLLER_TOKEN"))
-  saved = Journal.open("state")
+  var saved = Journal.open("state")
   with Http = client.new_pool(), Nudges = NudgeResults {}, Stop = StopFlag {} {
     air = first_survey(hotel, api, saved.leftovers(hotel))
     state = Night.new(air, Schedule.new(), Pace { at_once: 8, nudge_wait: 30s })
