@@ -55,6 +55,9 @@ A point's *target* is its new channel, or its old one in a roll-back.
 - A point that's found on a channel that fits it, but that it doesn't support, overlaps as usual.
 - A point on a channel that doesn't fit it isn't parked just to free its neighbors. It has to be on
   a circular wait, like any other.
+- In a roll-back, where neighbors' old channels overlap, the first that's free to go back does. But a
+  point gives way to one that may be parked, or that such a one waits for, even while that's held
+  up. It doesn't if an unsupported channel or a completed neighbor rules out the parked one's return.
 - A parked point whose way on keeps failing stays on its spare, and a later night carries on.
 - A point doesn't start moving while a point that shares a room with it is nudging its devices away.
 - After more than a minute with no survey, moves that haven't been sent start again from the nudge.

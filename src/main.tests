@@ -1453,3 +1453,30 @@ test "a roll-back takes up its own script" {
     expect Peers.retunes[3..] == ["b 11", "a 1", "b 6"]
   })
 }
+
+test "a parked point's old channel is kept for it while it's down" {
+  with_hotel(hotel_of([(1, 2), (1, 3)], [(0, 1)], [9]), () => {
+    Peers.set_channel(0, 2)
+    Peers.set_channel(1, 9)
+    Peers.set_condition(1, :down)
+    run = run_command(roll_back_of(2m))
+    expect run.exit_code == 1 and Peers.retunes.is_empty()
+    expect run.stdout.contains("a: channel 2 (wants 1, but it's giving way to b)")
+
+    Peers.set_condition(1, :healthy)
+    expect run_command(roll_back_of(2m)).stdout
+      .contains("a: channel 2 (wants 1, but b is in the way)")
+    expect Peers.retunes == ["b 1"]
+  })
+}
+
+test "no channel is kept for a parked point that can never go back" {
+  tuners = [mhz_20, supporting(mhz_20, [44, 149])]
+  with_hotel(hotel_of([(36, 40), (36, 44)], [(0, 1)], [149], tuners: tuners), () => {
+    Peers.set_channel(0, 40)
+    Peers.set_channel(1, 149)
+    run = run_command(roll_back_of(2m))
+    expect run.exit_code == 1 and Peers.retunes == ["a 36"]
+    expect run.stdout.contains("b: channel 149 (wants 36, but it doesn't support that channel)")
+  })
+}

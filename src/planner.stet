@@ -47,7 +47,7 @@ fn are_rivals(hotel: Site, a: PointId, b: PointId) -> Bool {
 pub data Step { point: PointId, to: Channel }
 
 // Why a point can't get home.
-pub type Obstacle = cannot_move | waits_for(PointId) | no_spare
+pub type Obstacle = cannot_move | waits_for(PointId) | no_spare | gives_way_to(PointId)
 
 // The steps bring home every point that has no obstacle.
 pub data Plan { steps: List<Step>, obstacles: Map<PointId, Obstacle> }
@@ -128,6 +128,48 @@ fn plan_with(hotel: Site, positions: [Position], strategies: [Strategy]) -> Plan
 
     never_park.add_all(rehearsal.parked)
   }
+}
+
+// The points that mustn't go home, each with its rival. That rival is parked, or a parked point
+// waits for it, so taking its place would leave a point on a spare for good.
+pub fn giving_way(hotel: Site, positions: [Position]) -> Map<PointId, PointId> {
+  var rivals = Map<PointId, PointId>()
+  if hotel.direction is :forward { return rivals }
+
+  needed = needed_by_parked(hotel, positions)
+  for point in needed {
+    for other in hotel.points[point].neighbors {
+      if are_rivals(hotel, point, other) and not needed.has(other) { rivals[other] = point }
+    }
+  }
+
+  rivals
+}
+
+// The parked points that could get home once all faults have passed, and all that they wait for.
+fn needed_by_parked(hotel: Site, positions: [Position]) -> Set<PointId> {
+  at_best = List.filled_by(positions.size, id => Position {
+    channel: positions[id].channel,
+    can_move: hotel.points[id].tuner.supports(hotel.target(id)),
+  })
+
+  hopeless = Rehearsal { hotel, strategies: [], positions: at_best }.fixed_obstacles()
+  var needed = Set<PointId>(), unvisited = List<PointId>()
+  for id, position in positions {
+    may_be_parked = (position.other_channels + [position.channel]).any(
+      channel => channel != hotel.origin(id) and channel != hotel.target(id)
+    )
+    if may_be_parked and not hopeless.has(id) { unvisited.push(id) }
+  }
+
+  while unvisited.pop() is some(point) {
+    if not needed.add(point) { continue }
+    for other in hotel.points[point].neighbors {
+      if is_in_way(hotel, positions, other, point, hotel.target(point)) { unvisited.push(other) }
+    }
+  }
+
+  needed
 }
 
 type Rehearsal {

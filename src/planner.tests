@@ -85,6 +85,7 @@ fn check_steps(hotel: Site, positions: [Position]) {
       :cannot_move => expect not positions[id].can_move
       :waits_for(holder) => expect overlapped(hotel, channels, id, target).has(holder)
       :no_spare => expect is_on_cycle(hotel, channels, id)
+      :gives_way_to(_) => panic("only a schedule gives this obstacle")
     }
   }
 }

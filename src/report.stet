@@ -99,6 +99,7 @@ fn reason(air: Airspace, troubled: Set<PointId>, point: PointId, obstacle: Obsta
 
   match obstacle {
     some(:waits_for(holder)) => "{air.hotel.points[holder].name} is in the way"
+    some(:gives_way_to(rival)) => "it's giving way to {air.hotel.points[rival].name}"
     some(:no_spare) => "no spare channel was found to break its circular wait"
     some(:cannot_move) | none => "the window closed"
   }

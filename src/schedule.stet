@@ -39,12 +39,16 @@ pub fn Schedule.update(edit self, hotel: Site, take positions: List<Position>) {
 }
 
 // Steps that can't be taken now are kept for later. They'll still fit, since the new steps end with
-// all their points home, and a point that's home is in nobody's way.
+// all their points home, and a point that's home is in nobody's way but a rival's.
 fn Schedule.replan(edit self, hotel: Site, positions: [Position]) {
   script = for_this_plan(hotel, @script())
   finished = script.filter(step => is_finished(hotel, positions, step))
   unfinished = script.filter(step => not is_finished(hotel, positions, step))
-  best = best_plan(hotel, positions, unfinished)
+  giving_way = planner.giving_way(hotel, positions)
+  var allowed = copy positions
+  for point, _ in giving_way { allowed[point].can_move = false }
+  var best = best_plan(hotel, allowed, unfinished)
+  for point, rival in giving_way { best.obstacles[point] = :gives_way_to(rival) }
   moved = Set.of(best.steps.map(step => step.point))
 
   @chosen = finished + best.steps

@@ -1,5 +1,7 @@
 import random
-import ./samples { hotel_of, is_on_cycle, mixed_hotel, overlapped, random_hotel, target_of }
+import ./samples {
+  hotel_of, is_on_cycle, mixed_hotel, overlapped, random_hotel, rolled_back, target_of,
+}
 import ./spectrum_model { mhz_80 }
 import ./tuner { Tuner }
 
@@ -158,10 +160,8 @@ test "such a park is kept if the planner finds no other way home" {
 }
 
 // For a while, points stop being movable, moves overlap or are undone, and the run restarts.
-fn check_setbacks(hotel: Site, edit rng: random.Rng) {
-  var channels = hotel.points.map(point => point.old_channel)
-  first_plan = planner.plan(hotel, at(channels))
-
+// Returns where the points end up.
+fn run_setbacks(hotel: Site, take channels: List<Channel>, edit rng: random.Rng) -> List<Channel> {
   var schedule = Schedule.new(), moving_from = Map<PointId, Channel>()
   for tick in 0..1000 {
     is_calm = tick >= 60
@@ -191,6 +191,13 @@ fn check_setbacks(hotel: Site, edit rng: random.Rng) {
   }
 
   expect schedule.script().size <= 2 * hotel.points.size
+  channels
+}
+
+fn check_setbacks(hotel: Site, edit rng: random.Rng) {
+  start = hotel.points.map(point => point.old_channel)
+  first_plan = planner.plan(hotel, at(start))
+  channels = run_setbacks(hotel, start, edit rng)
   for id, point in hotel.points {
     expect channels[id] == point.new_channel
       or (channels[id] == point.old_channel and first_plan.obstacles.has(id))
@@ -277,4 +284,27 @@ test "spares that are enough for any plan are enough however often the direction
 test "one spare is enough to turn round partway through a rotation of three channels" {
   seed = u32(each(0..40))
   check_turns(random_hotel(seed, 100, 3, 1, is_rotation: true), seed)
+}
+
+// Makes neighbors of a few points that share an old channel.
+fn add_rivals(edit hotel: Site, edit rng: random.Rng) {
+  for _ in 0..hotel.points.size {
+    (a, b) = (rng.below(hotel.points.size), rng.below(hotel.points.size))
+    if hotel.points[a].old_channel == hotel.points[b].old_channel
+        and hotel.points[a].new_channel != hotel.points[b].new_channel {
+      hotel.add_interference(a, b)
+    }
+  }
+}
+
+test "setbacks that pass leave nobody parked in a roll-back, though the old plan overlaps" (
+  seed: u32,
+) {
+  var rng = random.new(u64(seed))
+  for _ in 0..10 {
+    var hotel = rolled_back(random_hotel(u32(rng.below(1 << 32)), 12, 4, 3))
+    add_rivals(edit hotel, edit rng)
+    channels = run_setbacks(hotel, hotel.points.map(point => point.new_channel), edit rng)
+    expect not channels.any(channel => hotel.spare_channels.has(channel))
+  }
 }
