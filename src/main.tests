@@ -6,7 +6,7 @@ import server/scenarios {
   set_peer, start_command, wait,
 }
 import ./fake_controller { Condition, FakeController, site_json }
-import ./samples { hotel_of, mixed_hotel, random_hotel }
+import ./samples { hotel_of, mixed_hotel, overlapped, random_hotel, target_of }
 import ./site { Channel, PointId }
 import ./spectrum_model { ghz_2_4, mhz_20, mhz_40, mhz_80 }
 import ./tuner { Tuner }
@@ -646,13 +646,16 @@ fn check_line(hotel: Site, heading: Str, line: Str) -> PointId {
   }
 
   expect real.retune is none and shown == [Int(real.channel)]
-  expect (heading == "completed") == (real.channel == point.new_channel)
+  expect (heading == "completed") == (real.channel == target_of(hotel, id))
   expect (heading == "parked") == not [point.old_channel, point.new_channel].has(real.channel)
   id
 }
 
+fn calls_so_far() -> Int { Peers.nudges.size + Peers.retunes.size }
+
 // Checks a run's whole report and its exit code, once all that it sent has taken effect.
-fn check_report(hotel: Site, run: CommandResult) {
+// `earlier_calls` counts the nudges and retunes of the runs before it.
+fn check_report(hotel: Site, run: CommandResult, earlier_calls: Int = 0) {
   wait(1m)
   Peers.finish_retunes(Clock.now())
   if run.stderr.contains("the report was lost") {
@@ -663,7 +666,7 @@ fn check_report(hotel: Site, run: CommandResult) {
   if run.stdout.is_empty() {
     // It was killed, or else it failed or got SIGTERM before the night began.
     expect run.exit_code == 137
-      or (run.exit_code is 2 | 3 | 143 and Peers.nudges.is_empty() and Peers.retunes.is_empty())
+      or (run.exit_code is 2 | 3 | 143 and calls_so_far() == earlier_calls)
     return
   }
 
@@ -1478,5 +1481,53 @@ test "no channel is kept for a parked point that can never go back" {
     run = run_command(roll_back_of(2m))
     expect run.exit_code == 1 and Peers.retunes == ["a 36"]
     expect run.stdout.contains("b: channel 149 (wants 36, but it doesn't support that channel)")
+  })
+}
+
+// Runs a night, and then a roll-back in which anything may fail. Either may be cut short. It
+// returns the last run, which goes in either direction and meets no fault.
+fn run_both_ways(first: FirstNight, back_seconds: OpenSeconds, ends_back: Bool) -> CommandResult {
+  options = " --at-once {first.at_once}"
+  night = run_command(night_of(1m + 1s * first.open_seconds) + options)
+  check_report(Peers.hotel, night)
+
+  ailing = Int(first.ailing_point) % first.points
+  Peers.set_condition(ailing, first.ailment)
+  (command, earlier_calls) = (roll_back_of(1m + 1s * back_seconds) + options, calls_so_far())
+  back = simulate(() => run_command(command))
+  check_report(Peers.hotel, back, earlier_calls)
+
+  Peers.set_condition(ailing, :healthy)
+  last = run_command(if ends_back { roll_back_of(1h) } else { night_of(1h) })
+  check_report(Peers.hotel, last)
+  last
+}
+
+test "whatever fails in a roll-back, its report is true and a run in either direction finishes" (
+  first: FirstNight,
+  back_seconds: OpenSeconds,
+  ends_back: Bool,
+) {
+  set_time_limit(120s)
+  with_hotel(random_hotel(first.seed, first.points, 3, 2), () => {
+    expect run_both_ways(first, back_seconds, ends_back).exit_code == 0
+  })
+}
+
+// These hotels have old channels that overlap or aren't supported.
+test "with mixed radios, a roll-back breaks no rule, and leaves no point that's free to go back" (
+  first: FirstNight,
+  back_seconds: OpenSeconds,
+) {
+  set_time_limit(120s)
+  hotel = mixed_hotel(first.seed, first.points)
+  with_hotel(hotel, () => {
+    last = run_both_ways(first, back_seconds, ends_back: true)
+    for id, point in hotel.points {
+      expect Peers.channels()[id] == point.old_channel
+        or not spectrum_model.supports(point.tuner, point.old_channel)
+        or not overlapped(hotel, Peers.channels(), id, point.old_channel).is_empty()
+        or last.stdout.contains("(wants {point.old_channel}, but it's giving way to ")
+    }
   })
 }

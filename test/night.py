@@ -1,6 +1,8 @@
 #!/usr/bin/env python3
 # Runs the built program over a real socket on a hotel of 2,000 points, kills it partway, and checks
-# that a second run finishes without breaking a rule. It does that without radios, and with them.
+# that a second run finishes without breaking a rule. Then it does the same with a roll-back. It
+# does that without radios, and with them.
+import concurrent.futures
 import datetime
 import json
 import os
@@ -47,15 +49,21 @@ for name in site["old_plan"]:
 
 
 def check_night(site, port):
-    pathlib.Path("site.json").write_text(json.dumps(site))
+    pathlib.Path(f"site-{port}.json").write_text(json.dumps(site))
     hotel = controller.Hotel(site)
     controller.serve(hotel, port)
     url = f"http://127.0.0.1:{port}"
     settings = {**os.environ, "CONTROLLER_URL": url, "CONTROLLER_TOKEN": "placeholder"}
     until = datetime.datetime.now(datetime.timezone.utc) + datetime.timedelta(minutes=5)
-    command = [os.environ["PROGRAM"], "run", "site.json", "--until", until.isoformat()]
+    command = [os.environ["PROGRAM"], "run", f"site-{port}.json", "--until", until.isoformat()]
     command += ["--state", f"state-{port}", "--at-once", "500"]
 
+    check_runs(hotel, command, settings, site["new_plan"])
+    check_runs(hotel, command + ["--roll-back"], settings, site["old_plan"])
+
+
+def check_runs(hotel, command, settings, plan):
+    hotel.most_at_once = 0
     first = subprocess.Popen(command, env=settings, stderr=subprocess.DEVNULL)
     while hotel.most_at_once < 50 and first.poll() is None:
         time.sleep(0.01)
@@ -66,9 +74,11 @@ def check_night(site, port):
     assert second.returncode == 0, second.stdout[-2000:] + second.stderr[-2000:]
     assert second.stdout.startswith("completed: 2000\n")
     assert hotel.violations == [], hotel.violations
-    assert {name: point["channel"] for name, point in hotel.points.items()} == site["new_plan"]
+    assert {name: point["channel"] for name, point in hotel.points.items()} == plan
     assert hotel.most_at_once <= 500
 
 
-check_night(site, int(os.environ["PORT"]))
-check_night(with_radios, int(os.environ["PORT"]) + 1)
+# The runs mostly wait, so the two hotels go side by side.
+with concurrent.futures.ThreadPoolExecutor() as pool:
+    first_port = int(os.environ["PORT"])
+    list(pool.map(check_night, [site, with_radios], [first_port, first_port + 1]))
