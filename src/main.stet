@@ -85,6 +85,10 @@ fn run_night(hotel: Site, options: Run) -> Report {
 }
 
 fn carry_out(options: Options) -> Report {
+  // **One run only.** The points are sent back just if this run has `--roll-back`.
+  claim before show_plan(hotel) { (hotel.direction is :back) == options.roll_back }
+  claim before run_night(hotel, _) { (hotel.direction is :back) == options.roll_back }
+
   // The exit code comes from the report that was shown.
   claim if succeeds { last Report.render(shown) returned _ and shown == result }
 
