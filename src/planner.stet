@@ -243,8 +243,12 @@ fn Rehearsal.send_home_if_free(edit self, first: PointId) {
 fn Rehearsal.fixed_obstacles(self) -> Map<PointId, Obstacle> {
   var obstacles = Map<PointId, Obstacle>(), unvisited = List<PointId>()
   for point, position in @positions {
-    if not position.can_move or @is_home(point) { unvisited.push(point) }
-    if not position.can_move and not @is_home(point) { obstacles[point] = :cannot_move }
+    if @is_home(point) {
+      if @hotel.direction is :back { unvisited.push(point) }
+    } else if not position.can_move {
+      obstacles[point] = :cannot_move
+      unvisited.push(point)
+    }
   }
 
   while unvisited.pop() is some(holder) {
