@@ -3,8 +3,8 @@
 ## Open questions about the spec
 - `--roll-back` is to send every point to its old channel, and to accept the same files. But an old
   plan may have neighbors that overlap, or a channel that its point doesn't support, and going back
-  there would break rule 1 or 11. Should staff be able to override those? For now the rules win: such
-  a point stays where it is, the report says why, and the exit code is 1.
+  there would break rule 1 or 11. Should staff be able to override those? For now the rules win:
+  such a point stays where it is, the report says why, and the exit code is 1.
 
 ## Rules that must always hold
 A point's *target* is its new channel, or its old one in a roll-back.
@@ -55,9 +55,12 @@ A point's *target* is its new channel, or its old one in a roll-back.
 - A point that's found on a channel that fits it, but that it doesn't support, overlaps as usual.
 - A point on a channel that doesn't fit it isn't parked just to free its neighbors. It has to be on
   a circular wait, like any other.
-- In a roll-back, where neighbors' old channels overlap, the first that's free to go back does. But a
-  point gives way to one that may be parked, or that such a one waits for, even while that's held
-  up. It doesn't if an unsupported channel or a completed neighbor rules out the parked one's return.
+- In a roll-back, where neighbors' old channels overlap, the first that's free to go back does. But
+  a point gives way to one that may be parked, or that such a one waits for, even while that's held
+  up. It doesn't if an unsupported channel or a completed neighbor rules out the parked one's
+  return.
+- A roll-back first tries to park the same points on the same spares as a night forward, so its
+  moves may differ from those of a site file with the two plans exchanged.
 - A parked point whose way on keeps failing stays on its spare, and a later night carries on.
 - A point doesn't start moving while a point that shares a room with it is nudging its devices away.
 - After more than a minute with no survey, moves that haven't been sent start again from the nudge.
@@ -72,6 +75,8 @@ A point's *target* is its new channel, or its old one in a roll-back.
 - With an `--until` that has passed, `run` cancels leftover retunes and reports.
 - A signal that comes before the first survey ends the run at once, with no report.
 - If the journal can't be saved, no more retunes are sent, and the run reports and ends.
+- A run in one direction keeps the other's saved steps. Once a roll-back has added its own, a build
+  from before `--roll-back` refuses the journal.
 - A journal that's damaged, or has an unconfirmed move of a point that's not in the site file, stops
   a run from starting. Staff check that point, and then remove its entry from journal.json. They do
   the same if the controller's revisions have been reset, which leaves a move unconfirmed for good.

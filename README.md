@@ -3,7 +3,8 @@
 `shuffle` moves a hotel's wireless access points to a new channel plan during a night's window. It
 nudges guests' devices to other points, retunes several points at once, and parks some on spare
 channels to break circular waits. Then it reports which points are completed, parked or unmoved, and
-any whose move is still unconfirmed. Run it again the next night, and it carries on.
+any whose move is still unconfirmed. Run it again the next night, and it carries on. It can also
+roll the hotel back to the old plan.
 
 ## Try it
 
@@ -37,6 +38,7 @@ Add `--allow-outage fitness`, and the gym's point moves too.
 | `--until TIME` | When the window closes, such as `2027-01-08T05:00:00+01:00`. No retune is sent in its last minute. |
 | `--state FOLDER` | Where the journal is kept. **Use the same folder for every run at a hotel**: it remembers unconfirmed moves, and keeps two runs apart. |
 | `--allow-outage ROOM` | Staff's permission for a room to lose all its points during a move. Repeat it for more rooms. `plan` takes it too. |
+| `--roll-back` | Send every point back to its channel in `old_plan`. `plan` takes it too. |
 | `--at-once N` | How many points may be moving at once. The default is 8. |
 | `--nudge-wait 30s` | How long nudged devices get to leave before their point is retuned anyway. |
 
@@ -46,6 +48,26 @@ confirmed. A second signal reports at once, or as soon as the disk has answered.
 It exits with 0 if every point is completed, 1 if some aren't, 2 if it couldn't start because of an
 option, a setting, a file or another run, and 3 if the controller couldn't be surveyed at the start
 or the journal or the report couldn't be written.
+
+## Rolling back
+
+Add `--roll-back`, with the same site file and the same state folder:
+
+    tmp/main run demo/hotel.json --roll-back --state tmp/state \
+      --until "$(date -d '+10 min' -Iseconds)"
+
+`run` starts from the channels that the controller reports, so it can undo part of a night and bring
+parked points back. It leaves alone those that are on their old channels. `plan --roll-back`
+supposes that every point is on its new channel. The option holds for one run, and a run in either
+direction may follow any other.
+
+A point is then completed if it's on its old channel. Otherwise it's unmoved if it's on its new one,
+and parked if it's on neither. The other options, the exit codes and the safety rules are the same.
+
+**So not every old plan can be restored.** A point isn't sent back to a channel that it doesn't
+support, or to one that overlaps a neighbor's, even if that's how the hotel was. It stays where it
+is, even on a spare, and so do the points that wait for it. The report says why, and the exit code
+is 1. `plan --roll-back` shows beforehand whether a finished night could be undone.
 
 ## The site file
 
@@ -104,9 +126,14 @@ a band whose points have one width and support the same channels, if no two of i
 or spare channels overlap, whatever the other band has. Otherwise, or with fewer spares, the search
 may miss an order that exists, so try `plan` first.
 
-A point is parked only to break a circular wait, and only if there's a way on to its new channel. A
-planned park may go ahead after its circular wait is broken, but only if planning afresh would leave
-more points parked or unmoved.
+The same spares are enough to roll back a finished night, if every point can go back. With one fewer
+than the old plan has channels, and none listed that a plan uses, they're also enough to change
+direction partway, any number of times. Otherwise that can occasionally leave a point parked until
+staff add a spare.
+
+A point is parked only to break a circular wait, and only if there's a way on to the channel that it
+wants. A planned park may go ahead after its circular wait is broken, but only if planning afresh
+would leave more points parked or unmoved.
 
 ## The controller
 
@@ -147,6 +174,7 @@ survey. They say nothing of a run that panics, and they trust the controller to 
 | Unconfirmed moves | The point holds both channels and covers no room until it's seen serving at a later revision. The journal that's written has the whole move, and a run that reads it gets that move back or doesn't start. | That the file outlasts a crash, and that two runs are kept apart. |
 | Nudges | A nudge names just the working points that share a room with its own. None of them starts a move during the nudge or its wait. A retune is only approved after its nudge is reported as accepted, or if there's no such point. Only a call that succeeded is reported so. | The wait for devices to leave, and that the nudge was recent. |
 | Sending | A retune is only handed over for sending once the journal has its move, with over a minute of the window left, and with no signal waiting. It isn't sent once a signal has been noted. A nudge's and a retune's body say what was approved. | That a signal is noted once it's read, that nothing is sent by another way, the bodies' JSON and addresses, and cancels. |
+| Rolling back | A run or a plan is started toward the old plan just if it has `--roll-back`. A roll-back's report calls a point completed just if it's confirmed on its old channel. The other rows hold in both directions. | That the moves lead there, and that each direction keeps its own saved steps. |
 | The report | Each point has one entry, whose outcome is true of it, and which has just the channels that it may be on. `plan` and `run` exit with 0 only if their report has every point completed. | That the report is made from the night's last picture, its printed wording, and the reasons that it gives. |
 
 The positions that are worked out for the planner are proved to hold every channel that a point may
@@ -156,7 +184,8 @@ many spares are enough and when a point is parked.
 The tests run the whole program on generated hotels, against a fake controller that checks the
 rules, with lost and late calls, ailing points, kills, power cuts and a failing disk. They then
 compare the exit code, and each point's heading and channels in the report, with where the points
-really are. A script runs the built program on 2,000 points, with `radios` and without.
+really are. A script runs the built program on 2,000 points, forward and back, with `radios` and
+without.
 
 A point may fail, or someone else may retune it, after the survey that a retune rests on. That
 survey is at most 15 s old when the retune is handed over. The next one, a second later, gets the

@@ -1429,7 +1429,7 @@ test "a parked point's way home outlasts a roll-back that moves nothing" {
   })
 }
 
-test "the journal keeps a script for each direction, and has none for a roll-back until there's one" {
+test "the journal has a script for each direction that has been run" {
   with_hotel(hotel_of([(1, 2)]), () => {
     forward = `{"unconfirmed":[],"script":[{"point":"a","to":2}]}`
     both = forward.replace("]}", `],"roll_back_script":[{"point":"a","to":1}]}`)
