@@ -162,24 +162,31 @@ start of a run, a bad or missing entry stops it with exit code 3.
 
 ## What's proved, and what's tested
 
-The proofs are about the program's picture of the hotel: the site file, the journal and the latest
-survey. They say nothing of a run that panics, and they trust the controller to keep to its API.
+The proofs are about what the program knows of the hotel, from the site file, the journal and the
+latest *survey*, which is the controller's reply to `GET /points`. They hold in both directions.
+They say nothing of a run that panics, and they trust the controller to keep to its API.
 
-| | Proved | Where the proof stops, and tests take over |
+Each rule is proved of the step that enforces it. **How the steps are joined is mostly just
+tested.** That includes passing on `--allow-outage`, `--until`, the direction and the journal's
+moves, storing the first survey, taking in each later one before moves are chosen, and reporting
+from the last.
+
+| | Proved | Only tested |
 |-|-|-|
 | Radios | Channels fit, are supported and overlap just as "Radios" says. | |
-| The site | A file that's accepted gives just its own points, channels, radios, neighbors and coverage. Each point's old channel fits it, and its new one is supported and overlaps no neighbor's new one. An outage is allowed in just the rooms that staff named. | The other refusals, their messages, and that sound files are accepted. |
-| Surveys | Each point is judged by just the entries under its name, and no entry, once split from the reply, fails the survey. An entry is bad just if it's repeated or doesn't fit the API, and a sound, current one is stored as it came. A point with a missing, bad or outdated one keeps its channels, also holds any that were found in the entry, covers no room and has no move confirmed. | Splitting a reply into entries, finding the channels in a bad one, and the messages. That each survey is taken in before the next moves are chosen. |
-| Clashes and coverage | A retune is only approved if its point supports the channel, no neighbor is on one that overlaps it or moving to or from such a one, and each of its rooms has another working point or an allowed outage. A working point's move is found unsafe for no other reason. | That safe moves are in fact made, and how many at once. |
-| Unconfirmed moves | The point holds both channels and covers no room until it's seen serving at a later revision. The journal that's written has the whole move, and a run that reads it gets that move back or doesn't start. | That the file outlasts a crash, and that two runs are kept apart. |
-| Nudges | A nudge names just the working points that share a room with its own. None of them starts a move during the nudge or its wait. A retune is only approved after its nudge is reported as accepted, or if there's no such point. Only a call that succeeded is reported so. | The wait for devices to leave, and that the nudge was recent. |
-| Sending | A retune is only handed over for sending once the journal has its move, with over a minute of the window left, and with no signal waiting. It isn't sent once a signal has been noted. A nudge's and a retune's body say what was approved. | That a signal is noted once it's read, that nothing is sent by another way, the bodies' JSON and addresses, and cancels. |
-| Rolling back | A run or a plan is started toward the old plan just if it has `--roll-back`. A roll-back's report calls a point completed just if it's confirmed on its old channel. The other rows hold in both directions. | That the moves lead there, and that each direction keeps its own saved steps. |
-| The report | Each point has one entry, whose outcome is true of it, and which has just the channels that it may be on. `plan` and `run` exit with 0 only if their report has every point completed. | That the report is made from the night's last picture, its printed wording, and the reasons that it gives. |
+| The site file | An accepted file's points, channels, radios, neighbors and rooms are read exactly. Each old channel fits its point. Each new one is supported, and overlaps no neighbor's new one. | The other refusals, the messages, and that good files are accepted. |
+| Surveys | A point is judged only by the entries under its name, and a bad entry doesn't spoil the others. An entry is bad just if it's repeated or doesn't fit the API. | Splitting a reply into entries, and the messages. |
+| Missing, bad or outdated entries | The point keeps its channels, and also holds any that were found in the entry. It covers no room, and its move isn't confirmed. | Finding the channels in a bad entry. |
+| Clashes | A retune is only approved if its point supports the channel, and that overlaps none that a neighbor is on, leaving or moving to. | |
+| Coverage | A retune is only approved if each of the point's rooms has another working point or an allowed outage. | That the allowed outages are those on the command line. |
+| Progress | Only those two rules make a working point's move unsafe. | That safe moves are made, and how many at once. All planning, including when to park and how many spares are enough. |
+| Unconfirmed moves | The point holds both channels, and covers no room, until it's seen serving at a later revision. A run that reads the journal gets the whole move back, or doesn't start. | That the journal outlasts a crash, and that two runs are kept apart. |
+| Nudges | Devices are sent to just the working points that share a room with theirs. None of those starts a move during the nudge or its wait. A retune is only approved after its nudge has succeeded, or if there's nowhere to go. | The wait for devices to leave, and that the nudge was recent. |
+| Sending | A retune is only queued once it's in the journal, with over a minute of the window left. It isn't sent once the run has noted a signal. A nudge or a retune names the points and channel that it was given. | That signals are noted, that nothing is sent by another way, the requests' JSON and addresses, and cancels. |
+| Rolling back | A run or a plan sets out for the old plan just if it has `--roll-back`. A point is then completed just if it's confirmed on its old channel. | That the moves lead there, and that each direction keeps its own saved steps. |
+| The report | Each point is listed once, under the right heading, with just the channels that it may be on. The exit code is 0 only if the report has every point completed. | The printed text, and the reasons that it gives. |
 
-The positions that are worked out for the planner are proved to hold every channel that a point may
-be on, except one that it's expected to leave. The planning itself is only tested, including how
-many spares are enough and when a point is parked.
+[REVIEWS.md](REVIEWS.md) has two known bugs, in a roll-back's planning and in its reasons.
 
 The tests run the whole program on generated hotels, against a fake controller that checks the
 rules, with lost and late calls, ailing points, kills, power cuts and a failing disk. They then
@@ -188,7 +195,7 @@ really are. A script runs the built program on 2,000 points, forward and back, w
 without.
 
 A point may fail, or someone else may retune it, after the survey that a retune rests on. That
-survey is at most 15 s old when the retune is handed over. The next one, a second later, gets the
+survey is at most 15 s old when the retune is queued. The next one, a second later, gets the
 retune canceled, but by then it has usually arrived. Someone else's retune of a point that the
 controller has stopped listing isn't noticed at all. Turn off the controller's own channel selection
 first. A retune could also go out late if the machine freezes for over a minute just after the
