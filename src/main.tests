@@ -1531,3 +1531,42 @@ test "with mixed radios, a roll-back breaks no rule, and leaves no point that's 
     }
   })
 }
+
+// a has a free move, and shares a room with b, which stays.
+fn one_move() -> Site { hotel_of([(36, 40), (44, 44)], rooms: [[0, 1]]) }
+
+fn set_route(route: Route, response: PeerResponse) {
+  set_peer_behavior("controller", Behavior { path: "/{route.name}", response })
+}
+
+test "a lost retune is canceled while surveys fail, so it can't land after the window" {
+  with_hotel(one_move(), () => {
+    set_route(:retune, :slow(200s))
+    since = checkpoint()
+    process = start_command(night_of(3m))
+    expect becomes_true(10s, () => process.stderr().contains("moving a"))
+    set_route(:points, each(:status(503), :slow(12s)))
+    expect process.wait_for_exit(4m) == 1
+    expect process.stdout().contains("unconfirmed: 1\n  a: channel 36 or 40 (wants 40)\n")
+
+    [retune] = since.outgoing_calls("POST /retune") else panic("not just one retune")
+    [cancel, ..] = since.outgoing_calls("POST /cancel") else panic("no cancel")
+    expect cancel.body == `{"point":"a","revision":0}` and 10_000 <= cancel.at - retune.at <= 25_000
+    wait(1m)
+    expect Peers.retunes.is_empty()
+  })
+}
+
+test "a retune that was accepted just before surveys failed is none the worse for its cancels" {
+  with_hotel(one_move(), () => {
+    since = checkpoint()
+    process = start_command(night_of(3m))
+    expect becomes_true(10s, () => process.stderr().contains("moving a"))
+    set_route(:points, :status(503))
+    wait(40s)
+    set_route(:points, :ok)
+    expect process.wait_for_exit(5s) == 0 and process.stdout() == both_completed(40, 44)
+    expect not since.outgoing_calls("POST /cancel").is_empty() and Peers.points[0].revision == 1
+    expect since.outgoing_calls("POST /retune").size == 1
+  })
+}
