@@ -1570,3 +1570,66 @@ test "a retune that was accepted just before surveys failed is none the worse fo
     expect since.outgoing_calls("POST /retune").size == 1
   })
 }
+
+type SurveyFault = refused | hangs | dropped | slow | trickles | not_json | lists_nobody
+
+fn set_survey_fault(fault: SurveyFault?) {
+  sound = Behavior { path: "/points" }
+  behavior = match fault {
+    some(:refused) => Behavior { ..sound, response: :status(503) }
+    some(:hangs) => Behavior { ..sound, response: :stall }
+    some(:dropped) => Behavior { ..sound, response: :drop }
+    some(:slow) => Behavior { ..sound, response: :slow(8s) }
+    some(:trickles) => Behavior { ..sound, send_duration: 1m }
+    some(:not_json) => Behavior { ..sound, body: "busy" }
+    some(:lists_nobody) => Behavior { ..sound, body: `{"points": {}}` }
+    none => sound
+  }
+
+  set_peer_behavior("controller", behavior, optional: true)
+}
+
+fn start_and_lose_a_retune() -> HostProcess {
+  set_route(:retune, :stall)
+  process = start_command(night_of(3m))
+  expect becomes_true(10s, () => process.stderr().contains("moving a"))
+  process
+}
+
+test "whatever surveys do, a lost retune is canceled every 10 to 25 s until the run ends" (
+  spells: [(SurveyFault?, Tenths); 4],
+) {
+  with_hotel(one_move(), () => {
+    since = checkpoint()
+    set_peer_behavior("controller", Behavior { path: "/cancel", response: :stall })
+    process = start_and_lose_a_retune()
+    for (fault, tenths) in spells {
+      set_survey_fault(fault)
+      wait(100ms * tenths)
+    }
+
+    expect process.wait_for_exit(4m) == 1
+    expect process.stdout().contains("unconfirmed: 1\n  a: channel 36 or 40 (wants 40)\n")
+    calls = since.outgoing_calls("POST /retune") + since.outgoing_calls("POST /cancel")
+    for at in 1..calls.size {
+      expect calls[at].body == `{"point":"a","revision":0}`
+      expect 10_000 <= calls[at].at - calls[at - 1].at <= 25_000
+    }
+
+    expect calls[calls.size - 1].at - calls[0].at >= (3m - 25s).ms()
+  })
+}
+
+test "whatever surveys do, an earlier run's lost retune is canceled, even by one that can't start" {
+  with_hotel(one_move(), () => {
+    _killed = start_and_lose_a_retune()
+    wait(1s)
+    power_loss()
+
+    fault = each(SurveyFault.all)
+    set_survey_fault(fault)
+    process = start_command(night_of(3m))
+    expect becomes_true(25s, () => Peers.points[0].revision == 1) and Peers.retunes.is_empty()
+    expect process.wait_for_exit(4m) == if fault is :slow { 0 } else { 3 }
+  })
+}
