@@ -28,6 +28,9 @@ A point's *target* is its new channel, or its old one in a roll-back.
 11. No point is sent to a channel that it doesn't support, even by a step saved on an earlier night.
 12. `--roll-back` holds for one run, and changes nothing about which files are accepted. Without it,
     every point's target is its new channel, whatever ran before.
+13. A retune that no survey has shown as accepted is canceled after 10 s, and every 10 s from then
+    on, whether surveys work, fail or hang. A slow survey may delay each cancel by up to 15 s. Only
+    a survey settles the move.
 
 ## Other rules that a user would notice
 - The points are reached through one controller, whose HTTP API README.md gives. A controller with
@@ -64,8 +67,9 @@ A point's *target* is its new channel, or its old one in a roll-back.
 - A parked point whose way on keeps failing stays on its spare, and a later night carries on.
 - A point doesn't start moving while a point that shares a room with it is nudging its devices away.
 - After more than a minute with no survey, moves that haven't been sent start again from the nudge.
-- A retune that hasn't been accepted after 10 s is canceled, and so is one from an earlier run.
-  It's canceled sooner if a survey shows that it's no longer safe.
+- A retune is canceled before its 10 s are up if a survey shows that it's no longer safe.
+- An earlier run's retunes are canceled at the start. A run that can't get a usable first survey
+  cancels them all, every 10 s and before it exits with 3.
 - After a failed nudge or retune, a point rests for 10 s, and for twice as long after each further
   failure, up to about 43 minutes. It's tried until the window closes.
 - A point that doesn't come back from a retune keeps its place in `--at-once`, so a fault that kills

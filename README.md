@@ -148,6 +148,8 @@ Each call has `Authorization: Bearer $CONTROLLER_TOKEN`, and bodies are JSON.
 
 The controller has to refuse a retune or a cancel unless `revision` is the point's current one, and
 raise the revision as it accepts one. That's how a retune that was lost is kept from arriving later.
+One that no survey has shown as accepted is canceled every 10 s, even while surveys fail, though a
+slow survey may delay a cancel by up to 15 s. Its point is unconfirmed until a survey settles it.
 
 A reply that isn't JSON, or has no `points` object, is a failed survey. Entries for points outside
 the site file are ignored, whatever JSON they hold. An entry for one of the site's points is *bad*

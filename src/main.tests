@@ -1536,7 +1536,7 @@ test "with mixed radios, a roll-back breaks no rule, and leaves no point that's 
 fn one_move() -> Site { hotel_of([(36, 40), (44, 44)], rooms: [[0, 1]]) }
 
 fn set_route(route: Route, response: PeerResponse) {
-  set_peer_behavior("controller", Behavior { path: "/{route.name}", response })
+  set_peer_behavior("controller", Behavior { path: "/{route.name}", response }, optional: true)
 }
 
 test "a lost retune is canceled while surveys fail, so it can't land after the window" {
@@ -1613,7 +1613,11 @@ test "whatever surveys do, a lost retune is canceled every 10 to 25 s until the 
     calls = since.outgoing_calls("POST /retune") + since.outgoing_calls("POST /cancel")
     for at in 1..calls.size {
       expect calls[at].body == `{"point":"a","revision":0}`
-      expect 10_000 <= calls[at].at - calls[at - 1].at <= 25_000
+
+      // A retune is canceled at once if its point drops off the list, since it's then unsafe.
+      may_be_early = at == 1 and spells.any(((fault, _)) => fault == :lists_nobody)
+      gap = Duration.from_ms(calls[at].at - calls[at - 1].at)
+      expect (gap >= 10s or may_be_early) and gap <= 25s
     }
 
     expect calls[calls.size - 1].at - calls[0].at >= (3m - 25s).ms()
@@ -1626,6 +1630,7 @@ test "whatever surveys do, an earlier run's lost retune is canceled, even by one
     wait(1s)
     power_loss()
 
+    set_route(:retune, :ok)
     fault = each(SurveyFault.all)
     set_survey_fault(fault)
     process = start_command(night_of(3m))

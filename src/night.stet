@@ -11,7 +11,7 @@ import ./report { Report }
 import ./schedule { Schedule }
 import ./site { Channel, PointId }
 
-const cancel_after: Duration = 10s
+pub const cancel_after: Duration = 10s
 const overdue_after: Duration = 2m   // then other points stop being parked for this move's sake
 const first_rest: Duration = 10s     // after a failed move, and doubled after each further one
 const max_survey_gap: Duration = 1m  // after a longer one, devices are nudged afresh
@@ -45,7 +45,7 @@ pub type Night {
   pace: Pace,
   active: Map<PointId, Phase>,
   setbacks: Map<PointId, Setback> = Map(),
-  now: Duration = 0s,
+  now: Duration = 0s,  // as of the last survey that worked
 }
 
 // Moves that `air` has from an earlier run are overdue from the start. They're canceled at once,
@@ -141,7 +141,7 @@ pub fn Night.advance(
   }
 
   if is_after_gap { @drop_reservations() }
-  @cancel_lost_retunes(edit round)
+  @cancel_lost_retunes(now, edit round)
   @schedule.update(@air.hotel, outlook.positions(@air, @troubled()))
 
   if is_open {
@@ -156,6 +156,16 @@ pub fn Night.advance(
     @drop_reservations()
   }
 
+  round
+}
+
+// A survey has failed. Nothing is learned, but a retune that's lost still has to be canceled.
+pub fn Night.advance_without_survey(edit self, now: Duration) -> Round {
+  claim every request in result.requests { request is :cancel(_, _) }
+  claim identical(@air, old @air)
+
+  var round = Round {}
+  @cancel_lost_retunes(now, edit round)
   round
 }
 
@@ -236,7 +246,7 @@ fn Night.hear_nudge(edit self, nudge: NudgeResult, edit round: Round) {
   }
 }
 
-fn Night.cancel_lost_retunes(edit self, edit round: Round) {
+fn Night.cancel_lost_retunes(edit self, now: Duration, edit round: Round) {
   claim starts_no_draining(old self, self)
   claim every request in round.requests {
     (old round.requests).has(request) or request is :cancel(_, _)
@@ -246,9 +256,9 @@ fn Night.cancel_lost_retunes(edit self, edit round: Round) {
     :retuning(overdue_at, cancel_at, was_canceled) = phase else continue
     :unconfirmed(move) = @air.radios[point].stage else panic("a retuning point has a move")
     if @air.radios[point].reading.revision > move.revision { continue }
-    if @now < cancel_at and (was_canceled or @air.is_safe(point, move.to)) { continue }
+    if now < cancel_at and (was_canceled or @air.is_safe(point, move.to)) { continue }
 
-    @active[point] = :retuning(overdue_at, @now + cancel_after, true)
+    @active[point] = :retuning(overdue_at, now + cancel_after, true)
     round.requests.push(:cancel(point, move.revision))
     round.news.push("canceling the retune of {@name(point)}, which hasn't been accepted")
   }

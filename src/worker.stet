@@ -16,6 +16,7 @@ import ./window { Window }
 
 const survey_interval: Duration = 1s
 const max_survey_age: Duration = 15s  // a retune that rests on an older survey isn't sent
+const cancels_at_once = 500           // before the night starts, to stay within 1,024 open files
 
 pub data Trouble { message: Text }
 
@@ -58,7 +59,7 @@ pub fn run(
   take journal: Journal,
   leftovers: Leftovers,
 ) -> Ending {
-  air = first_survey(hotel, api, leftovers)
+  air = survey_or_cancel(hotel, api, leftovers)
   state = Night.new(air, Schedule.new(leftovers.script), pace)
   var worker = Worker { api, state, window, journal }
   with Nudges = NudgeResults {}, Stop = StopFlag {} {
@@ -90,6 +91,26 @@ fn until_second_signal(work: fn(SignalQueue)) {
 fn request_stop() {
   Stop.request()
   log("stopping once the moves in progress are confirmed, or at another signal")
+}
+
+// An earlier run's retunes may still be on their way, so they're canceled while the first survey
+// keeps the night from starting, and before the run gives up.
+fn survey_or_cancel(hotel: Site, api: Controller, leftovers: Leftovers) -> Airspace {
+  tasks.cancel_when(
+    () => first_survey(hotel, api, leftovers),
+    () => {
+      while tasks.sleep(night.cancel_after) is :woke { cancel_leftovers(hotel, api, leftovers) }
+    },
+  ) catch trouble {
+    cancel_leftovers(hotel, api, leftovers)
+    fail trouble
+  }
+}
+
+fn cancel_leftovers(hotel: Site, api: Controller, leftovers: Leftovers) {
+  _ = tasks.map(leftovers.moves.entry_list(), max_tasks: cancels_at_once, entry => {
+    send_cancel(hotel, api, entry.key, entry.value.revision)
+  })
 }
 
 // No move is safe while any point's channel is unknown.
@@ -135,19 +156,22 @@ fn Worker.direct(edit self, signals: SignalQueue, start: fn(Request)) {
     asked_at = Clock.monotonic()
     latest = @survey()
     is_open = @allows_moves(signals)
-    if latest is some(survey) {
-      round = @state.advance(survey, Nudges.collect(), Clock.monotonic() - started, is_open)
-      for line in round.news { log(line) }
-
-      // A retune that's held back is canceled later, like one that was lost.
-      is_recorded = @record()
-      for request in round.requests {
-        if is_recorded or request is not :retune(_) { @dispatch(request, asked_at, signals, start) }
-      }
-
-      if @state.is_over(is_open) { return }
+    now = Clock.monotonic() - started
+    round = match latest {
+      some(survey) => @state.advance(survey, Nudges.collect(), now, is_open)
+      none if tasks.is_canceled() => return
+      none => @state.advance_without_survey(now)
     }
 
+    for line in round.news { log(line) }
+
+    // A retune that's held back is canceled later, like one that was lost.
+    is_recorded = latest is not none and @record()
+    for request in round.requests {
+      if is_recorded or request is not :retune(_) { @dispatch(request, asked_at, signals, start) }
+    }
+
+    if latest is not none and @state.is_over(is_open) { return }
     if @window.has_closed() or tasks.sleep(survey_interval) is not :woke { return }
   }
 }
@@ -250,9 +274,13 @@ fn send(hotel: Site, api: Controller, request: Request) {
     :retune(retune) => api.retune(hotel, retune) catch e {
       log("retuning {hotel.points[retune.point].name}: {e.operator_message()}")
     }
-    :cancel(point, revision) => api.cancel(hotel, point, revision) catch e {
-      log("canceling for {hotel.points[point].name}: {e.operator_message()}")
-    }
+    :cancel(point, revision) => send_cancel(hotel, api, point, revision)
+  }
+}
+
+fn send_cancel(hotel: Site, api: Controller, point: PointId, revision: Int) {
+  api.cancel(hotel, point, revision) catch e {
+    log("canceling for {hotel.points[point].name}: {e.operator_message()}")
   }
 }
 
