@@ -1638,3 +1638,26 @@ test "whatever surveys do, an earlier run's lost retune is canceled, even by one
     expect process.wait_for_exit(4m) == if fault is :slow { 0 } else { 3 }
   })
 }
+
+test "a point whose retunes were all refused keeps failing, even if it's being tried again" {
+  with_hotel(one_move(), () => {
+    Peers.set_condition(0, :keeps_devices)
+    set_route(:retune, :status(400))
+    run = run_command(night_of(each(240s, 270s, 300s)))
+    expect run.exit_code == 1
+    expect run.stdout.contains("a: channel 36 (wants 40, but its moves keep failing)")
+  })
+}
+
+test "the report says when the controller couldn't be surveyed" {
+  with_hotel(one_move(), () => {
+    Peers.set_condition(0, :keeps_devices)
+    since = checkpoint()
+    process = start_command(night_of(3m))
+    wait(5s)
+    set_route(:points, :status(503))
+    expect process.wait_for_exit(4m) == 1 and since.outgoing_calls("POST /retune").is_empty()
+    expect process.stdout()
+      .contains("a: channel 36 (wants 40, but the controller couldn't be surveyed)")
+  })
+}
