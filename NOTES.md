@@ -72,6 +72,8 @@ A point's *target* is its new channel, or its old one in a roll-back.
   cancels them all, every 10 s and before it exits with 3.
 - After a failed nudge or retune, a point rests for 10 s, and for twice as long after each further
   failure, up to about 43 minutes. It's tried until the window closes.
+- A try that's dropped before its retune neither counts as a failure nor clears the count, unless
+  its nudge failed. A failed retune counts once a survey has settled it.
 - A point that doesn't come back from a retune keeps its place in `--at-once`, so a fault that kills
   points stops the night after that many.
 - `run` ends before the window closes if nothing is left to do. It stays while points are unfinished

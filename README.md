@@ -33,6 +33,10 @@ Progress goes to standard error, and the report to standard output:
 
 Add `--allow-outage fitness`, and the gym's point moves too.
 
+A parked or unmoved point whose last three finished tries in this run have failed gets "its moves
+keep failing", and those that wait for it are told who's in the way. A point that only ran out of
+time gets "the window closed", or "the controller couldn't be surveyed" if the last survey failed.
+
 | Option | Meaning |
 |-|-|
 | `--until TIME` | When the window closes, such as `2027-01-08T05:00:00+01:00`. No retune is sent in its last minute. |

@@ -7,7 +7,7 @@
 import ./airspace { Airspace, Listing, Move, Retune }
 import ./outlook
 import ./planner { Step }
-import ./report { Report }
+import ./report { Cutoff, Report }
 import ./schedule { Schedule }
 import ./site { Channel, PointId }
 
@@ -176,7 +176,24 @@ pub fn Night.is_over(self, is_open: Bool) -> Bool {
   @active.is_empty() and (is_at_end or not is_open)
 }
 
-pub fn Night.report(self) -> Report { Report.new(@air, @troubled(), @schedule.obstacles) }
+// `nudges` has the results that came after the last survey. A point whose moves keep failing is
+// planned for again after each rest, but in the report it's still in the way.
+pub fn Night.finish(edit self, nudges: [NudgeResult], cutoff: Cutoff) -> Report {
+  for nudge in nudges {
+    if not nudge.is_accepted { @note_failure(nudge.point) }
+  }
+
+  failing = @setbacks.keys().filter(point => {
+    @keeps_failing(point) and @air.radios[point].stage is not :unconfirmed(_)
+  })
+
+  troubled = @troubled().union(Set.of(failing))
+  if not failing.is_empty() {
+    @schedule.update(@air.hotel, outlook.positions(@air, troubled))
+  }
+
+  Report.new(@air, troubled, @schedule.obstacles, cutoff)
+}
 
 spec fn starts_no_draining(before: Night, after: Night) -> Bool {
   every point: PointId {
@@ -190,10 +207,14 @@ fn Night.is_resting(self, point: PointId) -> Bool {
   @setbacks.get(point) is some(setback) and @now < setback.rest_until
 }
 
+fn Night.keeps_failing(self, point: PointId) -> Bool {
+  @setbacks.get(point) is some(setback) and setback.failures >= failures_until_troubled
+}
+
 fn Night.troubled(self) -> Set<PointId> {
   var troubled = Set<PointId>()
-  for point, setback in @setbacks {
-    if setback.failures >= failures_until_troubled and @is_resting(point) { troubled.add(point) }
+  for point, _ in @setbacks {
+    if @keeps_failing(point) and @is_resting(point) { troubled.add(point) }
   }
 
   for point, phase in @active {
@@ -235,13 +256,14 @@ fn Night.drop_reservations(edit self) {
 }
 
 fn Night.hear_nudge(edit self, nudge: NudgeResult, edit round: Round) {
+  if not nudge.is_accepted { @note_failure(nudge.point) }
+
   // The move may have been dropped as the window closed, or after a gap in the surveys.
   some(:nudging(to)) = @active.get(nudge.point) else return
   if nudge.is_accepted {
     @active[nudge.point] = :draining(to, @now + @pace.nudge_wait)
   } else {
     @release(nudge.point)
-    @note_failure(nudge.point)
     round.news.push("{@name(nudge.point)} stays for now, since its devices couldn't be nudged")
   }
 }

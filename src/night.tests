@@ -38,7 +38,9 @@ test "a point is retuned once its devices have left" {
   bench.readings[0].devices = 0
   expect bench.at(2s) == "retune 0 to 2" and not bench.night.is_over(true)
   bench.readings[0] = Reading { channel: 2, revision: 1 }
-  expect bench.at(3s) == "" and bench.night.is_over(true) and bench.night.report().is_complete()
+  expect bench.at(3s) == ""
+    and bench.night.is_over(true)
+    and bench.night.finish([], :window_closed).is_complete()
 }
 
 test "devices aren't nudged toward a point that's down or retuning, or in another room" {
@@ -164,7 +166,7 @@ test "nobody is parked on the way to either channel that an outdated entry names
   var bench = Bench.new(hotel_of([(1, 2), (2, 1), (5, 5)], [(0, 1), (0, 2)], [9]))
   bench.readings[2] = Reading { channel: 2, next_channel: 7, revision: -1 }
   expect bench.at(0s) == "" and bench.at(1s) == ""
-  expect bench.night.report().entries[0].remark == "wants 2, but c is in the way"
+  expect bench.night.finish([], :window_closed).entries[0].remark == "wants 2, but c is in the way"
 }
 
 // Points that fail, recover and get retuned by others at any time, and retunes that arrive late.
@@ -282,6 +284,6 @@ test "no rule is broken while points come and go, and the night finishes once th
     if is_calm and night.is_over(true) { break }
   }
 
-  expect night.report().is_complete()
+  expect night.finish([], :window_closed).is_complete()
   expect storm.points.map(point => point.channel) == hotel.points.map(point => point.new_channel)
 }

@@ -11,6 +11,12 @@ pub data Entry { name: Text, outcome: Outcome, channels: List<Channel>, remark: 
 
 pub data Report { entries: List<Entry> }
 
+// Why a run ended with moves still to make.
+pub table Cutoff | reason: Str {
+  window_closed  | "the window closed"
+  survey_failed  | "the controller couldn't be surveyed"
+}
+
 spec fn is_in_doubt(radio: Radio) -> Bool {
   radio.stage is :unconfirmed(_)
     or radio.reading.next_channel is not none
@@ -36,6 +42,7 @@ pub fn Report.new(
   air: Airspace,
   troubled: Set<PointId>,
   obstacles: Map<PointId, Obstacle>,
+  cutoff: Cutoff = :window_closed,
 ) -> Report {
   // **An honest report.** Every point has one entry, whose outcome is true of it, and which has
   // just the channels that it may be on.
@@ -56,7 +63,7 @@ pub fn Report.new(
       :completed => if radio.reading.is_serving { "" } else { "it's out of service" }
       :unconfirmed => "wants {air.hotel.target(id)}"
       :parked | :unmoved =>
-        "wants {air.hotel.target(id)}, but {reason(air, troubled, id, obstacles.get(id))}"
+        "wants {air.hotel.target(id)}, but {reason(air, troubled, id, obstacles.get(id), cutoff)}"
     }
 
     entries.push(Entry { name: point.name, outcome, channels: channels_of(radio), remark })
@@ -87,7 +94,13 @@ fn channels_of(radio: Radio) -> List<Channel> {
   channels
 }
 
-fn reason(air: Airspace, troubled: Set<PointId>, point: PointId, obstacle: Obstacle?) -> Text {
+fn reason(
+  air: Airspace,
+  troubled: Set<PointId>,
+  point: PointId,
+  obstacle: Obstacle?,
+  cutoff: Cutoff,
+) -> Text {
   match outlook.hindrance(air, troubled, point) {
     some(:unsupported_target) => return "it doesn't support that channel"
     some(:troubled) => return "its moves keep failing"
@@ -101,7 +114,7 @@ fn reason(air: Airspace, troubled: Set<PointId>, point: PointId, obstacle: Obsta
     some(:waits_for(holder)) => "{air.hotel.points[holder].name} is in the way"
     some(:gives_way_to(rival)) => "it's giving way to {air.hotel.points[rival].name}"
     some(:no_spare) => "no spare channel was found to break its circular wait"
-    some(:cannot_move) | none => "the window closed"
+    some(:cannot_move) | none => cutoff.reason
   }
 }
 
@@ -117,8 +130,9 @@ pub proof fn complete_means_all_home(
   air: Airspace,
   troubled: Set<PointId>,
   obstacles: Map<PointId, Obstacle>,
+  cutoff: Cutoff,
 ) {
-  claim if Report.new(air, troubled, obstacles) returns report {
+  claim if Report.new(air, troubled, obstacles, cutoff) returns report {
     report.is_complete() == every id, radio in air.radios {
       not is_in_doubt(radio)
         and radio.reading.channel == match air.hotel.direction {

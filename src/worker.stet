@@ -9,7 +9,7 @@ import ./airspace { Airspace, Listing, Radio }
 import ./controller { Controller }
 import ./journal { Journal, Leftovers }
 import ./night { Night, NudgeResult, Pace, Request }
-import ./report { Report }
+import ./report { Cutoff, Report }
 import ./schedule { Schedule }
 import ./site { PointId, Site }
 import ./window { Window }
@@ -71,9 +71,10 @@ pub fn run(
         if not tasks.is_canceled() { panic("a request's task stopped: {e}") }
       }
     })
-  }
 
-  Ending { report: worker.state.report(), trouble: worker.trouble }
+    cutoff: Cutoff = if worker.was_reachable { :window_closed } else { :survey_failed }
+    Ending { report: worker.state.finish(Nudges.collect(), cutoff), trouble: worker.trouble }
+  }
 }
 
 // The first signal requests a stop, and the second cancels `work`.
