@@ -1,5 +1,5 @@
 import ./samples { hotel_of, random_hotel, rolled_back }
-import ./site { Channel }
+import ./site { Channel, PointId }
 import ./spectrum_model { mhz_20 }
 import ./tuner { Tuner }
 
@@ -104,6 +104,29 @@ test "a point isn't sent back to a channel that it doesn't support, and nobody i
     unmoved: 2
       a: channel 40 (wants 36, but it doesn't support that channel)
       b: channel 36 (wants 40, but a is in the way)
+    unconfirmed: 0
+
+    """
+}
+
+// c and d swap channels. a shared c's old channel, and b shared d's.
+const swap_with_rivals: [(Channel, Channel)] = [(40, 36), (48, 36), (40, 48), (48, 40)]
+
+test "points that wait only for each other go back, however their rivals are listed" {
+  pairs = each([(0, 2), (0, 3), (1, 2), (1, 3), (2, 3)], [(3, 1), (3, 0), (2, 1), (2, 0), (2, 3)])
+  spares: [Channel] = [100, 104, 108, 112, 149, 153, 157, 161]
+  interference = pairs.map(((a, b)) => (PointId(a), PointId(b)))
+  expect roll_back_of(hotel_of(swap_with_rivals, interference, spares[..each(8, 1)])) == """
+    park c: 48 -> 100
+    move d: 40 -> 48
+    move c: 100 -> 40
+    completed: 2
+      c: channel 40
+      d: channel 48
+    parked: 0
+    unmoved: 2
+      a: channel 36 (wants 40, but c is in the way)
+      b: channel 36 (wants 48, but d is in the way)
     unconfirmed: 0
 
     """

@@ -1725,3 +1725,11 @@ test "a nudge that fails counts, even after the window has closed or surveys hav
   (open_seconds, surveys_fail_at) = each((56, 300), (300, 56))
   check_reasons(:nudge_hangs, open_seconds, Seconds(surveys_fail_at))
 }
+
+test "a roll-back brings back a circular wait whose points have rivals outside it" {
+  plans: [(Channel, Channel)] = [(40, 36), (48, 36), (40, 48), (48, 40)]
+  with_hotel(hotel_of(plans, [(0, 2), (0, 3), (1, 2), (1, 3), (2, 3)], [100, 104]), () => {
+    expect run_command(night_of(3m)).exit_code == 0
+    expect run_command(roll_back_of(3m)).exit_code == 1 and Peers.channels() == [36, 36, 40, 48]
+  })
+}
