@@ -106,6 +106,27 @@ pub fn rolled_back(take hotel: Site) -> Site {
   hotel
 }
 
+// Makes a roll-back in which a few neighbors share an old channel, and interference is listed in
+// any order. Channels and spares are numbered as in `random_hotel`.
+pub fn hotel_with_rivals(edit rng: random.Rng, count: Int, channels: Int, spares: Int) -> Site {
+  var hotel = Site.new(List.filled_by(spares, i => Channel(101 + i)))
+  var pairs = List<(PointId, PointId)>()
+  for id in 0..count {
+    (from, to) = (rng.below(channels) + 1, rng.below(channels) + 1)
+    point = hotel.add_point("p{id}", from, to)
+    for other in max(id - 8, 0)..id {
+      chances = if hotel.points[other].old_channel == from { 1 } else { 3 }
+      if hotel.points[other].new_channel != to and rng.below(5) < chances {
+        pairs.push((point, other))
+      }
+    }
+  }
+
+  rng.shuffle(edit pairs)
+  for (a, b) in pairs { hotel.add_interference(a, b) }
+  rolled_back(hotel)
+}
+
 // Where a point should end up, worked out apart from the program.
 pub fn target_of(hotel: Site, id: PointId) -> Channel {
   point = hotel.points[id]
@@ -124,8 +145,8 @@ pub fn overlapped(hotel: Site, channels: [Channel], point: PointId, to: Channel)
   })
 }
 
-// Whether following "waits for" from a point can lead back to it.
-pub fn is_on_cycle(hotel: Site, channels: [Channel], start: PointId) -> Bool {
+// All that a point waits for, directly or not.
+fn awaited_by(hotel: Site, channels: [Channel], start: PointId) -> Set<PointId> {
   var reached = Set<PointId>(), unvisited: List<PointId> = [start]
   while unvisited.pop() is some(point) {
     for other in overlapped(hotel, channels, point, target_of(hotel, point)) {
@@ -133,5 +154,26 @@ pub fn is_on_cycle(hotel: Site, channels: [Channel], start: PointId) -> Bool {
     }
   }
 
-  reached.has(start)
+  reached
+}
+
+pub fn is_on_cycle(hotel: Site, channels: [Channel], point: PointId) -> Bool {
+  awaited_by(hotel, channels, point).has(point)
+}
+
+pub fn group_of(hotel: Site, channels: [Channel], point: PointId) -> Set<PointId> {
+  awaited_by(hotel, channels, point).union(Set.of([point]))
+}
+
+// The neighbors in `group` whose old channels overlap, in the order of the old plan.
+pub fn rivals_in(hotel: Site, group: Set<PointId>) -> List<(PointId, PointId)> {
+  old_plan = hotel.points.map(point => point.old_channel)
+  var pairs = List<(PointId, PointId)>()
+  for a in group {
+    for b in overlapped(hotel, old_plan, a, old_plan[a]) {
+      if a < b and group.has(b) { pairs.push((a, b)) }
+    }
+  }
+
+  pairs.sorted()
 }

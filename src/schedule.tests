@@ -1,6 +1,7 @@
 import random
 import ./samples {
-  hotel_of, is_on_cycle, mixed_hotel, overlapped, random_hotel, rolled_back, target_of,
+  group_of, hotel_of, hotel_with_rivals, is_on_cycle, mixed_hotel, overlapped, random_hotel,
+  rivals_in, rolled_back, target_of,
 }
 import ./spectrum_model { mhz_80 }
 import ./tuner { Tuner }
@@ -249,11 +250,20 @@ test "a point that stays down doesn't hold up a tangle that it's no part of" {
   for id in 0..bystander { expect positions[id].channel == hotel.points[id].new_channel }
 }
 
-// Takes up to `limit` of the due steps in a random order, with no script to start from.
-fn take_steps(hotel: Site, edit channels: List<Channel>, limit: Int, edit rng: random.Rng) {
+// Takes up to `limit` of the due steps in a random order, with no script to start from. The points
+// in `fixed` can't move.
+fn take_steps(
+  hotel: Site,
+  edit channels: List<Channel>,
+  limit: Int,
+  edit rng: random.Rng,
+  fixed: [Int] = [],
+) {
   var schedule = Schedule.new()
   for _ in 0..limit {
-    schedule.update(hotel, at(channels))
+    var positions = at(channels)
+    for point in fixed { positions[point].can_move = false }
+    schedule.update(hotel, positions)
     free = schedule.due(hotel)
       .filter(step => overlapped(hotel, channels, step.point, step.to).is_empty())
     step = rng.choice(free) else return
@@ -306,5 +316,25 @@ test "setbacks that pass leave nobody parked in a roll-back, though the old plan
     add_rivals(edit hotel, edit rng)
     channels = run_setbacks(hotel, hotel.points.map(point => point.new_channel), edit rng)
     expect not channels.any(channel => hotel.spare_channels.has(channel))
+  }
+}
+
+test "with enough spares, a point stays only if its group has rivals or one that can't move" (
+  seed: u32,
+) {
+  set_time_limit(120s)
+  var rng = random.new(u64(seed))
+  for _ in 0..100 {
+    (count, channel_count) = (2 + rng.below(39), 2 + rng.below(5))
+    hotel = hotel_with_rivals(edit rng, count, channel_count, channel_count - 1)
+    fixed = List.filled_by(rng.below(2), _ => rng.below(count))
+    var channels = hotel.points.map(point => point.new_channel)
+    take_steps(hotel, edit channels, 2 * count, edit rng, fixed)
+    for id, point in hotel.points {
+      if channels[id] == point.old_channel { continue }
+      group = group_of(hotel, channels, id)
+      expect channels[id] == point.new_channel
+      expect not rivals_in(hotel, group).is_empty() or fixed.any(other => group.has(other))
+    }
   }
 }
