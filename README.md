@@ -73,6 +73,13 @@ support, or to one that overlaps a neighbor's, even if that's how the hotel was.
 is, even on a spare, and so do the points that wait for it. The report says why, and the exit code
 is 1. `plan --roll-back` shows beforehand whether a finished night could be undone.
 
+*Rivals* are neighbors whose old channels overlap. A point's *group* is itself and all that it waits
+for, directly or not, when the roll-back ends. With the spares that are enough for any plan (see
+"Spares"), enough time and no failures, a roll-back never leaves a point unmoved if its whole group
+can move and holds no pair of rivals. But a point gives way to a rival that's parked, or that a
+parked point waits for, and one that's stuck on a spare keeps its neighbors off that spare. The
+choice between rivals may not be the one that brings back the most points.
+
 ## The site file
 
 See [demo/hotel.json](demo/hotel.json). `old_plan` and `new_plan` give each point's channel, and

@@ -1,5 +1,6 @@
 // Finds an order of moves by rehearsing them one at a time. A point is "home" when it's on its
 // target. The planner only proposes: the airspace decides whether a move is safe when it's due.
+import graph { Graph }
 import ./site { Channel, PointId, Site }
 import ./tuner { Band }
 
@@ -31,6 +32,16 @@ pub fn is_in_way(
     or position.other_channels.any(held => hotel.overlaps(point, channel, holder, held))
 }
 
+// Has an edge from each point to each neighbor that it waits for. All that a point reaches, with
+// itself, is its "group".
+pub fn wait_graph(hotel: Site, positions: [Position]) -> Graph {
+  Graph.filled_by(hotel.points.size, (edit edges, id) => {
+    for other in hotel.points[id].neighbors {
+      if is_in_way(hotel, positions, other, id, hotel.target(id)) { edges.add(other) }
+    }
+  })
+}
+
 // Whether `point`, on `channel`, would overlap a neighbor's target.
 pub fn is_wanted_near(hotel: Site, point: PointId, channel: Channel) -> Bool {
   hotel.points[point].neighbors.any(
@@ -46,11 +57,26 @@ fn are_rivals(hotel: Site, a: PointId, b: PointId) -> Bool {
 
 pub data Step { point: PointId, to: Channel }
 
+pub fn after(take positions: List<Position>, steps: [Step]) -> List<Position> {
+  for step in steps { positions[step.point].channel = step.to }
+  positions
+}
+
+pub fn with_only(take positions: List<Position>, movers: Set<PointId>) -> List<Position> {
+  for point, edit position in positions {
+    if not movers.has(point) { position.can_move = false }
+  }
+
+  positions
+}
+
 // Why a point can't get home.
 pub type Obstacle = cannot_move | waits_for(PointId) | no_spare | gives_way_to(PointId)
 
 // The steps bring home every point that has no obstacle.
 pub data Plan { steps: List<Step>, obstacles: Map<PointId, Obstacle> }
+
+pub fn Plan.leaves_a_cycle(self) -> Bool { @obstacles.any((_, obstacle) => obstacle is :no_spare) }
 
 // Which spare a point tries first. With one for each of a plan's channels, enough spares never run
 // out. With too few, it's sometimes better for every point to try the same one.
@@ -67,8 +93,57 @@ fn Strategy.new(hotel: Site, goes_by_target: Bool) -> Strategy {
   Strategy { spares: hotel.spare_channels, choice: :by_channel(Set.of(planned)), goes_by_target }
 }
 
-// Each band gets the strategy that suits it, so that one can't spoil the other's chances.
 pub fn plan(hotel: Site, positions: [Position]) -> Plan {
+  first = search(hotel, positions)
+  if not first.leaves_a_cycle() or rival_pairs(hotel).is_empty() { return first }
+
+  // A rival that goes home can strand a parked point, and the search then won't park that point
+  // again. So the groups that could still get home are searched with their rivals held still.
+  reached = after(positions, first.steps)
+  more = search(hotel, with_only(reached, groups_without_rivals(hotel, reached))).steps
+  if more.is_empty() { return first }
+
+  rest = search(hotel, after(reached, more))
+  Plan { steps: first.steps + more + rest.steps, obstacles: rest.obstacles }
+}
+
+// In the order of the old plan.
+fn rival_pairs(hotel: Site) -> List<(PointId, PointId)> {
+  var pairs = List<(PointId, PointId)>()
+  for a, point in hotel.points {
+    for b in point.neighbors {
+      if a < b and are_rivals(hotel, a, b) { pairs.push((a, b)) }
+    }
+  }
+
+  pairs.sorted()
+}
+
+// Chooses whole groups that can move, until any other would bring in a pair of rivals.
+fn groups_without_rivals(hotel: Site, positions: [Position]) -> Set<PointId> {
+  waits = wait_graph(hotel, positions)
+  var chosen = Set<PointId>()
+
+  // A tangle comes after those that it waits for.
+  for tangle in waits.strongly_connected_components().to_lists() {
+    for point in tangle { chosen.add(point) }
+    fits = tangle.all(point => {
+      positions[point].can_move
+        and waits.successors(point).all(holder => chosen.has(holder))
+        and not hotel.points[point].neighbors.any(
+          other => chosen.has(other) and are_rivals(hotel, point, other)
+        )
+    })
+
+    if fits { continue }
+    for point in tangle { _ = chosen.swap_remove(point) }
+  }
+
+  chosen
+}
+
+// Each band gets the strategy that suits it, so that one can't spoil the other's chances.
+fn search(hotel: Site, positions: [Position]) -> Plan {
   // Both directions go by old channels first, so that a point that one leaves parked isn't on a
   // spare that the other needs for its neighbor.
   is_roll_back = hotel.direction is :back

@@ -1,5 +1,4 @@
 // Follows the planner's steps while moves overlap, fail or are left over from another night.
-import graph { Graph }
 import ./planner { Obstacle, Plan, Position, Step, is_in_way }
 import ./site { Channel, PointId, Site }
 
@@ -104,12 +103,7 @@ fn cost(hotel: Site, positions: [Position], plan: Plan) -> (Int, Int, Int, Int) 
 
 // A step that parks a point is stale if something else has broken that point's circular wait.
 fn count_stale_parks(hotel: Site, positions: [Position], steps: [Step]) -> Size {
-  waits = Graph.filled_by(hotel.points.size, (edit edges, id) => {
-    for other in hotel.points[id].neighbors {
-      if is_in_way(hotel, positions, other, id, hotel.target(id)) { edges.add(other) }
-    }
-  })
-
+  waits = planner.wait_graph(hotel, positions)
   components = waits.strongly_connected_components()
   steps.count(step => {
     step.to != hotel.target(step.point) and not waits.is_on_cycle(components, step.point)
