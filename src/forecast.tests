@@ -1,6 +1,7 @@
 import ./samples { hotel_of, random_hotel, rolled_back }
 import ./site { Channel, PointId }
-import ./spectrum_model { mhz_20 }
+import ./site_file
+import ./spectrum_model { mhz_20, mhz_40 }
 import ./tuner { Tuner }
 
 type Count = Int where 2 <= it <= 60
@@ -130,4 +131,46 @@ test "points that wait only for each other go back, however their rivals are lis
     unconfirmed: 0
 
     """
+}
+
+fn reasons_in_roll_back(hotel: Site) -> List<Text> {
+  expected = Forecast.new(rolled_back(hotel))
+  expect expected.moves == ""
+  expected.report.entries.map(entry => entry.remark.cut_text(", but ").1 else panic("no reason"))
+}
+
+// A ring of six points, in which a and d are also neighbors.
+const ring: [(PointId, PointId)] = [(0, 1), (0, 3), (0, 5), (1, 2), (2, 3), (3, 4), (4, 5)]
+
+test "rivals on a circular wait are named, since no spare could help" {
+  plain = hotel_of([(40, 36), (44, 40), (48, 44), (40, 48), (52, 40), (36, 52)], ring, [
+    149, 153, 157, 161,
+  ])
+  wide = hotel_of(
+    [(44, 36), (52, 44), (60, 52), (48, 60), (100, 44), (36, 100)],
+    ring,
+    [149, 157],
+    tuners: List.filled(6, mhz_40),
+  )
+  expect reasons_in_roll_back(each(plain, wide))
+    .all(reason => reason == "a and d overlap in the old plan")
+}
+
+test "of several pairs of rivals, the first in the old plan is named" {
+  contents = """
+    \{"old_plan": \{"g": 48, "h": 36, "a": 40, "b": 44, "c": 48, "d": 52, "e": 40, "f": 56},
+     "new_plan": \{"g": 56, "h": 48, "a": 36, "b": 40, "c": 44, "d": 48, "e": 52, "f": 40},
+     "interference": \{"a": ["b", "e", "h"], "b": ["c"], "c": ["d", "g"], "d": ["e"], "e": ["f"],
+                      "f": ["g"], "g": ["h"]},
+     "coverage": \{"g": [], "h": [], "a": [], "b": [], "c": [], "d": [], "e": [], "f": []},
+     "spare_channels": [149, 153, 157, 161, 165]}
+    """
+  expect reasons_in_roll_back(site_file.parse(contents, []))
+    .all(reason => reason == "g and c overlap in the old plan")
+}
+
+test "the spares are blamed if a circular wait's rivals are outside its group" {
+  no_spare = "no spare channel was found to break its circular wait"
+  expect reasons_in_roll_back(hotel_of(swap_with_rivals, [(0, 2), (0, 3), (1, 2), (1, 3), (2, 3)]))
+    == ["d is in the way", "c is in the way", no_spare, no_spare]
 }
