@@ -1,4 +1,7 @@
-import ./samples { hotel_of, random_hotel, rolled_back }
+import random
+import ./samples {
+  group_of, hotel_of, hotel_with_rivals, is_on_cycle, random_hotel, rivals_in, rolled_back,
+}
 import ./site { Channel, PointId }
 import ./site_file
 import ./spectrum_model { mhz_20, mhz_40 }
@@ -173,4 +176,27 @@ test "the spares are blamed if a circular wait's rivals are outside its group" {
   no_spare = "no spare channel was found to break its circular wait"
   expect reasons_in_roll_back(hotel_of(swap_with_rivals, [(0, 2), (0, 3), (1, 2), (1, 3), (2, 3)]))
     == ["d is in the way", "c is in the way", no_spare, no_spare]
+}
+
+test "a circular wait is put down to its group's first rivals, or else to spares that would help" (
+  seed: u32,
+  count: Count,
+  channel_count: Channels,
+  spares: Spares,
+) {
+  var rng = random.new(u64(seed))
+  for _ in 0..20 {
+    hotel = hotel_with_rivals(edit rng, count, channel_count, spares)
+    entries = Forecast.new(hotel).report.entries
+    channels = entries.map(entry => entry.channels[0])
+    for id, entry in entries {
+      if entry.outcome is :completed or entry.remark.ends_with(" is in the way") { continue }
+      expect is_on_cycle(hotel, channels, id)
+      if rivals_in(hotel, group_of(hotel, channels, id)) is [(a, b), ..] {
+        expect entry.remark.ends_with("but p{a} and p{b} overlap in the old plan")
+      } else {
+        expect entry.remark.contains("but no spare channel") and spares < channel_count - 1
+      }
+    }
+  }
 }
