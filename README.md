@@ -80,6 +80,9 @@ can move and holds no pair of rivals. But a point gives way to a rival that's pa
 parked point waits for, and one that's stuck on a spare keeps its neighbors off that spare. The
 choice between rivals may not be the one that brings back the most points.
 
+No spare can break a circular wait whose group holds a pair of rivals, so the report names them, as
+in "a and d overlap in the old plan". It gives the first pair, going by the order of `old_plan`.
+
 ## The site file
 
 See [demo/hotel.json](demo/hotel.json). `old_plan` and `new_plan` give each point's channel, and

@@ -71,7 +71,12 @@ pub fn with_only(take positions: List<Position>, movers: Set<PointId>) -> List<P
 }
 
 // Why a point can't get home.
-pub type Obstacle = cannot_move | waits_for(PointId) | no_spare | gives_way_to(PointId)
+pub type Obstacle =
+  | cannot_move
+  | waits_for(PointId)
+  | no_spare
+  | rivals(PointId, PointId)  // it's on a cycle, and its group holds both
+  | gives_way_to(PointId)
 
 // The steps bring home every point that has no obstacle.
 pub data Plan { steps: List<Step>, obstacles: Map<PointId, Obstacle> }
@@ -94,17 +99,36 @@ fn Strategy.new(hotel: Site, goes_by_target: Bool) -> Strategy {
 }
 
 pub fn plan(hotel: Site, positions: [Position]) -> Plan {
-  first = search(hotel, positions)
-  if not first.leaves_a_cycle() or rival_pairs(hotel).is_empty() { return first }
+  var found = search(hotel, positions)
+  if not found.leaves_a_cycle() or rival_pairs(hotel).is_empty() { return found }
 
   // A rival that goes home can strand a parked point, and the search then won't park that point
   // again. So the groups that could still get home are searched with their rivals held still.
-  reached = after(positions, first.steps)
+  reached = after(positions, found.steps)
   more = search(hotel, with_only(reached, groups_without_rivals(hotel, reached))).steps
-  if more.is_empty() { return first }
+  if not more.is_empty() {
+    rest = search(hotel, after(reached, more))
+    found = Plan { steps: found.steps + more + rest.steps, obstacles: rest.obstacles }
+  }
 
-  rest = search(hotel, after(reached, more))
-  Plan { steps: first.steps + more + rest.steps, obstacles: rest.obstacles }
+  blame_rivals(hotel, after(positions, found.steps), edit found.obstacles)
+  found
+}
+
+// No spare can bring home a point whose group holds a pair of rivals, so this names the first pair.
+fn blame_rivals(hotel: Site, positions: [Position], edit obstacles: Map<PointId, Obstacle>) {
+  waits = wait_graph(hotel, positions)
+  waiters = waits.reversed()
+  on_cycles = obstacles.keys().filter(point => obstacles.get(point) == :no_spare)
+  is_in_a_group = waits.reached(on_cycles)
+  for (a, b) in rival_pairs(hotel) {
+    if not is_in_a_group[a] or not is_in_a_group[b] { continue }
+
+    (needs_a, needs_b) = (waiters.reached([a]), waiters.reached([b]))
+    for point, edit obstacle in obstacles {
+      if obstacle is :no_spare and needs_a[point] and needs_b[point] { obstacle = :rivals(a, b) }
+    }
+  }
 }
 
 // In the order of the old plan.

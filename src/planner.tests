@@ -84,7 +84,7 @@ fn check_steps(hotel: Site, positions: [Position]) {
     match found.obstacles.get(id) else continue {
       :cannot_move => expect not positions[id].can_move
       :waits_for(holder) => expect overlapped(hotel, channels, id, target).has(holder)
-      :no_spare => expect is_on_cycle(hotel, channels, id)
+      :no_spare | :rivals(_, _) => expect is_on_cycle(hotel, channels, id)
       :gives_way_to(_) => panic("only a schedule gives this obstacle")
     }
   }

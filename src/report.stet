@@ -114,6 +114,8 @@ fn reason(
     some(:waits_for(holder)) => "{air.hotel.points[holder].name} is in the way"
     some(:gives_way_to(rival)) => "it's giving way to {air.hotel.points[rival].name}"
     some(:no_spare) => "no spare channel was found to break its circular wait"
+    some(:rivals(a, b)) =>
+      "{air.hotel.points[a].name} and {air.hotel.points[b].name} overlap in the old plan"
     some(:cannot_move) | none => cutoff.reason
   }
 }
