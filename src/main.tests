@@ -1733,3 +1733,33 @@ test "a roll-back brings back a circular wait whose points have rivals outside i
     expect run_command(roll_back_of(3m)).exit_code == 1 and Peers.channels() == [36, 36, 40, 48]
   })
 }
+
+// With its one spare, the planner's search finds the way forward, but not the way back.
+fn one_way_tangle() -> Site {
+  hotel_of(
+    [(36, 40), (44, 36), (36, 44), (40, 44), (44, 40), (40, 36)],
+    [(0, 1), (0, 3), (1, 2), (1, 3), (2, 4), (2, 5), (3, 4), (4, 5)],
+    [48],
+  )
+}
+
+test "a finished night is rolled back with its one spare, with or without its journal" {
+  with_hotel(one_way_tangle(), () => {
+    expect run_command("plan site.json").stdout.starts_with("""
+      park b: 44 -> 48
+      park e: 44 -> 48
+      move c: 36 -> 44
+      move f: 40 -> 36
+      move d: 40 -> 44
+      move e: 48 -> 40
+      move a: 36 -> 40
+      move b: 48 -> 36
+      completed: 6
+      """)
+    expect plan_roll_back().exit_code == 0 and run_command(night_of(3m)).exit_code == 0
+
+    back =
+      run_command(roll_back_of(3m).replace("--state state", each("--state state", "--state new")))
+    expect back.exit_code == 0 and Peers.channels() == [36, 44, 36, 40, 44, 40]
+  })
+}
