@@ -101,6 +101,25 @@ pub fn mixed_hotel(seed: u32, count: Int) -> Site {
   hotel
 }
 
+// Makes a 5 GHz hotel with mixed widths and a sound old plan. Its two spares overlap neither plan,
+// but may overlap each other.
+pub fn tight_mixed_hotel(seed: u32, count: Int) -> Site {
+  var rng = random.new(u64(seed)), hotel = Site.new([149, 153])
+  for id in 0..count {
+    radio = copy [mhz_20, mhz_40][rng.below(2)]
+    (from, to) = (36 + 4 * rng.below(8), 36 + 4 * rng.below(8))
+    point = hotel.add_point("p{id}", from, to, radio)
+    for other in max(id - 8, 0)..id {
+      near = copy hotel.points[other]
+      would_overlap = spectrum_model.overlap(radio, from, near.tuner, near.old_channel)
+        or spectrum_model.overlap(radio, to, near.tuner, near.new_channel)
+      if not would_overlap and rng.below(4) > 0 { hotel.add_interference(point, other) }
+    }
+  }
+
+  hotel
+}
+
 pub fn rolled_back(take hotel: Site) -> Site {
   hotel.direction = :back
   hotel

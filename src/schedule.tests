@@ -1,7 +1,8 @@
 import random
+import ./forecast { Forecast }
 import ./samples {
   group_of, hotel_of, hotel_with_rivals, is_on_cycle, mixed_hotel, overlapped, random_hotel,
-  rivals_in, rolled_back, target_of,
+  rivals_in, rolled_back, target_of, tight_mixed_hotel,
 }
 import ./spectrum_model { mhz_80 }
 import ./tuner { Tuner }
@@ -336,5 +337,47 @@ test "with enough spares, a point stays only if its group has rivals or one that
       expect channels[id] == point.new_channel
       expect not rivals_in(hotel, group).is_empty() or fixed.any(other => group.has(other))
     }
+  }
+}
+
+// Checks each move that `plan --roll-back` shows, and that they lead to the old plan.
+fn check_planned_roll_back(hotel: Site) {
+  expected = Forecast.new(hotel)
+  old_plan = hotel.points.map(point => point.old_channel)
+  var channels = hotel.points.map(point => point.new_channel)
+  for line in expected.moves.lines() {
+    [verb, label, _, "->", channel] = line.words().list() else panic("not a move: {line}")
+    id = hotel.points.find_where(point => "{point.name}:" == label) else panic("no {label}")
+    to = channel.to_int() else panic("not a channel: {channel}")
+    expect overlapped(hotel, channels, id, to).is_empty()
+    if verb == "park" {
+      expect hotel.spare_channels.has(to) and overlapped(hotel, old_plan, id, to).is_empty()
+      expect is_on_cycle(hotel, channels, id)
+        or not planner.plan(hotel, at(channels)).obstacles.is_empty()
+    }
+
+    channels[id] = to
+  }
+
+  expect expected.report.is_complete() and channels == old_plan
+}
+
+test "a night that finishes can be rolled back with the same spares, in any order" (seed: u32) {
+  set_time_limit(120s)
+  var rng = random.new(u64(seed))
+  for attempt in 0..40 {
+    (drawn, count) = (u32(rng.below(1 << 32)), 6 + rng.below(55))
+    hotel = if attempt % 2 == 0 {
+      random_hotel(drawn, count, 3 + rng.below(3), 1)
+    } else {
+      tight_mixed_hotel(drawn, count)
+    }
+
+    if not Forecast.new(hotel).report.is_complete() { continue }
+
+    check_planned_roll_back(rolled_back(hotel))
+    var channels = hotel.points.map(point => point.new_channel)
+    take_steps(rolled_back(hotel), edit channels, 2 * count, edit rng)
+    expect channels == hotel.points.map(point => point.old_channel)
   }
 }
