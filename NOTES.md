@@ -31,6 +31,9 @@ A point's *target* is its new channel, or its old one in a roll-back.
 13. A retune that no survey has shown as accepted is canceled after 10 s, and every 10 s from then
     on, whether surveys work, fail or hang. A slow survey may delay each cancel by up to 15 s. Only
     a survey settles the move.
+14. If `plan` completes every point, so does a roll-back from the new plan, given enough time and no
+    failures, apart from the two exceptions in README.md.
+15. Nothing that's done for roll-backs changes what `plan` prints without `--roll-back`.
 
 ## Other rules that a user would notice
 - The points are reached through one controller, whose HTTP API README.md gives. A controller with
@@ -63,7 +66,8 @@ A point's *target* is its new channel, or its old one in a roll-back.
   up. It doesn't if an unsupported channel or a completed neighbor rules out the parked one's
   return.
 - A roll-back first tries to park the same points on the same spares as a night forward, so its
-  moves may differ from those of a site file with the two plans exchanged.
+  moves may differ from those of a site file with the two plans exchanged. For the points that this
+  leaves, it retraces the moves that `plan` shows, whatever the night really did.
 - A parked point whose way on keeps failing stays on its spare, and a later night carries on.
 - A point doesn't start moving while a point that shares a room with it is nudging its devices away.
 - After more than a minute with no survey, moves that haven't been sent start again from the nudge.

@@ -68,10 +68,17 @@ direction may follow any other.
 A point is then completed if it's on its old channel. Otherwise it's unmoved if it's on its new one,
 and parked if it's on neither. The other options, the exit codes and the safety rules are the same.
 
-**So not every old plan can be restored.** A point isn't sent back to a channel that it doesn't
-support, or to one that overlaps a neighbor's, even if that's how the hotel was. It stays where it
-is, even on a spare, and so do the points that wait for it. The report says why, and the exit code
-is 1. `plan --roll-back` shows beforehand whether a finished night could be undone.
+**A finished night can be undone.** If `plan` completes every point, then so does `plan --roll-back`
+with the same options, and so does a roll-back run from the new plan, given enough time and no
+failures. The only exceptions are these, and `plan --roll-back` shows beforehand what they cost:
+
+- Neighbors overlap in the old plan, or a point doesn't support its old channel.
+- `plan` parks a point where it overlaps a neighbor's old channel. A roll-back can't repeat that
+  park, since a point is never parked where a neighbor wants to be.
+
+A point isn't sent back to a channel that it doesn't support, or to one that overlaps a neighbor's,
+even if that's how the hotel was, and staff have no override. It stays where it is, even on a spare,
+and so do the points that wait for it. The report says why, and the exit code is 1.
 
 *Rivals* are neighbors whose old channels overlap. A point's *group* is itself and all that it waits
 for, directly or not, when the roll-back ends. With the spares that are enough for any plan (see

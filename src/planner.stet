@@ -120,6 +120,8 @@ fn blame_rivals(hotel: Site, positions: [Position], edit obstacles: Map<PointId,
   waits = wait_graph(hotel, positions)
   waiters = waits.reversed()
   on_cycles = obstacles.keys().filter(point => obstacles.get(point) == :no_spare)
+
+  // allow(slow-guard): checking the starts costs less than searching from them.
   is_in_a_group = waits.reached(on_cycles)
   for (a, b) in rival_pairs(hotel) {
     if not is_in_a_group[a] or not is_in_a_group[b] { continue }
@@ -229,6 +231,61 @@ fn plan_with(hotel: Site, positions: [Position], strategies: [Strategy]) -> Plan
   }
 }
 
+// The steps that undo a night in which nothing fails, starting with its last.
+pub fn night_in_reverse(take hotel: Site) -> List<Step> {
+  hotel.direction = :forward
+  var positions = hotel.points.map(point => Position { channel: point.old_channel })
+  var undoing = List<Step>()
+  loop {
+    steps = plan(hotel, positions).steps
+    if steps.is_empty() { return undoing.reversed() }
+
+    for step in steps {
+      undoing.push(Step { ..step, to: positions[step.point].channel })
+      positions[step.point].channel = step.to
+    }
+  }
+}
+
+// Brings home the same points as `way`, which is known to work, but which may park a point whose
+// circular wait is already broken. Such a park is put off until nothing else can be done.
+pub fn follow(hotel: Site, start: [Position], way: [Step]) -> List<Step> {
+  var positions = with_only(start, Set.of(way.map(step => step.point))), steps = List<Step>()
+  var parks = way.filter(step => step.to != hotel.target(step.point))
+  loop {
+    parks.retain(park => positions[park.point] == start[park.point])
+    var next = plan(hotel, positions).steps
+    if next.is_empty() { next = break_cycles(hotel, positions, parks) }
+    if next.is_empty() { next = parks.first_items(1) }
+    if next.is_empty() { return steps }
+
+    positions = after(positions, next)
+    steps += next
+  }
+}
+
+// Makes those of `parks` that break a cycle, and sends home the points that they free. None takes a
+// spare that an earlier one may still need.
+fn break_cycles(hotel: Site, positions: [Position], parks: [Step]) -> List<Step> {
+  var rehearsal = Rehearsal { hotel, strategies: [], positions }, put_off = Map<PointId, Channel>()
+  for park in parks {
+    if rehearsal.is_home(park.point) { continue }
+    must_wait = hotel.points[park.point].neighbors.any(other => {
+      put_off.get(other) is some(spare) and hotel.overlaps(park.point, park.to, other, spare)
+    })
+
+    if not must_wait
+        and rehearsal.can_park_on(park.point, park.to)
+        and rehearsal.is_on_cycle(park.point) {
+      rehearsal.park(park)
+    } else {
+      put_off[park.point] = park.to
+    }
+  }
+
+  rehearsal.steps
+}
+
 // The points that mustn't go home, each with its rival. That rival is parked, or a parked point
 // waits for it, so taking its place would leave a point on a spare for good.
 pub fn giving_way(hotel: Site, positions: [Position]) -> Map<PointId, PointId> {
@@ -309,6 +366,17 @@ fn Rehearsal.neighbor_in_way(self, point: PointId, channel: Channel) -> PointId?
   @hotel.points[point].neighbors.first_where(
     other => is_in_way(@hotel, @positions, other, point, channel)
   )
+}
+
+fn Rehearsal.holders(self, point: PointId) -> List<PointId> {
+  @hotel.points[point].neighbors.filter(
+    other => is_in_way(@hotel, @positions, other, point, @target(point))
+  )
+}
+
+fn Rehearsal.is_on_cycle(self, point: PointId) -> Bool {
+  graph.first_reachable(@holders(point), other => other == point, other => @holders(other))
+    is not none
 }
 
 // A point gives way to a rival that has been parked, which would otherwise be left on its spare.

@@ -8,7 +8,8 @@ pub type Schedule {
   shelved: List<Step> = [],        // earlier steps for the points that those don't bring home
   pub readonly remaining: List<Step> = [],
   pub readonly obstacles: Map<PointId, Obstacle> = Map(),
-  stale_parks: Size = 0,  // those that were kept, since planning afresh did worse
+  stale_parks: Size = 0,                 // those that were kept, since planning afresh did worse
+  night_in_reverse: List<Step>? = none,  // worked out when it's first needed
 }
 
 // `script` is an earlier run's, which is taken up if it still fits the hotel.
@@ -46,7 +47,7 @@ fn Schedule.replan(edit self, hotel: Site, positions: [Position]) {
   giving_way = planner.giving_way(hotel, positions)
   var allowed = copy positions
   for point, _ in giving_way { allowed[point].can_move = false }
-  var best = best_plan(hotel, allowed, unfinished)
+  var best = @best_plan(hotel, allowed, unfinished)
   for point, rival in giving_way { best.obstacles[point] = :gives_way_to(rival) }
   moved = Set.of(best.steps.map(step => step.point))
 
@@ -84,14 +85,39 @@ pub fn Schedule.due(self, hotel: Site) -> List<Step> {
 }
 
 // Does what it can of the script and plans on from there, unless starting afresh does better.
-fn best_plan(hotel: Site, positions: [Position], script: [Step]) -> Plan {
-  fresh = planner.plan(hotel, positions)
+fn Schedule.best_plan(edit self, hotel: Site, positions: [Position], script: [Step]) -> Plan {
+  fresh = @plan_from(hotel, positions)
   (steps, reached) = replay(hotel, positions, script)
   if steps.is_empty() { return fresh }
 
-  rest = planner.plan(hotel, reached)
+  rest = @plan_from(hotel, reached)
   continued = Plan { steps: steps + rest.steps, obstacles: rest.obstacles }
   if cost(hotel, positions, fresh) < cost(hotel, positions, continued) { fresh } else { continued }
+}
+
+// The planner can miss a way back that it found forward, so a roll-back retraces the night for the
+// points that are left. Those that are already home can't get in the way of that.
+fn Schedule.plan_from(edit self, hotel: Site, positions: [Position]) -> Plan {
+  found = planner.plan(hotel, positions)
+  if hotel.direction is :forward or not found.leaves_a_cycle() { return found }
+
+  reached = planner.after(positions, found.steps)
+  night = @night_in_reverse else planner.night_in_reverse(hotel)
+  @night_in_reverse = night
+
+  // A point that's parked already isn't sent to another spare.
+  script = night.filter(step => {
+    step.to == hotel.target(step.point) or reached[step.point].channel == hotel.origin(step.point)
+  })
+
+  (way, end) = replay(hotel, reached, script)
+  if way.is_empty() { return found }
+
+  rest = planner.plan(hotel, end)
+  Plan {
+    steps: found.steps + planner.follow(hotel, reached, way) + rest.steps,
+    obstacles: rest.obstacles,
+  }
 }
 
 // Leaving a point parked is worst, then leaving one unmoved, then a stale park, and then more

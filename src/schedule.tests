@@ -340,8 +340,8 @@ test "with enough spares, a point stays only if its group has rivals or one that
   }
 }
 
-// Checks each move that `plan --roll-back` shows, and that they lead to the old plan.
-fn check_planned_roll_back(hotel: Site) {
+// Checks each move that `plan --roll-back` shows, and that both it and a run reach the old plan.
+fn check_roll_back(hotel: Site, edit rng: random.Rng) {
   expected = Forecast.new(hotel)
   old_plan = hotel.points.map(point => point.old_channel)
   var channels = hotel.points.map(point => point.new_channel)
@@ -360,6 +360,10 @@ fn check_planned_roll_back(hotel: Site) {
   }
 
   expect expected.report.is_complete() and channels == old_plan
+
+  channels = hotel.points.map(point => point.new_channel)
+  take_steps(hotel, edit channels, 2 * channels.size, edit rng)
+  expect channels == old_plan
 }
 
 test "a night that finishes can be rolled back with the same spares, in any order" (seed: u32) {
@@ -373,11 +377,38 @@ test "a night that finishes can be rolled back with the same spares, in any orde
       tight_mixed_hotel(drawn, count)
     }
 
-    if not Forecast.new(hotel).report.is_complete() { continue }
-
-    check_planned_roll_back(rolled_back(hotel))
-    var channels = hotel.points.map(point => point.new_channel)
-    take_steps(rolled_back(hotel), edit channels, 2 * count, edit rng)
-    expect channels == hotel.points.map(point => point.old_channel)
+    if Forecast.new(hotel).report.is_complete() { check_roll_back(rolled_back(hotel), edit rng) }
   }
+}
+
+// About one retraced night in sixty has such a park.
+test "a retraced night keeps a park whose circular wait is broken, if it finds no other way" {
+  hotel = hotel_of(
+    [(1, 5), (1, 3), (1, 4), (3, 1), (5, 2), (2, 4), (4, 3), (4, 2), (3, 4)],
+    [
+      (3, 2),
+      (3, 0),
+      (3, 1),
+      (6, 2),
+      (6, 3),
+      (6, 5),
+      (7, 5),
+      (4, 0),
+      (8, 7),
+      (8, 6),
+      (5, 1),
+      (5, 4),
+      (5, 3),
+    ],
+    [101],
+  )
+  var rng = random.new(u64(each(0..20)))
+  check_roll_back(rolled_back(hotel), edit rng)
+}
+
+test "a night isn't retraced through a park on a neighbor's old channel" {
+  // a and b swap, and c leaves the only spare free for them.
+  hotel = hotel_of([(1, 2), (2, 1), (9, 3)], [(0, 1), (0, 2), (1, 2)], [9])
+  expect Forecast.new(hotel).report.is_complete()
+  expect Forecast.new(rolled_back(hotel)).moves == "move c: 3 -> 9\n"
 }
