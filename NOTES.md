@@ -1,10 +1,7 @@
 # Notes
 
 ## Open questions about the spec
-- `--roll-back` is to send every point to its old channel, and to accept the same files. But an old
-  plan may have neighbors that overlap, or a channel that its point doesn't support, and going back
-  there would break rule 1 or 11. Should staff be able to override those? For now the rules win:
-  such a point stays where it is, the report says why, and the exit code is 1.
+None.
 
 ## Rules that must always hold
 A point's *target* is its new channel, or its old one in a roll-back.

@@ -205,11 +205,11 @@ from the last.
 | Progress | Only those two rules make a working point's move unsafe. | That safe moves are made, and how many at once. All planning, including when to park and how many spares are enough. |
 | Unconfirmed moves | The point holds both channels, and covers no room, until it's seen serving at a later revision. A run that reads the journal gets the whole move back, or doesn't start. | That the journal outlasts a crash, and that two runs are kept apart. |
 | Nudges | Devices are sent to just the working points that share a room with theirs. None of those starts a move during the nudge or its wait. A retune is only approved after its nudge has succeeded, or if there's nowhere to go. | The wait for devices to leave, and that the nudge was recent. |
-| Sending | A retune is only queued once it's in the journal, with over a minute of the window left. It isn't sent once the run has noted a signal. A nudge or a retune names the points and channel that it was given. | That signals are noted, that nothing is sent by another way, the requests' JSON and addresses, and cancels. |
-| Rolling back | A run or a plan sets out for the old plan just if it has `--roll-back`. A point is then completed just if it's confirmed on its old channel. | That the moves lead there, and that each direction keeps its own saved steps. |
+| Sending | A retune is only queued once it's in the journal, with over a minute of the window left. It isn't sent once the run has noted a signal. A nudge or a retune names the points and channel that it was given. | That signals are noted, that nothing is sent by another way, the requests' JSON and addresses, and that lost retunes are canceled, with or without surveys. |
+| Rolling back | A run or a plan sets out for the old plan just if it has `--roll-back`. A point is then completed just if it's confirmed on its old channel. | That the moves lead there, that a finished night can be undone, which points go back among rivals, and that each direction keeps its own saved steps. |
 | The report | Each point is listed once, under the right heading, with just the channels that it may be on. The exit code is 0 only if the report has every point completed. | The printed text, and the reasons that it gives. |
 
-[REVIEWS.md](REVIEWS.md) has two known bugs, in a roll-back's planning and in its reasons.
+[REVIEWS.md](REVIEWS.md) lists the known gaps.
 
 The tests run the whole program on generated hotels, against a fake controller that checks the
 rules, with lost and late calls, ailing points, kills, power cuts and a failing disk. They then

@@ -1,5 +1,7 @@
 # Reviews
 
+Bugs 1 to 4 and gap 9 have been fixed. The owner has decided that the other gaps stay as they are.
+
 ## 2027-01-08, at 7acd73a
 
 ### What I tried
