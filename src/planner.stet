@@ -62,7 +62,8 @@ pub fn after(take positions: List<Position>, steps: [Step]) -> List<Position> {
   positions
 }
 
-pub fn with_only(take positions: List<Position>, movers: Set<PointId>) -> List<Position> {
+// Holds still every point but `movers`.
+fn with_only(take positions: List<Position>, movers: Set<PointId>) -> List<Position> {
   for point, edit position in positions {
     if not movers.has(point) { position.can_move = false }
   }
