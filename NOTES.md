@@ -1,17 +1,15 @@
 # Notes
 
-## Open questions about the spec
-None.
-
 ## Rules that must always hold
 A point's *target* is its new channel, or its old one in a roll-back.
 
 1. No move puts a point where it overlaps any channel that an interfering neighbor is on, or may be
-   on. A channel that doesn't fit its point overlaps every channel. Without `radios`, only equal
-   channels overlap.
-2. A point whose move isn't confirmed counts as being on both channels, and as covering no room,
-   even after a crash or on the next night.
-3. No move takes away a room's last working point, unless staff have allowed that for the room.
+   on. A neighbor's bad entry frees none of its channels, and adds any that it names. A channel that
+   doesn't fit its point overlaps every channel. Without `radios`, only equal channels overlap.
+2. A point whose move isn't confirmed counts as being on both channels, even after a crash or on
+   the next night. Only a survey settles a move, and never by a bad entry.
+3. No move takes away a room's last working point, unless staff have allowed that for the room. A
+   point covers no room while its move is unconfirmed or its entry is bad.
 4. Guests' devices are nudged elsewhere before their point is retuned, if there's anywhere to go.
 5. A point is parked only to break a circular wait, and only if there's a way on to its target.
    A planned park may go ahead after its circular wait is broken, but only if planning afresh would
@@ -20,17 +18,13 @@ A point's *target* is its new channel, or its old one in a roll-back.
 7. The report lists every point once, and calls it completed only if it's confirmed on its target.
    The exit code is 0 only if every point is.
 8. An entry for a point outside the site file changes no move, no report and no exit code.
-9. A bad entry never frees a channel, covers a room or confirms a move.
-10. No point is moved to where it overlaps a channel that a neighbor's bad entry names.
-11. No point is sent to a channel that it doesn't support, even by a step saved on an earlier night.
-12. `--roll-back` holds for one run, and changes nothing about which files are accepted. Without it,
-    every point's target is its new channel, whatever ran before.
-13. A retune that no survey has shown as accepted is canceled after 10 s, and every 10 s from then
-    on, whether surveys work, fail or hang. A slow survey may delay each cancel by up to 15 s. Only
-    a survey settles the move.
-14. If `plan` completes every point, so does a roll-back from the new plan, given enough time and no
+9. No point is sent to a channel that it doesn't support, even by a step saved on an earlier night.
+10. `--roll-back` holds for one run. Without it, every point's target is its new channel, whatever
+    ran before. Both directions accept the same files.
+11. A retune that no survey has shown as accepted is canceled after 10 s, and every 10 s from then
+    on, whether surveys work, fail or hang. A slow survey may delay each cancel by up to 15 s.
+12. If `plan` completes every point, so does a roll-back from the new plan, given enough time and no
     failures, apart from the two exceptions in README.md.
-15. Nothing that's done for roll-backs changes what `plan` prints without `--roll-back`.
 
 ## Other rules that a user would notice
 - The points are reached through one controller, whose HTTP API README.md gives. A controller with
