@@ -34,7 +34,8 @@ pub type Stage =
   | reserved(Channel)  // its guests are being nudged, and nothing has been sent that could move it
   | unconfirmed(Move)
 
-pub data Radio {
+// All that a run knows of a point.
+pub data PointState {
   reading: Reading,
   stage: Stage = :idle,
   // Other channels that it has since been listed on, in a bad entry or at an earlier revision. The
@@ -42,7 +43,7 @@ pub data Radio {
   disputed: List<Channel> = [],
 }
 
-pub fn Radio.occupies(self, channel: Channel) -> Bool {
+pub fn PointState.occupies(self, channel: Channel) -> Bool {
   // **Both channels.** A point with an unconfirmed move is on both, whatever the controller says.
   claim if @stage is :unconfirmed(move) and (channel == move.from or channel == move.to) { result }
   claim if channel == @reading.channel or @reading.next_channel == channel { result }
@@ -56,7 +57,7 @@ pub fn Radio.occupies(self, channel: Channel) -> Bool {
   @occupies_any(held => held == channel)
 }
 
-fn Radio.occupies_any(self, matches: fn(Channel) -> Bool) -> Bool {
+fn PointState.occupies_any(self, matches: fn(Channel) -> Bool) -> Bool {
   is_claimed = match @stage {
     :idle => false
     :reserved(to) => matches(to)
@@ -69,14 +70,14 @@ fn Radio.occupies_any(self, matches: fn(Channel) -> Bool) -> Bool {
     or @disputed.any(matches)
 }
 
-pub spec fn may_be_on(radio: Radio, channel: Channel) -> Bool {
-  radio.reading.channel == channel
-    or radio.reading.next_channel == channel
-    or radio.disputed.has(channel)
-    or (radio.stage is :unconfirmed(_) and radio.occupies(channel))
+pub spec fn may_be_on(state: PointState, channel: Channel) -> Bool {
+  state.reading.channel == channel
+    or state.reading.next_channel == channel
+    or state.disputed.has(channel)
+    or (state.stage is :unconfirmed(_) and state.occupies(channel))
 }
 
-fn Radio.dispute(edit self, channels: [Channel]) {
+fn PointState.dispute(edit self, channels: [Channel]) {
   claim every channel: Channel {
     @disputed.has(channel)
       == ((old @disputed).has(channel) or (channels.has(channel) and channel != @reading.channel))
@@ -90,50 +91,50 @@ fn Radio.dispute(edit self, channels: [Channel]) {
 pub fn Reading.is_steady(self) -> Bool { @is_serving and @next_channel is none }
 
 // Whether rooms can rely on this point.
-pub fn Radio.is_working(self) -> Bool {
+pub fn PointState.is_working(self) -> Bool {
   claim result == (@stage is :idle and @reading.is_serving and @reading.next_channel is none)
 
   @stage is :idle and @reading.is_steady()
 }
 
-pub type Airspace { pub readonly hotel: Site, pub readonly radios: List<Radio> }
-  claim @radios.size == @hotel.points.size
+pub type Airspace { pub readonly hotel: Site, pub readonly states: List<PointState> }
+  claim @states.size == @hotel.points.size
   claim every method { identical(@hotel, old @hotel) }
   // **Only the controller ends the doubt.** A move stays unconfirmed until the point is seen
   // serving at a later revision, after which the move can no longer arrive.
   claim every method {
-    every id in 0..@radios.size {
-      if (old @radios)[id].stage is :unconfirmed(move) {
-        @radios[id].stage == :unconfirmed(move)
-          or (@radios[id].reading.revision > move.revision
-            and @radios[id].reading.is_serving
-            and @radios[id].reading.next_channel is none)
+    every id in 0..@states.size {
+      if (old @states)[id].stage is :unconfirmed(move) {
+        @states[id].stage == :unconfirmed(move)
+          or (@states[id].reading.revision > move.revision
+            and @states[id].reading.is_serving
+            and @states[id].reading.next_channel is none)
       }
     }
   }
 
-pub fn Airspace.new(take hotel: Site, take radios: List<Radio>) -> Airspace {
-  require radios.size == hotel.points.size
-  claim identical(result.hotel, hotel) and result.radios == radios
+pub fn Airspace.new(take hotel: Site, take states: List<PointState>) -> Airspace {
+  require states.size == hotel.points.size
+  claim identical(result.hotel, hotel) and result.states == states
 
-  Airspace { hotel, radios }
+  Airspace { hotel, states: states }
 }
 
 // The two harms, stated over the whole hotel.
 
 spec fn has_clash(air: Airspace, a: Int, a_channel: Channel, b: Int, b_channel: Channel) -> Bool {
   air.hotel.points[a].neighbors.has(b)
-    and air.radios[a].occupies(a_channel)
-    and air.radios[b].occupies(b_channel)
+    and air.states[a].occupies(a_channel)
+    and air.states[b].occupies(b_channel)
     and air.hotel.overlaps(a, a_channel, b, b_channel)
 }
 
 spec fn is_covered(air: Airspace, room: Int) -> Bool {
-  any id in air.hotel.rooms[room].points { air.radios[id].is_working() }
+  any id in air.hotel.rooms[room].points { air.states[id].is_working() }
 }
 
 spec fn does_no_harm(before: Airspace, after: Airspace) -> Bool {
-  count = before.radios.size
+  count = before.states.size
   (every a in 0..count {
     every b in 0..count {
       every x: Channel {
@@ -151,7 +152,7 @@ spec fn does_no_harm(before: Airspace, after: Airspace) -> Bool {
 spec fn is_taken_near(air: Airspace, point: PointId, channel: Channel) -> Bool {
   any id, other in air.hotel.points {
     other.neighbors.has(point) and any held: Channel {
-      air.radios[id].occupies(held) and air.hotel.overlaps(point, channel, id, held)
+      air.states[id].occupies(held) and air.hotel.overlaps(point, channel, id, held)
     }
   }
 }
@@ -161,78 +162,78 @@ spec fn is_needed(air: Airspace, point: PointId) -> Bool {
   any room in air.hotel.rooms {
     room.points.has(point)
       and not room.is_outage_allowed
-      and every id in room.points { id == point or not air.radios[id].is_working() }
+      and every id in room.points { id == point or not air.states[id].is_working() }
   }
 }
 
 fn Airspace.can_do_without(self, room: RoomId, point: PointId) -> Bool {
   @hotel.rooms[room].is_outage_allowed
-    or @hotel.rooms[room].points.any(other => other != point and @radios[other].is_working())
+    or @hotel.rooms[room].points.any(other => other != point and @states[other].is_working())
 }
 
 fn Airspace.is_in_way(self, other: PointId, point: PointId, to: Channel) -> Bool {
-  require other < @radios.size and point < @radios.size
+  require other < @states.size and point < @states.size
 
-  @radios[other].occupies_any(held => @hotel.overlaps(point, to, other, held))
+  @states[other].occupies_any(held => @hotel.overlaps(point, to, other, held))
 }
 
 pub fn Airspace.is_safe(self, point: PointId, to: Channel) -> Bool {
-  require point < @radios.size
+  require point < @states.size
 
   // A move is refused for these reasons, and for no others.
   claim result
-    == (@radios[point].reading.is_serving
-      and @radios[point].reading.next_channel is none
+    == (@states[point].reading.is_serving
+      and @states[point].reading.next_channel is none
       and @hotel.points[point].tuner.supports(to)
       and not is_taken_near(self, point, to)
       and not is_needed(self, point))
 
-  @radios[point].reading.is_steady()
+  @states[point].reading.is_steady()
     and @hotel.points[point].tuner.supports(to)
     and @hotel.points[point].neighbors.all(other => not @is_in_way(other, point, to))
     and @hotel.points[point].rooms.all(room => @can_do_without(room, point))
 }
 
-spec fn with_stage(radios: [Radio], point: PointId, stage: Stage) -> [Radio] {
-  radios.with_item_at(point, Radio { ..radios[point], stage })
+spec fn with_stage(states: [PointState], point: PointId, stage: Stage) -> [PointState] {
+  states.with_item_at(point, PointState { ..states[point], stage })
 }
 
 // Holds a channel for a point, and stops counting on it for coverage. Returns false if that
 // isn't safe.
 pub fn Airspace.reserve(edit self, point: PointId, to: Channel) -> Bool {
-  require point < @radios.size
+  require point < @states.size
   claim does_no_harm(old self, self)
-  claim result == ((old @radios)[point].stage is :idle and (old self).is_safe(point, to))
-  claim @radios == if result { with_stage(old @radios, point, :reserved(to)) } else { old @radios }
+  claim result == ((old @states)[point].stage is :idle and (old self).is_safe(point, to))
+  claim @states == if result { with_stage(old @states, point, :reserved(to)) } else { old @states }
 
-  if @radios[point].stage is not :idle or not @is_safe(point, to) { return false }
-  @radios[point].stage = :reserved(to)
+  if @states[point].stage is not :idle or not @is_safe(point, to) { return false }
+  @states[point].stage = :reserved(to)
   true
 }
 
 // Gives up a reservation.
 pub fn Airspace.release(edit self, point: PointId) {
-  require point < @radios.size and @radios[point].stage is :reserved(_)
-  claim @radios == with_stage(old @radios, point, :idle)
+  require point < @states.size and @states[point].stage is :reserved(_)
+  claim @states == with_stage(old @states, point, :idle)
 
-  @radios[point].stage = :idle
+  @states[point].stage = :idle
 }
 
 // Turns a reservation into a retune. The rules are checked again, since another point may have
 // failed while the guests were leaving.
 pub fn Airspace.commit(edit self, point: PointId) -> Retune? {
-  require point < @radios.size
+  require point < @states.size
   claim does_no_harm(old self, self)
   claim (result is not none)
-    == ((old @radios)[point].stage is :reserved(to) and (old self).is_safe(point, to))
+    == ((old @states)[point].stage is :reserved(to) and (old self).is_safe(point, to))
   claim if result is some(retune) {
     retune.point == point
-      and retune.move.from == @radios[point].reading.channel
-      and retune.move.revision == @radios[point].reading.revision
-      and (old @radios)[point].stage == :reserved(retune.move.to)
-      and @radios == with_stage(old @radios, point, :unconfirmed(retune.move))
+      and retune.move.from == @states[point].reading.channel
+      and retune.move.revision == @states[point].reading.revision
+      and (old @states)[point].stage == :reserved(retune.move.to)
+      and @states == with_stage(old @states, point, :unconfirmed(retune.move))
   } else {
-    @radios == old @radios
+    @states == old @states
   }
 
   // **No clash.** No point that interferes with this one may be on a channel that overlaps its new
@@ -240,7 +241,7 @@ pub fn Airspace.commit(edit self, point: PointId) -> Retune? {
   claim if result is some(retune) {
     every id, other in @hotel.points {
       every held: Channel {
-        if other.neighbors.has(point) and @radios[id].occupies(held) {
+        if other.neighbors.has(point) and @states[id].occupies(held) {
           held != retune.move.to and not @hotel.overlaps(point, retune.move.to, id, held)
         }
       }
@@ -257,12 +258,12 @@ pub fn Airspace.commit(edit self, point: PointId) -> Retune? {
     }
   }
 
-  :reserved(to) = @radios[point].stage else return none
+  :reserved(to) = @states[point].stage else return none
   if not @is_safe(point, to) { return none }
 
-  reading = @radios[point].reading
+  reading = @states[point].reading
   move = Move { from: reading.channel, to, revision: reading.revision }
-  @radios[point].stage = :unconfirmed(move)
+  @states[point].stage = :unconfirmed(move)
   Retune { point, move }
 }
 
@@ -274,50 +275,50 @@ spec fn is_listed_on(listing: Listing, channel: Channel) -> Bool {
 // Takes in what the controller says about a point, and returns the move that this settles, if any.
 // A point whose entry is missing, bad or outdated keeps its channels but can't be relied on.
 pub fn Airspace.observe(edit self, point: PointId, listing: Listing) -> Move? {
-  require point < @radios.size
-  claim @radios == (old @radios).with_item_at(point, @radios[point])
+  require point < @states.size
+  claim @states == (old @states).with_item_at(point, @states[point])
 
   // **The picture is the controller's.** A current reading is stored as it is. Without one, the
   // point keeps every channel that it held, gains any that it's listed on, and covers no room.
-  claim if listing is :sound(latest) and latest.revision >= (old @radios)[point].reading.revision {
-    @radios[point].reading == latest and @radios[point].disputed.is_empty()
+  claim if listing is :sound(latest) and latest.revision >= (old @states)[point].reading.revision {
+    @states[point].reading == latest and @states[point].disputed.is_empty()
   } else {
-    @radios[point].reading == Reading { ..(old @radios)[point].reading, is_serving: false }
-      and @radios[point].stage == (old @radios)[point].stage
-      and not @radios[point].is_working()
+    @states[point].reading == Reading { ..(old @states)[point].reading, is_serving: false }
+      and @states[point].stage == (old @states)[point].stage
+      and not @states[point].is_working()
       and every channel: Channel {
-        @radios[point].disputed.has(channel)
-          == ((old @radios)[point].disputed.has(channel)
-            or (is_listed_on(listing, channel) and channel != @radios[point].reading.channel))
+        @states[point].disputed.has(channel)
+          == ((old @states)[point].disputed.has(channel)
+            or (is_listed_on(listing, channel) and channel != @states[point].reading.channel))
       }
   }
 
   // **No blind eye.** A point holds the channels that its entry names, even if it's bad or
   // outdated.
   claim every channel: Channel {
-    if is_listed_on(listing, channel) { @radios[point].occupies(channel) }
+    if is_listed_on(listing, channel) { @states[point].occupies(channel) }
   }
 
   // A move is settled as soon as its point is seen serving at a later revision.
-  claim if (old @radios)[point].stage is :unconfirmed(move)
-      and @radios[point].reading.revision > move.revision
-      and @radios[point].reading.is_serving
-      and @radios[point].reading.next_channel is none {
-    result == move and @radios[point].stage is :idle
+  claim if (old @states)[point].stage is :unconfirmed(move)
+      and @states[point].reading.revision > move.revision
+      and @states[point].reading.is_serving
+      and @states[point].reading.next_channel is none {
+    result == move and @states[point].stage is :idle
   } else {
-    result is none and @radios[point].stage == (old @radios)[point].stage
+    result is none and @states[point].stage == (old @states)[point].stage
   }
 
-  edit radio = @radios[point]
-  if listing is :sound(latest) and latest.revision >= radio.reading.revision {
-    (radio.reading, radio.disputed) = (latest, [])
+  edit state = @states[point]
+  if listing is :sound(latest) and latest.revision >= state.reading.revision {
+    (state.reading, state.disputed) = (latest, [])
   } else {
-    radio.reading.is_serving = false
-    radio.dispute(listing.channels())
+    state.reading.is_serving = false
+    state.dispute(listing.channels())
   }
 
-  :unconfirmed(move) = radio.stage else return none
-  if radio.reading.revision <= move.revision or not radio.reading.is_steady() { return none }
-  radio.stage = :idle
+  :unconfirmed(move) = state.stage else return none
+  if state.reading.revision <= move.revision or not state.reading.is_steady() { return none }
+  state.stage = :idle
   move
 }

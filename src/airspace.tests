@@ -3,8 +3,8 @@ import ./spectrum_model { ghz_2_4, mhz_20, mhz_40, mhz_80 }
 import ./tuner { Tuner }
 
 fn at_rest(take hotel: Site) -> Airspace {
-  radios = hotel.points.map(point => Radio { reading: Reading { channel: point.old_channel } })
-  Airspace.new(hotel, radios)
+  states = hotel.points.map(point => PointState { reading: Reading { channel: point.old_channel } })
+  Airspace.new(hotel, states)
 }
 
 test "a neighbor's channel can't be taken, but a distant point's can" {
@@ -65,7 +65,7 @@ test "a missing, bad or outdated entry frees no channel and covers no room" {
   _ = air.observe(1, :sound(Reading { channel: 7, revision: 1 }))
   listing: Listing = each(:unlisted, :bad("", [6]), :sound(Reading { channel: 6 }))
   _ = air.observe(1, listing)
-  expect air.radios[1].occupies(7) and not air.reserve(0, 2)
+  expect air.states[1].occupies(7) and not air.reserve(0, 2)
 }
 
 test "a bad entry's channels are held until a sound and current one comes" {

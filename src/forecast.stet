@@ -1,5 +1,5 @@
 // What a long enough night would do if the points were on their origins and nothing failed.
-import ./airspace { Airspace, Radio, Reading }
+import ./airspace { Airspace, PointState, Reading }
 import ./outlook
 import ./report { Report }
 import ./schedule { Schedule }
@@ -9,18 +9,18 @@ import ./site { Site }
 pub data Forecast { moves: Text, report: Report }
 
 pub fn Forecast.new(hotel: Site) -> Forecast {
-  radios = List.filled_by(hotel.points.size, id => Radio {
+  states = List.filled_by(hotel.points.size, id => PointState {
     reading: Reading { channel: hotel.origin(id) },
   })
 
-  var air = Airspace.new(hotel, radios), plan = Schedule.new(), moves = ""
+  var air = Airspace.new(hotel, states), plan = Schedule.new(), moves = ""
   loop {
     plan.update(hotel, outlook.positions(air, Set()))
     if plan.remaining.is_empty() { break }
     for step in plan.remaining {
       point = hotel.points[step.point]
       verb = if step.to == hotel.target(step.point) { "move" } else { "park" }
-      moves.add("{verb} {point.name}: {air.radios[step.point].reading.channel} -> {step.to}\n")
+      moves.add("{verb} {point.name}: {air.states[step.point].reading.channel} -> {step.to}\n")
       _ = air.observe(step.point, :sound(Reading { channel: step.to }))
     }
   }

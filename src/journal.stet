@@ -114,8 +114,8 @@ fn read(path: Path) -> Saved {
 }
 
 fn Saved.new(air: Airspace, script: [Step], earlier: Saved) -> Saved {
-  claim every id, radio in air.radios {
-    if radio.stage is :unconfirmed(move) {
+  claim every id, state in air.states {
+    if state.stage is :unconfirmed(move) {
       any entry in result.unconfirmed { is_entry_for(entry, air.hotel.points[id].name, move) }
     }
   }
@@ -126,8 +126,8 @@ fn Saved.new(air: Airspace, script: [Step], earlier: Saved) -> Saved {
     :back => Saved { script: earlier.script, roll_back_script: steps }
   }
 
-  for id, radio in air.radios {
-    :unconfirmed(move) = radio.stage else continue
+  for id, state in air.states {
+    :unconfirmed(move) = state.stage else continue
     point = air.hotel.points[id].name
     saved.unconfirmed.push(SavedMove {
       point,
@@ -146,8 +146,8 @@ fn Saved.new(air: Airspace, script: [Step], earlier: Saved) -> Saved {
 pub proof fn no_move_is_forgotten(air: Airspace, script: [Step], earlier: Saved, next_hotel: Site) {
   claim if Saved.new(air, script, earlier) returns saved
       and restore(saved, next_hotel) returns leftovers {
-    every id, radio in air.radios {
-      if radio.stage is :unconfirmed(move) {
+    every id, state in air.states {
+      if state.stage is :unconfirmed(move) {
         any next_id, point in next_hotel.points {
           point.name == air.hotel.points[id].name and leftovers.moves.get(next_id) == move
         }

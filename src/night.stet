@@ -52,8 +52,8 @@ pub type Night {
 // unless they've arrived.
 pub fn Night.new(take air: Airspace, take schedule: Schedule, pace: Pace) -> Night {
   var active = Map<PointId, Phase>()
-  for point, radio in air.radios {
-    if radio.stage is :unconfirmed(_) { active[point] = :retuning(0s, 0s, false) }
+  for point, state in air.states {
+    if state.stage is :unconfirmed(_) { active[point] = :retuning(0s, 0s, false) }
   }
 
   Night { air, schedule, pace, active }
@@ -62,7 +62,7 @@ pub fn Night.new(take air: Airspace, take schedule: Schedule, pace: Pace) -> Nig
 // Whether `other` is a working point that shares a room with `point`.
 spec fn is_refuge(air: Airspace, point: PointId, other: PointId) -> Bool {
   other != point and any room in air.hotel.rooms {
-    room.points.has(point) and room.points.has(other) and air.radios[other].is_working()
+    room.points.has(point) and room.points.has(other) and air.states[other].is_working()
   }
 }
 
@@ -82,7 +82,7 @@ spec fn was_nudged(active: Map<PointId, Phase>, nudges: [NudgeResult], point: Po
 }
 
 pub spec fn is_unconfirmed(air: Airspace, retune: Retune) -> Bool {
-  air.radios.get(retune.point) is some(radio) and radio.stage == :unconfirmed(retune.move)
+  air.states.get(retune.point) is some(state) and state.stage == :unconfirmed(retune.move)
 }
 
 // Takes in a survey, which has a listing for each point.
@@ -93,7 +93,7 @@ pub fn Night.advance(
   now: Duration,
   is_open: Bool,
 ) -> Round {
-  require survey.size == @air.radios.size
+  require survey.size == @air.states.size
 
   // **A closed window.** Nothing is asked for but cancels.
   claim is_open or every request in result.requests { request is :cancel(_, _) }
@@ -171,7 +171,7 @@ pub fn Night.advance_without_survey(edit self, now: Duration) -> Round {
 
 // While the window is open, it's worth waiting for a point that's down or failing to recover.
 pub fn Night.is_over(self, is_open: Bool) -> Bool {
-  is_healthy = @troubled().is_empty() and @air.radios.all(radio => radio.reading.is_steady())
+  is_healthy = @troubled().is_empty() and @air.states.all(state => state.reading.is_steady())
   is_at_end = @schedule.remaining.is_empty() and (@schedule.obstacles.is_empty() or is_healthy)
   @active.is_empty() and (is_at_end or not is_open)
 }
@@ -184,7 +184,7 @@ pub fn Night.finish(edit self, nudges: [NudgeResult], cutoff: Cutoff) -> Report 
   }
 
   failing = @setbacks.keys().filter(point => {
-    @keeps_failing(point) and @air.radios[point].stage is not :unconfirmed(_)
+    @keeps_failing(point) and @air.states[point].stage is not :unconfirmed(_)
   })
 
   troubled = @troubled().union(Set.of(failing))
@@ -232,7 +232,7 @@ fn Night.note_failure(edit self, point: PointId) {
 
 fn Night.settle(edit self, point: PointId, move: Move, edit round: Round) {
   _ = @active.swap_remove(point)
-  channel = @air.radios[point].reading.channel
+  channel = @air.states[point].reading.channel
   if channel == move.to {
     _ = @setbacks.swap_remove(point)
     round.news.push("{@name(point)} is confirmed on channel {channel}")
@@ -251,7 +251,7 @@ fn Night.drop_reservations(edit self) {
   claim starts_no_draining(old self, self)
 
   for point in @active.keys() {
-    if @air.radios[point].stage is :reserved(_) { @release(point) }
+    if @air.states[point].stage is :reserved(_) { @release(point) }
   }
 }
 
@@ -276,8 +276,8 @@ fn Night.cancel_lost_retunes(edit self, now: Duration, edit round: Round) {
 
   for point, phase in copy @active {
     :retuning(overdue_at, cancel_at, was_canceled) = phase else continue
-    :unconfirmed(move) = @air.radios[point].stage else panic("a retuning point has a move")
-    if @air.radios[point].reading.revision > move.revision { continue }
+    :unconfirmed(move) = @air.states[point].stage else panic("a retuning point has a move")
+    if @air.states[point].reading.revision > move.revision { continue }
     if now < cancel_at and (was_canceled or @air.is_safe(point, move.to)) { continue }
 
     @active[point] = :retuning(overdue_at, now + cancel_after, true)
@@ -290,7 +290,7 @@ fn Night.cancel_lost_retunes(edit self, now: Duration, edit round: Round) {
 fn Night.ready_for(self, point: PointId) -> Channel? {
   match try @active.get(point) {
     :unnudged(to) if refuges(@air, point).is_empty() => to
-    :draining(to, until) if @air.radios[point].reading.devices == 0 or @now >= until => to
+    :draining(to, until) if @air.states[point].reading.devices == 0 or @now >= until => to
     else => none
   }
 }
@@ -340,7 +340,7 @@ fn Night.retune_ready(edit self, edit round: Round) {
 fn Night.start_moves(edit self, due: [Step]) {
   claim starts_no_draining(old self, self)
   claim identical(@air.hotel, old @air.hotel)
-  claim every id, was in old @air.radios { was.is_working() or @air.radios.get(id) == was }
+  claim every id, was in old @air.states { was.is_working() or @air.states.get(id) == was }
 
   // **Still there.** A point isn't taken away while another's devices may be on their way to it.
   claim every point, phase in old @active {
@@ -403,7 +403,7 @@ fn refuges(air: Airspace, point: PointId) -> List<PointId> {
     invariant every id: PointId {
       found.has(id)
         == (id != point and any done in air.hotel.points[point].rooms[..at] {
-          air.hotel.rooms[done].points.has(id) and air.radios[id].is_working()
+          air.hotel.rooms[done].points.has(id) and air.states[id].is_working()
         })
     }
 
@@ -414,10 +414,10 @@ fn refuges(air: Airspace, point: PointId) -> List<PointId> {
           == (earlier.has(id)
             or (id != point
               and air.hotel.rooms[room].points[..seen].has(id)
-              and air.radios[id].is_working()))
+              and air.states[id].is_working()))
       }
 
-      if other != point and air.radios[other].is_working() { found.add(other) }
+      if other != point and air.states[other].is_working() { found.add(other) }
     }
   }
 

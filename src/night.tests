@@ -1,5 +1,5 @@
 import random
-import ./airspace { Radio, Reading }
+import ./airspace { PointState, Reading }
 import ./samples { hotel_of, random_hotel }
 import ./site { Site }
 
@@ -9,7 +9,7 @@ type Bench { night: Night, readings: List<Reading> }
 // Every point starts on its old channel, with a device.
 fn Bench.new(take hotel: Site, at_once: AtOnce = 8) -> Bench {
   readings = hotel.points.map(point => Reading { channel: point.old_channel, devices: 1 })
-  air = Airspace.new(hotel, readings.map(reading => Radio { reading }))
+  air = Airspace.new(hotel, readings.map(reading => PointState { reading }))
   Bench { night: Night.new(air, Schedule.new(), Pace { at_once, nudge_wait: 30s }), readings }
 }
 
@@ -119,9 +119,9 @@ test "a retune that's lost is canceled until the controller agrees, and then beg
   _ = bench.at(0s)
   expect bench.at(1s, accepted) == "retune 0 to 2" and bench.at(10s) == ""
   expect bench.at(11s) == "cancel 0" and bench.at(12s) == "" and bench.at(21s) == "cancel 0"
-  expect bench.night.air.radios[0].occupies(2)
+  expect bench.night.air.states[0].occupies(2)
   bench.readings[0].revision = 1
-  expect bench.at(22s) == "" and not bench.night.air.radios[0].occupies(2)
+  expect bench.at(22s) == "" and not bench.night.air.states[0].occupies(2)
   expect bench.at(32s) == "nudge 0 toward [1]"
 }
 
@@ -280,7 +280,7 @@ test "no rule is broken while points come and go, and the night finishes once th
       if may_arrive { storm.check_harmless(retune, survey) }
     }
 
-    expect night.air.radios.count(radio => radio.stage is not :idle) <= 3
+    expect night.air.states.count(state => state.stage is not :idle) <= 3
     if is_calm and night.is_over(true) { break }
   }
 

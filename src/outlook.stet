@@ -1,6 +1,6 @@
 // Says where the points will be once the moves in progress end, and which of them could move then.
 // `troubled` has the points whose move is overdue, or whose moves keep failing.
-import ./airspace { Airspace, Radio, may_be_on }
+import ./airspace { Airspace, PointState, may_be_on }
 import ./planner { Position }
 import ./site { Channel, PointId, RoomId }
 
@@ -25,33 +25,33 @@ pub fn hindrance(air: Airspace, troubled: Set<PointId>, point: PointId) -> Hindr
 }
 
 fn will_serve(air: Airspace, troubled: Set<PointId>, point: PointId) -> Bool {
-  radio = air.radios[point]
-  if radio.stage is :unconfirmed(_) { not troubled.has(point) } else { radio.reading.is_steady() }
+  state = air.states[point]
+  if state.stage is :unconfirmed(_) { not troubled.has(point) } else { state.reading.is_steady() }
 }
 
-spec fn is_leaving(radio: Radio, channel: Channel) -> Bool {
-  radio.stage is :unconfirmed(move) and channel == move.from and channel != move.to
+spec fn is_leaving(state: PointState, channel: Channel) -> Bool {
+  state.stage is :unconfirmed(move) and channel == move.from and channel != move.to
 }
 
 pub fn positions(air: Airspace, troubled: Set<PointId>) -> List<Position> {
   // **No hidden channel.** The planner is told of every channel that a point may be on, except one
   // that it's expected to leave.
-  claim result.size == air.radios.size and every id, radio in air.radios {
+  claim result.size == air.states.size and every id, state in air.states {
     every channel: Channel {
       result[id].holds(channel)
-        == (may_be_on(radio, channel) and (troubled.has(id) or not is_leaving(radio, channel)))
+        == (may_be_on(state, channel) and (troubled.has(id) or not is_leaving(state, channel)))
     }
   }
 
-  List.filled_by(air.radios.size, point => {
-    position_of(air.radios[point], troubled.has(point), hindrance(air, troubled, point) is none)
+  List.filled_by(air.states.size, point => {
+    position_of(air.states[point], troubled.has(point), hindrance(air, troubled, point) is none)
   })
 }
 
-fn position_of(radio: Radio, is_troubled: Bool, can_move: Bool) -> Position {
-  var channel = radio.reading.channel, others = copy radio.disputed
-  if radio.reading.next_channel is some(next) { others.push(next) }
-  if radio.stage is :unconfirmed(move) {
+fn position_of(state: PointState, is_troubled: Bool, can_move: Bool) -> Position {
+  var channel = state.reading.channel, others = copy state.disputed
+  if state.reading.next_channel is some(next) { others.push(next) }
+  if state.stage is :unconfirmed(move) {
     others = (others + [channel]).filter(other => other != move.from and other != move.to)
     channel = if is_troubled { move.from } else { move.to }
     if is_troubled { others.push(move.to) }

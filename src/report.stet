@@ -1,5 +1,5 @@
 // The morning's report: where each point is, and why it isn't on its target.
-import ./airspace { Airspace, Radio, may_be_on }
+import ./airspace { Airspace, PointState, may_be_on }
 import ./outlook
 import ./planner { Obstacle }
 import ./site { Channel, Direction, Point, PointId, Site }
@@ -17,24 +17,29 @@ pub table Cutoff | reason: Str {
   survey_failed  | "the controller couldn't be surveyed"
 }
 
-spec fn is_in_doubt(radio: Radio) -> Bool {
-  radio.stage is :unconfirmed(_)
-    or radio.reading.next_channel is not none
-    or not radio.disputed.is_empty()
+spec fn is_in_doubt(state: PointState) -> Bool {
+  state.stage is :unconfirmed(_)
+    or state.reading.next_channel is not none
+    or not state.disputed.is_empty()
 }
 
-spec fn is_true_of(outcome: Outcome, point: Point, direction: Direction, radio: Radio) -> Bool {
-  channel = radio.reading.channel
+spec fn is_true_of(
+  outcome: Outcome,
+  point: Point,
+  direction: Direction,
+  state: PointState,
+) -> Bool {
+  channel = state.reading.channel
   (from, to) = match direction {
     :forward => (point.old_channel, point.new_channel)
     :back => (point.new_channel, point.old_channel)
   }
 
   match outcome {
-    :unconfirmed => is_in_doubt(radio)
-    :completed => not is_in_doubt(radio) and channel == to
-    :unmoved => not is_in_doubt(radio) and channel == from and channel != to
-    :parked => not is_in_doubt(radio) and channel != from and channel != to
+    :unconfirmed => is_in_doubt(state)
+    :completed => not is_in_doubt(state) and channel == to
+    :unmoved => not is_in_doubt(state) and channel == from and channel != to
+    :parked => not is_in_doubt(state) and channel != from and channel != to
   }
 }
 
@@ -49,48 +54,48 @@ pub fn Report.new(
   claim result.entries.size == air.hotel.points.size
   claim every id, entry in result.entries {
     entry.name == air.hotel.points[id].name
-      and is_true_of(entry.outcome, air.hotel.points[id], air.hotel.direction, air.radios[id])
+      and is_true_of(entry.outcome, air.hotel.points[id], air.hotel.direction, air.states[id])
       and every channel: Channel {
-        entry.channels.has(channel) == may_be_on(air.radios[id], channel)
+        entry.channels.has(channel) == may_be_on(air.states[id], channel)
       }
   }
 
   var entries = List<Entry>()
   for id, point in air.hotel.points {
-    radio = air.radios[id]
-    outcome = outcome_of(air.hotel, id, radio)
+    state = air.states[id]
+    outcome = outcome_of(air.hotel, id, state)
     remark = match outcome {
-      :completed => if radio.reading.is_serving { "" } else { "it's out of service" }
+      :completed => if state.reading.is_serving { "" } else { "it's out of service" }
       :unconfirmed => "wants {air.hotel.target(id)}"
       :parked | :unmoved =>
         "wants {air.hotel.target(id)}, but {reason(air, troubled, id, obstacles.get(id), cutoff)}"
     }
 
-    entries.push(Entry { name: point.name, outcome, channels: channels_of(radio), remark })
+    entries.push(Entry { name: point.name, outcome, channels: channels_of(state), remark })
   }
 
   Report { entries }
 }
 
-fn outcome_of(hotel: Site, point: PointId, radio: Radio) -> Outcome {
-  if radio.stage is :unconfirmed(_)
-      or radio.reading.next_channel is not none
-      or not radio.disputed.is_empty() {
+fn outcome_of(hotel: Site, point: PointId, state: PointState) -> Outcome {
+  if state.stage is :unconfirmed(_)
+      or state.reading.next_channel is not none
+      or not state.disputed.is_empty() {
     return :unconfirmed
   }
 
-  if radio.reading.channel == hotel.target(point) { return :completed }
-  if radio.reading.channel == hotel.origin(point) { :unmoved } else { :parked }
+  if state.reading.channel == hotel.target(point) { return :completed }
+  if state.reading.channel == hotel.origin(point) { :unmoved } else { :parked }
 }
 
-fn channels_of(radio: Radio) -> List<Channel> {
-  claim every channel: Channel { result.has(channel) == may_be_on(radio, channel) }
+fn channels_of(state: PointState) -> List<Channel> {
+  claim every channel: Channel { result.has(channel) == may_be_on(state, channel) }
 
   var channels = List<Channel>()
-  if radio.stage is :unconfirmed(move) { channels = [move.from, move.to] }
-  channels.push_unique(radio.reading.channel)
-  if radio.reading.next_channel is some(next) { channels.push_unique(next) }
-  for channel in radio.disputed { channels.push_unique(channel) }
+  if state.stage is :unconfirmed(move) { channels = [move.from, move.to] }
+  channels.push_unique(state.reading.channel)
+  if state.reading.next_channel is some(next) { channels.push_unique(next) }
+  for channel in state.disputed { channels.push_unique(channel) }
   channels
 }
 
@@ -135,9 +140,9 @@ pub proof fn complete_means_all_home(
   cutoff: Cutoff,
 ) {
   claim if Report.new(air, troubled, obstacles, cutoff) returns report {
-    report.is_complete() == every id, radio in air.radios {
-      not is_in_doubt(radio)
-        and radio.reading.channel == match air.hotel.direction {
+    report.is_complete() == every id, state in air.states {
+      not is_in_doubt(state)
+        and state.reading.channel == match air.hotel.direction {
           :forward => air.hotel.points[id].new_channel
           :back => air.hotel.points[id].old_channel
         }

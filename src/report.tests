@@ -4,17 +4,17 @@ import ./samples { hotel_of, rolled_back }
 test "each outcome has a heading, and each unfinished point a reason" {
   hotel = hotel_of([(1, 2), (1, 1), (1, 2), (1, 2), (1, 2), (1, 2), (1, 2), (1, 2)], rooms: [[5]])
   air = Airspace.new(hotel, [
-    Radio { reading: Reading { channel: 2 } },
-    Radio { reading: Reading { channel: 1, is_serving: false } },
-    Radio { reading: Reading { channel: 9 } },
-    Radio { reading: Reading { channel: 1, is_serving: false } },
-    Radio { reading: Reading { channel: 1 } },
-    Radio { reading: Reading { channel: 1 } },
-    Radio {
+    PointState { reading: Reading { channel: 2 } },
+    PointState { reading: Reading { channel: 1, is_serving: false } },
+    PointState { reading: Reading { channel: 9 } },
+    PointState { reading: Reading { channel: 1, is_serving: false } },
+    PointState { reading: Reading { channel: 1 } },
+    PointState { reading: Reading { channel: 1 } },
+    PointState {
       reading: Reading { channel: 2, is_serving: false, revision: 1 },
       stage: :unconfirmed(Move { from: 1, to: 2, revision: 0 }),
     },
-    Radio { reading: Reading { channel: 2, next_channel: 3 } },
+    PointState { reading: Reading { channel: 2, next_channel: 3 } },
   ])
   report = Report.new(air, Set.of([4]), Map())
   expect not report.is_complete()
@@ -37,11 +37,11 @@ test "each outcome has a heading, and each unfinished point a reason" {
 
 test "in a roll-back, a point is completed on its old channel and unmoved on its new one" {
   air = Airspace.new(rolled_back(hotel_of([(1, 2), (1, 1), (1, 2), (1, 2), (1, 2)])), [
-    Radio { reading: Reading { channel: 1 } },
-    Radio { reading: Reading { channel: 1 } },
-    Radio { reading: Reading { channel: 9 } },
-    Radio { reading: Reading { channel: 2 } },
-    Radio {
+    PointState { reading: Reading { channel: 1 } },
+    PointState { reading: Reading { channel: 1 } },
+    PointState { reading: Reading { channel: 9 } },
+    PointState { reading: Reading { channel: 2 } },
+    PointState {
       reading: Reading { channel: 1 },
       stage: :unconfirmed(Move { from: 1, to: 2, revision: 0 }),
     },

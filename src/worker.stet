@@ -5,7 +5,7 @@ import queue
 import sockets { SignalQueue }
 import system
 import tasks
-import ./airspace { Airspace, Listing, Radio }
+import ./airspace { Airspace, Listing, PointState }
 import ./controller { Controller }
 import ./journal { Journal, Leftovers }
 import ./night { Night, NudgeResult, Pace, Request }
@@ -43,7 +43,7 @@ fn StopFlag.is_requested(self) -> Bool { @is_set }
 
 type Worker {
   api: Controller,
-  state: Night,
+  night: Night,
   window: Window,
   journal: Journal,
   trouble: Text? = none,
@@ -60,8 +60,8 @@ pub fn run(
   leftovers: Leftovers,
 ) -> Ending {
   air = survey_or_cancel(hotel, api, leftovers)
-  state = Night.new(air, Schedule.new(leftovers.script), pace)
-  var worker = Worker { api, state, window, journal }
+  tonight = Night.new(air, Schedule.new(leftovers.script), pace)
+  var worker = Worker { api, night: tonight, window, journal }
   with Nudges = NudgeResults {}, Stop = StopFlag {} {
     until_second_signal(signals => {
       queue.Queue<Request>.new(64).feed_workers(
@@ -73,7 +73,7 @@ pub fn run(
     })
 
     cutoff: Cutoff = if worker.was_reachable { :window_closed } else { :survey_failed }
-    Ending { report: worker.state.finish(Nudges.collect(), cutoff), trouble: worker.trouble }
+    Ending { report: worker.night.finish(Nudges.collect(), cutoff), trouble: worker.trouble }
   }
 }
 
@@ -119,7 +119,7 @@ fn first_survey(hotel: Site, api: Controller, leftovers: Leftovers) -> Airspace 
   // A move from an earlier run starts out unconfirmed, whatever the survey says.
   claim if succeeds {
     identical(result.hotel, hotel) and every id, move in leftovers.moves {
-      result.radios.get(id) is some(radio) and radio.stage == :unconfirmed(move)
+      result.states.get(id) is some(state) and state.stage == :unconfirmed(move)
     }
   }
 
@@ -127,17 +127,17 @@ fn first_survey(hotel: Site, api: Controller, leftovers: Leftovers) -> Airspace 
     fail Trouble { message: "can't survey the points: {e.operator_message()}" }
   }
 
-  var radios = List<Radio>()
+  var states = List<PointState>()
   for id, point in hotel.points {
     match survey[id] {
-      :sound(reading) => radios.push(Radio { reading })
+      :sound(reading) => states.push(PointState { reading })
       :bad(problem, _) => fail Trouble { message: describe_bad_entry(point.name, problem) }
       :unlisted => fail Trouble { message: "the controller doesn't list {point.name}" }
     }
   }
 
-  for id, move in leftovers.moves { radios[id].stage = :unconfirmed(move) }
-  Airspace.new(hotel, radios)
+  for id, move in leftovers.moves { states[id].stage = :unconfirmed(move) }
+  Airspace.new(hotel, states)
 }
 
 fn describe_bad_entry(name: Str, problem: Str) -> Text {
@@ -159,9 +159,9 @@ fn Worker.direct(edit self, signals: SignalQueue, start: fn(Request)) {
     is_open = @allows_moves(signals)
     now = Clock.monotonic() - started
     round = match latest {
-      some(survey) => @state.advance(survey, Nudges.collect(), now, is_open)
+      some(survey) => @night.advance(survey, Nudges.collect(), now, is_open)
       none if tasks.is_canceled() => return
-      none => @state.advance_without_survey(now)
+      none => @night.advance_without_survey(now)
     }
 
     for line in round.news { log(line) }
@@ -172,7 +172,7 @@ fn Worker.direct(edit self, signals: SignalQueue, start: fn(Request)) {
       if is_recorded or request is not :retune(_) { @dispatch(request, asked_at, signals, start) }
     }
 
-    if latest is not none and @state.is_over(is_open) { return }
+    if latest is not none and @night.is_over(is_open) { return }
     if @window.has_closed() or tasks.sleep(survey_interval) is not :woke { return }
   }
 }
@@ -216,7 +216,7 @@ fn hand_over(request: Request, start: fn(Request)) { start(request) }
 
 // Returns whether the journal has every unconfirmed move. If it can't be saved, the night ends.
 fn Worker.record(edit self) -> Bool {
-  @journal.record(@state.air, @state.schedule.script()) catch e {
+  @journal.record(@night.air, @night.schedule.script()) catch e {
     if tasks.is_canceled() { return false }
     @trouble = "stopped early, since the journal couldn't be saved: {e}"
     @window.close_early()
@@ -228,7 +228,7 @@ fn Worker.record(edit self) -> Bool {
 
 // Logs only the start and the end of an outage.
 fn Worker.survey(edit self) -> List<Listing>? {
-  survey = @api.survey(@state.air.hotel) catch e {
+  survey = @api.survey(@night.air.hotel) catch e {
     if tasks.is_canceled() { return none }
     if @was_reachable { log("waiting for the controller: {e.operator_message()}") }
     @was_reachable = false
@@ -247,7 +247,7 @@ fn Worker.log_newly_bad_entries(edit self, survey: [Listing]) {
     :bad(problem, _) = listing else continue
     @had_bad_entry.add(point)
     if not already_logged.has(point) {
-      log(describe_bad_entry(@state.air.hotel.points[point].name, problem))
+      log(describe_bad_entry(@night.air.hotel.points[point].name, problem))
     }
   }
 }

@@ -17,8 +17,14 @@ fn direct_with_full_queue() -> u8 {
   var saved = Journal.open("state")
   with Http = client.new_pool(), Nudges = NudgeResults {}, Stop = StopFlag {} {
     air = first_survey(hotel, api, saved.leftovers(hotel))
-    state = Night.new(air, Schedule.new(), Pace { at_once: 8, nudge_wait: 30s })
-    var worker = Worker { api, state, window: Window.until(Clock.now() + 90s), journal: saved }
+    tonight = Night.new(air, Schedule.new(), Pace { at_once: 8, nudge_wait: 30s })
+    var worker = Worker {
+      api,
+      night: tonight,
+      window: Window.until(Clock.now() + 90s),
+      journal: saved,
+    }
+
     sockets.receive_signals([:int], signals => worker.direct(signals, request => {
       if request is :retune(retune) { Console.print("retune {retune.point}") }
       _ = tasks.sleep(50s)
