@@ -184,12 +184,12 @@ pub fn Airspace.is_safe(self, point: PointId, to: Channel) -> Bool {
   claim result
     == (@states[point].reading.is_serving
       and @states[point].reading.next_channel is none
-      and @hotel.points[point].tuner.supports(to)
+      and @hotel.points[point].radio.supports(to)
       and not is_taken_near(self, point, to)
       and not is_needed(self, point))
 
   @states[point].reading.is_steady()
-    and @hotel.points[point].tuner.supports(to)
+    and @hotel.points[point].radio.supports(to)
     and @hotel.points[point].neighbors.all(other => not @is_in_way(other, point, to))
     and @hotel.points[point].rooms.all(room => @can_do_without(room, point))
 }
@@ -249,7 +249,7 @@ pub fn Airspace.commit(edit self, point: PointId) -> Retune? {
   }
 
   // **A channel that it can use,** whoever proposed the move.
-  claim if result is some(retune) { @hotel.points[point].tuner.supports(retune.move.to) }
+  claim if result is some(retune) { @hotel.points[point].radio.supports(retune.move.to) }
 
   // **No dark room.** Each of its rooms has a working point left, unless staff allow otherwise.
   claim if result is not none {

@@ -1,6 +1,6 @@
 import ./samples { hotel_of }
 import ./spectrum_model { ghz_2_4, mhz_20, mhz_40, mhz_80 }
-import ./tuner { Tuner }
+import ./radio { Radio }
 
 fn at_rest(take hotel: Site) -> Airspace {
   states = hotel.points.map(point => PointState { reading: Reading { channel: point.old_channel } })
@@ -87,7 +87,7 @@ test "a bad entry's channels are held until a sound and current one comes" {
 }
 
 test "a wide point's move holds both of its blocks, from its reservation until it's confirmed" {
-  var air = at_rest(hotel_of([(36, 52), (149, 44)], [(0, 1)], tuners: [mhz_80, mhz_20]))
+  var air = at_rest(hotel_of([(36, 52), (149, 44)], [(0, 1)], radios: [mhz_80, mhz_20]))
   expect air.is_safe(1, 64) and air.reserve(0, 52)
   expect not air.is_safe(1, 44) and not air.is_safe(1, 64)
   expect air.commit(0) is not none
@@ -108,13 +108,13 @@ fn each_listing_on(channel: Channel) -> Listing {
 }
 
 test "a point holds the whole block of any channel that it's listed on" {
-  var air = at_rest(hotel_of([(149, 44), (100, 100)], [(0, 1)], tuners: [mhz_20, mhz_80]))
+  var air = at_rest(hotel_of([(149, 44), (100, 100)], [(0, 1)], radios: [mhz_20, mhz_80]))
   _ = air.observe(1, each_listing_on(48))
   expect not air.is_safe(0, 44) and air.is_safe(0, 52)
 }
 
 test "a channel that doesn't fit its point blocks a neighbor in either band, but not the point" {
-  var air = at_rest(hotel_of([(1, 6), (100, 100)], [(0, 1)], tuners: [ghz_2_4, mhz_80]))
+  var air = at_rest(hotel_of([(1, 6), (100, 100)], [(0, 1)], radios: [ghz_2_4, mhz_80]))
   _ = air.observe(1, each_listing_on(165))
   expect not air.is_safe(0, 6)
   _ = air.observe(1, :sound(Reading { channel: 165 }))
@@ -122,7 +122,7 @@ test "a channel that doesn't fit its point blocks a neighbor in either band, but
 }
 
 test "a move has to clear a neighbor that it overlaps already, but not its own old block" {
-  air = at_rest(hotel_of([(149, 153), (161, 144), (36, 40)], [(0, 1)], tuners: [
+  air = at_rest(hotel_of([(149, 153), (161, 144), (36, 40)], [(0, 1)], radios: [
     mhz_80,
     mhz_40,
     mhz_80,
@@ -131,6 +131,6 @@ test "a move has to clear a neighbor that it overlaps already, but not its own o
 }
 
 test "a channel that a point doesn't support can't be reserved" {
-  var air = at_rest(hotel_of([(36, 52)], tuners: [Tuner { ..mhz_80, channels: [52] }]))
+  var air = at_rest(hotel_of([(36, 52)], radios: [Radio { ..mhz_80, channels: [52] }]))
   expect not air.reserve(0, each(6, 36, 56, 165)) and air.reserve(0, 52)
 }

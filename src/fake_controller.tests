@@ -4,7 +4,7 @@ import server/scenarios { FakeResponse, PeerRequest, Peers }
 import ./samples { target_of }
 import ./site { Channel, Direction, PointId, Site }
 import ./spectrum_model
-import ./tuner { Tuner }
+import ./radio { Radio }
 
 const retune_time: Duration = 4s
 
@@ -158,7 +158,7 @@ fn FakeController.retune(edit self, id: PointId, channel: Channel, now: Moment) 
   expect now < @window_end and @points[id].is_serving()
   is_park = channel != target_of(@hotel, id)
   expect not is_park or @hotel.spare_channels.has(channel)
-  radio = @hotel.points[id].tuner
+  radio = @hotel.points[id].radio
   expect spectrum_model.supports(radio, channel)
   for other in @hotel.points[id].neighbors {
     neighbor = @hotel.points[other]
@@ -167,7 +167,7 @@ fn FakeController.retune(edit self, id: PointId, channel: Channel, now: Moment) 
     // Only old channels may overlap each other.
     if is_park or @hotel.direction is :forward { taken.push(target_of(@hotel, other)) }
     if @points[other].retune is some((next, _)) { taken.push(next) }
-    expect not taken.any(held => spectrum_model.overlap(radio, channel, neighbor.tuner, held))
+    expect not taken.any(held => spectrum_model.overlap(radio, channel, neighbor.radio, held))
   }
 
   for room in @hotel.rooms {
@@ -184,7 +184,7 @@ fn FakeController.retune(edit self, id: PointId, channel: Channel, now: Moment) 
 
 data WrittenRadio is json.Json { band: Text, width: Int, channels: List<Channel>? }
 
-fn WrittenRadio.new(radio: Tuner) -> WrittenRadio {
+fn WrittenRadio.new(radio: Radio) -> WrittenRadio {
   band = if radio.band is :ghz_5 { "5" } else { "2.4" }
   WrittenRadio { band, width: radio.width, channels: radio.channels }
 }
@@ -206,8 +206,8 @@ pub fn site_json(hotel: Site) -> Text {
     .put("interference", interference)
     .put("coverage", coverage)
     .put("spare_channels", hotel.spare_channels)
-  if hotel.points.all(point => point.tuner.band is :unknown) { return file.finish() }
+  if hotel.points.all(point => point.radio.band is :unknown) { return file.finish() }
 
-  radios = Map.of(hotel.points, point => (point.name, WrittenRadio.new(point.tuner)))
+  radios = Map.of(hotel.points, point => (point.name, WrittenRadio.new(point.radio)))
   file.put("radios", radios).finish()
 }

@@ -5,7 +5,7 @@ import ./samples {
 import ./site { Channel, PointId }
 import ./site_file
 import ./spectrum_model { mhz_20, mhz_40 }
-import ./tuner { Tuner }
+import ./radio { Radio }
 
 type Count = Int where 2 <= it <= 60
 type Channels = Int where 2 <= it <= 5
@@ -15,7 +15,7 @@ type Spares = Int where 0 <= it <= 4
 fn with_plans_exchanged(hotel: Site) -> Site {
   var exchanged = Site.new(hotel.spare_channels)
   for id, point in hotel.points {
-    _ = exchanged.add_point(point.name, point.new_channel, point.old_channel, point.tuner)
+    _ = exchanged.add_point(point.name, point.new_channel, point.old_channel, point.radio)
     for other in point.neighbors {
       if other < id { exchanged.add_interference(id, other) }
     }
@@ -100,8 +100,8 @@ test "a point that's parked keeps its old channel from a neighbor that shared it
 }
 
 test "a point isn't sent back to a channel that it doesn't support, and nobody is parked for it" {
-  limited = Tuner { ..mhz_20, channels: [40, 149] }
-  hotel = hotel_of([(36, 40), (40, 36)], [(0, 1)], [149], tuners: [limited, mhz_20])
+  limited = Radio { ..mhz_20, channels: [40, 149] }
+  hotel = hotel_of([(36, 40), (40, 36)], [(0, 1)], [149], radios: [limited, mhz_20])
   expect roll_back_of(hotel) == """
     completed: 0
     parked: 0
@@ -153,7 +153,7 @@ test "rivals on a circular wait are named, since no spare could help" {
     [(44, 36), (52, 44), (60, 52), (48, 60), (100, 44), (36, 100)],
     ring,
     [149, 157],
-    tuners: List.filled(6, mhz_40),
+    radios: List.filled(6, mhz_40),
   )
   expect reasons_in_roll_back(each(plain, wide))
     .all(reason => reason == "a and d overlap in the old plan")

@@ -9,7 +9,7 @@ import ./fake_controller { Condition, FakeController, site_json }
 import ./samples { hotel_of, mixed_hotel, overlapped, random_hotel, target_of }
 import ./site { Channel, PointId }
 import ./spectrum_model { ghz_2_4, mhz_20, mhz_40, mhz_80 }
-import ./tuner { Tuner }
+import ./radio { Radio }
 
 with scenarios, Peers = FakeController {}
 
@@ -942,23 +942,23 @@ test "whatever the run is waiting for, a second signal gets a true report at onc
   })
 }
 
-fn supporting(radio: Tuner, channels: [Channel]) -> Tuner {
-  Tuner { ..radio, channels: copy channels }
+fn supporting(radio: Radio, channels: [Channel]) -> Radio {
+  Radio { ..radio, channels: copy channels }
 }
 
 // a wants a channel inside the block that b is leaving.
 fn narrow_and_wide() -> Site {
-  hotel_of([(149, 44), (36, 52)], [(0, 1)], tuners: [mhz_20, mhz_80])
+  hotel_of([(149, 44), (36, 52)], [(0, 1)], radios: [mhz_20, mhz_80])
 }
 
 // The same, and c, which is a's neighbor, stays.
 fn narrow_and_two_wide() -> Site {
-  hotel_of([(149, 44), (36, 52), (100, 100)], [(0, 1), (0, 2)], tuners: [mhz_20, mhz_80, mhz_80])
+  hotel_of([(149, 44), (36, 52), (100, 100)], [(0, 1), (0, 2)], radios: [mhz_20, mhz_80, mhz_80])
 }
 
 // At 2.4 GHz, neither spare helps: 149 doesn't fit, and 13 overlaps 11.
-fn triangle(tuners: [Tuner] = [ghz_2_4, ghz_2_4, ghz_2_4]) -> Site {
-  hotel_of([(1, 6), (6, 11), (11, 1)], [(0, 1), (0, 2), (1, 2)], [149, 13], tuners: tuners)
+fn triangle(radios: [Radio] = [ghz_2_4, ghz_2_4, ghz_2_4]) -> Site {
+  hotel_of([(1, 6), (6, 11), (11, 1)], [(0, 1), (0, 2), (1, 2)], [149, 13], radios: radios)
 }
 
 const triangle_unmoved = """
@@ -1001,7 +1001,7 @@ test "a point waits for a neighbor whose block has its new channel" {
 }
 
 test "the point that's parked is one that supports a spare" {
-  hotel = hotel_of([(36, 48), (44, 40)], [(0, 1)], [6, 165, 149], tuners: [
+  hotel = hotel_of([(36, 48), (44, 40)], [(0, 1)], [6, 165, 149], radios: [
     supporting(mhz_40, [48]),
     mhz_40,
   ])
@@ -1014,7 +1014,7 @@ test "spares that don't fit, or that overlap a neighbor, break no circular wait"
 }
 
 test "at 2.4 GHz, a neighbor three channels away is in the way, and one four away isn't" {
-  hotel = hotel_of([(11, 1), (4, 12), (13, 8)], [(1, 0), (1, 2)], rooms: [[1]], tuners: [
+  hotel = hotel_of([(11, 1), (4, 12), (13, 8)], [(1, 0), (1, 2)], rooms: [[1]], radios: [
     ghz_2_4,
     ghz_2_4,
     ghz_2_4,
@@ -1038,7 +1038,7 @@ test "a spare is passed over if its block has a channel that a neighbor is on, o
     [(0, 1), (0, 2), (0, 3)],
     [100, 116, 149],
     [[3]],
-    tuners: [mhz_80, supporting(mhz_80, [40, 56]), mhz_20, mhz_20],
+    radios: [mhz_80, supporting(mhz_80, [40, 56]), mhz_20, mhz_20],
   )
   expected = """
     completed: 3
@@ -1056,7 +1056,7 @@ test "a spare is passed over if its block has a channel that a neighbor is on, o
 }
 
 test "a point moves within its block only once a neighbor that it overlaps has left" {
-  hotel = hotel_of([(149, 153), (161, 144)], [(0, 1)], tuners: [mhz_80, mhz_40])
+  hotel = hotel_of([(149, 153), (161, 144)], [(0, 1)], radios: [mhz_80, mhz_40])
   moves = ["move b: 161 -> 144", "move a: 149 -> 153"]
   check_plan_and_run(hotel, moves, both_completed(153, 144), 0)
 }
@@ -1083,7 +1083,7 @@ test "both commands refuse radios that don't fit the site, and name the point" {
 }
 
 test "a new plan is refused if a narrow point is inside a wide neighbor's block" {
-  contents = site_json(hotel_of([(52, 36), (149, 100)], [(0, 1)], tuners: [mhz_80, mhz_20]))
+  contents = site_json(hotel_of([(52, 36), (149, 100)], [(0, 1)], radios: [mhz_80, mhz_20]))
   with_site(contents.replace("100", "48"), () => {
     run = run_command("plan site.json")
     expect run.exit_code == 2 and run.stdout == ""
@@ -1124,7 +1124,7 @@ test "a point on a channel that doesn't fit it holds up its neighbor until it ha
 }
 
 test "a saved park isn't sent once radios say that its point doesn't support the spare" {
-  with_hotel(triangle(tuners: []), () => {
+  with_hotel(triangle(radios: []), () => {
     Peers.set_condition(0, :refuses)
     process = start_command(night_of(3m))
     expect becomes_true(10s, () => process.stderr().contains("retuning a: "))
@@ -1142,7 +1142,7 @@ test "a saved park isn't sent once radios say that its point doesn't support the
 }
 
 test "a saved move to a channel that doesn't fit its point holds up a neighbor in the other band" {
-  with_hotel(hotel_of([(1, 1), (36, 40)], [(0, 1)], tuners: [ghz_2_4, mhz_20]), () => {
+  with_hotel(hotel_of([(1, 1), (36, 40)], [(0, 1)], radios: [ghz_2_4, mhz_20]), () => {
     write_file(
       "state/journal.json",
       `{"unconfirmed": [{"point": "a", "from": 1, "to": 149, "revision": 0}]}`,
@@ -1162,7 +1162,7 @@ test "neighbors whose spares overlap take turns to park" {
     [(36, 52), (52, 36), (100, 116), (116, 100)],
     [(0, 1), (2, 3), (0, 2)],
     [149, 153],
-    tuners: [
+    radios: [
       supporting(mhz_80, [52, 149]),
       supporting(mhz_80, [36]),
       supporting(mhz_80, [116, 153]),
@@ -1254,7 +1254,7 @@ const chain_rolled_back = """
 
 // a and b exchange blocks, and only b can be parked.
 fn wide_swap() -> Site {
-  hotel_of([(36, 48), (44, 40)], [(0, 1)], [6, 165, 149], tuners: [
+  hotel_of([(36, 48), (44, 40)], [(0, 1)], [6, 165, 149], radios: [
     supporting(mhz_40, [36, 48]),
     mhz_40,
   ])
@@ -1389,7 +1389,7 @@ test "a point that died on its way forward isn't rolled back until it's serving 
 
 test "a roll-back leaves out moves that would break a rule, and ends without waiting for them" {
   // a and b shared a channel, and c doesn't support its old one.
-  hotel = hotel_of([(36, 40), (36, 44), (52, 56)], [(0, 1)], tuners: [
+  hotel = hotel_of([(36, 40), (36, 44), (52, 56)], [(0, 1)], radios: [
     mhz_20,
     mhz_20,
     supporting(mhz_20, [56]),
@@ -1414,7 +1414,7 @@ test "a roll-back leaves out moves that would break a rule, and ends without wai
 
 test "points that are on their old channels are completed, even if they couldn't be sent there" {
   with_hotel(
-    hotel_of([(36, 40), (36, 44)], [(0, 1)], tuners: [supporting(mhz_20, [40]), mhz_20]),
+    hotel_of([(36, 40), (36, 44)], [(0, 1)], radios: [supporting(mhz_20, [40]), mhz_20]),
     () => {
       expect run_command(roll_back_of(3m)) == CommandResult { stdout: both_completed(36, 36) }
     },
@@ -1474,8 +1474,8 @@ test "a parked point's old channel is kept for it while it's down" {
 }
 
 test "no channel is kept for a parked point that can never go back" {
-  tuners = [mhz_20, supporting(mhz_20, [44, 149])]
-  with_hotel(hotel_of([(36, 40), (36, 44)], [(0, 1)], [149], tuners: tuners), () => {
+  radios = [mhz_20, supporting(mhz_20, [44, 149])]
+  with_hotel(hotel_of([(36, 40), (36, 44)], [(0, 1)], [149], radios: radios), () => {
     Peers.set_channel(0, 40)
     Peers.set_channel(1, 149)
     run = run_command(roll_back_of(2m))
@@ -1525,7 +1525,7 @@ test "with mixed radios, a roll-back breaks no rule, and leaves no point that's 
     last = run_both_ways(first, back_seconds, ends_back: true)
     for id, point in hotel.points {
       expect Peers.channels()[id] == point.old_channel
-        or not spectrum_model.supports(point.tuner, point.old_channel)
+        or not spectrum_model.supports(point.radio, point.old_channel)
         or not overlapped(hotel, Peers.channels(), id, point.old_channel).is_empty()
         or last.stdout.contains("(wants {point.old_channel}, but it's giving way to ")
     }

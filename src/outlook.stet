@@ -8,7 +8,7 @@ pub type Hindrance = unsupported_target | troubled | out_of_service | last_point
 
 pub fn hindrance(air: Airspace, troubled: Set<PointId>, point: PointId) -> Hindrance? {
   // Only a roll-back meets this, since a point needn't support its old channel.
-  if not air.hotel.points[point].tuner.supports(air.hotel.target(point)) {
+  if not air.hotel.points[point].radio.supports(air.hotel.target(point)) {
     return :unsupported_target
   }
 

@@ -2,7 +2,7 @@
 // target. The planner only proposes: the airspace decides whether a move is safe when it's due.
 import graph { Graph }
 import ./site { Channel, PointId, Site }
-import ./tuner { Band }
+import ./radio { Band }
 
 pub data Position {
   channel: Channel,
@@ -186,7 +186,7 @@ fn search(hotel: Site, positions: [Position]) -> Plan {
 
   for strategy in alternatives {
     for band in Band.all {
-      if not best.obstacles.any((id, _) => hotel.points[id].tuner.band == band) { continue }
+      if not best.obstacles.any((id, _) => hotel.points[id].radio.band == band) { continue }
 
       var tried = copy chosen
       tried[Int(band)] = strategy
@@ -307,7 +307,7 @@ pub fn giving_way(hotel: Site, positions: [Position]) -> Map<PointId, PointId> {
 fn needed_by_parked(hotel: Site, positions: [Position]) -> Set<PointId> {
   at_best = List.filled_by(positions.size, id => Position {
     channel: positions[id].channel,
-    can_move: hotel.points[id].tuner.supports(hotel.target(id)),
+    can_move: hotel.points[id].radio.supports(hotel.target(id)),
   })
 
   hopeless = Rehearsal { hotel, strategies: [], positions: at_best }.fixed_obstacles()
@@ -466,7 +466,7 @@ fn Rehearsal.untangle(edit self, start: PointId, never_park: Set<PointId>) {
 }
 
 fn Rehearsal.parking_key(self, point: PointId) -> Channel {
-  strategy = @strategies[Int(@hotel.points[point].tuner.band)]
+  strategy = @strategies[Int(@hotel.points[point].radio.band)]
   if strategy.goes_by_target { @target(point) } else { @positions[point].channel }
 }
 
@@ -475,7 +475,7 @@ fn Rehearsal.parking_key(self, point: PointId) -> Channel {
 fn Rehearsal.choose_parking(self, cycle: [PointId], never_park: Set<PointId>) -> Step? {
   for point in cycle.sorted_by(point => @parking_key(point)) {
     if never_park.has(point) { continue }
-    radio = @hotel.points[point].tuner
+    radio = @hotel.points[point].radio
     strategy = @strategies[Int(radio.band)]
     spares = strategy.spares.filter(spare => radio.supports(spare))
     first = match strategy.choice {

@@ -3,7 +3,7 @@ import ./samples {
   hotel_of, is_on_cycle, mixed_hotel, overlapped, random_hotel, rolled_back, target_of,
 }
 import ./spectrum_model { ghz_2_4, mhz_20, mhz_40, mhz_80 }
-import ./tuner { Tuner }
+import ./radio { Radio }
 
 type Count = Int where 2 <= it <= 40
 type Channels = Int where 2 <= it <= 5
@@ -52,7 +52,7 @@ test "nobody is parked for a cycle that also waits for a point that can't move" 
 }
 
 test "a point on a channel that doesn't fit it can be on a circular wait, and is parked" {
-  hotel = hotel_of([(165, 36), (36, 52), (1, 6)], [(0, 1), (0, 2)], [13, 100], tuners: [
+  hotel = hotel_of([(165, 36), (36, 52), (1, 6)], [(0, 1), (0, 2)], [13, 100], radios: [
     mhz_80,
     mhz_80,
     ghz_2_4,
@@ -66,7 +66,7 @@ fn check_steps(hotel: Site, positions: [Position]) {
   var channels = positions.map(position => position.channel)
   for step in found.steps {
     point = hotel.points[step.point]
-    expect positions[step.point].can_move and spectrum_model.supports(point.tuner, step.to)
+    expect positions[step.point].can_move and spectrum_model.supports(point.radio, step.to)
     expect overlapped(hotel, channels, step.point, step.to).is_empty()
     if step.to != wanted[step.point] or hotel.direction is :forward {
       expect overlapped(hotel, wanted, step.point, step.to).is_empty()
@@ -127,7 +127,7 @@ test "a roll-back's steps keep the rules from anywhere, though neighbors overlap
   hotel = rolled_back(mixed_hotel(seed, count))
   var positions = hotel.points.map(point => Position {
     channel: point.new_channel,
-    can_move: spectrum_model.supports(point.tuner, point.old_channel),
+    can_move: spectrum_model.supports(point.radio, point.old_channel),
   })
 
   for (point, channel) in strays { positions[Int(point) % count].channel = channel }
@@ -219,7 +219,7 @@ test "enough spares are still enough if channels that the plans use are listed t
 
 // Gives each point of `plain` the same radio, and each of its channels one of `apart`. Then it adds
 // the other band's points and spares from `mixed`, and has the two bands interfere at random.
-fn in_two_bands(plain: Site, radio: Tuner, apart: [Channel], mixed: Site, seed: u32) -> Site {
+fn in_two_bands(plain: Site, radio: Radio, apart: [Channel], mixed: Site, seed: u32) -> Site {
   var rng = random.new(u64(seed)), unused = copy apart, real = Map<Channel, Channel>()
   rng.shuffle(edit unused)
   planned = plain.points.flat_map(point => [point.old_channel, point.new_channel])
@@ -233,8 +233,8 @@ fn in_two_bands(plain: Site, radio: Tuner, apart: [Channel], mixed: Site, seed: 
 
   var hotel = Site.new(spares), others = Map<PointId, PointId>()
   for id, point in mixed.points {
-    if point.tuner.band == radio.band { continue }
-    added = hotel.add_point("other {id}", point.old_channel, point.new_channel, point.tuner)
+    if point.radio.band == radio.band { continue }
+    added = hotel.add_point("other {id}", point.old_channel, point.new_channel, point.radio)
     for other in point.neighbors.filter_map(other => others.get(other)) {
       hotel.add_interference(added, other)
     }
@@ -256,10 +256,10 @@ fn in_two_bands(plain: Site, radio: Tuner, apart: [Channel], mixed: Site, seed: 
   hotel
 }
 
-fn check_band_gets_home(plain: Site, radio: Tuner, apart: [Channel], seed: u32) {
+fn check_band_gets_home(plain: Site, radio: Radio, apart: [Channel], seed: u32) {
   hotel = in_two_bands(plain, radio, apart, mixed_hotel(seed, 1000), seed)
   obstacles = plan(hotel, old_positions(hotel)).obstacles
-  expect obstacles.count((id, _) => hotel.points[id].tuner.band == radio.band) == 0
+  expect obstacles.count((id, _) => hotel.points[id].radio.band == radio.band) == 0
 }
 
 test "enough spares at 5 GHz are enough whatever is at 2.4 GHz" (

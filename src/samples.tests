@@ -2,21 +2,21 @@
 import random
 import ./site { Channel, PointId, Site }
 import ./spectrum_model { ghz_2_4, mhz_20, mhz_40, mhz_80 }
-import ./tuner { Tuner }
+import ./radio { Radio }
 
 // Makes points named a, b, c and so on, from each one's old and new channel. `rooms` lists the
-// points that cover rooms 101, 102 and so on. `tuners` is empty, or has one for each point.
+// points that cover rooms 101, 102 and so on. `radios` is empty, or has one for each point.
 pub fn hotel_of(
   plans: [(Channel, Channel)],
   interference: [(PointId, PointId)] = [],
   spares: [Channel] = [],
   rooms: [List<PointId>] = [],
   allows_outages: Bool = false,
-  tuners: [Tuner] = [],
+  radios: [Radio] = [],
 ) -> Site {
   var hotel = Site.new(spares)
   for id, (old_channel, new_channel) in plans {
-    radio = if tuners.is_empty() { Tuner {} } else { tuners[id] }
+    radio = if radios.is_empty() { Radio {} } else { radios[id] }
     _ = hotel.add_point("{Char(u8(97 + id))}", old_channel, new_channel, radio)
   }
 
@@ -88,9 +88,9 @@ pub fn mixed_hotel(seed: u32, count: Int) -> Site {
     point = hotel.add_point("p{id}", from, to, radio)
     for other in max(id - 8, 0)..id {
       near = copy hotel.points[other]
-      if spectrum_model.overlap(radio, to, near.tuner, near.new_channel) { continue }
+      if spectrum_model.overlap(radio, to, near.radio, near.new_channel) { continue }
       if rng.below(4) == 0
-          or not spectrum_model.overlap(radio, from, near.tuner, near.old_channel) {
+          or not spectrum_model.overlap(radio, from, near.radio, near.old_channel) {
         hotel.add_interference(point, other)
       }
     }
@@ -111,8 +111,8 @@ pub fn tight_mixed_hotel(seed: u32, count: Int) -> Site {
     point = hotel.add_point("p{id}", from, to, radio)
     for other in max(id - 8, 0)..id {
       near = copy hotel.points[other]
-      would_overlap = spectrum_model.overlap(radio, from, near.tuner, near.old_channel)
-        or spectrum_model.overlap(radio, to, near.tuner, near.new_channel)
+      would_overlap = spectrum_model.overlap(radio, from, near.radio, near.old_channel)
+        or spectrum_model.overlap(radio, to, near.radio, near.new_channel)
       if not would_overlap and rng.below(4) > 0 { hotel.add_interference(point, other) }
     }
   }
@@ -156,9 +156,9 @@ pub fn target_of(hotel: Site, id: PointId) -> Channel {
 pub fn overlapped(hotel: Site, channels: [Channel], point: PointId, to: Channel) -> List<PointId> {
   hotel.points[point].neighbors.filter(other => {
     spectrum_model.overlap(
-      hotel.points[point].tuner,
+      hotel.points[point].radio,
       to,
-      hotel.points[other].tuner,
+      hotel.points[other].radio,
       channels[other],
     )
   })

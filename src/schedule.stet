@@ -138,7 +138,7 @@ fn count_stale_parks(hotel: Site, positions: [Position], steps: [Step]) -> Size 
 
 fn is_spare_for(hotel: Site, point: PointId, channel: Channel) -> Bool {
   hotel.spare_channels.has(channel)
-    and hotel.points[point].tuner.supports(channel)
+    and hotel.points[point].radio.supports(channel)
     and not planner.is_wanted_near(hotel, point, channel)
 }
 

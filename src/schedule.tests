@@ -5,7 +5,7 @@ import ./samples {
   rivals_in, rolled_back, target_of, tight_mixed_hotel,
 }
 import ./spectrum_model { mhz_80 }
-import ./tuner { Tuner }
+import ./radio { Radio }
 
 type Count = Int where 2 <= it <= 40
 type Channels = Int where 2 <= it <= 5
@@ -24,13 +24,13 @@ test "steps that don't touch are due together, and a shared spare is used in tur
 }
 
 test "spares that overlap are used in turn by neighbors" {
-  on_149 = Tuner { ..mhz_80, channels: [36, 52, 149] }
-  on_153 = Tuner { ..mhz_80, channels: [100, 116, 153] }
+  on_149 = Radio { ..mhz_80, channels: [36, 52, 149] }
+  on_153 = Radio { ..mhz_80, channels: [100, 116, 153] }
   hotel = hotel_of(
     [(36, 52), (52, 36), (100, 116), (116, 100)],
     [(0, 1), (2, 3), (0, 2)],
     [149, 153],
-    tuners: [on_149, on_149, on_153, on_153],
+    radios: [on_149, on_149, on_153, on_153],
   )
   var schedule = Schedule.new()
   schedule.update(hotel, at([36, 52, 100, 116]))
@@ -84,12 +84,12 @@ test "a script isn't taken up if it parks a point on a channel that a neighbor n
 }
 
 test "a script's spare has to be supported, and clear of where neighbors are and want to be" {
-  limited = Tuner { ..mhz_80, channels: [52, 104, 120, 149] }
+  limited = Radio { ..mhz_80, channels: [52, 104, 120, 149] }
   hotel = hotel_of(
     [(36, 52), (52, 36), (100, 116)],
     [(0, 1), (0, 2)],
     [104, 120, 132, 149],
-    tuners: [limited, mhz_80, mhz_80],
+    radios: [limited, mhz_80, mhz_80],
   )
   spare = each(hotel.spare_channels)
   script = [Step { point: 0, to: spare }, Step { point: 1, to: 36 }, Step { point: 0, to: 52 }]

@@ -1,5 +1,5 @@
 // The hotel: its points and their two plans, who interferes with whom, and who covers which room.
-import ./tuner { Tuner }
+import ./radio { Radio }
 
 pub type Channel = Int where it >= 1
 
@@ -11,7 +11,7 @@ pub data Point {
   name: Text,
   old_channel: Channel,
   new_channel: Channel,
-  tuner: Tuner = Tuner {},
+  radio: Radio = Radio {},
   neighbors: List<PointId> = [],
   rooms: List<RoomId> = [],
 }
@@ -37,9 +37,9 @@ pub type Site {
   claim every point in @points {
     every other in point.neighbors {
       other < @points.size
-        and not point.tuner.overlaps(
+        and not point.radio.overlaps(
           point.new_channel,
-          @points[other].tuner,
+          @points[other].radio,
           @points[other].new_channel,
         )
     }
@@ -73,7 +73,7 @@ pub fn Site.origin(self, point: PointId) -> Channel {
 pub fn Site.overlaps(self, a: PointId, a_channel: Channel, b: PointId, b_channel: Channel) -> Bool {
   require a < @points.size and b < @points.size
 
-  @points[a].tuner.overlaps(a_channel, @points[b].tuner, b_channel)
+  @points[a].radio.overlaps(a_channel, @points[b].radio, b_channel)
 }
 
 pub fn Site.add_point(
@@ -81,13 +81,13 @@ pub fn Site.add_point(
   name: Str,
   old_channel: Channel,
   new_channel: Channel,
-  tuner: Tuner = Tuner {},
+  radio: Radio = Radio {},
 ) -> PointId {
   claim result == old @points.size
-  claim @points == old @points + [Point { name, old_channel, new_channel, tuner }]
+  claim @points == old @points + [Point { name, old_channel, new_channel, radio }]
   claim @rooms == old @rooms and @spare_channels == old @spare_channels
 
-  @points.push(Point { name, old_channel, new_channel, tuner })
+  @points.push(Point { name, old_channel, new_channel, radio })
   @points.size - 1
 }
 

@@ -2,7 +2,7 @@
 // anything misspelled or left out is refused.
 import json { Json }
 import ./site { Channel, PointId, RoomId, Site }
-import ./tuner { Band, Tuner, Width }
+import ./radio { Band, Radio, Width }
 
 type BandName = Text where it is "2.4" | "5", `must be "2.4" or "5"`
 
@@ -29,16 +29,16 @@ spec fn lists(section: Map<Text, List<Text>>, point: Text, item: Text) -> Bool {
 }
 
 spec fn can_follow_plans(point: site.Point) -> Bool {
-  point.tuner.fits(point.old_channel) and point.tuner.supports(point.new_channel)
+  point.radio.fits(point.old_channel) and point.radio.supports(point.new_channel)
 }
 
 spec fn has_radio_of(point: site.Point, file: SiteFile) -> Bool {
-  radios = file.radios else return point.tuner == Tuner {}
+  radios = file.radios else return point.radio == Radio {}
   radios.get(point.name) is some(entry)
-    and (point.tuner.band is :ghz_2_4) == (entry.band == "2.4")
-    and (point.tuner.band is :ghz_5) == (entry.band == "5")
-    and point.tuner.width == entry.width
-    and point.tuner.channels == entry.channels
+    and (point.radio.band is :ghz_2_4) == (entry.band == "2.4")
+    and (point.radio.band is :ghz_5) == (entry.band == "5")
+    and point.radio.width == entry.width
+    and point.radio.channels == entry.channels
 }
 
 // Each of the file's points is there once, with its two channels and its radio, and there are no
@@ -165,7 +165,7 @@ fn add_points(edit hotel: Site, file: SiteFile) -> Map<Text, PointId> {
     check_name(name)
     new_channel = file.new_plan.get(name)
       else fail Invalid { message: "new_plan leaves out {name}" }
-    radio = tuner_of(file, name)
+    radio = radio_of(file, name)
     check_channels(name, radio, old_channel, new_channel)
     ids[name] = hotel.add_point(name, old_channel, new_channel, radio)
   }
@@ -178,14 +178,14 @@ fn add_points(edit hotel: Site, file: SiteFile) -> Map<Text, PointId> {
   ids
 }
 
-fn tuner_of(file: SiteFile, name: Str) -> Tuner {
-  radios = file.radios else return Tuner {}
+fn radio_of(file: SiteFile, name: Str) -> Radio {
+  radios = file.radios else return Radio {}
   entry = radios.get(name) else fail Invalid { message: "radios leaves out {name}" }
   band: Band = if entry.band == "5" { :ghz_5 } else { :ghz_2_4 }
-  Tuner { band, width: entry.width, channels: entry.channels }
+  Radio { band, width: entry.width, channels: entry.channels }
 }
 
-fn check_channels(name: Str, radio: Tuner, old_channel: Channel, new_channel: Channel) {
+fn check_channels(name: Str, radio: Radio, old_channel: Channel, new_channel: Channel) {
   check_fit(name, radio, old_channel, "old_plan")
   check_fit(name, radio, new_channel, "new_plan")
   if radio.channels is some(channels) {
@@ -199,7 +199,7 @@ fn check_channels(name: Str, radio: Tuner, old_channel: Channel, new_channel: Ch
   }
 }
 
-fn check_fit(name: Str, radio: Tuner, channel: Channel, section: Str) {
+fn check_fit(name: Str, radio: Radio, channel: Channel, section: Str) {
   if not radio.fits(channel) {
     fail Invalid {
       message: "{section} gives {name} channel {channel}, which doesn't fit its band and width",
@@ -249,7 +249,7 @@ fn add_interference(edit hotel: Site, file: SiteFile, ids: Map<Text, PointId>) {
 }
 
 fn check_apart(a: site.Point, b: site.Point) {
-  if not a.tuner.overlaps(a.new_channel, b.tuner, b.new_channel) { return }
+  if not a.radio.overlaps(a.new_channel, b.radio, b.new_channel) { return }
   channels: Text = if a.new_channel == b.new_channel {
     "channel {a.new_channel}"
   } else {

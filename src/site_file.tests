@@ -62,10 +62,10 @@ test "misspelled, repeated and impossible values are refused" {
 }
 
 test "each point has its own radio, which needn't support its old channel" {
-  expect parse(with_radios).points.map(point => copy point.tuner) == [
-    Tuner { band: :ghz_2_4 },
-    Tuner { band: :ghz_5, width: 80, channels: [52, 100] },
-    Tuner { band: :ghz_5, width: 40 },
+  expect parse(with_radios).points.map(point => copy point.radio) == [
+    Radio { band: :ghz_2_4 },
+    Radio { band: :ghz_5, width: 80, channels: [52, 100] },
+    Radio { band: :ghz_5, width: 40 },
   ]
 }
 

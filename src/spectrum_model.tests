@@ -1,10 +1,10 @@
 // A slow, plain model of which channels fit and overlap. It shares no code with the program.
-import ./tuner { Tuner }
+import ./radio { Radio }
 
-pub const ghz_2_4 = Tuner { band: :ghz_2_4 }
-pub const mhz_20 = Tuner { band: :ghz_5, width: 20 }
-pub const mhz_40 = Tuner { band: :ghz_5, width: 40 }
-pub const mhz_80 = Tuner { band: :ghz_5, width: 80 }
+pub const ghz_2_4 = Radio { band: :ghz_2_4 }
+pub const mhz_20 = Radio { band: :ghz_5, width: 20 }
+pub const mhz_40 = Radio { band: :ghz_5, width: 40 }
+pub const mhz_80 = Radio { band: :ghz_5, width: 80 }
 
 const ranges: List<List<Int>> = [
   [36, 40, 44, 48, 52, 56, 60, 64],
@@ -13,7 +13,7 @@ const ranges: List<List<Int>> = [
 ]
 
 // The channels that a 5 GHz point takes up, which are none if `channel` doesn't fit it.
-fn taken_up(radio: Tuner, channel: Int) -> List<Int> {
+fn taken_up(radio: Radio, channel: Int) -> List<Int> {
   size = radio.width / 20
   for range in ranges {
     for block in range.chunks(size) {
@@ -24,7 +24,7 @@ fn taken_up(radio: Tuner, channel: Int) -> List<Int> {
   []
 }
 
-pub fn fits(radio: Tuner, channel: Int) -> Bool {
+pub fn fits(radio: Radio, channel: Int) -> Bool {
   match radio.band {
     :unknown => true
     :ghz_2_4 => channel is 1..=13
@@ -32,11 +32,11 @@ pub fn fits(radio: Tuner, channel: Int) -> Bool {
   }
 }
 
-pub fn supports(radio: Tuner, channel: Int) -> Bool {
+pub fn supports(radio: Radio, channel: Int) -> Bool {
   if radio.channels is some(listed) { listed.has(channel) } else { fits(radio, channel) }
 }
 
-pub fn overlap(a: Tuner, a_channel: Int, b: Tuner, b_channel: Int) -> Bool {
+pub fn overlap(a: Radio, a_channel: Int, b: Radio, b_channel: Int) -> Bool {
   if not fits(a, a_channel) or not fits(b, b_channel) { return true }
   a.band == b.band and match a.band {
     :unknown => a_channel == b_channel

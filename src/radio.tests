@@ -17,17 +17,17 @@ test "the bands don't overlap, unless a channel doesn't fit its point" {
 }
 
 test "a point supports its listed channels, or else all that fit it" {
-  limited = Tuner { ..mhz_80, channels: [36, 149] }
+  limited = Radio { ..mhz_80, channels: [36, 149] }
   expect limited.supports(36) and not limited.supports(40) and limited.fits(40)
   expect mhz_80.supports(40) and not mhz_80.supports(38)
-  expect not Tuner { ..mhz_80, channels: [] }.supports(36)
+  expect not Radio { ..mhz_80, channels: [] }.supports(36)
 }
 
 test "with no band, every channel is supported, and only equal ones overlap" (
   a: Channel,
   b: Channel,
 ) {
-  plain = Tuner {}
+  plain = Radio {}
   expect plain.supports(a) and plain.overlaps(a, plain, a)
   expect plain.overlaps(a, plain, b) == (a == b)
 }

@@ -6,7 +6,7 @@ pub type Band = unknown | ghz_2_4 | ghz_5
 
 pub type Width = Int where it is 20 | 40 | 80, "must be 20, 40 or 80"
 
-pub data Tuner {
+pub data Radio {
   band: Band = :unknown,
   width: Width = 20,                // in MHz
   channels: List<Channel>? = none,  // those that it supports, if not all that fit it
@@ -70,7 +70,7 @@ fn block_at(channel: Channel, width: Width) -> Block? {
   Block { first, last }
 }
 
-pub fn Tuner.fits(self, channel: Channel) -> Bool {
+pub fn Radio.fits(self, channel: Channel) -> Bool {
   claim result == match @band {
     :unknown => true
     :ghz_2_4 => channel is 1..=13
@@ -84,7 +84,7 @@ pub fn Tuner.fits(self, channel: Channel) -> Bool {
   }
 }
 
-pub fn Tuner.supports(self, channel: Channel) -> Bool {
+pub fn Radio.supports(self, channel: Channel) -> Bool {
   claim if @channels is some(listed) {
     result == (listed.has(channel) and @fits(channel))
   } else {
@@ -94,9 +94,9 @@ pub fn Tuner.supports(self, channel: Channel) -> Bool {
   @fits(channel) and (@channels?.has(channel) else true)
 }
 
-// Whether this tuner, on `channel`, overlaps `other` on `other_channel`. There's no telling what a
+// Whether this radio, on `channel`, overlaps `other` on `other_channel`. There's no telling what a
 // point takes up on a channel that doesn't fit it, so that overlaps everything.
-pub fn Tuner.overlaps(self, channel: Channel, other: Tuner, other_channel: Channel) -> Bool {
+pub fn Radio.overlaps(self, channel: Channel, other: Radio, other_channel: Channel) -> Bool {
   claim if @band is :unknown or other.band is :unknown {
     result == (channel == other_channel)
   } else if not @fits(channel) or not other.fits(other_channel) {
