@@ -19,7 +19,7 @@ pub fn Forecast.new(hotel: Site) -> Forecast {
     if plan.remaining.is_empty() { break }
     for step in plan.remaining {
       point = hotel.points[step.point]
-      verb = if step.to == hotel.target(step.point) { "move" } else { "park" }
+      verb = if step.is_park(hotel) { "park" } else { "move" }
       moves.add("{verb} {point.name}: {air.states[step.point].reading.channel} -> {step.to}\n")
       _ = air.observe(step.point, :sound(Reading { channel: step.to }))
     }

@@ -3,7 +3,7 @@
 import io
 import json { Json }
 import ./airspace { Airspace, Move }
-import ./planner { Step }
+import ./planning { Step }
 import ./site { Channel, Direction, PointId, Site }
 
 // Points are saved by name, since the site file may be edited between runs.

@@ -6,7 +6,7 @@
 // can't arrive later.
 import ./airspace { Airspace, Listing, Move, Retune }
 import ./outlook
-import ./planner { Step }
+import ./planning { Step }
 import ./report { Cutoff, Report }
 import ./schedule { Schedule }
 import ./site { Channel, PointId }
@@ -330,7 +330,7 @@ fn Night.retune_ready(edit self, edit round: Round) {
     retune = @air.commit(point) else panic("a move that isn't safe has been dropped")
     @active[point] = :retuning(@now + overdue_after, @now + cancel_after, false)
     round.requests.push(:retune(retune))
-    verb = if to == @air.hotel.target(point) { "moving" } else { "parking" }
+    verb = if Step { point, to }.is_park(@air.hotel) { "parking" } else { "moving" }
     round.news.push("{verb} {@name(point)}: {retune.move.from} -> {to}")
   }
 }

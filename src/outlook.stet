@@ -1,7 +1,7 @@
 // Says where the points will be once the moves in progress end, and which of them could move then.
 // `troubled` has the points whose move is overdue, or whose moves keep failing.
 import ./airspace { Airspace, PointState, may_be_on }
-import ./planner { Position }
+import ./planning { Position }
 import ./site { Channel, PointId, RoomId }
 
 pub type Hindrance = unsupported_target | troubled | out_of_service | last_point_of(RoomId)

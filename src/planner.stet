@@ -1,18 +1,8 @@
-// Finds an order of moves by rehearsing them one at a time. A point is "home" when it's on its
-// target. The planner only proposes: the airspace decides whether a move is safe when it's due.
+// Finds an order of moves by rehearsing them one at a time.
 import graph { Graph }
+import ./planning { Obstacle, Plan, Position, Step, after, with_only }
 import ./site { Channel, PointId, Site }
 import ./radio { Band }
-
-pub data Position {
-  channel: Channel,
-  other_channels: List<Channel> = [],  // those that it may be on instead, which it holds too
-  can_move: Bool = true,
-} where other_channels.is_empty() or not can_move
-
-pub fn Position.holds(self, channel: Channel) -> Bool {
-  @channel == channel or @other_channels.has(channel)
-}
 
 // Whether `point`, on `channel`, would overlap a channel that `holder` holds.
 pub fn is_in_way(
@@ -54,35 +44,6 @@ pub fn is_wanted_near(hotel: Site, point: PointId, channel: Channel) -> Bool {
 fn are_rivals(hotel: Site, a: PointId, b: PointId) -> Bool {
   hotel.overlaps(a, hotel.target(a), b, hotel.target(b))
 }
-
-pub data Step { point: PointId, to: Channel }
-
-pub fn after(take positions: List<Position>, steps: [Step]) -> List<Position> {
-  for step in steps { positions[step.point].channel = step.to }
-  positions
-}
-
-// Holds still every point but `movers`.
-fn with_only(take positions: List<Position>, movers: Set<PointId>) -> List<Position> {
-  for point, edit position in positions {
-    if not movers.has(point) { position.can_move = false }
-  }
-
-  positions
-}
-
-// Why a point can't get home.
-pub type Obstacle =
-  | cannot_move
-  | waits_for(PointId)
-  | no_spare
-  | rivals(PointId, PointId)  // it's on a cycle, and its group holds both
-  | gives_way_to(PointId)
-
-// The steps bring home every point that has no obstacle.
-pub data Plan { steps: List<Step>, obstacles: Map<PointId, Obstacle> }
-
-pub fn Plan.leaves_a_cycle(self) -> Bool { @obstacles.any((_, obstacle) => obstacle is :no_spare) }
 
 // Which spare a point tries first. With one for each of a plan's channels, enough spares never run
 // out. With too few, it's sometimes better for every point to try the same one.
@@ -252,7 +213,7 @@ pub fn night_in_reverse(take hotel: Site) -> List<Step> {
 // circular wait is already broken. Such a park is put off until nothing else can be done.
 pub fn follow(hotel: Site, start: [Position], way: [Step]) -> List<Step> {
   var positions = with_only(start, Set.of(way.map(step => step.point))), steps = List<Step>()
-  var parks = way.filter(step => step.to != hotel.target(step.point))
+  var parks = way.filter(step => step.is_park(hotel))
   loop {
     parks.retain(park => positions[park.point] == start[park.point])
     var next = plan(hotel, positions).steps

@@ -1,7 +1,7 @@
 // The morning's report: where each point is, and why it isn't on its target.
 import ./airspace { Airspace, PointState, may_be_on }
 import ./outlook
-import ./planner { Obstacle }
+import ./planning { Obstacle }
 import ./site { Channel, Direction, Point, PointId, Site }
 
 pub type Outcome = completed | parked | unmoved | unconfirmed

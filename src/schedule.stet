@@ -1,5 +1,6 @@
 // Follows the planner's steps while moves overlap, fail or are left over from another night.
-import ./planner { Obstacle, Plan, Position, Step, is_in_way }
+import ./planner { is_in_way }
+import ./planning { Obstacle, Plan, Position, Step, after }
 import ./site { Channel, PointId, Site }
 
 pub type Schedule {
@@ -101,13 +102,13 @@ fn Schedule.plan_from(edit self, hotel: Site, positions: [Position]) -> Plan {
   found = planner.plan(hotel, positions)
   if hotel.direction is :forward or not found.leaves_a_cycle() { return found }
 
-  reached = planner.after(positions, found.steps)
+  reached = after(positions, found.steps)
   night = @night_in_reverse else planner.night_in_reverse(hotel)
   @night_in_reverse = night
 
   // A point that's parked already isn't sent to another spare.
   script = night.filter(step => {
-    step.to == hotel.target(step.point) or reached[step.point].channel == hotel.origin(step.point)
+    not step.is_park(hotel) or reached[step.point].channel == hotel.origin(step.point)
   })
 
   (way, end) = replay(hotel, reached, script)
@@ -131,9 +132,7 @@ fn cost(hotel: Site, positions: [Position], plan: Plan) -> (Int, Int, Int, Int) 
 fn count_stale_parks(hotel: Site, positions: [Position], steps: [Step]) -> Size {
   waits = planner.wait_graph(hotel, positions)
   components = waits.strongly_connected_components()
-  steps.count(step => {
-    step.to != hotel.target(step.point) and not waits.is_on_cycle(components, step.point)
-  })
+  steps.count(step => step.is_park(hotel) and not waits.is_on_cycle(components, step.point))
 }
 
 fn is_spare_for(hotel: Site, point: PointId, channel: Channel) -> Bool {
@@ -152,7 +151,7 @@ fn replay(hotel: Site, start: [Position], script: [Step]) -> (List<Step>, List<P
       point = hotel.points[step.point]
       is_possible = positions[step.point].can_move
         and not is_finished(hotel, positions, step)
-        and (step.to == hotel.target(step.point) or is_spare_for(hotel, step.point, step.to))
+        and (not step.is_park(hotel) or is_spare_for(hotel, step.point, step.to))
         and not point.neighbors.any(
           other => is_in_way(hotel, positions, other, step.point, step.to)
         )
