@@ -1,36 +1,8 @@
 // Finds an order of moves by rehearsing them one at a time.
-import graph { Graph }
-import ./planning { Obstacle, Plan, Position, Step, after, with_only }
+import ./planning { Obstacle, Plan, Position, Step, after, is_home, with_only }
 import ./site { Channel, PointId, Site }
 import ./radio { Band }
-
-// Whether `point`, on `channel`, would overlap a channel that `holder` holds.
-pub fn is_in_way(
-  hotel: Site,
-  positions: [Position],
-  holder: PointId,
-  point: PointId,
-  channel: Channel,
-) -> Bool {
-  require holder < positions.size and holder < hotel.points.size and point < hotel.points.size
-  claim result == any held: Channel {
-    positions[holder].holds(held) and hotel.overlaps(point, channel, holder, held)
-  }
-
-  position = positions[holder]
-  hotel.overlaps(point, channel, holder, position.channel)
-    or position.other_channels.any(held => hotel.overlaps(point, channel, holder, held))
-}
-
-// Has an edge from each point to each neighbor that it waits for. All that a point reaches, with
-// itself, is its "group".
-pub fn wait_graph(hotel: Site, positions: [Position]) -> Graph {
-  Graph.filled_by(hotel.points.size, (edit edges, id) => {
-    for other in hotel.points[id].neighbors {
-      if is_in_way(hotel, positions, other, id, hotel.target(id)) { edges.add(other) }
-    }
-  })
-}
+import ./waiting { awaited, fixed_obstacles, is_clear, is_on_cycle, wait_graph }
 
 // Whether `point`, on `channel`, would overlap a neighbor's target.
 pub fn is_wanted_near(hotel: Site, point: PointId, channel: Channel) -> Bool {
@@ -238,7 +210,7 @@ fn break_cycles(hotel: Site, positions: [Position], parks: [Step]) -> List<Step>
 
     if not must_wait
         and rehearsal.can_park_on(park.point, park.to)
-        and rehearsal.is_on_cycle(park.point) {
+        and is_on_cycle(hotel, rehearsal.positions, park.point) {
       rehearsal.park(park)
     } else {
       put_off[park.point] = park.to
@@ -271,7 +243,7 @@ fn needed_by_parked(hotel: Site, positions: [Position]) -> Set<PointId> {
     can_move: hotel.points[id].radio.supports(hotel.target(id)),
   })
 
-  hopeless = Rehearsal { hotel, strategies: [], positions: at_best }.fixed_obstacles()
+  hopeless = fixed_obstacles(hotel, at_best)
   var needed = Set<PointId>(), unvisited = List<PointId>()
   for id, position in positions {
     may_be_parked = (position.other_channels + [position.channel]).any(
@@ -282,9 +254,7 @@ fn needed_by_parked(hotel: Site, positions: [Position]) -> Set<PointId> {
 
   while unvisited.pop() is some(point) {
     if not needed.add(point) { continue }
-    for other in hotel.points[point].neighbors {
-      if is_in_way(hotel, positions, other, point, hotel.target(point)) { unvisited.push(other) }
-    }
+    for holder in awaited(hotel, positions, point) { unvisited.push(holder) }
   }
 
   needed
@@ -305,7 +275,7 @@ fn Rehearsal.run(edit self, never_park: Set<PointId>) {
   // Spares are freed as points get home, so a cycle that one pass can't break gets another try.
   loop {
     step_count = @steps.size
-    @obstacles = @fixed_obstacles()
+    @obstacles = fixed_obstacles(@hotel, @positions)
     for point in 0..@positions.size {
       while @next_to_untangle(point) is some(start) { @untangle(start, never_park) }
     }
@@ -316,29 +286,10 @@ fn Rehearsal.run(edit self, never_park: Set<PointId>) {
 
 fn Rehearsal.target(self, point: PointId) -> Channel { @hotel.target(point) }
 
-fn Rehearsal.is_home(self, point: PointId) -> Bool {
-  @positions[point].channel == @target(point) and @positions[point].other_channels.is_empty()
-}
+fn Rehearsal.is_home(self, point: PointId) -> Bool { is_home(@hotel, @positions, point) }
 
 fn Rehearsal.is_waiting(self, point: PointId) -> Bool {
   not @is_home(point) and not @obstacles.has(point)
-}
-
-fn Rehearsal.neighbor_in_way(self, point: PointId, channel: Channel) -> PointId? {
-  @hotel.points[point].neighbors.first_where(
-    other => is_in_way(@hotel, @positions, other, point, channel)
-  )
-}
-
-fn Rehearsal.holders(self, point: PointId) -> List<PointId> {
-  @hotel.points[point].neighbors.filter(
-    other => is_in_way(@hotel, @positions, other, point, @target(point))
-  )
-}
-
-fn Rehearsal.is_on_cycle(self, point: PointId) -> Bool {
-  graph.first_reachable(@holders(point), other => other == point, other => @holders(other))
-    is not none
 }
 
 // A point gives way to a rival that has been parked, which would otherwise be left on its spare.
@@ -358,40 +309,13 @@ fn Rehearsal.send_home_if_free(edit self, first: PointId) {
   var candidates: List<PointId> = [first]
   while candidates.pop() is some(point) {
     if @is_home(point) or not @positions[point].can_move { continue }
-    if @neighbor_in_way(point, @target(point)) is not none { continue }
+    if not is_clear(@hotel, @positions, Step.home(@hotel, point)) { continue }
     if @parked_rival(point) is not none { continue }
 
     @move(point, @target(point))
     _ = @parked.swap_remove(point)
     candidates.extend(@hotel.points[point].neighbors)
   }
-}
-
-// The points that no parking could help: those that can't move, and all that wait for one that
-// stays. In a roll-back that may be one that's home, since neighbors may overlap in the old plan.
-fn Rehearsal.fixed_obstacles(self) -> Map<PointId, Obstacle> {
-  var obstacles = Map<PointId, Obstacle>(), unvisited = List<PointId>()
-  for point, position in @positions {
-    if @is_home(point) {
-      if @hotel.direction is :back { unvisited.push(point) }
-    } else if not position.can_move {
-      obstacles[point] = :cannot_move
-      unvisited.push(point)
-    }
-  }
-
-  while unvisited.pop() is some(holder) {
-    for point in @hotel.points[holder].neighbors {
-      if is_in_way(@hotel, @positions, holder, point, @target(point))
-          and not @is_home(point)
-          and not obstacles.has(point) {
-        obstacles[point] = :waits_for(holder)
-        unvisited.push(point)
-      }
-    }
-  }
-
-  obstacles
 }
 
 // Parked points come first, so that one tangle gives back its spares before the next needs them.
@@ -414,7 +338,8 @@ fn Rehearsal.untangle(edit self, start: PointId, never_park: Set<PointId>) {
     }
 
     path.push(holder)
-    holder = @neighbor_in_way(holder, @target(holder)) else panic("every free point has gone home")
+    holder =
+      awaited(@hotel, @positions, holder).first() else panic("every free point has gone home")
   }
 
   if path.find(holder) is some(cycle_start) {
@@ -456,7 +381,8 @@ fn Rehearsal.choose_parking(self, cycle: [PointId], never_park: Set<PointId>) ->
 
 // A parked point never overlaps a channel that a neighbor wants, so it's never on a cycle again.
 fn Rehearsal.can_park_on(self, point: PointId, spare: Channel) -> Bool {
-  @neighbor_in_way(point, spare) is none and not is_wanted_near(@hotel, point, spare)
+  is_clear(@hotel, @positions, Step { point, to: spare })
+    and not is_wanted_near(@hotel, point, spare)
 }
 
 fn Rehearsal.park(edit self, step: Step) {

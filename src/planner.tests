@@ -1,7 +1,5 @@
 import random
-import ./samples {
-  hotel_of, is_on_cycle, mixed_hotel, overlapped, random_hotel, rolled_back, target_of,
-}
+import ./samples { hotel_of, mixed_hotel, overlapped, random_hotel, rolled_back, target_of }
 import ./spectrum_model { ghz_2_4, mhz_20, mhz_40, mhz_80 }
 import ./radio { Radio }
 
@@ -73,7 +71,7 @@ fn check_steps(hotel: Site, positions: [Position]) {
     }
 
     if step.to != wanted[step.point] {
-      expect hotel.spare_channels.has(step.to) and is_on_cycle(hotel, channels, step.point)
+      expect hotel.spare_channels.has(step.to) and samples.is_on_cycle(hotel, channels, step.point)
     }
 
     channels[step.point] = step.to
@@ -84,7 +82,7 @@ fn check_steps(hotel: Site, positions: [Position]) {
     match found.obstacles.get(id) else continue {
       :cannot_move => expect not positions[id].can_move
       :waits_for(holder) => expect overlapped(hotel, channels, id, target).has(holder)
-      :no_spare | :rivals(_, _) => expect is_on_cycle(hotel, channels, id)
+      :no_spare | :rivals(_, _) => expect samples.is_on_cycle(hotel, channels, id)
       :gives_way_to(_) => panic("only a schedule gives this obstacle")
     }
   }

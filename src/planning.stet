@@ -12,6 +12,10 @@ pub fn Position.holds(self, channel: Channel) -> Bool {
   @channel == channel or @other_channels.has(channel)
 }
 
+pub fn is_home(hotel: Site, positions: [Position], point: PointId) -> Bool {
+  positions[point].channel == hotel.target(point) and positions[point].other_channels.is_empty()
+}
+
 // Holds still every point but `movers`.
 pub fn with_only(take positions: List<Position>, movers: Set<PointId>) -> List<Position> {
   for point, edit position in positions {
@@ -22,6 +26,8 @@ pub fn with_only(take positions: List<Position>, movers: Set<PointId>) -> List<P
 }
 
 pub data Step { point: PointId, to: Channel }
+
+pub fn Step.home(hotel: Site, point: PointId) -> Step { Step { point, to: hotel.target(point) } }
 
 // A step either sends its point home, or parks it.
 pub fn Step.is_park(self, hotel: Site) -> Bool { @to != hotel.target(@point) }

@@ -1,7 +1,8 @@
 // Follows the planner's steps while moves overlap, fail or are left over from another night.
-import ./planner { is_in_way }
+import ./planner
 import ./planning { Obstacle, Plan, Position, Step, after }
 import ./site { Channel, PointId, Site }
+import ./waiting { is_clear, wait_graph }
 
 pub type Schedule {
   positions: List<Position> = [],  // as of the last update
@@ -60,7 +61,7 @@ fn Schedule.replan(edit self, hotel: Site, positions: [Position]) {
 // Leaves out the points whose target has changed since the script was saved.
 fn for_this_plan(hotel: Site, script: [Step]) -> List<Step> {
   steps = Set.of(script)
-  script.filter(step => steps.has(Step { ..step, to: hotel.target(step.point) }))
+  script.filter(step => steps.has(Step.home(hotel, step.point)))
 }
 
 fn is_finished(hotel: Site, positions: [Position], step: Step) -> Bool {
@@ -130,7 +131,7 @@ fn cost(hotel: Site, positions: [Position], plan: Plan) -> (Int, Int, Int, Int) 
 
 // A step that parks a point is stale if something else has broken that point's circular wait.
 fn count_stale_parks(hotel: Site, positions: [Position], steps: [Step]) -> Size {
-  waits = planner.wait_graph(hotel, positions)
+  waits = wait_graph(hotel, positions)
   components = waits.strongly_connected_components()
   steps.count(step => step.is_park(hotel) and not waits.is_on_cycle(components, step.point))
 }
@@ -148,13 +149,10 @@ fn replay(hotel: Site, start: [Position], script: [Step]) -> (List<Step>, List<P
   loop {
     var steps = List<Step>(), positions = copy start
     for step in candidates {
-      point = hotel.points[step.point]
       is_possible = positions[step.point].can_move
         and not is_finished(hotel, positions, step)
         and (not step.is_park(hotel) or is_spare_for(hotel, step.point, step.to))
-        and not point.neighbors.any(
-          other => is_in_way(hotel, positions, other, step.point, step.to)
-        )
+        and is_clear(hotel, positions, step)
       if not is_possible { continue }
       positions[step.point].channel = step.to
       steps.push(step)
