@@ -2,14 +2,7 @@
 import ./planning { Obstacle, Plan, Position, Step, after, is_home, with_only }
 import ./site { Channel, PointId, Site }
 import ./radio { Band }
-import ./waiting { awaited, fixed_obstacles, is_clear, is_on_cycle, wait_graph }
-
-// Whether `point`, on `channel`, would overlap a neighbor's target.
-pub fn is_wanted_near(hotel: Site, point: PointId, channel: Channel) -> Bool {
-  hotel.points[point].neighbors.any(
-    other => hotel.overlaps(point, channel, other, hotel.target(other))
-  )
-}
+import ./waiting { Backlog, awaited, can_park, fixed_obstacles, is_clear, is_on_cycle, wait_graph }
 
 // Whether two neighbors' targets overlap, so that only one of them can go home. Only a roll-back
 // has such rivals.
@@ -201,19 +194,15 @@ pub fn follow(hotel: Site, start: [Position], way: [Step]) -> List<Step> {
 // Makes those of `parks` that break a cycle, and sends home the points that they free. None takes a
 // spare that an earlier one may still need.
 fn break_cycles(hotel: Site, positions: [Position], parks: [Step]) -> List<Step> {
-  var rehearsal = Rehearsal { hotel, strategies: [], positions }, put_off = Map<PointId, Channel>()
+  var rehearsal = Rehearsal { hotel, strategies: [], positions }, put_off = Backlog.new()
   for park in parks {
     if rehearsal.is_home(park.point) { continue }
-    must_wait = hotel.points[park.point].neighbors.any(other => {
-      put_off.get(other) is some(spare) and hotel.overlaps(park.point, park.to, other, spare)
-    })
-
-    if not must_wait
-        and rehearsal.can_park_on(park.point, park.to)
+    if not put_off.holds_up(hotel, park)
+        and can_park(hotel, rehearsal.positions, park)
         and is_on_cycle(hotel, rehearsal.positions, park.point) {
       rehearsal.park(park)
     } else {
-      put_off[park.point] = park.to
+      put_off.add(park)
     }
   }
 
@@ -371,18 +360,12 @@ fn Rehearsal.choose_parking(self, cycle: [PointId], never_park: Set<PointId>) ->
     }
 
     for offset in 0..spares.size {
-      to = spares[(first + offset) % spares.size]
-      if @can_park_on(point, to) { return Step { point, to } }
+      park = Step { point, to: spares[(first + offset) % spares.size] }
+      if can_park(@hotel, @positions, park) { return park }
     }
   }
 
   none
-}
-
-// A parked point never overlaps a channel that a neighbor wants, so it's never on a cycle again.
-fn Rehearsal.can_park_on(self, point: PointId, spare: Channel) -> Bool {
-  is_clear(@hotel, @positions, Step { point, to: spare })
-    and not is_wanted_near(@hotel, point, spare)
 }
 
 fn Rehearsal.park(edit self, step: Step) {

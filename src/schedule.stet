@@ -2,7 +2,7 @@
 import ./planner
 import ./planning { Obstacle, Plan, Position, Step, after }
 import ./site { Channel, PointId, Site }
-import ./waiting { is_clear, wait_graph }
+import ./waiting { Backlog, can_park, is_clear, wait_graph }
 
 pub type Schedule {
   positions: List<Position> = [],  // as of the last update
@@ -69,18 +69,12 @@ fn is_finished(hotel: Site, positions: [Position], step: Step) -> Bool {
   channel == step.to or channel == hotel.target(step.point)
 }
 
-// The steps that needn't wait for an earlier one to start. Running a step early can only get in the
-// way of the same point's earlier step, or of a neighbor's earlier step that it overlaps.
+// The steps that needn't wait for an earlier one to start.
 pub fn Schedule.due(self, hotel: Site) -> List<Step> {
-  var due = List<Step>(), earlier = Map<PointId, List<Channel>>()
+  var due = List<Step>(), earlier = Backlog.new()
   for step in @remaining {
-    must_wait = earlier.has(step.point) or hotel.points[step.point].neighbors.any(other => {
-      earlier.get(other) is some(channels)
-        and channels.any(channel => hotel.overlaps(step.point, step.to, other, channel))
-    })
-
-    if not must_wait { due.push(step) }
-    earlier.get_or_insert(step.point, []).push(step.to)
+    if not earlier.holds_up(hotel, step) { due.push(step) }
+    earlier.add(step)
   }
 
   due
@@ -136,12 +130,6 @@ fn count_stale_parks(hotel: Site, positions: [Position], steps: [Step]) -> Size 
   steps.count(step => step.is_park(hotel) and not waits.is_on_cycle(components, step.point))
 }
 
-fn is_spare_for(hotel: Site, point: PointId, channel: Channel) -> Bool {
-  hotel.spare_channels.has(channel)
-    and hotel.points[point].radio.supports(channel)
-    and not planner.is_wanted_near(hotel, point, channel)
-}
-
 // Returns the steps that can be done without leaving a point anywhere but home, and where they
 // lead.
 fn replay(hotel: Site, start: [Position], script: [Step]) -> (List<Step>, List<Position>) {
@@ -149,16 +137,21 @@ fn replay(hotel: Site, start: [Position], script: [Step]) -> (List<Step>, List<P
   loop {
     var steps = List<Step>(), positions = copy start
     for step in candidates {
-      is_possible = positions[step.point].can_move
-        and not is_finished(hotel, positions, step)
-        and (not step.is_park(hotel) or is_spare_for(hotel, step.point, step.to))
-        and is_clear(hotel, positions, step)
-      if not is_possible { continue }
+      if not is_possible(hotel, positions, step) { continue }
       positions[step.point].channel = step.to
       steps.push(step)
     }
 
     candidates = steps.filter(step => positions[step.point].channel == hotel.target(step.point))
     if candidates.size == steps.size { return (steps, positions) }
+  }
+}
+
+fn is_possible(hotel: Site, positions: [Position], step: Step) -> Bool {
+  if not positions[step.point].can_move or is_finished(hotel, positions, step) { return false }
+  if step.is_park(hotel) {
+    can_park(hotel, positions, step)
+  } else {
+    is_clear(hotel, positions, step)
   }
 }

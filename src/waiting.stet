@@ -45,6 +45,18 @@ pub fn is_clear(hotel: Site, positions: [Position], step: Step) -> Bool {
   in_way_of(hotel, positions, step).first() is none
 }
 
+// Whether a spare will do. A parked point never overlaps a channel that a neighbor wants, so it's
+// never on a cycle again.
+pub fn can_park(hotel: Site, positions: [Position], park: Step) -> Bool {
+  point = hotel.points[park.point]
+  is_clear(hotel, positions, park)
+    and not point.neighbors.any(
+      other => hotel.overlaps(park.point, park.to, other, hotel.target(other))
+    )
+    and point.radio.supports(park.to)
+    and hotel.spare_channels.has(park.to)
+}
+
 // The neighbors that `point` waits for.
 pub fn awaited(hotel: Site, positions: [Position], point: PointId) -> Holders {
   in_way_of(hotel, positions, Step.home(hotel, point))
@@ -90,4 +102,20 @@ pub fn fixed_obstacles(hotel: Site, positions: [Position]) -> Map<PointId, Obsta
   }
 
   obstacles
+}
+
+// Steps that come earlier in an order, and haven't been taken yet.
+pub type Backlog { channels: Map<PointId, List<Channel>> }
+
+pub fn Backlog.new() -> Backlog { Backlog { channels: Map() } }
+
+pub fn Backlog.add(edit self, step: Step) { @channels.get_or_insert(step.point, []).push(step.to) }
+
+// Taking a step early can only get in the way of the same point's earlier step, or of a neighbor's
+// earlier step that it overlaps.
+pub fn Backlog.holds_up(self, hotel: Site, step: Step) -> Bool {
+  @channels.has(step.point) or hotel.points[step.point].neighbors.any(other => {
+    @channels.get(other) is some(channels)
+      and channels.any(channel => hotel.overlaps(step.point, step.to, other, channel))
+  })
 }
