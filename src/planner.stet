@@ -2,13 +2,9 @@
 import ./planning { Obstacle, Plan, Position, Step, after, is_home, with_only }
 import ./site { Channel, PointId, Site }
 import ./radio { Band }
-import ./waiting { Backlog, awaited, can_park, fixed_obstacles, is_clear, is_on_cycle, wait_graph }
-
-// Whether two neighbors' targets overlap, so that only one of them can go home. Only a roll-back
-// has such rivals.
-fn are_rivals(hotel: Site, a: PointId, b: PointId) -> Bool {
-  hotel.overlaps(a, hotel.target(a), b, hotel.target(b))
-}
+import ./rehearsal { Rehearsal }
+import ./rivals { are_rivals }
+import ./waiting { Backlog, awaited, can_park, fixed_obstacles, is_on_cycle, wait_graph }
 
 // Which spare a point tries first. With one for each of a plan's channels, enough spares never run
 // out. With too few, it's sometimes better for every point to try the same one.
@@ -145,16 +141,23 @@ fn unused_spares(hotel: Site) -> List<Channel> {
 }
 
 fn plan_with(hotel: Site, positions: [Position], strategies: [Strategy]) -> Plan {
-  // A rehearsal that leaves points parked is thrown away, and the next may not park those.
+  // An attempt that leaves points parked is thrown away, and the next may not park those.
   var never_park = Set<PointId>()
   loop {
-    var rehearsal = Rehearsal { hotel, strategies, positions }
-    rehearsal.run(never_park)
-    if rehearsal.parked.is_empty() {
-      return Plan { steps: rehearsal.steps, obstacles: rehearsal.obstacles }
+    var attempt = Attempt {
+      hotel,
+      strategies,
+      never_park,
+      rehearsal: Rehearsal.new(hotel, positions),
     }
 
-    never_park.add_all(rehearsal.parked)
+    attempt.run()
+    if attempt.rehearsal.parked.is_empty() {
+      return Plan { steps: attempt.rehearsal.steps, obstacles: attempt.obstacles }
+    }
+
+    stranded = copy attempt.rehearsal.parked
+    never_park.add_all(stranded)
   }
 }
 
@@ -194,9 +197,9 @@ pub fn follow(hotel: Site, start: [Position], way: [Step]) -> List<Step> {
 // Makes those of `parks` that break a cycle, and sends home the points that they free. None takes a
 // spare that an earlier one may still need.
 fn break_cycles(hotel: Site, positions: [Position], parks: [Step]) -> List<Step> {
-  var rehearsal = Rehearsal { hotel, strategies: [], positions }, put_off = Backlog.new()
+  var rehearsal = Rehearsal.new(hotel, positions), put_off = Backlog.new()
   for park in parks {
-    if rehearsal.is_home(park.point) { continue }
+    if is_home(hotel, rehearsal.positions, park.point) { continue }
     if not put_off.holds_up(hotel, park)
         and can_park(hotel, rehearsal.positions, park)
         and is_on_cycle(hotel, rehearsal.positions, park.point) {
@@ -249,67 +252,37 @@ fn needed_by_parked(hotel: Site, positions: [Position]) -> Set<PointId> {
   needed
 }
 
-type Rehearsal {
+// One try at a plan, by one strategy for each band.
+type Attempt {
   hotel: read Site,
-  strategies: [Strategy],  // one for each band
-  positions: List<Position>,
-  steps: List<Step> = [],
+  strategies: [Strategy],
+  never_park: read Set<PointId>,
+  rehearsal: Rehearsal,
   obstacles: Map<PointId, Obstacle> = Map(),
-  parked: Set<PointId> = Set(),  // by this rehearsal, and not yet home
 }
 
-fn Rehearsal.run(edit self, never_park: Set<PointId>) {
-  for point in 0..@positions.size { @send_home_if_free(point) }
+fn Attempt.run(edit self) {
+  for point in 0..@hotel.points.size { @rehearsal.send_home_if_free(point) }
 
   // Spares are freed as points get home, so a cycle that one pass can't break gets another try.
   loop {
-    step_count = @steps.size
-    @obstacles = fixed_obstacles(@hotel, @positions)
-    for point in 0..@positions.size {
-      while @next_to_untangle(point) is some(start) { @untangle(start, never_park) }
+    step_count = @rehearsal.steps.size
+    @obstacles = fixed_obstacles(@hotel, @rehearsal.positions)
+    for point in 0..@hotel.points.size {
+      while @next_to_untangle(point) is some(start) { @untangle(start) }
     }
 
-    if @steps.size == step_count { return }
+    if @rehearsal.steps.size == step_count { return }
   }
 }
 
-fn Rehearsal.target(self, point: PointId) -> Channel { @hotel.target(point) }
-
-fn Rehearsal.is_home(self, point: PointId) -> Bool { is_home(@hotel, @positions, point) }
-
-fn Rehearsal.is_waiting(self, point: PointId) -> Bool {
-  not @is_home(point) and not @obstacles.has(point)
-}
-
-// A point gives way to a rival that has been parked, which would otherwise be left on its spare.
-fn Rehearsal.parked_rival(self, point: PointId) -> PointId? {
-  @hotel.points[point].neighbors.first_where(
-    other => @parked.has(other) and are_rivals(@hotel, point, other)
-  )
-}
-
-fn Rehearsal.move(edit self, point: PointId, to: Channel) {
-  @positions[point].channel = to
-  @steps.push(Step { point, to })
-}
-
-// Sends home this point if it can go, and then every point that this lets go.
-fn Rehearsal.send_home_if_free(edit self, first: PointId) {
-  var candidates: List<PointId> = [first]
-  while candidates.pop() is some(point) {
-    if @is_home(point) or not @positions[point].can_move { continue }
-    if not is_clear(@hotel, @positions, Step.home(@hotel, point)) { continue }
-    if @parked_rival(point) is not none { continue }
-
-    @move(point, @target(point))
-    _ = @parked.swap_remove(point)
-    candidates.extend(@hotel.points[point].neighbors)
-  }
+fn Attempt.is_waiting(self, point: PointId) -> Bool {
+  not is_home(@hotel, @rehearsal.positions, point) and not @obstacles.has(point)
 }
 
 // Parked points come first, so that one tangle gives back its spares before the next needs them.
-fn Rehearsal.next_to_untangle(self, otherwise: PointId) -> PointId? {
-  for point in @parked {
+fn Attempt.next_to_untangle(self, otherwise: PointId) -> PointId? {
+  for point in @rehearsal.parked {
     if @is_waiting(point) { return point }
   }
 
@@ -318,38 +291,38 @@ fn Rehearsal.next_to_untangle(self, otherwise: PointId) -> PointId? {
 
 // Follows who waits for whom from `start`. That ends in parking a point on a cycle, or else in an
 // obstacle for every point on the way.
-fn Rehearsal.untangle(edit self, start: PointId, never_park: Set<PointId>) {
+fn Attempt.untangle(edit self, start: PointId) {
   var path = List<PointId>(), seen = Set<PointId>(), holder = start
   while @is_waiting(holder) and seen.add(holder) {
-    if @parked_rival(holder) is some(rival) {
+    if @rehearsal.parked_rival(holder) is some(rival) {
       @obstacles[holder] = :waits_for(rival)
       break
     }
 
     path.push(holder)
-    holder =
-      awaited(@hotel, @positions, holder).first() else panic("every free point has gone home")
+    holder = awaited(@hotel, @rehearsal.positions, holder).first()
+      else panic("every free point has gone home")
   }
 
   if path.find(holder) is some(cycle_start) {
     cycle = path.split_off(cycle_start)
-    if @choose_parking(cycle, never_park) is some(step) { return @park(step) }
+    if @choose_parking(cycle) is some(step) { return @rehearsal.park(step) }
     for point in cycle { @obstacles[point] = :no_spare }
   }
 
   for at, point in path { @obstacles[point] = :waits_for(path.get(at + 1) else holder) }
 }
 
-fn Rehearsal.parking_key(self, point: PointId) -> Channel {
+fn Attempt.parking_key(self, point: PointId) -> Channel {
   strategy = @strategies[Int(@hotel.points[point].radio.band)]
-  if strategy.goes_by_target { @target(point) } else { @positions[point].channel }
+  if strategy.goes_by_target { @hotel.target(point) } else { @rehearsal.positions[point].channel }
 }
 
 // Points that share a channel are seldom neighbors, so they can share a spare. So this prefers to
 // park the lowest channel on the cycle.
-fn Rehearsal.choose_parking(self, cycle: [PointId], never_park: Set<PointId>) -> Step? {
+fn Attempt.choose_parking(self, cycle: [PointId]) -> Step? {
   for point in cycle.sorted_by(point => @parking_key(point)) {
-    if never_park.has(point) { continue }
+    if @never_park.has(point) { continue }
     radio = @hotel.points[point].radio
     strategy = @strategies[Int(radio.band)]
     spares = strategy.spares.filter(spare => radio.supports(spare))
@@ -361,15 +334,9 @@ fn Rehearsal.choose_parking(self, cycle: [PointId], never_park: Set<PointId>) ->
 
     for offset in 0..spares.size {
       park = Step { point, to: spares[(first + offset) % spares.size] }
-      if can_park(@hotel, @positions, park) { return park }
+      if can_park(@hotel, @rehearsal.positions, park) { return park }
     }
   }
 
   none
-}
-
-fn Rehearsal.park(edit self, step: Step) {
-  @move(step.point, step.to)
-  _ = @parked.add(step.point)
-  for neighbor in copy @hotel.points[step.point].neighbors { @send_home_if_free(neighbor) }
 }
