@@ -1,25 +1,11 @@
 // Finds an order of moves by rehearsing them one at a time.
+import ./parking { ParkBy, Strategy, can_park, choose_park }
 import ./planning { Obstacle, Plan, Position, Step, after, is_home, with_only }
 import ./site { Channel, PointId, Site }
 import ./radio { Band }
 import ./rehearsal { Rehearsal }
 import ./rivals { are_rivals }
-import ./waiting { Backlog, awaited, can_park, fixed_obstacles, is_on_cycle, wait_graph }
-
-// Which spare a point tries first. With one for each of a plan's channels, enough spares never run
-// out. With too few, it's sometimes better for every point to try the same one.
-type SpareChoice = by_channel(planned: Set<Channel>) | first_listed
-
-// Parking goes by the channel that a point is on, or else by its target.
-data Strategy { spares: List<Channel>, choice: SpareChoice, goes_by_target: Bool }
-
-fn Strategy.new(hotel: Site, goes_by_target: Bool) -> Strategy {
-  planned = List.filled_by(hotel.points.size, id => {
-    if goes_by_target { hotel.target(id) } else { hotel.origin(id) }
-  })
-
-  Strategy { spares: hotel.spare_channels, choice: :by_channel(Set.of(planned)), goes_by_target }
-}
+import ./waiting { Backlog, awaited, fixed_obstacles, is_on_cycle, wait_graph }
 
 pub fn plan(hotel: Site, positions: [Position]) -> Plan {
   var found = search(hotel, positions)
@@ -95,15 +81,20 @@ fn groups_without_rivals(hotel: Site, positions: [Position]) -> Set<PointId> {
 fn search(hotel: Site, positions: [Position]) -> Plan {
   // Both directions go by old channels first, so that a point that one leaves parked isn't on a
   // spare that the other needs for its neighbor.
-  is_roll_back = hotel.direction is :back
-  usual = Strategy.new(hotel, goes_by_target: is_roll_back)
+  orders: [ParkBy] = if hotel.direction is :back {
+    [:old_channel, :present_channel]
+  } else {
+    [:present_channel]
+  }
+
+  usual = Strategy.new(hotel, orders[0])
   var chosen = Band.all.map(_ => copy usual), best = plan_with(hotel, positions, chosen)
   if best.obstacles.is_empty() { return best }
 
-  var alternatives = alternatives_to(usual, hotel)
-  if is_roll_back {
-    by_origin = Strategy.new(hotel, goes_by_target: false)
-    alternatives += [by_origin] + alternatives_to(by_origin, hotel)
+  var alternatives = usual.variations(hotel)
+  for park_by in orders[1..] {
+    other = Strategy.new(hotel, park_by)
+    alternatives += [other] + other.variations(hotel)
   }
 
   for strategy in alternatives {
@@ -118,26 +109,6 @@ fn search(hotel: Site, positions: [Position]) -> Plan {
   }
 
   best
-}
-
-fn alternatives_to(usual: Strategy, hotel: Site) -> List<Strategy> {
-  var alternatives = List<Strategy>()
-  if usual.spares.size > 1 {
-    alternatives.push(Strategy { ..usual, choice: :first_listed })
-  }
-
-  // Only these can be counted on, and the others may have pushed two planned channels onto one of
-  // them.
-  unused = unused_spares(hotel)
-  if unused != usual.spares { alternatives.push(Strategy { ..usual, spares: unused }) }
-  alternatives
-}
-
-// The spares that neither plan uses, once each.
-fn unused_spares(hotel: Site) -> List<Channel> {
-  Set.of(hotel.spare_channels).keys().filter(spare => {
-    hotel.points.all(point => point.old_channel != spare and point.new_channel != spare)
-  })
 }
 
 fn plan_with(hotel: Site, positions: [Position], strategies: [Strategy]) -> Plan {
@@ -306,37 +277,13 @@ fn Attempt.untangle(edit self, start: PointId) {
 
   if path.find(holder) is some(cycle_start) {
     cycle = path.split_off(cycle_start)
-    if @choose_parking(cycle) is some(step) { return @rehearsal.park(step) }
+    candidates = cycle.filter(point => not @never_park.has(point))
+    if choose_park(@hotel, @rehearsal.positions, @strategies, candidates) is some(park) {
+      return @rehearsal.park(park)
+    }
+
     for point in cycle { @obstacles[point] = :no_spare }
   }
 
   for at, point in path { @obstacles[point] = :waits_for(path.get(at + 1) else holder) }
-}
-
-fn Attempt.parking_key(self, point: PointId) -> Channel {
-  strategy = @strategies[Int(@hotel.points[point].radio.band)]
-  if strategy.goes_by_target { @hotel.target(point) } else { @rehearsal.positions[point].channel }
-}
-
-// Points that share a channel are seldom neighbors, so they can share a spare. So this prefers to
-// park the lowest channel on the cycle.
-fn Attempt.choose_parking(self, cycle: [PointId]) -> Step? {
-  for point in cycle.sorted_by(point => @parking_key(point)) {
-    if @never_park.has(point) { continue }
-    radio = @hotel.points[point].radio
-    strategy = @strategies[Int(radio.band)]
-    spares = strategy.spares.filter(spare => radio.supports(spare))
-    first = match strategy.choice {
-      :by_channel(channels) =>
-        channels.count(channel => channel < @parking_key(point) and radio.fits(channel))
-      :first_listed => 0
-    }
-
-    for offset in 0..spares.size {
-      park = Step { point, to: spares[(first + offset) % spares.size] }
-      if can_park(@hotel, @rehearsal.positions, park) { return park }
-    }
-  }
-
-  none
 }

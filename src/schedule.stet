@@ -1,8 +1,9 @@
 // Follows the planner's steps while moves overlap, fail or are left over from another night.
+import ./parking { can_park }
 import ./planner
 import ./planning { Obstacle, Plan, Position, Step, after }
 import ./site { Channel, PointId, Site }
-import ./waiting { Backlog, can_park, is_clear, wait_graph }
+import ./waiting { Backlog, is_clear, wait_graph }
 
 pub type Schedule {
   positions: List<Position> = [],  // as of the last update

@@ -45,18 +45,6 @@ pub fn is_clear(hotel: Site, positions: [Position], step: Step) -> Bool {
   in_way_of(hotel, positions, step).first() is none
 }
 
-// Whether a spare will do. A parked point never overlaps a channel that a neighbor wants, so it's
-// never on a cycle again.
-pub fn can_park(hotel: Site, positions: [Position], park: Step) -> Bool {
-  point = hotel.points[park.point]
-  is_clear(hotel, positions, park)
-    and not point.neighbors.any(
-      other => hotel.overlaps(park.point, park.to, other, hotel.target(other))
-    )
-    and point.radio.supports(park.to)
-    and hotel.spare_channels.has(park.to)
-}
-
 // The neighbors that `point` waits for.
 pub fn awaited(hotel: Site, positions: [Position], point: PointId) -> Holders {
   in_way_of(hotel, positions, Step.home(hotel, point))
