@@ -1,5 +1,6 @@
 // Small hotels for the tests.
 import random
+import ./planning { Position }
 import ./site { Channel, PointId, Site }
 import ./spectrum_model { ghz_2_4, mhz_20, mhz_40, mhz_80 }
 import ./radio { Radio }
@@ -119,6 +120,9 @@ pub fn tight_mixed_hotel(seed: u32, count: Int) -> Site {
 
   hotel
 }
+
+// Points that are on `channels`, and can move.
+pub fn at(channels: [Channel]) -> List<Position> { channels.map(channel => Position { channel }) }
 
 pub fn rolled_back(take hotel: Site) -> Site {
   hotel.direction = :back

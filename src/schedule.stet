@@ -1,9 +1,9 @@
 // Follows the planner's steps while moves overlap, fail or are left over from another night.
-import ./parking { can_park }
 import ./planner
 import ./planning { Obstacle, Plan, Position, Step, after }
-import ./site { Channel, PointId, Site }
-import ./waiting { Backlog, is_clear, wait_graph }
+import ./scripts { best_plan, count_stale_parks, for_this_plan, is_finished, replay }
+import ./site { PointId, Site }
+import ./waiting { Backlog }
 
 pub type Schedule {
   positions: List<Position> = [],  // as of the last update
@@ -50,24 +50,13 @@ fn Schedule.replan(edit self, hotel: Site, positions: [Position]) {
   giving_way = planner.giving_way(hotel, positions)
   var allowed = copy positions
   for point, _ in giving_way { allowed[point].can_move = false }
-  var best = @best_plan(hotel, allowed, unfinished)
+  var best = best_plan(hotel, allowed, unfinished, from => @plan_from(hotel, from))
   for point, rival in giving_way { best.obstacles[point] = :gives_way_to(rival) }
   moved = Set.of(best.steps.map(step => step.point))
 
   @chosen = finished + best.steps
   @shelved = unfinished.filter(step => not moved.has(step.point))
   (@remaining, @obstacles) = (best.steps, best.obstacles)
-}
-
-// Leaves out the points whose target has changed since the script was saved.
-fn for_this_plan(hotel: Site, script: [Step]) -> List<Step> {
-  steps = Set.of(script)
-  script.filter(step => steps.has(Step.home(hotel, step.point)))
-}
-
-fn is_finished(hotel: Site, positions: [Position], step: Step) -> Bool {
-  channel = positions[step.point].channel
-  channel == step.to or channel == hotel.target(step.point)
 }
 
 // The steps that needn't wait for an earlier one to start.
@@ -79,17 +68,6 @@ pub fn Schedule.due(self, hotel: Site) -> List<Step> {
   }
 
   due
-}
-
-// Does what it can of the script and plans on from there, unless starting afresh does better.
-fn Schedule.best_plan(edit self, hotel: Site, positions: [Position], script: [Step]) -> Plan {
-  fresh = @plan_from(hotel, positions)
-  (steps, reached) = replay(hotel, positions, script)
-  if steps.is_empty() { return fresh }
-
-  rest = @plan_from(hotel, reached)
-  continued = Plan { steps: steps + rest.steps, obstacles: rest.obstacles }
-  if cost(hotel, positions, fresh) < cost(hotel, positions, continued) { fresh } else { continued }
 }
 
 // The planner can miss a way back that it found forward, so a roll-back retraces the night for the
@@ -114,45 +92,5 @@ fn Schedule.plan_from(edit self, hotel: Site, positions: [Position]) -> Plan {
   Plan {
     steps: found.steps + planner.follow(hotel, reached, way) + rest.steps,
     obstacles: rest.obstacles,
-  }
-}
-
-// Leaving a point parked is worst, then leaving one unmoved, then a stale park, and then more
-// moves.
-fn cost(hotel: Site, positions: [Position], plan: Plan) -> (Int, Int, Int, Int) {
-  parked = plan.obstacles.keys().count(id => positions[id].channel != hotel.origin(id))
-  (parked, plan.obstacles.size, count_stale_parks(hotel, positions, plan.steps), plan.steps.size)
-}
-
-// A step that parks a point is stale if something else has broken that point's circular wait.
-fn count_stale_parks(hotel: Site, positions: [Position], steps: [Step]) -> Size {
-  waits = wait_graph(hotel, positions)
-  components = waits.strongly_connected_components()
-  steps.count(step => step.is_park(hotel) and not waits.is_on_cycle(components, step.point))
-}
-
-// Returns the steps that can be done without leaving a point anywhere but home, and where they
-// lead.
-fn replay(hotel: Site, start: [Position], script: [Step]) -> (List<Step>, List<Position>) {
-  var candidates = copy script
-  loop {
-    var steps = List<Step>(), positions = copy start
-    for step in candidates {
-      if not is_possible(hotel, positions, step) { continue }
-      positions[step.point].channel = step.to
-      steps.push(step)
-    }
-
-    candidates = steps.filter(step => positions[step.point].channel == hotel.target(step.point))
-    if candidates.size == steps.size { return (steps, positions) }
-  }
-}
-
-fn is_possible(hotel: Site, positions: [Position], step: Step) -> Bool {
-  if not positions[step.point].can_move or is_finished(hotel, positions, step) { return false }
-  if step.is_park(hotel) {
-    can_park(hotel, positions, step)
-  } else {
-    is_clear(hotel, positions, step)
   }
 }

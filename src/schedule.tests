@@ -1,16 +1,15 @@
 import random
 import ./forecast { Forecast }
 import ./samples {
-  group_of, hotel_of, hotel_with_rivals, is_on_cycle, mixed_hotel, overlapped, random_hotel,
+  at, group_of, hotel_of, hotel_with_rivals, is_on_cycle, mixed_hotel, overlapped, random_hotel,
   rivals_in, rolled_back, target_of, tight_mixed_hotel,
 }
+import ./site { Channel }
 import ./spectrum_model { mhz_80 }
 import ./radio { Radio }
 
 type Count = Int where 2 <= it <= 40
 type Channels = Int where 2 <= it <= 5
-
-fn at(channels: [Channel]) -> List<Position> { channels.map(channel => Position { channel }) }
 
 test "steps that don't touch are due together, and a shared spare is used in turn" {
   hotel = hotel_of([(1, 2), (2, 1), (3, 4), (4, 3), (5, 6)], [(0, 1), (2, 3), (0, 2)], [9])
@@ -62,17 +61,6 @@ test "a cycle is dropped while one of its points can't move" {
   expect schedule.remaining.size == 3 and schedule.obstacles.is_empty()
 }
 
-test "a script isn't taken up once its spare or its target has changed" {
-  script: List<Step> = [
-    Step { point: 0, to: 9 },
-    Step { point: 1, to: 1 },
-    Step { point: 0, to: 2 },
-  ]
-  expect replay(hotel_of([(1, 2), (2, 1)], [(0, 1)], [9]), at([1, 2]), script).0 == script
-  expect replay(hotel_of([(1, 2), (2, 1)], [(0, 1)], [8]), at([1, 2]), script).0.is_empty()
-  expect replay(hotel_of([(1, 3), (2, 1)], [(0, 1)], [2, 9]), at([1, 2]), script).0.is_empty()
-}
-
 test "a script isn't taken up if it parks a point on a channel that a neighbor now wants" {
   hotel = hotel_of([(1, 2), (2, 1), (3, 9)], [(0, 1), (0, 2)], [9])
   var schedule =
@@ -81,19 +69,6 @@ test "a script isn't taken up if it parks a point on a channel that a neighbor n
 
   // b is parked instead, since it isn't c's neighbor.
   expect schedule.remaining.map(step => (step.point, step.to)) == [(2, 9), (1, 9), (0, 2), (1, 1)]
-}
-
-test "a script's spare has to be supported, and clear of where neighbors are and want to be" {
-  limited = Radio { ..mhz_80, channels: [52, 104, 120, 149] }
-  hotel = hotel_of(
-    [(36, 52), (52, 36), (100, 116)],
-    [(0, 1), (0, 2)],
-    [104, 120, 132, 149],
-    radios: [limited, mhz_80, mhz_80],
-  )
-  spare = each(hotel.spare_channels)
-  script = [Step { point: 0, to: spare }, Step { point: 1, to: 36 }, Step { point: 0, to: 52 }]
-  expect replay(hotel, at([36, 52, 100]), script).0.size == if spare == 149 { 3 } else { 0 }
 }
 
 test "nobody is parked for a circular wait that someone else has broken" {
