@@ -1,5 +1,7 @@
 import random
-import ./samples { hotel_of, mixed_hotel, overlapped, random_hotel, rolled_back, target_of }
+import ./samples { hotel_of, mixed_hotel, overlapped, random_hotel, target_of }
+import ./planning { Step }
+import ./site { Channel }
 import ./spectrum_model { ghz_2_4, mhz_20, mhz_40, mhz_80 }
 import ./radio { Radio }
 
@@ -58,8 +60,7 @@ test "a point on a channel that doesn't fit it can be on a circular wait, and is
   expect steps_for(hotel) == "a100 b52 a36 c6"
 }
 
-fn check_steps(hotel: Site, positions: [Position]) {
-  found = plan(hotel, positions)
+pub fn check_steps(hotel: Site, positions: [Position], found: Plan) {
   wanted = List.filled_by(hotel.points.size, id => target_of(hotel, id))
   var channels = positions.map(position => position.channel)
   for step in found.steps {
@@ -83,7 +84,7 @@ fn check_steps(hotel: Site, positions: [Position]) {
       :cannot_move => expect not positions[id].can_move
       :waits_for(holder) => expect overlapped(hotel, channels, id, target).has(holder)
       :no_spare | :rivals(_, _) => expect samples.is_on_cycle(hotel, channels, id)
-      :gives_way_to(_) => panic("only a schedule gives this obstacle")
+      :gives_way_to(_) => panic("no search gives this obstacle")
     }
   }
 }
@@ -98,7 +99,7 @@ test "steps never clash, park only on a cycle, and leave nobody parked" (
   hotel = random_hotel(seed, count, channel_count, spares)
   var positions = old_positions(hotel)
   if fixed < count { positions[fixed].can_move = false }
-  check_steps(hotel, positions)
+  check_steps(hotel, positions, plan(hotel, positions))
 }
 
 test "steps keep the rules with mixed radios, even if some are on channels that don't fit them" (
@@ -114,22 +115,7 @@ test "steps keep the rules with mixed radios, even if some are on channels that 
     if point < count { positions[point].channel = channel }
   }
 
-  check_steps(hotel, positions)
-}
-
-test "a roll-back's steps keep the rules from anywhere, though neighbors overlap in the old plan" (
-  seed: u32,
-  count: Count,
-  strays: List<(u8, Channel)>,
-) {
-  hotel = rolled_back(mixed_hotel(seed, count))
-  var positions = hotel.points.map(point => Position {
-    channel: point.new_channel,
-    can_move: spectrum_model.supports(point.radio, point.old_channel),
-  })
-
-  for (point, channel) in strays { positions[Int(point) % count].channel = channel }
-  check_steps(hotel, positions)
+  check_steps(hotel, positions, plan(hotel, positions))
 }
 
 // Spares that add nothing: channels that the plans may use, and repeats of the first unused one.
@@ -163,27 +149,6 @@ test "any plan can be reached with one spare fewer than the old plan has channel
   hotel =
     random_hotel(seed, 1000, channel_count, channel_count - 1, other_spares: poor_spares(others))
   expect plan(hotel, old_positions(hotel)).obstacles.is_empty()
-}
-
-test "a roll-back needs one spare fewer than either plan has channels" (
-  seed: u32,
-  channel_count: Channels,
-) {
-  // One plan has each of the drawn channels split in two.
-  drawn = random_hotel(seed, 300, channel_count, channel_count - 1)
-  is_old_split = each(false, true)
-  var hotel = rolled_back(Site.new(drawn.spare_channels))
-  for id, point in drawn.points {
-    (few, many) = (point.old_channel, point.new_channel + channel_count * (id % 2))
-    (from, to) = if is_old_split { (many, few) } else { (few, many) }
-    _ = hotel.add_point(point.name, from, to)
-    for other in point.neighbors {
-      if other < id { hotel.add_interference(id, other) }
-    }
-  }
-
-  positions = hotel.points.map(point => Position { channel: point.new_channel })
-  expect plan(hotel, positions).obstacles.is_empty()
 }
 
 // The planner only finds this hotel's way through if it ignores the first two spares.

@@ -42,8 +42,8 @@ pub type Obstacle =
   | cannot_move
   | waits_for(PointId)
   | no_spare
-  | rivals(PointId, PointId)  // it's on a cycle, and its group holds both
-  | gives_way_to(PointId)
+  | rivals(PointId, PointId)  // in a roll-back, it's on a cycle, and its group holds both
+  | gives_way_to(PointId)     // in a roll-back, its rival is parked, or a parked point waits for it
 
 // The steps bring home every point that has no obstacle.
 pub data Plan { steps: List<Step>, obstacles: Map<PointId, Obstacle> }

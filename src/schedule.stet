@@ -1,6 +1,7 @@
 // Follows the planner's steps while moves overlap, fail or are left over from another night.
 import ./planner
-import ./planning { Obstacle, Plan, Position, Step, after }
+import ./planning { Obstacle, Position, Step }
+import ./roll_back { RollBack }
 import ./scripts { best_plan, count_stale_parks, for_this_plan, is_finished, replay }
 import ./site { PointId, Site }
 import ./waiting { Backlog }
@@ -11,8 +12,8 @@ pub type Schedule {
   shelved: List<Step> = [],        // earlier steps for the points that those don't bring home
   pub readonly remaining: List<Step> = [],
   pub readonly obstacles: Map<PointId, Obstacle> = Map(),
-  stale_parks: Size = 0,                 // those that were kept, since planning afresh did worse
-  night_in_reverse: List<Step>? = none,  // worked out when it's first needed
+  stale_parks: Size = 0,  // those that were kept, since planning afresh did worse
+  roll_back: RollBack = RollBack.new(),
 }
 
 // `script` is an earlier run's, which is taken up if it still fits the hotel.
@@ -47,13 +48,12 @@ fn Schedule.replan(edit self, hotel: Site, positions: [Position]) {
   script = for_this_plan(hotel, @script())
   finished = script.filter(step => is_finished(hotel, positions, step))
   unfinished = script.filter(step => not is_finished(hotel, positions, step))
-  giving_way = planner.giving_way(hotel, positions)
-  var allowed = copy positions
-  for point, _ in giving_way { allowed[point].can_move = false }
-  var best = best_plan(hotel, allowed, unfinished, from => @plan_from(hotel, from))
-  for point, rival in giving_way { best.obstacles[point] = :gives_way_to(rival) }
-  moved = Set.of(best.steps.map(step => step.point))
+  best = match hotel.direction {
+    :forward => best_plan(hotel, positions, unfinished, from => planner.plan(hotel, from))
+    :back => @roll_back.plan(hotel, positions, unfinished)
+  }
 
+  moved = Set.of(best.steps.map(step => step.point))
   @chosen = finished + best.steps
   @shelved = unfinished.filter(step => not moved.has(step.point))
   (@remaining, @obstacles) = (best.steps, best.obstacles)
@@ -68,29 +68,4 @@ pub fn Schedule.due(self, hotel: Site) -> List<Step> {
   }
 
   due
-}
-
-// The planner can miss a way back that it found forward, so a roll-back retraces the night for the
-// points that are left. Those that are already home can't get in the way of that.
-fn Schedule.plan_from(edit self, hotel: Site, positions: [Position]) -> Plan {
-  found = planner.plan(hotel, positions)
-  if hotel.direction is :forward or not found.leaves_a_cycle() { return found }
-
-  reached = after(positions, found.steps)
-  night = @night_in_reverse else planner.night_in_reverse(hotel)
-  @night_in_reverse = night
-
-  // A point that's parked already isn't sent to another spare.
-  script = night.filter(step => {
-    not step.is_park(hotel) or reached[step.point].channel == hotel.origin(step.point)
-  })
-
-  (way, end) = replay(hotel, reached, script)
-  if way.is_empty() { return found }
-
-  rest = planner.plan(hotel, end)
-  Plan {
-    steps: found.steps + planner.follow(hotel, reached, way) + rest.steps,
-    obstacles: rest.obstacles,
-  }
 }

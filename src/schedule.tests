@@ -1,8 +1,7 @@
 import random
-import ./forecast { Forecast }
 import ./samples {
   at, group_of, hotel_of, hotel_with_rivals, is_on_cycle, mixed_hotel, overlapped, random_hotel,
-  rivals_in, rolled_back, target_of, tight_mixed_hotel,
+  rivals_in, rolled_back, target_of,
 }
 import ./site { Channel }
 import ./spectrum_model { mhz_80 }
@@ -228,7 +227,7 @@ test "a point that stays down doesn't hold up a tangle that it's no part of" {
 
 // Takes up to `limit` of the due steps in a random order, with no script to start from. The points
 // in `fixed` can't move.
-fn take_steps(
+pub fn take_steps(
   hotel: Site,
   edit channels: List<Channel>,
   limit: Int,
@@ -313,77 +312,4 @@ test "with enough spares, a point stays only if its group has rivals or one that
       expect not rivals_in(hotel, group).is_empty() or fixed.any(other => group.has(other))
     }
   }
-}
-
-// Checks each move that `plan --roll-back` shows, and that both it and a run reach the old plan.
-fn check_roll_back(hotel: Site, edit rng: random.Rng) {
-  expected = Forecast.new(hotel)
-  old_plan = hotel.points.map(point => point.old_channel)
-  var channels = hotel.points.map(point => point.new_channel)
-  for line in expected.moves.lines() {
-    [verb, label, _, "->", channel] = line.words().list() else panic("not a move: {line}")
-    id = hotel.points.find_where(point => "{point.name}:" == label) else panic("no {label}")
-    to = channel.to_int() else panic("not a channel: {channel}")
-    expect overlapped(hotel, channels, id, to).is_empty()
-    if verb == "park" {
-      expect hotel.spare_channels.has(to) and overlapped(hotel, old_plan, id, to).is_empty()
-      expect is_on_cycle(hotel, channels, id)
-        or not planner.plan(hotel, at(channels)).obstacles.is_empty()
-    }
-
-    channels[id] = to
-  }
-
-  expect expected.report.is_complete() and channels == old_plan
-
-  channels = hotel.points.map(point => point.new_channel)
-  take_steps(hotel, edit channels, 2 * channels.size, edit rng)
-  expect channels == old_plan
-}
-
-test "a night that finishes can be rolled back with the same spares, in any order" (seed: u32) {
-  set_time_limit(120s)
-  var rng = random.new(u64(seed))
-  for attempt in 0..40 {
-    (drawn, count) = (u32(rng.below(1 << 32)), 6 + rng.below(55))
-    hotel = if attempt % 2 == 0 {
-      random_hotel(drawn, count, 3 + rng.below(3), 1)
-    } else {
-      tight_mixed_hotel(drawn, count)
-    }
-
-    if Forecast.new(hotel).report.is_complete() { check_roll_back(rolled_back(hotel), edit rng) }
-  }
-}
-
-// About one retraced night in sixty has such a park.
-test "a retraced night keeps a park whose circular wait is broken, if it finds no other way" {
-  hotel = hotel_of(
-    [(1, 5), (1, 3), (1, 4), (3, 1), (5, 2), (2, 4), (4, 3), (4, 2), (3, 4)],
-    [
-      (3, 2),
-      (3, 0),
-      (3, 1),
-      (6, 2),
-      (6, 3),
-      (6, 5),
-      (7, 5),
-      (4, 0),
-      (8, 7),
-      (8, 6),
-      (5, 1),
-      (5, 4),
-      (5, 3),
-    ],
-    [101],
-  )
-  var rng = random.new(u64(each(0..20)))
-  check_roll_back(rolled_back(hotel), edit rng)
-}
-
-test "a night isn't retraced through a park on a neighbor's old channel" {
-  // a and b swap, and c leaves the only spare free for them.
-  hotel = hotel_of([(1, 2), (2, 1), (9, 3)], [(0, 1), (0, 2), (1, 2)], [9])
-  expect Forecast.new(hotel).report.is_complete()
-  expect Forecast.new(rolled_back(hotel)).moves == "move c: 3 -> 9\n"
 }
