@@ -35,9 +35,13 @@ type Phase =
   | unnudged(to: Channel)  // stays so only while its devices have nowhere to go
   | nudging(to: Channel)
   | draining(to: Channel, until: Duration)
-  | retuning(overdue_at: Duration, cancel_at: Duration, was_canceled: Bool)
+  | retuning(Watch)
 
-data Setback { failures: Size = 0, rest_until: Duration = 0s }
+// When to act on a retune that no survey has settled.
+data Watch { overdue_at: Duration, cancel_at: Duration, was_canceled: Bool = false }
+
+// A point's failed tries since its last move. `next_try` is none once the night has given up on it.
+data Setback { failures: Size = 0, next_try: Duration? = 0s }
 
 pub type Night {
   pub readonly air: Airspace,
@@ -53,7 +57,9 @@ pub type Night {
 pub fn Night.new(take air: Airspace, take schedule: Schedule, pace: Pace) -> Night {
   var active = Map<PointId, Phase>()
   for point, state in air.states {
-    if state.stage is :unconfirmed(_) { active[point] = :retuning(0s, 0s, false) }
+    if state.stage is :unconfirmed(_) {
+      active[point] = :retuning(Watch { overdue_at: 0s, cancel_at: 0s })
+    }
   }
 
   Night { air, schedule, pace, active }
@@ -142,7 +148,7 @@ pub fn Night.advance(
 
   if is_after_gap { @drop_reservations() }
   @cancel_lost_retunes(now, edit round)
-  @schedule.update(@air.hotel, outlook.positions(@air, @troubled()))
+  @update_schedule()
 
   if is_open {
     // Dropping a move frees a point to take devices, and starting one rules it out, so the order
@@ -176,23 +182,16 @@ pub fn Night.is_over(self, is_open: Bool) -> Bool {
   @active.is_empty() and (is_at_end or not is_open)
 }
 
-// `nudges` has the results that came after the last survey. A point whose moves keep failing is
-// planned for again after each rest, but in the report it's still in the way.
+// `nudges` has the results that came after the last survey.
 pub fn Night.finish(edit self, nudges: [NudgeResult], cutoff: Cutoff) -> Report {
   for nudge in nudges {
     if not nudge.is_accepted { @note_failure(nudge.point) }
   }
 
-  failing = @setbacks.keys().filter(point => {
-    @keeps_failing(point) and @air.states[point].stage is not :unconfirmed(_)
-  })
-
-  troubled = @troubled().union(Set.of(failing))
-  if not failing.is_empty() {
-    @schedule.update(@air.hotel, outlook.positions(@air, troubled))
-  }
-
-  Report.new(@air, troubled, @schedule.obstacles, cutoff)
+  // The schedule may be counting on another try of a point whose moves keep failing. There will be
+  // none, so it plans once more, and the report can say who waits for that point.
+  if @give_up_on_failing_points() { @update_schedule() }
+  Report.new(@air, @troubled(), @schedule.obstacles, cutoff)
 }
 
 spec fn starts_no_draining(before: Night, after: Night) -> Bool {
@@ -203,30 +202,47 @@ spec fn starts_no_draining(before: Night, after: Night) -> Bool {
 
 fn Night.name(self, point: PointId) -> Str { @air.hotel.points[point].name }
 
+fn Night.update_schedule(edit self) {
+  @schedule.update(@air.hotel, outlook.positions(@air, @troubled()))
+}
+
+fn Setback.is_resting(self, now: Duration) -> Bool { now < (@next_try else return true) }
+
+fn Setback.keeps_failing(self) -> Bool { @failures >= failures_until_troubled }
+
 fn Night.is_resting(self, point: PointId) -> Bool {
-  @setbacks.get(point) is some(setback) and @now < setback.rest_until
+  @setbacks.get(point) is some(setback) and setback.is_resting(@now)
 }
 
-fn Night.keeps_failing(self, point: PointId) -> Bool {
-  @setbacks.get(point) is some(setback) and setback.failures >= failures_until_troubled
-}
-
+// The points that no plan may count on: those whose moves keep failing, while they rest, and those
+// whose retune is overdue.
 fn Night.troubled(self) -> Set<PointId> {
   var troubled = Set<PointId>()
-  for point, _ in @setbacks {
-    if @keeps_failing(point) and @is_resting(point) { troubled.add(point) }
+  for point, setback in @setbacks {
+    if setback.keeps_failing() and setback.is_resting(@now) { troubled.add(point) }
   }
 
   for point, phase in @active {
-    if phase is :retuning(overdue_at, _, _) and @now >= overdue_at { troubled.add(point) }
+    if phase is :retuning(watch) and @now >= watch.overdue_at { troubled.add(point) }
   }
 
   troubled
 }
 
+// Leaves out a point whose retune may yet arrive. Returns whether it gave up on any.
+fn Night.give_up_on_failing_points(edit self) -> Bool {
+  for point, edit setback in @setbacks {
+    if setback.keeps_failing() and @air.states[point].stage is not :unconfirmed(_) {
+      setback.next_try = none
+    }
+  }
+
+  @setbacks.any((_, setback) => setback.next_try is none)
+}
+
 fn Night.note_failure(edit self, point: PointId) {
   edit setback = @setbacks.get_or_insert(point, Setback {})
-  setback.rest_until = @now + first_rest * (1 << min(setback.failures, max_doublings))
+  setback.next_try = @now + first_rest * (1 << min(setback.failures, max_doublings))
   setback.failures += 1
 }
 
@@ -275,12 +291,12 @@ fn Night.cancel_lost_retunes(edit self, now: Duration, edit round: Round) {
   }
 
   for point, phase in copy @active {
-    :retuning(overdue_at, cancel_at, was_canceled) = phase else continue
+    :retuning(watch) = phase else continue
     :unconfirmed(move) = @air.states[point].stage else panic("a retuning point has a move")
     if @air.states[point].reading.revision > move.revision { continue }
-    if now < cancel_at and (was_canceled or @air.is_safe(point, move.to)) { continue }
+    if now < watch.cancel_at and (watch.was_canceled or @air.is_safe(point, move.to)) { continue }
 
-    @active[point] = :retuning(overdue_at, now + cancel_after, true)
+    @active[point] = :retuning(Watch { ..watch, cancel_at: now + cancel_after, was_canceled: true })
     round.requests.push(:cancel(point, move.revision))
     round.news.push("canceling the retune of {@name(point)}, which hasn't been accepted")
   }
@@ -328,7 +344,8 @@ fn Night.retune_ready(edit self, edit round: Round) {
 
     to = @ready_for(point) else continue
     retune = @air.commit(point) else panic("a move that isn't safe has been dropped")
-    @active[point] = :retuning(@now + overdue_after, @now + cancel_after, false)
+    @active[point] =
+      :retuning(Watch { overdue_at: @now + overdue_after, cancel_at: @now + cancel_after })
     round.requests.push(:retune(retune))
     verb = if Step { point, to }.is_park(@air.hotel) { "parking" } else { "moving" }
     round.news.push("{verb} {@name(point)}: {retune.move.from} -> {to}")
