@@ -47,7 +47,7 @@ type Worker {
   window: Window,
   journal: Journal,
   trouble: Text? = none,
-  was_reachable: Bool = true,
+  last_survey_failed: Bool = false,
   had_bad_entry: Set<PointId> = Set(),  // in the last survey
 }
 
@@ -72,7 +72,7 @@ pub fn run(
       }
     })
 
-    cutoff: Cutoff = if worker.was_reachable { :window_closed } else { :survey_failed }
+    cutoff: Cutoff = if worker.last_survey_failed { :survey_failed } else { :window_closed }
     Ending { report: worker.night.finish(Nudges.collect(), cutoff), trouble: worker.trouble }
   }
 }
@@ -158,21 +158,29 @@ fn Worker.direct(edit self, signals: SignalQueue, start: fn(Request)) {
     latest = @survey()
     is_open = @allows_moves(signals)
     now = Clock.monotonic() - started
-    round = match latest {
-      some(survey) => @night.advance(survey, Nudges.collect(), now, is_open)
+    match latest {
+      some(survey) => {
+        round = @night.advance(survey, Nudges.collect(), now, is_open)
+        for line in round.news { log(line) }
+
+        // A retune that's held back is canceled later, like one that was lost.
+        is_recorded = @record()
+        for request in round.requests {
+          if is_recorded or request is not :retune(_) {
+            @dispatch(request, asked_at, signals, start)
+          }
+        }
+
+        if @night.is_over(is_open) { return }
+      }
       none if tasks.is_canceled() => return
-      none => @night.advance_without_survey(now)
+      none => {
+        round = @night.advance_without_survey(now)
+        for line in round.news { log(line) }
+        for cancel in round.requests { @dispatch(cancel, asked_at, signals, start) }
+      }
     }
 
-    for line in round.news { log(line) }
-
-    // A retune that's held back is canceled later, like one that was lost.
-    is_recorded = latest is not none and @record()
-    for request in round.requests {
-      if is_recorded or request is not :retune(_) { @dispatch(request, asked_at, signals, start) }
-    }
-
-    if latest is not none and @night.is_over(is_open) { return }
     if @window.has_closed() or tasks.sleep(survey_interval) is not :woke { return }
   }
 }
@@ -226,17 +234,18 @@ fn Worker.record(edit self) -> Bool {
   true
 }
 
-// Logs only the start and the end of an outage.
+// Notes whether the survey failed, for two uses: the log has only the start and the end of an
+// outage, and the report blames one that lasts until the run ends. A canceled survey doesn't count.
 fn Worker.survey(edit self) -> List<Listing>? {
   survey = @api.survey(@night.air.hotel) catch e {
     if tasks.is_canceled() { return none }
-    if @was_reachable { log("waiting for the controller: {e.operator_message()}") }
-    @was_reachable = false
+    if not @last_survey_failed { log("waiting for the controller: {e.operator_message()}") }
+    @last_survey_failed = true
     return none
   }
 
-  if not @was_reachable { log("the controller is back") }
-  @was_reachable = true
+  if @last_survey_failed { log("the controller is back") }
+  @last_survey_failed = false
   @log_newly_bad_entries(survey)
   survey
 }
