@@ -1,10 +1,10 @@
 // A controller that knows where its points really are, and fails the test when a rule is broken.
 import json
 import server/scenarios { FakeResponse, PeerRequest, Peers }
-import ./samples { target_of }
 import ./site { Channel, Direction, PointId, Site }
 import ./spectrum_model
 import ./radio { Radio }
+import ./wait_model { target_of }
 
 const retune_time: Duration = 4s
 

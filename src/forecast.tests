@@ -1,11 +1,10 @@
 import random
-import ./samples {
-  group_of, hotel_of, hotel_with_rivals, is_on_cycle, random_hotel, rivals_in, rolled_back,
-}
+import ./samples { hotel_of, hotel_with_rivals, random_hotel, rolled_back }
 import ./site { Channel, PointId }
 import ./site_file
 import ./spectrum_model { mhz_20, mhz_40 }
 import ./radio { Radio }
+import ./wait_model { group_of, is_on_cycle, rivals_in }
 
 type Count = Int where 2 <= it <= 60
 type Channels = Int where 2 <= it <= 5

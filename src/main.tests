@@ -6,10 +6,11 @@ import server/scenarios {
   set_peer, start_command, wait,
 }
 import ./fake_controller { Condition, FakeController, site_json }
-import ./samples { hotel_of, mixed_hotel, overlapped, random_hotel, target_of }
+import ./samples { hotel_of, mixed_hotel, random_hotel }
 import ./site { Channel, PointId }
 import ./spectrum_model { ghz_2_4, mhz_20, mhz_40, mhz_80 }
 import ./radio { Radio }
+import ./wait_model { overlapped, target_of }
 
 with scenarios, Peers = FakeController {}
 

@@ -1,9 +1,10 @@
 import random
-import ./samples { hotel_of, mixed_hotel, overlapped, random_hotel, target_of }
+import ./samples { hotel_of, mixed_hotel, random_hotel }
 import ./planning { Step }
 import ./site { Channel }
 import ./spectrum_model { ghz_2_4, mhz_20, mhz_40, mhz_80 }
 import ./radio { Radio }
+import ./wait_model { overlapped, target_of }
 
 type Count = Int where 2 <= it <= 40
 type Channels = Int where 2 <= it <= 5
@@ -72,7 +73,8 @@ pub fn check_steps(hotel: Site, positions: [Position], found: Plan) {
     }
 
     if step.to != wanted[step.point] {
-      expect hotel.spare_channels.has(step.to) and samples.is_on_cycle(hotel, channels, step.point)
+      expect hotel.spare_channels.has(step.to)
+        and wait_model.is_on_cycle(hotel, channels, step.point)
     }
 
     channels[step.point] = step.to
@@ -83,7 +85,7 @@ pub fn check_steps(hotel: Site, positions: [Position], found: Plan) {
     match found.obstacles.get(id) else continue {
       :cannot_move => expect not positions[id].can_move
       :waits_for(holder) => expect overlapped(hotel, channels, id, target).has(holder)
-      :no_spare | :rivals(_, _) => expect samples.is_on_cycle(hotel, channels, id)
+      :no_spare | :rivals(_, _) => expect wait_model.is_on_cycle(hotel, channels, id)
       :gives_way_to(_) => panic("no search gives this obstacle")
     }
   }

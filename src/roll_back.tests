@@ -1,12 +1,11 @@
 import random
 import ./forecast { Forecast }
 import ./planner { check_steps }
-import ./samples {
-  at, hotel_of, mixed_hotel, overlapped, random_hotel, rolled_back, tight_mixed_hotel,
-}
+import ./samples { at, hotel_of, mixed_hotel, random_hotel, rolled_back, tight_mixed_hotel }
 import ./schedule { take_steps }
 import ./site { Channel }
 import ./spectrum_model
+import ./wait_model { overlapped }
 
 type Count = Int where 2 <= it <= 40
 type Channels = Int where 2 <= it <= 5
@@ -59,7 +58,7 @@ fn check_roll_back(hotel: Site, edit rng: random.Rng) {
     expect overlapped(hotel, channels, id, to).is_empty()
     if verb == "park" {
       expect hotel.spare_channels.has(to) and overlapped(hotel, old_plan, id, to).is_empty()
-      expect samples.is_on_cycle(hotel, channels, id)
+      expect wait_model.is_on_cycle(hotel, channels, id)
         or not search(hotel, at(channels)).obstacles.is_empty()
     }
 

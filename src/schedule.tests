@@ -1,11 +1,9 @@
 import random
-import ./samples {
-  at, group_of, hotel_of, hotel_with_rivals, is_on_cycle, mixed_hotel, overlapped, random_hotel,
-  rivals_in, rolled_back, target_of,
-}
+import ./samples { at, hotel_of, hotel_with_rivals, mixed_hotel, random_hotel, rolled_back }
 import ./site { Channel }
 import ./spectrum_model { mhz_80 }
 import ./radio { Radio }
+import ./wait_model { group_of, is_on_cycle, overlapped, rivals_in, target_of }
 
 type Count = Int where 2 <= it <= 40
 type Channels = Int where 2 <= it <= 5
