@@ -2,9 +2,9 @@ import random
 import ./forecast { Forecast }
 import ./planner { check_steps }
 import ./samples { at, hotel_of, mixed_hotel, random_hotel, rolled_back, tight_mixed_hotel }
-import ./schedule { take_steps }
 import ./site { Channel }
 import ./spectrum_model
+import ./walk { take_steps }
 import ./wait_model { overlapped }
 
 type Count = Int where 2 <= it <= 40

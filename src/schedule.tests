@@ -3,7 +3,8 @@ import ./samples { at, hotel_of, hotel_with_rivals, mixed_hotel, random_hotel, r
 import ./site { Channel }
 import ./spectrum_model { mhz_80 }
 import ./radio { Radio }
-import ./wait_model { group_of, is_on_cycle, overlapped, rivals_in, target_of }
+import ./walk { Walk, take_steps }
+import ./wait_model { group_of, is_on_cycle, rivals_in, target_of }
 
 type Count = Int where 2 <= it <= 40
 type Channels = Int where 2 <= it <= 5
@@ -79,39 +80,33 @@ test "nobody is parked for a circular wait that someone else has broken" {
 
 // Takes the due steps in a random order, and often restarts with only the script.
 fn check_any_order(hotel: Site, seed: u32) {
-  var rng = random.new(u64(seed))
-  var channels = hotel.points.map(point => point.old_channel)
-  first_plan = planner.plan(hotel, at(channels))
-
-  var schedule = Schedule.new(), kept_stale = List<Step>()
+  var rng = random.new(u64(seed)), kept_stale = List<Step>()
+  var walk = Walk { hotel, channels: hotel.points.map(point => point.old_channel) }
+  first_plan = planner.plan(hotel, at(walk.channels))
   loop {
-    if rng.below(4) == 0 { schedule = Schedule.new(schedule.script()) }
-    schedule.update(hotel, at(channels))
+    before = copy walk.channels
+    walk.maybe_restart(edit rng)
+    taken = walk.take_step(edit rng)
 
     // A park outlives its circular wait only if a new plan would leave behind another point.
-    stale = schedule.remaining.filter(step => {
-      step.to != hotel.points[step.point].new_channel
-        and not is_on_cycle(hotel, channels, step.point)
+    stale = walk.schedule.remaining.filter(step => {
+      step.to != hotel.points[step.point].new_channel and not is_on_cycle(hotel, before, step.point)
     })
 
     if stale.any(step => not kept_stale.has(step)) {
-      expect planner.plan(hotel, at(channels)).obstacles
-        .any((id, _) => not schedule.obstacles.has(id))
+      expect planner.plan(hotel, at(before)).obstacles
+        .any((id, _) => not walk.schedule.obstacles.has(id))
     }
 
     kept_stale = stale
-    free = schedule.due(hotel)
-      .filter(step => { overlapped(hotel, channels, step.point, step.to).is_empty() })
-
-    step = rng.choice(free) else break
-    channels[step.point] = step.to
+    if taken is none { break }
   }
 
-  expect schedule.remaining.is_empty()
-  expect schedule.obstacles.size <= first_plan.obstacles.size
+  obstacles = walk.schedule.obstacles
+  expect walk.schedule.remaining.is_empty() and obstacles.size <= first_plan.obstacles.size
   for id, point in hotel.points {
-    expect channels[id]
-      == if schedule.obstacles.has(id) { point.old_channel } else { point.new_channel }
+    expect walk.channels[id]
+      == if obstacles.has(id) { point.old_channel } else { point.new_channel }
   }
 }
 
@@ -136,36 +131,24 @@ test "such a park is kept if the planner finds no other way home" {
 // For a while, points stop being movable, moves overlap or are undone, and the run restarts.
 // Returns where the points end up.
 fn run_setbacks(hotel: Site, take channels: List<Channel>, edit rng: random.Rng) -> List<Channel> {
-  var schedule = Schedule.new(), moving_from = Map<PointId, Channel>()
+  var walk = Walk { hotel, channels }
   for tick in 0..1000 {
     is_calm = tick >= 60
-    for point, from in copy moving_from {
+    for point, from in copy walk.moving_from {
       if not is_calm and rng.below(2) == 0 { continue }
-      if not is_calm and rng.below(4) == 0 { channels[point] = from }
-      _ = moving_from.swap_remove(point)
+      if not is_calm and rng.below(4) == 0 { walk.channels[point] = from }
+      _ = walk.moving_from.swap_remove(point)
     }
 
-    var positions = at(channels)
-    if not is_calm and rng.below(3) == 0 { positions[rng.below(channels.size)].can_move = false }
-    if rng.below(4) == 0 { schedule = Schedule.new(schedule.script()) }
-    schedule.update(hotel, positions)
-    if is_calm and schedule.remaining.is_empty() { break }
-
-    origins = List.filled_by(channels.size, id => moving_from.get(id) else channels[id])
-    free = schedule.due(hotel).filter(step => {
-      not moving_from.has(step.point)
-        and overlapped(hotel, channels, step.point, step.to).is_empty()
-        and overlapped(hotel, origins, step.point, step.to).is_empty()
-    })
-
-    step = rng.choice(free) else continue
-    expect positions[step.point].can_move
-    moving_from[step.point] = channels[step.point]
-    channels[step.point] = step.to
+    var fixed = List<Int>()
+    if not is_calm and rng.below(3) == 0 { fixed.push(rng.below(hotel.points.size)) }
+    walk.maybe_restart(edit rng)
+    _ = walk.start_step(edit rng, fixed)
+    if is_calm and walk.schedule.remaining.is_empty() { break }
   }
 
-  expect schedule.script().size <= 2 * hotel.points.size
-  channels
+  expect walk.schedule.script().size <= 2 * hotel.points.size
+  walk.channels
 }
 
 fn check_setbacks(hotel: Site, edit rng: random.Rng) {
@@ -221,27 +204,6 @@ test "a point that stays down doesn't hold up a tangle that it's no part of" {
   }
 
   for id in 0..bystander { expect positions[id].channel == hotel.points[id].new_channel }
-}
-
-// Takes up to `limit` of the due steps in a random order, with no script to start from. The points
-// in `fixed` can't move.
-pub fn take_steps(
-  hotel: Site,
-  edit channels: List<Channel>,
-  limit: Int,
-  edit rng: random.Rng,
-  fixed: [Int] = [],
-) {
-  var schedule = Schedule.new()
-  for _ in 0..limit {
-    var positions = at(channels)
-    for point in fixed { positions[point].can_move = false }
-    schedule.update(hotel, positions)
-    free = schedule.due(hotel)
-      .filter(step => overlapped(hotel, channels, step.point, step.to).is_empty())
-    step = rng.choice(free) else return
-    channels[step.point] = step.to
-  }
 }
 
 // Turns round several times partway, and then has to get every point home.
