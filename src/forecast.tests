@@ -1,6 +1,6 @@
 import random
-import ./samples { hotel_of, hotel_with_rivals, random_hotel, rolled_back }
-import ./site { Channel, PointId }
+import ./samples { add_copies, hotel_of, hotel_with_rivals, random_hotel, rolled_back }
+import ./site { Channel, Point, PointId }
 import ./site_file
 import ./spectrum_model { mhz_20, mhz_40 }
 import ./radio { Radio }
@@ -13,17 +13,11 @@ type Spares = Int where 0 <= it <= 4
 // The hotel that staff would get by exchanging the two plans in the site file.
 fn with_plans_exchanged(hotel: Site) -> Site {
   var exchanged = Site.new(hotel.spare_channels)
-  for id, point in hotel.points {
-    _ = exchanged.add_point(point.name, point.new_channel, point.old_channel, point.radio)
-    for other in point.neighbors {
-      if other < id { exchanged.add_interference(id, other) }
-    }
-  }
-
-  for room in hotel.rooms {
-    added = exchanged.add_room(room.name, room.is_outage_allowed)
-    for point in room.points { exchanged.add_coverage(point, added) }
-  }
+  _ = add_copies(edit exchanged, hotel, (_, point) => Point {
+    ..point,
+    old_channel: point.new_channel,
+    new_channel: point.old_channel,
+  })
 
   exchanged
 }
@@ -44,13 +38,13 @@ test "a roll-back gets as far as a night would with the two plans exchanged" (
   if by_hand.is_complete() { expect back == by_hand }
 }
 
-fn roll_back_of(hotel: Site) -> Text {
+fn printed_roll_back(hotel: Site) -> Text {
   expected = Forecast.new(rolled_back(hotel))
   expected.moves + expected.report.render()
 }
 
 test "of two neighbors that shared an old channel, only one goes back to it" {
-  expect roll_back_of(hotel_of([(1, 2), (1, 3)], [(0, 1)], [9])) == """
+  expect printed_roll_back(hotel_of([(1, 2), (1, 3)], [(0, 1)], [9])) == """
     move a: 2 -> 1
     completed: 1
       a: channel 1
@@ -69,7 +63,7 @@ test "the other neighbor goes back if the first can't move" {
 
 test "nobody is parked for a circular wait that also waits for a point on its old channel" {
   hotel = hotel_of([(1, 2), (2, 1), (2, 2)], [(0, 1), (1, 2)], [9])
-  expect roll_back_of(hotel) == """
+  expect printed_roll_back(hotel) == """
     completed: 1
       c: channel 2
     parked: 0
@@ -83,7 +77,7 @@ test "nobody is parked for a circular wait that also waits for a point on its ol
 
 test "a point that's parked keeps its old channel from a neighbor that shared it" {
   hotel = hotel_of([(1, 2), (2, 1), (1, 3)], [(0, 1), (1, 2), (0, 2)], [9])
-  expect roll_back_of(hotel) == """
+  expect printed_roll_back(hotel) == """
     park a: 2 -> 9
     move b: 1 -> 2
     move a: 9 -> 1
@@ -101,7 +95,7 @@ test "a point that's parked keeps its old channel from a neighbor that shared it
 test "a point isn't sent back to a channel that it doesn't support, and nobody is parked for it" {
   limited = Radio { ..mhz_20, channels: [40, 149] }
   hotel = hotel_of([(36, 40), (40, 36)], [(0, 1)], [149], radios: [limited, mhz_20])
-  expect roll_back_of(hotel) == """
+  expect printed_roll_back(hotel) == """
     completed: 0
     parked: 0
     unmoved: 2
@@ -119,7 +113,7 @@ test "points that wait only for each other go back, however their rivals are lis
   pairs = each([(0, 2), (0, 3), (1, 2), (1, 3), (2, 3)], [(3, 1), (3, 0), (2, 1), (2, 0), (2, 3)])
   spares: [Channel] = [100, 104, 108, 112, 149, 153, 157, 161]
   interference = pairs.map(((a, b)) => (PointId(a), PointId(b)))
-  expect roll_back_of(hotel_of(swap_with_rivals, interference, spares[..each(8, 1)])) == """
+  expect printed_roll_back(hotel_of(swap_with_rivals, interference, spares[..each(8, 1)])) == """
     park c: 48 -> 100
     move d: 40 -> 48
     move c: 100 -> 40

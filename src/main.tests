@@ -6,7 +6,7 @@ import server/scenarios {
   set_peer, start_command, wait,
 }
 import ./fake_controller { Condition, FakeController, site_json }
-import ./samples { hotel_of, mixed_hotel, random_hotel }
+import ./samples { hotel_of, mixed_hotel, random_hotel, script_bound_hotel }
 import ./site { Channel, PointId }
 import ./spectrum_model { ghz_2_4, mhz_20, mhz_40, mhz_80 }
 import ./radio { Radio }
@@ -225,9 +225,8 @@ test "a window that closes partway leaves a point parked, and the next night fin
   })
 }
 
-// In this hotel, planning afresh each night would leave a point parked for good.
 test "the journal carries a parked point's way home across nights of one move each" {
-  with_hotel(random_hotel(56612, 8, 5, 1), () => {
+  with_hotel(script_bound_hotel(), () => {
     for nights in 1..=16 {
       run = run_command(night_of(63s) + " --at-once 1")
       expect Peers.retunes.size == nights
@@ -239,7 +238,7 @@ test "the journal carries a parked point's way home across nights of one move ea
 }
 
 test "a parked point's way home outlasts a night on which a point is down" {
-  with_hotel(random_hotel(56612, 8, 5, 1), () => {
+  with_hotel(script_bound_hotel(), () => {
     for _ in 0..each(1..12) { _ = run_command(night_of(63s) + " --at-once 1") }
     down = each(0..8)
     Peers.set_condition(down, :down)
@@ -1423,7 +1422,7 @@ test "points that are on their old channels are completed, even if they couldn't
 }
 
 test "a parked point's way home outlasts a roll-back that moves nothing" {
-  with_hotel(random_hotel(56612, 8, 5, 1), () => {
+  with_hotel(script_bound_hotel(), () => {
     for _ in 0..each(1..12) { _ = run_command(night_of(63s) + " --at-once 1") }
     expect run_command(roll_back_of(0s)).exit_code == 1
     expect run_command(night_of(1h)).exit_code == 0

@@ -1,7 +1,7 @@
 import random
-import ./samples { hotel_of, mixed_hotel, random_hotel }
+import ./samples { add_copies, hotel_of, mixed_hotel, random_hotel }
 import ./planning { Step }
-import ./site { Channel }
+import ./site { Channel, Point }
 import ./spectrum_model { ghz_2_4, mhz_20, mhz_40, mhz_80 }
 import ./radio { Radio }
 import ./wait_model { overlapped, target_of }
@@ -196,26 +196,20 @@ fn in_two_bands(plain: Site, radio: Radio, apart: [Channel], mixed: Site, seed: 
     + mixed.spare_channels.filter(spare => (spare > 13) != (radio.band is :ghz_5))
   rng.shuffle(edit spares)
 
-  var hotel = Site.new(spares), others = Map<PointId, PointId>()
-  for id, point in mixed.points {
-    if point.radio.band == radio.band { continue }
-    added = hotel.add_point("other {id}", point.old_channel, point.new_channel, point.radio)
-    for other in point.neighbors.filter_map(other => others.get(other)) {
-      hotel.add_interference(added, other)
-    }
+  var hotel = Site.new(spares)
+  others = add_copies(edit hotel, mixed, (id, point) => {
+    if point.radio.band == radio.band { none } else { Point { ..point, name: "other {id}" } }
+  })
 
-    others[id] = added
-  }
+  in_band = add_copies(edit hotel, plain, (_, point) => {
+    [old_channel, new_channel] = [point.old_channel, point.new_channel].filter_map(
+      channel => real.get(channel)
+    ) else panic("every planned channel has a real one")
+    Point { ..point, old_channel, new_channel, radio }
+  })
 
-  for id, point in plain.points {
-    [from, to] = [point.old_channel, point.new_channel].filter_map(channel => real.get(channel))
-      else panic("every planned channel has a real one")
-    added = hotel.add_point(point.name, from, to, radio)
-    for other in point.neighbors {
-      if other < id { hotel.add_interference(added, others.size + other) }
-    }
-
-    if not others.is_empty() { hotel.add_interference(added, rng.below(others.size)) }
+  for point in in_band {
+    if rng.choice(others) is some(other) { hotel.add_interference(point, other) }
   }
 
   hotel

@@ -1,8 +1,10 @@
 import random
 import ./forecast { Forecast }
 import ./planner { check_steps }
-import ./samples { at, hotel_of, mixed_hotel, random_hotel, rolled_back, tight_mixed_hotel }
-import ./site { Channel }
+import ./samples {
+  add_copies, at, hotel_of, mixed_hotel, random_hotel, rolled_back, tight_mixed_hotel,
+}
+import ./site { Channel, Point }
 import ./spectrum_model
 import ./walk { take_steps }
 import ./wait_model { overlapped }
@@ -33,14 +35,11 @@ test "a roll-back needs one spare fewer than either plan has channels" (
   drawn = random_hotel(seed, 300, channel_count, channel_count - 1)
   is_old_split = each(false, true)
   var hotel = rolled_back(Site.new(drawn.spare_channels))
-  for id, point in drawn.points {
+  _ = add_copies(edit hotel, drawn, (id, point) => {
     (few, many) = (point.old_channel, point.new_channel + channel_count * (id % 2))
-    (from, to) = if is_old_split { (many, few) } else { (few, many) }
-    _ = hotel.add_point(point.name, from, to)
-    for other in point.neighbors {
-      if other < id { hotel.add_interference(id, other) }
-    }
-  }
+    (old_channel, new_channel) = if is_old_split { (many, few) } else { (few, many) }
+    Point { ..point, old_channel, new_channel }
+  })
 
   positions = hotel.points.map(point => Position { channel: point.new_channel })
   expect search(hotel, positions).obstacles.is_empty()

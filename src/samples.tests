@@ -1,7 +1,7 @@
 // Hotels for the tests, written out or drawn at random.
 import random
 import ./planning { Position }
-import ./site { Channel, PointId, Site }
+import ./site { Channel, Point, PointId, Site }
 import ./spectrum_model { ghz_2_4, mhz_20, mhz_40, mhz_80 }
 import ./radio { Radio }
 
@@ -62,6 +62,10 @@ pub fn random_hotel(
   hotel
 }
 
+// In this hotel of eight points, planning afresh from partway through would leave a point parked
+// for good. So it only finishes if its script is kept.
+pub fn script_bound_hotel() -> Site { random_hotel(56612, 8, 5, 1) }
+
 fn share_room_with_previous(edit hotel: Site, point: PointId) {
   room = hotel.add_room("r{point}", false)
   hotel.add_coverage(point - 1, room)
@@ -119,6 +123,34 @@ pub fn tight_mixed_hotel(seed: u32, count: Int) -> Site {
   }
 
   hotel
+}
+
+// Adds what `change` makes of each point of `source`, with the interference and rooms among them.
+// It leaves out those for which that's none, and returns the new ids.
+pub fn add_copies(
+  edit hotel: Site,
+  source: Site,
+  change: fn(PointId, Point) -> Point?,
+) -> List<PointId> {
+  var ids = Map<PointId, PointId>()
+  for id, original in source.points {
+    point = change(id, original) else continue
+    added = hotel.add_point(point.name, point.old_channel, point.new_channel, point.radio)
+    for other in original.neighbors.filter_map(other => ids.get(other)) {
+      hotel.add_interference(added, other)
+    }
+
+    ids[id] = added
+  }
+
+  for room in source.rooms {
+    added = hotel.add_room(room.name, room.is_outage_allowed)
+    for point in room.points.filter_map(point => ids.get(point)) {
+      hotel.add_coverage(point, added)
+    }
+  }
+
+  ids.values()
 }
 
 // Points that are on `channels`, and can move.

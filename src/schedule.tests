@@ -1,5 +1,5 @@
 import random
-import ./samples { at, hotel_of, hotel_with_rivals, mixed_hotel, random_hotel, rolled_back }
+import ./samples { at, hotel_of, hotel_with_rivals, mixed_hotel, random_hotel, script_bound_hotel }
 import ./site { Channel }
 import ./spectrum_model { mhz_80 }
 import ./radio { Radio }
@@ -192,7 +192,7 @@ test "with mixed radios, no order of due steps, restarts or setbacks leaves a po
 }
 
 test "a point that stays down doesn't hold up a tangle that it's no part of" {
-  var hotel = random_hotel(56612, 8, 5, 1)
+  var hotel = script_bound_hotel()
   bystander = hotel.add_point("bystander", 1, 2)
   var positions = at(hotel.points.map(point => point.old_channel)), schedule = Schedule.new()
   fails_at = each(0..12)
@@ -231,24 +231,12 @@ test "one spare is enough to turn round partway through a rotation of three chan
   check_turns(random_hotel(seed, 100, 3, 1, is_rotation: true), seed)
 }
 
-// Makes neighbors of a few points that share an old channel.
-fn add_rivals(edit hotel: Site, edit rng: random.Rng) {
-  for _ in 0..hotel.points.size {
-    (a, b) = (rng.below(hotel.points.size), rng.below(hotel.points.size))
-    if hotel.points[a].old_channel == hotel.points[b].old_channel
-        and hotel.points[a].new_channel != hotel.points[b].new_channel {
-      hotel.add_interference(a, b)
-    }
-  }
-}
-
 test "setbacks that pass leave nobody parked in a roll-back, though the old plan overlaps" (
   seed: u32,
 ) {
   var rng = random.new(u64(seed))
   for _ in 0..10 {
-    var hotel = rolled_back(random_hotel(u32(rng.below(1 << 32)), 12, 4, 3))
-    add_rivals(edit hotel, edit rng)
+    hotel = hotel_with_rivals(edit rng, 12, 4, 3)
     channels = run_setbacks(hotel, hotel.points.map(point => point.new_channel), edit rng)
     expect not channels.any(channel => hotel.spare_channels.has(channel))
   }
