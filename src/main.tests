@@ -45,6 +45,13 @@ fn roll_back_of(length: Duration) -> Text {
   command
 }
 
+type Route = points | nudge | retune | cancel
+
+// Unless it's `optional`, the test fails if no call gets this response.
+fn set_route(route: Route, response: PeerResponse, optional: Bool = false) {
+  set_peer_behavior("controller", Behavior { path: "/{route.name}", response }, optional: optional)
+}
+
 // a and b swap channels, and share a room.
 fn swap() -> Site { hotel_of([(1, 6), (6, 1)], [(0, 1)], [11], [[0, 1]]) }
 
@@ -160,8 +167,7 @@ test "the controller is told which working points the devices should go to" {
 
 test "a point isn't retuned while its nudges fail" {
   with_hotel(swap(), () => {
-    response: PeerResponse = each(:status(422), :status(500), :stall, :drop)
-    set_peer_behavior("controller", Behavior { path: "/nudge", response })
+    set_route(:nudge, each(:status(422), :status(500), :stall, :drop))
     since = checkpoint()
     run = run_command(night_of(2m))
     expect run.exit_code == 1 and run.stdout.contains("unmoved: 2")
@@ -417,7 +423,7 @@ test "a bad entry covers no room, and the night goes on once it's mended" {
 
 test "a retune that's on its way is canceled if a neighbor's bad entry names its channel" {
   with_hotel(chain(), () => {
-    set_peer_behavior("controller", Behavior { path: "/retune", response: :slow(8s) })
+    set_route(:retune, :slow(8s))
     process = start_command(night_of(3m))
     expect becomes_true(10s, () => process.stderr().contains("moving b"))
     Peers.garble(2, `{"channel": 48}`)
@@ -467,18 +473,23 @@ test "a bad entry is logged each time that it turns bad, and not while it stays 
   })
 }
 
+// The call to retune a fails, but will take effect 20 s later. The power is cut in between.
+fn cut_power_during_late_retune() {
+  set_route(:retune, :late(20s))
+  process = start_command(night_of(1h))
+  expect becomes_true(10s, () => process.stderr().contains("retuning a: "))
+  power_loss()
+}
+
 test "a retune that's still on its way after a power cut holds its channel, even in a new plan" {
   with_hotel(hotel_of([(1, 2), (3, 3)], [(0, 1)]), () => {
-    set_peer_behavior("controller", Behavior { path: "/retune", response: :late(20s) })
-    process = start_command(night_of(1h))
-    expect becomes_true(10s, () => process.stderr().contains("retuning a: "))
-    power_loss()
+    cut_power_during_late_retune()
 
     // Now b is to have the channel that a was sent to.
     replanned = hotel_of([(1, 1), (3, 2)], [(0, 1)])
     Peers.set_plan(replanned)
     write_file("site.json", site_json(replanned))
-    set_peer_behavior("controller", Behavior { path: "/retune" })
+    set_route(:retune, :ok)
     expect run_command(night_of(1h)).exit_code == 0
     wait(1m)
     expect Peers.retunes == ["b 2"]
@@ -528,7 +539,7 @@ test "the report has the channel of a point that staff retuned while its move wa
 
 test "a slow retune doesn't darken a room whose other point fails meanwhile" {
   with_hotel(swap(), () => {
-    set_peer_behavior("controller", Behavior { path: "/retune", response: :slow(8s) })
+    set_route(:retune, :slow(8s))
     process = start_command(night_of(2m))
     expect becomes_true(10s, () => process.stderr().contains("parking a"))
     Peers.set_condition(1, :down)
@@ -538,11 +549,7 @@ test "a slow retune doesn't darken a room whose other point fails meanwhile" {
 
 test "a window that has closed still cancels a retune that's on its way" {
   with_hotel(hotel_of([(1, 2)]), () => {
-    set_peer_behavior("controller", Behavior { path: "/retune", response: :late(20s) })
-    process = start_command(night_of(1h))
-    expect becomes_true(10s, () => process.stderr().contains("retuning a: "))
-    power_loss()
-
+    cut_power_during_late_retune()
     expect run_command(night_of(-1h)).exit_code == 1
     wait(1m)
     expect Peers.retunes.is_empty() and Peers.points[0].revision == 1
@@ -656,6 +663,13 @@ fn calls_so_far() -> Int { Peers.nudges.size + Peers.retunes.size }
 // Checks a run's whole report and its exit code, once all that it sent has taken effect.
 // `earlier_calls` counts the nudges and retunes of the runs before it.
 fn check_report(hotel: Site, run: CommandResult, earlier_calls: Int = 0) {
+  // A point that's called completed has to be there already, and not just on its way.
+  for id, point in hotel.points {
+    if run.stdout.contains("{point.name}: channel {target_of(hotel, id)}\n") {
+      expect Peers.channels()[id] == target_of(hotel, id)
+    }
+  }
+
   wait(1m)
   Peers.finish_retunes(Clock.now())
   if run.stderr.contains("the report was lost") {
@@ -691,14 +705,7 @@ test "whatever fails, no rule is broken, the report is true and the next night f
   // a and b swap, and c, which moves alongside them, gives up a channel that d wants.
   hotel = hotel_of([(1, 6), (6, 1), (2, 3), (4, 2)], [(0, 1), (2, 3)], [11], [[0, 1], [2, 3]])
   with_hotel(hotel, () => {
-    first = simulate(() => run_command(night_of(3m)))
-    for id, point in hotel.points {
-      if first.stdout.contains("{point.name}: channel {point.new_channel}\n") {
-        expect Peers.channels()[id] == point.new_channel
-      }
-    }
-
-    check_report(hotel, first)
+    check_report(hotel, simulate(() => run_command(night_of(3m))))
     expect run_command(night_of(1h)).exit_code == 0
     wait(1m)
     expect Peers.channels() == [6, 1, 3, 2] and Peers.retunes.size == 5
@@ -871,7 +878,7 @@ test "a second signal reports at once" {
 
 test "no retune is sent after a signal that comes during a survey" {
   with_hotel(swap(), () => {
-    set_peer_behavior("controller", Behavior { path: "/points", response: :slow(5s) })
+    set_route(:points, :slow(5s))
     process = start_command(night_of(4h))
     expect becomes_true(20s, () => not Peers.nudges.is_empty())
     wait(2s)
@@ -885,7 +892,7 @@ type LagSeconds = Int where 0 <= it <= 3
 
 // Starts a night in which surveys and saves take a while, and runs it for `tenths` of a second.
 fn start_slow_night(survey_lag: LagSeconds, disk_lag: LagSeconds, tenths: Tenths) -> HostProcess {
-  set_peer_behavior("controller", Behavior { path: "/points", response: :slow(1s * survey_lag) })
+  set_route(:points, :slow(1s * survey_lag))
   process = start_command(night_of(4h))
   expect becomes_true(10s, () => not Peers.nudges.is_empty())
   set_disk_fault(:slow(500ms * disk_lag))
@@ -921,17 +928,17 @@ test "a second signal reports at once while the controller hangs" {
   })
 }
 
-type Route = points | nudge | retune
+type WaitedRoute = Route where it is not :cancel
 
 test "whatever the run is waiting for, a second signal gets a true report at once" (
   disk_lag: LagSeconds,
   tenths: Tenths,
-  hanging: Route,
+  hanging: WaitedRoute,
   tenths_to_signal: Tenths,
 ) {
   with_hotel(swap(), () => {
     process = start_slow_night(0, disk_lag, tenths)
-    set_peer_behavior("controller", Behavior { path: "/{hanging.name}", response: :stall })
+    set_route(hanging, :stall)
     for pause in [100ms * tenths_to_signal, 300ms] {
       if process.wait_for_exit(pause) is none { process.signal(:int) }
     }
@@ -1363,11 +1370,7 @@ test "a roll-back's log calls a step to the old channel a move, and one to a spa
 
 test "a roll-back cancels a retune that's on its way before it calls that point completed" {
   with_hotel(hotel_of([(1, 2)]), () => {
-    set_peer_behavior("controller", Behavior { path: "/retune", response: :late(20s) })
-    process = start_command(night_of(1h))
-    expect becomes_true(10s, () => process.stderr().contains("retuning a: "))
-    power_loss()
-
+    cut_power_during_late_retune()
     expect run_command(roll_back_of(3m)).exit_code == 0
     wait(1m)
     expect Peers.retunes.is_empty() and Peers.points[0].revision == 1
@@ -1535,10 +1538,6 @@ test "with mixed radios, a roll-back breaks no rule, and leaves no point that's 
 // a has a free move, and shares a room with b, which stays.
 fn one_move() -> Site { hotel_of([(36, 40), (44, 44)], rooms: [[0, 1]]) }
 
-fn set_route(route: Route, response: PeerResponse) {
-  set_peer_behavior("controller", Behavior { path: "/{route.name}", response }, optional: true)
-}
-
 test "a lost retune is canceled while surveys fail, so it can't land after the window" {
   with_hotel(one_move(), () => {
     set_route(:retune, :slow(200s))
@@ -1601,7 +1600,7 @@ test "whatever surveys do, a lost retune is canceled every 10 to 25 s until the 
 ) {
   with_hotel(one_move(), () => {
     since = checkpoint()
-    set_peer_behavior("controller", Behavior { path: "/cancel", response: :stall })
+    set_route(:cancel, :stall)
     process = start_and_lose_a_retune()
     for (fault, tenths) in spells {
       set_survey_fault(fault)
@@ -1630,7 +1629,7 @@ test "whatever surveys do, an earlier run's lost retune is canceled, even by one
     wait(1s)
     power_loss()
 
-    set_route(:retune, :ok)
+    set_route(:retune, :ok, optional: true)
     fault = each(SurveyFault.all)
     set_survey_fault(fault)
     process = start_command(night_of(3m))
@@ -1672,13 +1671,17 @@ fn check_reasons(fault: TryFault, open_seconds: Seconds, surveys_fail_at: Second
   with_hotel(hotel, () => {
     Peers.set_condition(1, :keeps_devices)
     route: Route = if fault is :nudge_refused | :nudge_hangs { :nudge } else { :retune }
-    set_route(route, if fault is :nudge_hangs | :retune_hangs { :stall } else { :status(400) })
+    set_route(
+      route,
+      if fault is :nudge_hangs | :retune_hangs { :stall } else { :status(400) },
+      optional: true,
+    )
     since = checkpoint()
     process = start_command(night_of(1m + 1s * open_seconds))
     var cutoff: Str = "the window closed"
     if surveys_fail_at is some(seconds) and process.wait_for_exit(1s * seconds + 500ms) is none {
       failing_since = checkpoint()
-      set_route(:points, :status(503))
+      set_route(:points, :status(503), optional: true)
       _ = process.wait_for_exit(10m)
       if not failing_since.outgoing_calls("GET /points").is_empty() {
         cutoff = "the controller couldn't be surveyed"
