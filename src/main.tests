@@ -1,16 +1,20 @@
 // These tests run the real main on a simulated machine.
 import tasks
 import server/scenarios {
-  Behavior, CommandResult, HostProcess, PeerResponse, Peers, becomes_true, checkpoint, power_loss,
-  read_file, set_disk_fault, set_peer_behavior, write_file, move_clock, peer_address, run_command,
-  set_peer, start_command, wait,
+  Behavior, CommandResult, HostProcess, PeerResponse, Peers, becomes_true, checkpoint, move_clock,
+  peer_address, power_loss, read_file, run_command, set_disk_fault, set_peer, set_peer_behavior,
+  start_command, wait, write_file,
 }
-import ./fake_controller { Condition, FakeController, site_json }
+import ./fake_controller { FakeController, site_json }
 import ./samples { hotel_of, mixed_hotel, random_hotel, script_bound_hotel }
+import ./scenes/faults { PointCount }
+import ./scenes/hotels {
+  both_completed, chain, chain_completed, narrow_and_two_wide, narrow_and_wide, one_move,
+  supporting, swap, triangle, triangle_unmoved,
+}
+import ./scenes/truth { check_report }
 import ./site { Channel, PointId }
 import ./spectrum_model { ghz_2_4, mhz_20, mhz_40, mhz_80 }
-import ./radio { Radio }
-import ./wait_model { overlapped, target_of }
 
 with scenarios, Peers = FakeController {}
 
@@ -26,20 +30,20 @@ fn with_site(contents: Str, scene: fn()) {
   scenarios.run(main, autostart: false, settings: settings, files: [("site.json", contents)], scene)
 }
 
-fn with_hotel(hotel: Site, scene: fn()) {
+pub fn with_hotel(hotel: Site, scene: fn()) {
   Peers.install(hotel)
   with_site(site_json(hotel), scene)
 }
 
 // Returns the command for a window that opens now.
-fn night_of(length: Duration) -> Text {
+pub fn night_of(length: Duration) -> Text {
   end = Clock.now() + length
   Peers.set_window_end(end)
   Peers.set_direction(:forward)
   "run site.json --until {end} --state state"
 }
 
-fn roll_back_of(length: Duration) -> Text {
+pub fn roll_back_of(length: Duration) -> Text {
   command = night_of(length) + " --roll-back"
   Peers.set_direction(:back)
   command
@@ -51,25 +55,6 @@ type Route = points | nudge | retune | cancel
 fn set_route(route: Route, response: PeerResponse, optional: Bool = false) {
   set_peer_behavior("controller", Behavior { path: "/{route.name}", response }, optional: optional)
 }
-
-// a and b swap channels, and share a room.
-fn swap() -> Site { hotel_of([(1, 6), (6, 1)], [(0, 1)], [11], [[0, 1]]) }
-
-// a, b and c all interfere. a waits for b, and c stays.
-fn chain(rooms: [List<PointId>] = [[0, 1]]) -> Site {
-  hotel_of([(36, 40), (40, 48), (44, 44)], [(0, 1), (0, 2), (1, 2)], rooms: rooms)
-}
-
-const chain_completed = """
-  completed: 3
-    a: channel 40
-    b: channel 48
-    c: channel 44
-  parked: 0
-  unmoved: 0
-  unconfirmed: 0
-
-  """
 
 test "a site file that's missing or wrong is refused" {
   with_site(`{"old_plan": {"a": 1}, "new_plan": {}, "interference": {}, "coverage": {}}`, () => {
@@ -639,134 +624,6 @@ test "of two runs that start together, one is turned away" {
   })
 }
 
-// Checks a line such as "  a: channel 1 or 2 (wants 2)" against where its point really is, and
-// returns that point.
-fn check_line(hotel: Site, heading: Str, line: Str) -> PointId {
-  [label, "channel", ..] = line.words().list() else panic("not a point's line: {line}")
-  id = hotel.points.find_where(point => "{point.name}:" == label) else panic("no {label}")
-  shown = line.cut('(').0.words().filter_map(word => word.to_int())
-  (point, real) = (hotel.points[id], Peers.points[id])
-  if heading == "unconfirmed" {
-    expect shown.size == 2 and shown[0] != shown[1] and shown.has(real.channel)
-    expect shown[1] == (real.retune?.0 else shown[1])
-    return id
-  }
-
-  expect real.retune is none and shown == [Int(real.channel)]
-  expect (heading == "completed") == (real.channel == target_of(hotel, id))
-  expect (heading == "parked") == not [point.old_channel, point.new_channel].has(real.channel)
-  id
-}
-
-fn calls_so_far() -> Int { Peers.nudges.size + Peers.retunes.size }
-
-// Checks a run's whole report and its exit code, once all that it sent has taken effect.
-// `earlier_calls` counts the nudges and retunes of the runs before it.
-fn check_report(hotel: Site, run: CommandResult, earlier_calls: Int = 0) {
-  // A point that's called completed has to be there already, and not just on its way.
-  for id, point in hotel.points {
-    if run.stdout.contains("{point.name}: channel {target_of(hotel, id)}\n") {
-      expect Peers.channels()[id] == target_of(hotel, id)
-    }
-  }
-
-  wait(1m)
-  Peers.finish_retunes(Clock.now())
-  if run.stderr.contains("the report was lost") {
-    expect run.exit_code == 3
-    return
-  }
-
-  if run.stdout.is_empty() {
-    // It was killed, or else it failed or got SIGTERM before the night began.
-    expect run.exit_code == 137
-      or (run.exit_code is 2 | 3 | 143 and calls_so_far() == earlier_calls)
-    return
-  }
-
-  lines = run.stdout.lines()
-  var listed = List<PointId>(), at = 0
-  for heading in ["completed", "parked", "unmoved", "unconfirmed"] {
-    count = lines[at].strip_prefix("{heading}: ")?.to_int() else panic("no {heading} heading")
-    for line in lines[at + 1..at + 1 + count] { listed.push(check_line(hotel, heading, line)) }
-    at += 1 + count
-  }
-
-  expect at == lines.size
-    and listed.sorted() == List.filled_by(hotel.points.size, id => PointId(id))
-  is_complete = lines[0] == "completed: {hotel.points.size}"
-  broke_down = run.stderr.contains("the journal couldn't be saved")
-  expect run.exit_code == if broke_down { 3 } else if is_complete { 0 } else { 1 }
-}
-
-test "whatever fails, no rule is broken, the report is true and the next night finishes" {
-  set_time_limit(120s)
-
-  // a and b swap, and c, which moves alongside them, gives up a channel that d wants.
-  hotel = hotel_of([(1, 6), (6, 1), (2, 3), (4, 2)], [(0, 1), (2, 3)], [11], [[0, 1], [2, 3]])
-  with_hotel(hotel, () => {
-    check_report(hotel, simulate(() => run_command(night_of(3m))))
-    expect run_command(night_of(1h)).exit_code == 0
-    wait(1m)
-    expect Peers.channels() == [6, 1, 3, 2] and Peers.retunes.size == 5
-  })
-}
-
-type PointCount = Int where 2 <= it <= 7
-type FewAtOnce = Int where 1 <= it <= 3
-type OpenSeconds = Int where 2 <= it <= 40
-
-// A hotel with enough spares, and a first night that may be too short for it.
-data FirstNight {
-  seed: u32,
-  points: PointCount,
-  at_once: FewAtOnce,
-  open_seconds: OpenSeconds,
-  allows_an_outage: Bool,
-  ailing_point: u8,
-  ailment: Condition,
-}
-
-// `run_first` runs the first night's command.
-fn check_two_nights(first: FirstNight, run_first: fn(Str) -> CommandResult) {
-  hotel = random_hotel(first.seed, first.points, 3, 2)
-  with_hotel(hotel, () => {
-    var options = " --at-once {first.at_once}"
-    if first.allows_an_outage {
-      Peers.allow_outage("r1")
-      options.add(" --allow-outage r1")
-    }
-
-    ailing = Int(first.ailing_point) % first.points
-    Peers.set_condition(ailing, first.ailment)
-    check_report(hotel, run_first(night_of(1m + 1s * first.open_seconds) + options))
-
-    Peers.set_condition(ailing, :healthy)
-    second = run_command(night_of(1h) + options)
-    check_report(hotel, second)
-    expect second.exit_code == 0 and Peers.most_at_once <= first.at_once
-  })
-}
-
-test "in any hotel, a flaky controller breaks no rule and leaves the report true" (
-  first: FirstNight,
-) {
-  set_time_limit(120s)
-  check_two_nights(first, command => {
-    set_peer("controller", :flaky(15))
-    run = run_command(command)
-    set_peer("controller", :ok)
-    run
-  })
-}
-
-test "in any hotel, whatever fails, the report is true and the next night finishes" (
-  first: FirstNight,
-) {
-  set_time_limit(120s)
-  check_two_nights(first, command => simulate(() => run_command(command)))
-}
-
 test "a night that meets no new fault brings home every point that it parks" (
   seed: u32,
   dying: u8,
@@ -949,36 +806,6 @@ test "whatever the run is waiting for, a second signal gets a true report at onc
   })
 }
 
-fn supporting(radio: Radio, channels: [Channel]) -> Radio {
-  Radio { ..radio, channels: copy channels }
-}
-
-// a wants a channel inside the block that b is leaving.
-fn narrow_and_wide() -> Site {
-  hotel_of([(149, 44), (36, 52)], [(0, 1)], radios: [mhz_20, mhz_80])
-}
-
-// The same, and c, which is a's neighbor, stays.
-fn narrow_and_two_wide() -> Site {
-  hotel_of([(149, 44), (36, 52), (100, 100)], [(0, 1), (0, 2)], radios: [mhz_20, mhz_80, mhz_80])
-}
-
-// At 2.4 GHz, neither spare helps: 149 doesn't fit, and 13 overlaps 11.
-fn triangle(radios: [Radio] = [ghz_2_4, ghz_2_4, ghz_2_4]) -> Site {
-  hotel_of([(1, 6), (6, 11), (11, 1)], [(0, 1), (0, 2), (1, 2)], [149, 13], radios: radios)
-}
-
-const triangle_unmoved = """
-  completed: 0
-  parked: 0
-  unmoved: 3
-    a: channel 1 (wants 6, but no spare channel was found to break its circular wait)
-    b: channel 6 (wants 11, but no spare channel was found to break its circular wait)
-    c: channel 11 (wants 1, but no spare channel was found to break its circular wait)
-  unconfirmed: 0
-
-  """
-
 // Checks all that `plan` prints, and that `run` makes those moves and gives that report.
 fn check_plan_and_run(hotel: Site, moves: [Str], expected: Str, exit_code: Int) {
   with_hotel(hotel, () => {
@@ -992,10 +819,6 @@ fn check_plan_and_run(hotel: Site, moves: [Str], expected: Str, exit_code: Int) 
       "{words[1].trim_suffix(":")} {words[4]}"
     })
   })
-}
-
-fn both_completed(a: Channel, b: Channel) -> Text {
-  "completed: 2\n  a: channel {a}\n  b: channel {b}\nparked: 0\nunmoved: 0\nunconfirmed: 0\n"
 }
 
 test "a point waits for a neighbor whose block has its new channel" {
@@ -1180,26 +1003,6 @@ test "neighbors whose spares overlap take turns to park" {
     expect run_command("plan site.json").exit_code == 0
     expect run_command(night_of(3m)).exit_code == 0
     expect Peers.retunes == ["a 149", "b 36", "a 52", "c 153", "d 100", "c 116"]
-  })
-}
-
-test "with mixed radios, whatever fails, the report is true and the next night does as planned" (
-  first: FirstNight,
-) {
-  set_time_limit(120s)
-  hotel = mixed_hotel(first.seed, first.points)
-  with_hotel(hotel, () => {
-    planned = run_command("plan site.json")
-    ailing = Int(first.ailing_point) % first.points
-    Peers.set_condition(ailing, first.ailment)
-    command = night_of(1m + 1s * first.open_seconds) + " --at-once {first.at_once}"
-    check_report(hotel, simulate(() => run_command(command)))
-
-    Peers.set_condition(ailing, :healthy)
-    second = run_command(night_of(1h))
-    check_report(hotel, second)
-    expect second.stdout.contains("parked: 0\n")
-    if planned.exit_code == 0 { expect second.exit_code == 0 }
   })
 }
 
@@ -1486,57 +1289,6 @@ test "no channel is kept for a parked point that can never go back" {
     expect run.stdout.contains("b: channel 149 (wants 36, but it doesn't support that channel)")
   })
 }
-
-// Runs a night, and then a roll-back in which anything may fail. Either may be cut short. It
-// returns the last run, which goes in either direction and meets no fault.
-fn run_both_ways(first: FirstNight, back_seconds: OpenSeconds, ends_back: Bool) -> CommandResult {
-  options = " --at-once {first.at_once}"
-  night = run_command(night_of(1m + 1s * first.open_seconds) + options)
-  check_report(Peers.hotel, night)
-
-  ailing = Int(first.ailing_point) % first.points
-  Peers.set_condition(ailing, first.ailment)
-  (command, earlier_calls) = (roll_back_of(1m + 1s * back_seconds) + options, calls_so_far())
-  back = simulate(() => run_command(command))
-  check_report(Peers.hotel, back, earlier_calls)
-
-  Peers.set_condition(ailing, :healthy)
-  last = run_command(if ends_back { roll_back_of(1h) } else { night_of(1h) })
-  check_report(Peers.hotel, last)
-  last
-}
-
-test "whatever fails in a roll-back, its report is true and a run in either direction finishes" (
-  first: FirstNight,
-  back_seconds: OpenSeconds,
-  ends_back: Bool,
-) {
-  set_time_limit(120s)
-  with_hotel(random_hotel(first.seed, first.points, 3, 2), () => {
-    expect run_both_ways(first, back_seconds, ends_back).exit_code == 0
-  })
-}
-
-// These hotels have old channels that overlap or aren't supported.
-test "with mixed radios, a roll-back breaks no rule, and leaves no point that's free to go back" (
-  first: FirstNight,
-  back_seconds: OpenSeconds,
-) {
-  set_time_limit(120s)
-  hotel = mixed_hotel(first.seed, first.points)
-  with_hotel(hotel, () => {
-    last = run_both_ways(first, back_seconds, ends_back: true)
-    for id, point in hotel.points {
-      expect Peers.channels()[id] == point.old_channel
-        or not spectrum_model.supports(point.radio, point.old_channel)
-        or not overlapped(hotel, Peers.channels(), id, point.old_channel).is_empty()
-        or last.stdout.contains("(wants {point.old_channel}, but it's giving way to ")
-    }
-  })
-}
-
-// a has a free move, and shares a room with b, which stays.
-fn one_move() -> Site { hotel_of([(36, 40), (44, 44)], rooms: [[0, 1]]) }
 
 test "a lost retune is canceled while surveys fail, so it can't land after the window" {
   with_hotel(one_move(), () => {
