@@ -1,12 +1,11 @@
 // These tests run the real main on a simulated machine.
-import tasks
 import server/scenarios {
   Behavior, CommandResult, HostProcess, PeerResponse, Peers, becomes_true, checkpoint, move_clock,
-  peer_address, power_loss, read_file, run_command, set_disk_fault, set_peer, set_peer_behavior,
-  start_command, wait, write_file,
+  peer_address, run_command, set_disk_fault, set_peer, set_peer_behavior, start_command, wait,
+  write_file,
 }
 import ./fake_controller { FakeController, site_json }
-import ./samples { hotel_of, mixed_hotel, random_hotel, script_bound_hotel }
+import ./samples { hotel_of, mixed_hotel, random_hotel }
 import ./scenes/faults { PointCount }
 import ./scenes/hotels {
   both_completed, chain, chain_completed, narrow_and_two_wide, narrow_and_wide, one_move,
@@ -49,10 +48,10 @@ pub fn roll_back_of(length: Duration) -> Text {
   command
 }
 
-type Route = points | nudge | retune | cancel
+pub type Route = points | nudge | retune | cancel
 
 // Unless it's `optional`, the test fails if no call gets this response.
-fn set_route(route: Route, response: PeerResponse, optional: Bool = false) {
+pub fn set_route(route: Route, response: PeerResponse, optional: Bool = false) {
   set_peer_behavior("controller", Behavior { path: "/{route.name}", response }, optional: optional)
 }
 
@@ -213,30 +212,6 @@ test "a window that closes partway leaves a point parked, and the next night fin
 
       """
     expect run_command(night_of(1h)).exit_code == 0 and Peers.retunes == ["a 11", "b 1", "a 6"]
-  })
-}
-
-test "the journal carries a parked point's way home across nights of one move each" {
-  with_hotel(script_bound_hotel(), () => {
-    for nights in 1..=16 {
-      run = run_command(night_of(63s) + " --at-once 1")
-      expect Peers.retunes.size == nights
-      if run.exit_code == 0 { break }
-    }
-
-    expect Peers.channels() == Peers.hotel.points.map(point => point.new_channel)
-  })
-}
-
-test "a parked point's way home outlasts a night on which a point is down" {
-  with_hotel(script_bound_hotel(), () => {
-    for _ in 0..each(1..12) { _ = run_command(night_of(63s) + " --at-once 1") }
-    down = each(0..8)
-    Peers.set_condition(down, :down)
-    _ = run_command(night_of(0s))
-    Peers.set_condition(down, :healthy)
-    run = run_command(night_of(1h))
-    expect run.stdout.contains("parked: 0") and run.exit_code == 0
   })
 }
 
@@ -406,16 +381,6 @@ test "a bad entry covers no room, and the night goes on once it's mended" {
   })
 }
 
-test "a retune that's on its way is canceled if a neighbor's bad entry names its channel" {
-  with_hotel(chain(), () => {
-    set_route(:retune, :slow(8s))
-    process = start_command(night_of(3m))
-    expect becomes_true(10s, () => process.stderr().contains("moving b"))
-    Peers.garble(2, `{"channel": 48}`)
-    expect process.wait_for_exit(3m) == 1 and Peers.retunes.is_empty()
-  })
-}
-
 test "a bad entry confirms no move" {
   with_hotel(chain(), () => {
     process = start_command(night_of(3m))
@@ -455,29 +420,6 @@ test "a bad entry is logged each time that it turns bad, and not while it stays 
       "the controller's entry for c is bad: channel must be at least 1",
       "the controller's entry for c is bad: it is null",
     ]
-  })
-}
-
-// The call to retune a fails, but will take effect 20 s later. The power is cut in between.
-fn cut_power_during_late_retune() {
-  set_route(:retune, :late(20s))
-  process = start_command(night_of(1h))
-  expect becomes_true(10s, () => process.stderr().contains("retuning a: "))
-  power_loss()
-}
-
-test "a retune that's still on its way after a power cut holds its channel, even in a new plan" {
-  with_hotel(hotel_of([(1, 2), (3, 3)], [(0, 1)]), () => {
-    cut_power_during_late_retune()
-
-    // Now b is to have the channel that a was sent to.
-    replanned = hotel_of([(1, 1), (3, 2)], [(0, 1)])
-    Peers.set_plan(replanned)
-    write_file("site.json", site_json(replanned))
-    set_route(:retune, :ok)
-    expect run_command(night_of(1h)).exit_code == 0
-    wait(1m)
-    expect Peers.retunes == ["b 2"]
   })
 }
 
@@ -522,37 +464,6 @@ test "the report has the channel of a point that staff retuned while its move wa
   })
 }
 
-test "a slow retune doesn't darken a room whose other point fails meanwhile" {
-  with_hotel(swap(), () => {
-    set_route(:retune, :slow(8s))
-    process = start_command(night_of(2m))
-    expect becomes_true(10s, () => process.stderr().contains("parking a"))
-    Peers.set_condition(1, :down)
-    expect process.wait_for_exit(3m) == 1 and Peers.retunes.is_empty()
-  })
-}
-
-test "a window that has closed still cancels a retune that's on its way" {
-  with_hotel(hotel_of([(1, 2)]), () => {
-    cut_power_during_late_retune()
-    expect run_command(night_of(-1h)).exit_code == 1
-    wait(1m)
-    expect Peers.retunes.is_empty() and Peers.points[0].revision == 1
-  })
-}
-
-test "no retune is sent unless it's in the journal" {
-  with_hotel(swap(), () => {
-    process = start_command(night_of(1h))
-    wait(500ms)
-    set_disk_fault(:full)
-    expect process.wait_for_exit(2m) == 3 and Peers.retunes.is_empty()
-    expect process.stdout().contains("unmoved: 2")
-    expect process.stderr().contains("the journal couldn't be saved")
-    set_disk_fault(:ok)
-  })
-}
-
 test "no retune is sent after the disk has stalled, since the survey is then out of date" {
   with_hotel(swap(), () => {
     process = start_command(night_of(5m))
@@ -583,44 +494,6 @@ test "no retune is sent if the date jumps past the window while the journal is b
     expect becomes_true(2s, () => process.stderr().contains("parking a"))
     move_clock(2h)
     expect process.wait_for_exit(1m) == 1 and Peers.retunes.is_empty()
-  })
-}
-
-test "a journal that's damaged, or about another hotel, is refused" {
-  with_hotel(swap(), () => {
-    _ = run_command(night_of(0s))
-    write_file(
-      "state/journal.json",
-      each(
-        `{"unconfirmed": [`,
-        `{"unconfirmed": [{"point": "z", "from": 1, "to": 2, "revision": 0}]}`,
-        `{"unconfirmd": [{"point": "a", "from": 1, "to": 2, "revision": 0}]}`,
-        """
-          \{"unconfirmed": [\{"point": "a", "from": 1, "to": 2, "revision": 0},
-                           \{"point": "a", "from": 1, "to": 3, "revision": 0}]}
-          """,
-      ),
-    )
-    run = run_command(night_of(1h))
-    expect run.exit_code == 2 and run.stderr.contains("journal") and Peers.retunes.is_empty()
-  })
-}
-
-test "a journal that can't be read isn't taken for an empty one" {
-  with_hotel(swap(), () => {
-    write_file("state/journal.json/inside", "")
-    run = run_command(night_of(1h))
-    expect run.exit_code == 2 and run.stderr.contains("can't read the journal")
-  })
-}
-
-test "of two runs that start together, one is turned away" {
-  with_hotel(swap(), () => {
-    command = night_of(1h)
-    runs = simulate(only: [], () => tasks.map_index(2, _ => run_command(command)))
-    expect runs.map(run => run.exit_code).sorted() == [0, 2]
-    expect runs.any(run => run.stderr == "shuffle: another run is using the state folder\n")
-    expect Peers.retunes == ["a 11", "b 1", "a 6"]
   })
 }
 
@@ -744,7 +617,8 @@ test "no retune is sent after a signal that comes during a survey" {
   })
 }
 
-type Tenths = Int where 0 <= it <= 300
+pub type Tenths = Int where 0 <= it <= 300
+
 type LagSeconds = Int where 0 <= it <= 3
 
 // Starts a night in which surveys and saves take a while, and runs it for `tenths` of a second.
@@ -953,24 +827,6 @@ test "a point on a channel that doesn't fit it holds up its neighbor until it ha
   })
 }
 
-test "a saved park isn't sent once radios say that its point doesn't support the spare" {
-  with_hotel(triangle(radios: []), () => {
-    Peers.set_condition(0, :refuses)
-    process = start_command(night_of(3m))
-    expect becomes_true(10s, () => process.stderr().contains("retuning a: "))
-    expect process.stderr().contains("parking a: 1 -> 149")
-    process.signal(:kill)
-    expect process.wait_for_exit(1s) == 137
-
-    Peers.set_plan(triangle())
-    write_file("site.json", site_json(triangle()))
-    since = checkpoint()
-    run = run_command(night_of(3m))
-    expect run.exit_code == 1 and run.stdout == triangle_unmoved
-    expect since.outgoing_calls("POST /retune").is_empty()
-  })
-}
-
 test "a saved move to a channel that doesn't fit its point holds up a neighbor in the other band" {
   with_hotel(hotel_of([(1, 1), (36, 40)], [(0, 1)], radios: [ghz_2_4, mhz_20]), () => {
     write_file(
@@ -1171,15 +1027,6 @@ test "a roll-back's log calls a step to the old channel a move, and one to a spa
   })
 }
 
-test "a roll-back cancels a retune that's on its way before it calls that point completed" {
-  with_hotel(hotel_of([(1, 2)]), () => {
-    cut_power_during_late_retune()
-    expect run_command(roll_back_of(3m)).exit_code == 0
-    wait(1m)
-    expect Peers.retunes.is_empty() and Peers.points[0].revision == 1
-  })
-}
-
 test "a point that died on its way forward isn't rolled back until it's serving again" {
   with_hotel(hotel_of([(1, 2)]), () => {
     Peers.set_condition(0, :dies_when_retuned)
@@ -1227,42 +1074,6 @@ test "points that are on their old channels are completed, even if they couldn't
   )
 }
 
-test "a parked point's way home outlasts a roll-back that moves nothing" {
-  with_hotel(script_bound_hotel(), () => {
-    for _ in 0..each(1..12) { _ = run_command(night_of(63s) + " --at-once 1") }
-    expect run_command(roll_back_of(0s)).exit_code == 1
-    expect run_command(night_of(1h)).exit_code == 0
-  })
-}
-
-test "the journal has a script for each direction that has been run" {
-  with_hotel(hotel_of([(1, 2)]), () => {
-    forward = `{"unconfirmed":[],"script":[{"point":"a","to":2}]}`
-    both = forward.replace("]}", `],"roll_back_script":[{"point":"a","to":1}]}`)
-    _ = run_command(night_of(3m))
-    expect read_file("state/journal.json") == forward
-    _ = run_command(roll_back_of(3m))
-    expect read_file("state/journal.json") == both
-    _ = run_command(night_of(3m))
-    expect read_file("state/journal.json") == both
-  })
-}
-
-test "a roll-back takes up its own script" {
-  with_hotel(swap(), () => {
-    _ = run_command(night_of(3m))
-    write_file(
-      "state/journal.json",
-      """
-        \{"roll_back_script":
-          [\{"point": "b", "to": 11}, \{"point": "a", "to": 1}, \{"point": "b", "to": 6}]}
-        """,
-    )
-    expect run_command(roll_back_of(3m)).exit_code == 0
-    expect Peers.retunes[3..] == ["b 11", "a 1", "b 6"]
-  })
-}
-
 test "a parked point's old channel is kept for it while it's down" {
   with_hotel(hotel_of([(1, 2), (1, 3)], [(0, 1)], [9]), () => {
     Peers.set_channel(0, 2)
@@ -1287,106 +1098,6 @@ test "no channel is kept for a parked point that can never go back" {
     run = run_command(roll_back_of(2m))
     expect run.exit_code == 1 and Peers.retunes == ["a 36"]
     expect run.stdout.contains("b: channel 149 (wants 36, but it doesn't support that channel)")
-  })
-}
-
-test "a lost retune is canceled while surveys fail, so it can't land after the window" {
-  with_hotel(one_move(), () => {
-    set_route(:retune, :slow(200s))
-    since = checkpoint()
-    process = start_command(night_of(3m))
-    expect becomes_true(10s, () => process.stderr().contains("moving a"))
-    set_route(:points, each(:status(503), :slow(12s)))
-    expect process.wait_for_exit(4m) == 1
-    expect process.stdout().contains("unconfirmed: 1\n  a: channel 36 or 40 (wants 40)\n")
-
-    [retune] = since.outgoing_calls("POST /retune") else panic("not just one retune")
-    [cancel, ..] = since.outgoing_calls("POST /cancel") else panic("no cancel")
-    expect cancel.body == `{"point":"a","revision":0}` and 10_000 <= cancel.at - retune.at <= 25_000
-    wait(1m)
-    expect Peers.retunes.is_empty()
-  })
-}
-
-test "a retune that was accepted just before surveys failed is none the worse for its cancels" {
-  with_hotel(one_move(), () => {
-    since = checkpoint()
-    process = start_command(night_of(3m))
-    expect becomes_true(10s, () => process.stderr().contains("moving a"))
-    set_route(:points, :status(503))
-    wait(40s)
-    set_route(:points, :ok)
-    expect process.wait_for_exit(5s) == 0 and process.stdout() == both_completed(40, 44)
-    expect not since.outgoing_calls("POST /cancel").is_empty() and Peers.points[0].revision == 1
-    expect since.outgoing_calls("POST /retune").size == 1
-  })
-}
-
-type SurveyFault = refused | hangs | dropped | slow | trickles | not_json | lists_nobody
-
-fn set_survey_fault(fault: SurveyFault?) {
-  sound = Behavior { path: "/points" }
-  behavior = match fault {
-    some(:refused) => Behavior { ..sound, response: :status(503) }
-    some(:hangs) => Behavior { ..sound, response: :stall }
-    some(:dropped) => Behavior { ..sound, response: :drop }
-    some(:slow) => Behavior { ..sound, response: :slow(8s) }
-    some(:trickles) => Behavior { ..sound, send_duration: 1m }
-    some(:not_json) => Behavior { ..sound, body: "busy" }
-    some(:lists_nobody) => Behavior { ..sound, body: `{"points": {}}` }
-    none => sound
-  }
-
-  set_peer_behavior("controller", behavior, optional: true)
-}
-
-fn start_and_lose_a_retune() -> HostProcess {
-  set_route(:retune, :stall)
-  process = start_command(night_of(3m))
-  expect becomes_true(10s, () => process.stderr().contains("moving a"))
-  process
-}
-
-test "whatever surveys do, a lost retune is canceled every 10 to 25 s until the run ends" (
-  spells: [(SurveyFault?, Tenths); 4],
-) {
-  with_hotel(one_move(), () => {
-    since = checkpoint()
-    set_route(:cancel, :stall)
-    process = start_and_lose_a_retune()
-    for (fault, tenths) in spells {
-      set_survey_fault(fault)
-      wait(100ms * tenths)
-    }
-
-    expect process.wait_for_exit(4m) == 1
-    expect process.stdout().contains("unconfirmed: 1\n  a: channel 36 or 40 (wants 40)\n")
-    calls = since.outgoing_calls("POST /retune") + since.outgoing_calls("POST /cancel")
-    for at in 1..calls.size {
-      expect calls[at].body == `{"point":"a","revision":0}`
-
-      // A retune is canceled at once if its point drops off the list, since it's then unsafe.
-      may_be_early = at == 1 and spells.any(((fault, _)) => fault == :lists_nobody)
-      gap = Duration.from_ms(calls[at].at - calls[at - 1].at)
-      expect (gap >= 10s or may_be_early) and gap <= 25s
-    }
-
-    expect calls[calls.size - 1].at - calls[0].at >= (3m - 25s).ms()
-  })
-}
-
-test "whatever surveys do, an earlier run's lost retune is canceled, even by one that can't start" {
-  with_hotel(one_move(), () => {
-    _killed = start_and_lose_a_retune()
-    wait(1s)
-    power_loss()
-
-    set_route(:retune, :ok, optional: true)
-    fault = each(SurveyFault.all)
-    set_survey_fault(fault)
-    process = start_command(night_of(3m))
-    expect becomes_true(25s, () => Peers.points[0].revision == 1) and Peers.retunes.is_empty()
-    expect process.wait_for_exit(4m) == if fault is :slow { 0 } else { 3 }
   })
 }
 
