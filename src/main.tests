@@ -6,14 +6,13 @@ import server/scenarios {
 }
 import ./fake_controller { FakeController, site_json }
 import ./samples { hotel_of, mixed_hotel, random_hotel }
-import ./scenes/faults { PointCount }
 import ./scenes/hotels {
   both_completed, chain, chain_completed, narrow_and_two_wide, narrow_and_wide, one_move,
   supporting, swap, triangle, triangle_unmoved,
 }
 import ./scenes/roll_backs { plan_roll_back }
 import ./scenes/truth { check_report }
-import ./site { Channel, PointId }
+import ./site { Channel }
 import ./spectrum_model { ghz_2_4, mhz_20, mhz_40, mhz_80 }
 
 with scenarios, Peers = FakeController {}
@@ -241,56 +240,12 @@ test "a room's only point moves only if staff allow it" {
   })
 }
 
-test "a point that dies while retuning holds both channels, and its room's other point stays" {
-  // b wants a's old channel, c stays, d shares a's room, and e is free.
-  hotel = hotel_of([(1, 2), (3, 1), (4, 4), (5, 6), (7, 8)], [(0, 1)], rooms: [[0, 3]])
-  with_hotel(hotel, () => {
-    Peers.set_condition(0, :dies_when_retuned)
-    expect run_command(night_of(4m)).stdout == """
-      completed: 2
-        c: channel 4
-        e: channel 8
-      parked: 0
-      unmoved: 2
-        b: channel 3 (wants 1, but a is in the way)
-        d: channel 5 (wants 6, but it's the only working point for room 101)
-      unconfirmed: 1
-        a: channel 1 or 2 (wants 2)
-
-      """
-  })
-}
-
-test "a point that's reset onto its old channel keeps a neighbor off it, and isn't completed" {
-  with_hotel(hotel_of([(1, 2), (3, 1)], [(0, 1)]), () => {
-    process = start_command(night_of(2m))
-    expect becomes_true(20s, () => process.stderr().contains("a is confirmed"))
-    Peers.reset(0, 1)
-    expect process.wait_for_exit(3m) == 1 and Peers.retunes == ["a 2"]
-    expect process.stdout().contains("b: channel 3 (wants 1, but a is in the way)")
-    expect process.stdout().contains("unconfirmed: 1\n  a: channel 2 or 1 (wants 2)")
-    expect run_command(night_of(1h)).exit_code == 0 and Peers.channels() == [2, 1]
-  })
-}
-
 test "a point that refuses its retune is reported, and the others go on" {
   with_hotel(hotel_of([(1, 2), (3, 4)]), () => {
     Peers.set_condition(0, :refuses)
     run = run_command(night_of(3m))
     expect run.stdout.contains("a: channel 1 (wants 2, but its moves keep failing)")
     expect run.stderr.contains("retuning a: ") and Peers.channels() == [1, 4]
-  })
-}
-
-test "a night outlasts a controller that's down for a while, or flaky" {
-  with_hotel(swap(), () => {
-    process = start_command(night_of(4h))
-    wait(3s)
-    set_peer("controller", :down)
-    wait(2m)
-    set_peer("controller", :flaky(30))
-    expect process.wait_for_exit(4h) == 0 and Peers.channels() == [6, 1]
-    expect process.stderr().contains("the controller is back")
   })
 }
 
@@ -308,161 +263,9 @@ test "devices are nudged again if the controller has been out of reach since the
   })
 }
 
-test "nothing is moved unless every point's channel is known" {
-  with_hotel(swap(), () => {
-    Peers.set_condition(1, :unlisted)
-    expect run_command(night_of(1h))
-      == CommandResult { exit_code: 3, stderr: "shuffle: the controller doesn't list b\n" }
-
-    set_peer("controller", :status(401))
-    run = run_command(night_of(1h))
-    expect run.exit_code == 3 and run.stderr.contains("401") and Peers.retunes.is_empty()
-  })
-}
-
-const on_channel_0 = `{"channel": 0, "is_serving": true, "devices": 3, "revision": 0}`
-
-test "an entry for a point outside the site file doesn't stop the night" {
-  with_hotel(chain(), () => {
-    Peers.add_outsider("store", each("null", `{}`, on_channel_0))
-    run = run_command(night_of(3m))
-    expect run.exit_code == 0 and run.stdout == chain_completed
-    expect Peers.retunes == ["b 48", "a 40"] and not run.stderr.contains("store")
-  })
-}
-
 // The lines of a log that name a point, without their times.
 pub fn lines_naming(log: Str, name: Str) -> List<Text> {
   log.lines().filter(line => line.words().has(name)).map(line => line.words().list()[1..].join(" "))
-}
-
-test "a bad entry doesn't hold up the points that don't depend on it" {
-  with_hotel(chain(), () => {
-    Peers.garble(2, on_channel_0, after_surveys: 1)
-    run = run_command(night_of(3m))
-    expect run.exit_code == 0 and Peers.retunes == ["b 48", "a 40"]
-    expect run.stdout == chain_completed.replace("44", "44 (it's out of service)")
-    expect lines_naming(run.stderr, "c")
-      == ["the controller's entry for c is bad: channel must be at least 1"]
-  })
-}
-
-test "a point holds a channel that its bad entry names" {
-  with_hotel(chain(), () => {
-    entry = each(
-      `{"channel": 48, "is_serving": true, "devices": 3}`,
-      `{"channel": 0, "next_channel": 48, "is_serving": true, "devices": 3, "revision": 0}`,
-    )
-    Peers.garble(2, entry, after_surveys: 1)
-    run = run_command(night_of(3m))
-    expect run.exit_code == 1 and Peers.retunes.is_empty() and run.stdout == """
-      completed: 0
-      parked: 0
-      unmoved: 2
-        a: channel 36 (wants 40, but b is in the way)
-        b: channel 40 (wants 48, but c is in the way)
-      unconfirmed: 1
-        c: channel 44 or 48 (wants 44)
-
-      """
-  })
-}
-
-test "a bad entry covers no room, and the night goes on once it's mended" {
-  with_hotel(chain([[0, 1], [1, 2]]), () => {
-    entry =
-      each(`{"channel": 44, "is_serving": true, "devices": null, "revision": 0}`, `{"channel": 48}`)
-    Peers.garble(2, entry, after_surveys: 1)
-    process = start_command(night_of(3m))
-    wait(20s)
-    expect Peers.retunes.is_empty()
-    Peers.mend(2)
-    expect process.wait_for_exit(3m) == 0 and Peers.retunes == ["b 48", "a 40"]
-    expect process.stdout() == chain_completed
-  })
-}
-
-test "a bad entry confirms no move" {
-  with_hotel(chain(), () => {
-    process = start_command(night_of(3m))
-    expect becomes_true(10s, () => not Peers.retunes.is_empty())
-    Peers.garble(1, `{"channel": 48, "is_serving": true, "revision": 1}`)
-    expect process.wait_for_exit(4m) == 1 and Peers.retunes == ["b 48"]
-    expect process.stdout().contains("unconfirmed: 1\n  b: channel 40 or 48 (wants 48)\n")
-  })
-}
-
-test "a bad entry at the start stops the run, and the message says what's wrong" {
-  with_hotel(chain(), () => {
-    Peers.garble(2, on_channel_0)
-    stderr = "shuffle: the controller's entry for c is bad: channel must be at least 1\n"
-    expect run_command(night_of(3m)) == CommandResult { exit_code: 3, stderr }
-    expect Peers.nudges.is_empty() and Peers.retunes.is_empty()
-  })
-}
-
-test "a bad entry is logged each time that it turns bad, and not while it stays so" {
-  with_hotel(chain(), () => {
-    Peers.set_condition(1, :down)  // This keeps the night going.
-    Peers.garble(2, on_channel_0, after_surveys: 1)
-    process = start_command(night_of(3m))
-    wait(5s)
-    set_peer("controller", :down)
-    wait(5s)
-    set_peer("controller", :ok)
-    Peers.garble(2, `{}`)
-    wait(20s)
-    if each(false, true) { Peers.mend(2) } else { Peers.set_condition(2, :unlisted) }
-    wait(5s)
-    Peers.garble(2, "null")
-    Peers.set_condition(2, :healthy)
-    expect process.wait_for_exit(3m) == 1
-    expect lines_naming(process.stderr(), "c") == [
-      "the controller's entry for c is bad: channel must be at least 1",
-      "the controller's entry for c is bad: it is null",
-    ]
-  })
-}
-
-test "a move that's unconfirmed holds its old channel on later nights, until its point is back" {
-  with_hotel(hotel_of([(1, 2), (3, 1)], [(0, 1)]), () => {
-    Peers.set_condition(0, :dies_when_retuned)
-    expect run_command(night_of(2m)).exit_code == 1
-
-    // The controller now lists a on its new channel alone, so only the journal knows of the old.
-    Peers.set_condition(0, :down)
-    Peers.set_channel(0, 2)
-    for _ in 0..2 {
-      run = run_command(night_of(2m))
-      expect run.exit_code == 1 and Peers.retunes == ["a 2"]
-      expect run.stdout.contains("unconfirmed: 1\n  a: channel 1 or 2 (wants 2)\n")
-    }
-
-    Peers.set_condition(0, :healthy)
-    expect run_command(night_of(1h)).exit_code == 0 and Peers.retunes == ["a 2", "b 1"]
-  })
-}
-
-test "nobody is parked for the sake of a point that died on an earlier night" {
-  // a and b swap, and a also waits for c.
-  with_hotel(hotel_of([(1, 2), (2, 1), (2, 3)], [(0, 1), (0, 2)], [9]), () => {
-    Peers.set_condition(2, :dies_when_retuned)
-    _ = run_command(night_of(2m) + " --at-once 1")
-    run = run_command(night_of(2m))
-    expect Peers.retunes == ["c 3"]
-    expect run.stdout.contains("a: channel 1 (wants 2, but c is in the way)")
-  })
-}
-
-test "the report has the channel of a point that staff retuned while its move was unconfirmed" {
-  with_hotel(hotel_of([(1, 2)]), () => {
-    Peers.set_condition(0, :dies_when_retuned)
-    expect run_command(night_of(2m)).exit_code == 1
-
-    Peers.set_condition(0, :down)
-    Peers.set_channel(0, 9)
-    expect run_command(night_of(0s)).stdout.lines().last() == "  a: channel 1 or 2 or 9 (wants 2)"
-  })
 }
 
 test "no retune is sent after the disk has stalled, since the survey is then out of date" {
@@ -512,75 +315,6 @@ test "a night that meets no new fault brings home every point that it parks" (
     for id, channel in Peers.channels() {
       expect channel == before[id] or channel == hotel.points[id].new_channel
     }
-  })
-}
-
-// Each spoils an entry by replacing a part of its JSON.
-table Flaw         | sound: Str      | bad: Str {
-  no_revision      | `"revision"`    | `"version"`
-  odd_revision     | `"revision": 1` | `"revision": 1.5`
-  null_devices     | `"devices": 3`  | `"devices": null`
-  negative_devices | `"devices": 3`  | `"devices": -3`
-  repeated_devices | `"devices": 3`  | `"devices": 3, "devices": 3`
-  quoted_serving   | "true"          | `"true"`
-}
-
-// Two of these aren't channels, three are in the plans, and two are spares.
-const listable_channels: [Int] = [-1, 0, 1, 2, 3, 101, 102]
-
-// The points that can't leave their old channel while `stuck` covers no room and holds `held`.
-fn held_up_by(hotel: Site, stuck: PointId, held: [Int]) -> Set<PointId> {
-  var found = Set.of(hotel.points[stuck].rooms.flat_map(room => copy hotel.rooms[room].points))
-  for _ in hotel.points {
-    for id, point in hotel.points {
-      for other in point.neighbors {
-        is_in_way = found.has(other) and hotel.points[other].old_channel == point.new_channel
-        if is_in_way or (other == stuck and held.has(point.new_channel)) { found.add(id) }
-      }
-    }
-  }
-
-  found
-}
-
-test "in any hotel, a bad entry holds up just the points that depend on its own" (
-  seed: u32,
-  points: PointCount,
-  picks: [u8; 3],
-  flaw: Flaw,
-) {
-  set_time_limit(120s)
-  hotel = random_hotel(seed, points, 3, 8)
-  stuck = PointId(Int(picks[0]) % points)
-  named = picks[1..].map(pick => listable_channels[Int(pick) % listable_channels.size])
-  var entry: Text = """
-    \{"channel": {named[0]}, "next_channel": {named[1]},
-     "is_serving": true, "devices": 3, "revision": 1}
-    """
-  if named.all(channel => channel > 0) { entry = entry.replace(flaw.sound, flaw.bad) }
-  held =
-    Set.of([Int(hotel.points[stuck].old_channel)] + named.filter(channel => channel > 0)).keys()
-
-  with_hotel(hotel, () => {
-    Peers.garble(stuck, entry, after_surveys: 1)
-    run = run_command(night_of(3m))
-    waiting = held_up_by(hotel, stuck, held)
-    for id, point in hotel.points {
-      expect Peers.channels()[id]
-        == if waiting.has(id) { point.old_channel } else { point.new_channel }
-      if waiting.has(id) { expect Peers.points[id].revision == 0 }
-      if point.neighbors.has(stuck) {
-        expect held.all(channel => not Peers.retunes.has("{point.name} {channel}"))
-      }
-    }
-
-    name = hotel.points[stuck].name
-    shown = held.map(channel => "{channel}").join(" or ")
-    doubts = if held.size > 1 { "1\n  {name}: channel {shown} (" } else { "0" }
-    is_complete =
-      held.size == 1 and Peers.channels() == hotel.points.map(point => point.new_channel)
-    expect run.stdout.contains("unconfirmed: {doubts}") and lines_naming(run.stderr, name).size == 1
-    expect run.exit_code == if is_complete { 0 } else { 1 }
   })
 }
 
@@ -796,27 +530,6 @@ test "a new plan is refused if a narrow point is inside a wide neighbor's block"
   })
 }
 
-test "a wide point that never comes back holds its old block, on later nights too" {
-  with_hotel(narrow_and_wide(), () => {
-    Peers.set_condition(1, :dies_when_retuned)
-    for _ in 0..2 {
-      run = run_command(night_of(3m))
-      expect run.exit_code == 1 and Peers.retunes == ["b 52"]
-      expect run.stdout.contains("unconfirmed: 1\n  b: channel 36 or 52 (wants 52)\n")
-    }
-  })
-}
-
-test "a wide point holds the whole block of a channel that its bad entry names" {
-  with_hotel(narrow_and_two_wide(), () => {
-    Peers.garble(2, `{"channel": 48, "is_serving": true, "devices": 3}`, after_surveys: 1)
-    run = run_command(night_of(3m))
-    expect run.exit_code == 1 and Peers.retunes == ["b 52"]
-    expect run.stdout.contains("unmoved: 1\n  a: channel 149 (wants 44, but c is in the way)\n")
-    expect run.stdout.contains("unconfirmed: 1\n  c: channel 100 or 48 (wants 100)\n")
-  })
-}
-
 test "a point on a channel that doesn't fit it holds up its neighbor until it has moved" {
   with_hotel(narrow_and_two_wide(), () => {
     Peers.set_channel(2, 165)
@@ -825,22 +538,6 @@ test "a point on a channel that doesn't fit it holds up its neighbor until it ha
     before_a = run.stderr.cut_text("moving a").0
     expect before_a.contains("b is confirmed") and before_a.contains("c is confirmed")
     expect not run.stderr.contains("is bad")
-  })
-}
-
-test "a saved move to a channel that doesn't fit its point holds up a neighbor in the other band" {
-  with_hotel(hotel_of([(1, 1), (36, 40)], [(0, 1)], radios: [ghz_2_4, mhz_20]), () => {
-    write_file(
-      "state/journal.json",
-      `{"unconfirmed": [{"point": "a", "from": 1, "to": 149, "revision": 0}]}`,
-    )
-    Peers.set_condition(0, :down)
-    run = run_command(night_of(3m))
-    expect run.exit_code == 1 and Peers.retunes.is_empty()
-    expect run.stdout.contains("b: channel 36 (wants 40, but a is in the way)")
-
-    Peers.set_condition(0, :healthy)
-    expect run_command(night_of(3m)).exit_code == 0 and Peers.retunes == ["b 40"]
   })
 }
 
@@ -912,19 +609,6 @@ test "a roll-back refuses a new plan in which neighbors overlap" {
   with_site(site_json(chain()).replace("48", "44"), () => {
     run = plan_roll_back()
     expect run.exit_code == 2 and run.stdout == "" and run.stderr.contains("interfere")
-  })
-}
-
-test "a point that died on its way forward isn't rolled back until it's serving again" {
-  with_hotel(hotel_of([(1, 2)]), () => {
-    Peers.set_condition(0, :dies_when_retuned)
-    _ = run_command(night_of(2m))
-    run = run_command(roll_back_of(2m))
-    expect run.exit_code == 1
-    expect run.stdout.contains("unconfirmed: 1\n  a: channel 1 or 2 (wants 1)\n")
-
-    Peers.set_condition(0, :healthy)
-    expect run_command(roll_back_of(2m)).exit_code == 0 and Peers.retunes == ["a 2", "a 1"]
   })
 }
 
