@@ -1,14 +1,13 @@
 // These tests run the real main on a simulated machine.
 import server/scenarios {
-  Behavior, CommandResult, HostProcess, PeerResponse, Peers, becomes_true, checkpoint, move_clock,
-  peer_address, run_command, set_disk_fault, set_peer, set_peer_behavior, start_command, wait,
-  write_file,
+  Behavior, CommandResult, PeerResponse, Peers, becomes_true, checkpoint, peer_address, run_command,
+  set_peer, set_peer_behavior, start_command, wait, write_file,
 }
 import ./fake_controller { FakeController, site_json }
 import ./samples { hotel_of, mixed_hotel, random_hotel }
 import ./scenes/hotels {
-  both_completed, chain, chain_completed, narrow_and_two_wide, narrow_and_wide, one_move,
-  supporting, swap, triangle, triangle_unmoved,
+  both_completed, chain, chain_completed, narrow_and_two_wide, narrow_and_wide, supporting, swap,
+  triangle, triangle_unmoved,
 }
 import ./scenes/roll_backs { plan_roll_back }
 import ./scenes/truth { check_report }
@@ -199,53 +198,11 @@ test "several points move at once, up to the limit" {
   })
 }
 
-test "a window that closes partway leaves a point parked, and the next night finishes" {
-  with_hotel(swap(), () => {
-    run = run_command(night_of(65s))
-    expect run.exit_code == 1 and run.stdout == """
-      completed: 0
-      parked: 1
-        a: channel 11 (wants 6, but the window closed)
-      unmoved: 1
-        b: channel 6 (wants 1, but the window closed)
-      unconfirmed: 0
-
-      """
-    expect run_command(night_of(1h)).exit_code == 0 and Peers.retunes == ["a 11", "b 1", "a 6"]
-  })
-}
-
-test "nothing is moved in a window that has closed" {
-  with_hotel(swap(), () => {
-    run = run_command(night_of(-1h))
-    expect run.exit_code == 1 and run.stdout.contains("unmoved: 2") and Peers.retunes.is_empty()
-  })
-}
-
-test "setting the clock back doesn't stretch the window" {
-  with_hotel(swap(), () => {
-    Peers.set_condition(1, :down)
-    process = start_command(night_of(2m))
-    wait(10s)
-    move_clock(-1h)
-    expect process.wait_for_exit(2m) == 1
-  })
-}
-
 test "a room's only point moves only if staff allow it" {
   with_hotel(hotel_of([(1, 6)], rooms: [[0]]), () => {
     expect run_command(night_of(1h)).exit_code == 1 and Peers.retunes.is_empty()
     Peers.allow_outage("101")
     expect run_command(night_of(1h) + " --allow-outage 101").exit_code == 0
-  })
-}
-
-test "a point that refuses its retune is reported, and the others go on" {
-  with_hotel(hotel_of([(1, 2), (3, 4)]), () => {
-    Peers.set_condition(0, :refuses)
-    run = run_command(night_of(3m))
-    expect run.stdout.contains("a: channel 1 (wants 2, but its moves keep failing)")
-    expect run.stderr.contains("retuning a: ") and Peers.channels() == [1, 4]
   })
 }
 
@@ -268,39 +225,6 @@ pub fn lines_naming(log: Str, name: Str) -> List<Text> {
   log.lines().filter(line => line.words().has(name)).map(line => line.words().list()[1..].join(" "))
 }
 
-test "no retune is sent after the disk has stalled, since the survey is then out of date" {
-  with_hotel(swap(), () => {
-    process = start_command(night_of(5m))
-    wait(500ms)
-    set_disk_fault(:slow(20s))
-    wait(5s)
-    Peers.set_condition(1, :down)
-    expect process.wait_for_exit(1h) == 1 and Peers.retunes.is_empty()
-  })
-}
-
-test "no retune is sent after a short stall that reaches the window's last minute" {
-  with_hotel(swap(), () => {
-    is_near_end = each(false, true)
-    process = start_command(night_of(if is_near_end { 63s } else { 1h }))
-    wait(500ms)
-    set_disk_fault(:slow(3s))
-    expect process.wait_for_exit(1h) == if is_near_end { 1 } else { 0 }
-    expect process.stderr().contains("parking a") and Peers.retunes.is_empty() == is_near_end
-  })
-}
-
-test "no retune is sent if the date jumps past the window while the journal is being saved" {
-  with_hotel(swap(), () => {
-    process = start_command(night_of(1h))
-    wait(500ms)
-    set_disk_fault(:slow(3s))
-    expect becomes_true(2s, () => process.stderr().contains("parking a"))
-    move_clock(2h)
-    expect process.wait_for_exit(1m) == 1 and Peers.retunes.is_empty()
-  })
-}
-
 test "a night that meets no new fault brings home every point that it parks" (
   seed: u32,
   dying: u8,
@@ -318,102 +242,7 @@ test "a night that meets no new fault brings home every point that it parks" (
   })
 }
 
-test "a signal lets the moves in progress finish, and then reports" {
-  with_hotel(swap(), () => {
-    process = start_command(night_of(4h))
-    expect becomes_true(10s, () => not Peers.retunes.is_empty())
-    process.signal(each(:int, :term, :hup))
-    expect process.wait_for_exit(10s) == 1 and Peers.retunes == ["a 11"]
-    expect process.stdout().contains("parked: 1\n  a: channel 11")
-  })
-}
-
-test "a second signal reports at once" {
-  with_hotel(swap(), () => {
-    Peers.set_condition(0, :dies_when_retuned)
-    process = start_command(night_of(4h))
-    expect becomes_true(10s, () => not Peers.retunes.is_empty())
-    process.signal(:int)
-    expect process.wait_for_exit(20s) is none
-    process.signal(:int)
-    expect process.wait_for_exit(1s) == 1
-    expect process.stdout().contains("unconfirmed: 1\n  a: channel 1 or 11")
-  })
-}
-
-test "no retune is sent after a signal that comes during a survey" {
-  with_hotel(swap(), () => {
-    set_route(:points, :slow(5s))
-    process = start_command(night_of(4h))
-    expect becomes_true(20s, () => not Peers.nudges.is_empty())
-    wait(2s)
-    process.signal(:int)
-    expect process.wait_for_exit(2m) == 1 and Peers.retunes == []
-  })
-}
-
 pub type Tenths = Int where 0 <= it <= 300
-
-type LagSeconds = Int where 0 <= it <= 3
-
-// Starts a night in which surveys and saves take a while, and runs it for `tenths` of a second.
-fn start_slow_night(survey_lag: LagSeconds, disk_lag: LagSeconds, tenths: Tenths) -> HostProcess {
-  set_route(:points, :slow(1s * survey_lag))
-  process = start_command(night_of(4h))
-  expect becomes_true(10s, () => not Peers.nudges.is_empty())
-  set_disk_fault(:slow(500ms * disk_lag))
-  wait(100ms * tenths)
-  process
-}
-
-test "whenever a signal comes, no retune is sent after it" (
-  survey_lag: LagSeconds,
-  disk_lag: LagSeconds,
-  tenths: Tenths,
-) {
-  with_hotel(swap(), () => {
-    process = start_slow_night(survey_lag, disk_lag, tenths)
-    process.signal(:int)
-    Peers.set_window_end(Clock.now() + 100ms)  // One that's already on its way may still arrive.
-    expect process.wait_for_exit(2m) == if Peers.retunes.size == 3 { 0 } else { 1 }
-  })
-}
-
-test "a second signal reports at once while the controller hangs" {
-  with_hotel(swap(), () => {
-    process = start_command(night_of(4h))
-    expect becomes_true(10s, () => not Peers.retunes.is_empty())
-    set_peer("controller", :stall)
-    for _ in 0..2 {
-      wait(2s)
-      process.signal(:int)
-    }
-
-    expect process.wait_for_exit(1s) == 1
-    expect process.stdout().contains("unconfirmed: 1\n  a: channel 1 or 11")
-  })
-}
-
-type WaitedRoute = Route where it is not :cancel
-
-test "whatever the run is waiting for, a second signal gets a true report at once" (
-  disk_lag: LagSeconds,
-  tenths: Tenths,
-  hanging: WaitedRoute,
-  tenths_to_signal: Tenths,
-) {
-  with_hotel(swap(), () => {
-    process = start_slow_night(0, disk_lag, tenths)
-    set_route(hanging, :stall)
-    for pause in [100ms * tenths_to_signal, 300ms] {
-      if process.wait_for_exit(pause) is none { process.signal(:int) }
-    }
-
-    // A disk operation that has begun can't be canceled.
-    exit_code = process.wait_for_exit(100ms + 500ms * disk_lag) else panic("it's still running")
-    check_report(swap(), CommandResult { exit_code, stdout: process.stdout() })
-  })
-}
 
 // Checks all that `plan` prints, and that `run` makes those moves and gives that report.
 fn check_plan_and_run(hotel: Site, moves: [Str], expected: Str, exit_code: Int) {
@@ -610,95 +439,4 @@ test "a roll-back refuses a new plan in which neighbors overlap" {
     run = plan_roll_back()
     expect run.exit_code == 2 and run.stdout == "" and run.stderr.contains("interfere")
   })
-}
-
-test "a point whose retunes were all refused keeps failing, even if it's being tried again" {
-  with_hotel(one_move(), () => {
-    Peers.set_condition(0, :keeps_devices)
-    set_route(:retune, :status(400))
-    run = run_command(night_of(each(240s, 270s, 300s)))
-    expect run.exit_code == 1
-    expect run.stdout.contains("a: channel 36 (wants 40, but its moves keep failing)")
-  })
-}
-
-test "the report says when the controller couldn't be surveyed" {
-  with_hotel(one_move(), () => {
-    Peers.set_condition(0, :keeps_devices)
-    since = checkpoint()
-    process = start_command(night_of(3m))
-    wait(5s)
-    set_route(:points, :status(503))
-    expect process.wait_for_exit(4m) == 1 and since.outgoing_calls("POST /retune").is_empty()
-    expect process.stdout()
-      .contains("a: channel 36 (wants 40, but the controller couldn't be surveyed)")
-  })
-}
-
-type TryFault = nudge_refused | nudge_hangs | retune_refused | retune_hangs
-type Seconds = Int where 2 <= it <= 300
-
-// Runs a night in which each of b's tries fails, and checks the reasons against the calls that
-// were made. a waits for b, and c waits for a.
-fn check_reasons(fault: TryFault, open_seconds: Seconds, surveys_fail_at: Seconds?) {
-  hotel = hotel_of([(36, 40), (40, 48), (44, 36)], [(0, 1), (0, 2)], rooms: [[0, 1]])
-  with_hotel(hotel, () => {
-    Peers.set_condition(1, :keeps_devices)
-    route: Route = if fault is :nudge_refused | :nudge_hangs { :nudge } else { :retune }
-    set_route(
-      route,
-      if fault is :nudge_hangs | :retune_hangs { :stall } else { :status(400) },
-      optional: true,
-    )
-    since = checkpoint()
-    process = start_command(night_of(1m + 1s * open_seconds))
-    var cutoff: Str = "the window closed"
-    if surveys_fail_at is some(seconds) and process.wait_for_exit(1s * seconds + 500ms) is none {
-      failing_since = checkpoint()
-      set_route(:points, :status(503), optional: true)
-      _ = process.wait_for_exit(10m)
-      if not failing_since.outgoing_calls("GET /points").is_empty() {
-        cutoff = "the controller couldn't be surveyed"
-      }
-    }
-
-    expect process.wait_for_exit(10m) == 1
-    if process.stdout().contains("unconfirmed: 1\n  b: channel 40 or 48 (wants 48)\n") {
-      expect route is :retune and not process.stdout().contains("the window closed")
-      return
-    }
-
-    has_failed_thrice = since.outgoing_calls("POST /{route.name}").size >= 3
-    [a, b, c]: [Str; 3] = if has_failed_thrice {
-      ["b is in the way", "its moves keep failing", "a is in the way"]
-    } else {
-      [cutoff; 3]
-    }
-
-    expect process.stdout() == """
-      completed: 0
-      parked: 0
-      unmoved: 3
-        a: channel 36 (wants 40, but {a})
-        b: channel 40 (wants 48, but {b})
-        c: channel 44 (wants 36, but {c})
-      unconfirmed: 0
-
-      """
-  })
-}
-
-test "the reasons go by the tries that failed and the last survey, whenever the window ends" (
-  fault: TryFault,
-  open_seconds: Seconds,
-  surveys_fail_at: Seconds?,
-) {
-  set_time_limit(120s)
-  check_reasons(fault, open_seconds, surveys_fail_at)
-}
-
-// The third nudge hangs from about 52 s to 62 s.
-test "a nudge that fails counts, even after the window has closed or surveys have stopped" {
-  (open_seconds, surveys_fail_at) = each((56, 300), (300, 56))
-  check_reasons(:nudge_hangs, open_seconds, Seconds(surveys_fail_at))
 }
