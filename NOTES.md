@@ -27,57 +27,56 @@ A point's *target* is its new channel, or its old one in a roll-back.
     failures, apart from the two exceptions in README.md.
 
 ## Other rules that a user would notice
-- The points are reached through one controller, whose HTTP API README.md gives. A controller with
-  another API needs an adapter in front of it.
-- An old plan in which neighbors overlap is accepted, and such a new plan is refused.
+### The site file
 - A `radios` or a `channels` that's null is refused, and doesn't count as left out.
 - A refusal for a field's name, type or range names the point only if the file has `radios`. It
   gives a path such as `old_plan.lobby`, in which a name of over about 100 bytes is cut short.
-- The report has a fourth heading, for points that are unconfirmed.
-- An allowed outage isn't a last resort: that room's points may all move at once.
-- `run` starts from the channels that the controller reports, even where the old plan differs. A
-  point on a channel that's in neither plan is reported as parked.
-- A point whose channel is the same in both plans counts as completed.
+
+### Surveys
 - A point that's down, or that drops off the controller's list, keeps its channel and isn't moved.
   It doesn't freeze its neighbors, unless that channel doesn't fit it.
-- A point whose revision goes back counts as down until it catches up, or until the next run. If
-  it's listed on another channel meanwhile, it holds that one too, and is reported as unconfirmed.
-- A bad entry's `revision` isn't used. An entry is current if its revision is no lower than that of
-  any sound one before it in the run.
+- An entry is current if its revision is no lower than that of any sound one before it in the run.
+  A bad entry's `revision` isn't used. A point whose revision goes back counts as down until it
+  catches up, or until the next run. If it's listed on another channel meanwhile, it holds that one
+  too, and is reported as unconfirmed.
 - An entry that stays bad isn't logged again, even if what's wrong changes or a survey fails. It's
   logged again if it was sound or missing in between.
 - If several entries are bad or missing at the start, the message names the first in the site file.
-- If a circular wait is known to have no way through, its points stay unmoved, and none is parked.
-- A point is never parked where it overlaps a channel that a neighbor wants.
+
+### Moves
+- An allowed outage isn't a last resort: that room's points may all move at once. Their devices then
+  have nowhere to go and aren't nudged, even if moving in turn would have kept them connected.
 - A point that's found on a channel that fits it, but that it doesn't support, overlaps as usual.
 - A point on a channel that doesn't fit it isn't parked just to free its neighbors. It has to be on
   a circular wait, like any other.
-- In a roll-back, where neighbors' old channels overlap, the first that's free to go back does. But
-  a point gives way to one that may be parked, or that such a one waits for, even while that's held
-  up. It doesn't if an unsupported channel or a completed neighbor rules out the parked one's
-  return.
-- A roll-back first tries to park the same points on the same spares as a night forward, so its
-  moves may differ from those of a site file with the two plans exchanged. For the points that this
-  leaves, it retraces the moves that `plan` shows, whatever the night really did.
-- A parked point whose way on keeps failing stays on its spare, and a later night carries on.
 - A point doesn't start moving while a point that shares a room with it is nudging its devices away.
 - After more than a minute with no survey, moves that haven't been sent start again from the nudge.
 - A retune is canceled before its 10 s are up if a survey shows that it's no longer safe.
-- An earlier run's retunes are canceled at the start. A run that can't get a usable first survey
-  cancels them all, every 10 s and before it exits with 3.
 - After a failed nudge or retune, a point rests for 10 s, and for twice as long after each further
-  failure, up to about 43 minutes. It's tried until the window closes.
+  failure, up to about 43 minutes. It's tried until the window closes. A parked point whose way on
+  keeps failing stays on its spare, and a later night carries on.
 - A try that's dropped before its retune neither counts as a failure nor clears the count, unless
   its nudge failed. A failed retune counts once a survey has settled it.
-- A point that doesn't come back from a retune keeps its place in `--at-once`, so a fault that kills
-  points stops the night after that many.
+
+### Rolling back
+- Of two rivals, the first that's free to go back does, unless it has to give way. It gives way to
+  one that may be parked, or that such a one waits for, even while that's held up, as by being a
+  room's only point. Then neither goes back. It doesn't give way if an unsupported channel or a
+  completed neighbor rules out the parked one's return.
+- A roll-back first tries to park the same points on the same spares as a night forward, so its
+  moves may differ from those of a site file with the two plans exchanged. For the points that this
+  leaves, it retraces the moves that `plan` shows, whatever the night really did.
+
+### Starting and ending
+- An earlier run's retunes are canceled at the start. With an `--until` that has passed, `run` does
+  just that and reports. A run that can't get a usable first survey cancels them all, every 10 s and
+  before it exits with 3.
 - `run` ends before the window closes if nothing is left to do. It stays while points are unfinished
   and any point is down or failing, or while the controller is out of reach.
-- With an `--until` that has passed, `run` cancels leftover retunes and reports.
 - A signal that comes before the first survey ends the run at once, with no report.
+
+### The journal
 - If the journal can't be saved, no more retunes are sent, and the run reports and ends.
-- A run in one direction keeps the other's saved steps. Once a roll-back has added its own, a build
-  from before `--roll-back` refuses the journal.
 - A journal that's damaged, or has an unconfirmed move of a point that's not in the site file, stops
-  a run from starting. Staff check that point, and then remove its entry from journal.json. They do
-  the same if the controller's revisions have been reset, which leaves a move unconfirmed for good.
+  a run from starting. Staff check that point, and then remove its entry from journal.json.
+- Once a roll-back has saved its steps, a build from before `--roll-back` refuses the journal.
