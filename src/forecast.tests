@@ -58,7 +58,16 @@ test "of two neighbors that shared an old channel, only one goes back to it" {
 
 test "the other neighbor goes back if the first can't move" {
   hotel = hotel_of([(1, 2), (1, 3)], [(0, 1)], rooms: [[0]])
-  expect Forecast.new(rolled_back(hotel)).moves == "move b: 3 -> 1\n"
+  expect printed_roll_back(hotel) == """
+    move b: 3 -> 1
+    completed: 1
+      b: channel 1
+    parked: 0
+    unmoved: 1
+      a: channel 2 (wants 1, but it's the only working point for room 101)
+    unconfirmed: 0
+
+    """
 }
 
 test "nobody is parked for a circular wait that also waits for a point on its old channel" {

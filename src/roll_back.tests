@@ -115,5 +115,16 @@ test "a night isn't retraced through a park on a neighbor's old channel" {
   // a and b swap, and c leaves the only spare free for them.
   hotel = hotel_of([(1, 2), (2, 1), (9, 3)], [(0, 1), (0, 2), (1, 2)], [9])
   expect Forecast.new(hotel).report.is_complete()
-  expect Forecast.new(rolled_back(hotel)).moves == "move c: 3 -> 9\n"
+
+  back = Forecast.new(rolled_back(hotel))
+  expect back.moves == "move c: 3 -> 9\n" and back.report.render() == """
+    completed: 1
+      c: channel 9
+    parked: 0
+    unmoved: 2
+      a: channel 2 (wants 1, but no spare channel was found to break its circular wait)
+      b: channel 1 (wants 2, but no spare channel was found to break its circular wait)
+    unconfirmed: 0
+
+    """
 }

@@ -3,7 +3,7 @@ import server/scenarios { CommandResult, Peers, run_command, write_file }
 import ../fake_controller { FakeController, site_json }
 import ../main { night_of, roll_back_of, with_hotel, with_site }
 import ../samples { hotel_of }
-import ../spectrum_model { mhz_20, mhz_80 }
+import ../spectrum_model { ghz_2_4, mhz_20, mhz_80 }
 import ./hotels { chain, chain_completed, narrow_and_wide }
 import ./roll_backs { plan_roll_back }
 
@@ -41,6 +41,59 @@ test "plan says when a circular wait needs a spare" {
   with_site(two_swaps.replace("[11]", "[]"), () => {
     expect run_command("plan site.json").stdout
       .contains("a: channel 1 (wants 6, but no spare channel was found to break its circular wait)")
+  })
+}
+
+test "neighbors on two circular waits take turns on one spare" {
+  hotel = hotel_of([(36, 40), (40, 36), (44, 48), (48, 44)], [(0, 1), (0, 2), (2, 3)], [149])
+  with_hotel(hotel, () => {
+    stdout = """
+      park a: 36 -> 149
+      move b: 40 -> 36
+      move a: 149 -> 40
+      park c: 44 -> 149
+      move d: 48 -> 44
+      move c: 149 -> 48
+      completed: 4
+        a: channel 40
+        b: channel 36
+        c: channel 48
+        d: channel 44
+      parked: 0
+      unmoved: 0
+      unconfirmed: 0
+
+      """
+    expect run_command("plan site.json") == CommandResult { stdout }
+  })
+}
+
+test "each band parks on a spare of its own" {
+  hotel = hotel_of(
+    [(1, 5), (5, 1), (36, 52), (52, 36)],
+    [(0, 1), (0, 2), (2, 3)],
+    [149, 13],
+    radios: [ghz_2_4, ghz_2_4, mhz_80, mhz_80],
+  )
+  with_hotel(hotel, () => {
+    stdout = """
+      park a: 1 -> 13
+      move b: 5 -> 1
+      move a: 13 -> 5
+      park c: 36 -> 149
+      move d: 52 -> 36
+      move c: 149 -> 52
+      completed: 4
+        a: channel 5
+        b: channel 1
+        c: channel 52
+        d: channel 36
+      parked: 0
+      unmoved: 0
+      unconfirmed: 0
+
+      """
+    expect run_command("plan site.json") == CommandResult { stdout }
   })
 }
 
@@ -103,6 +156,22 @@ test "a site file that's missing or wrong is refused" {
       == CommandResult { exit_code: 2, stderr: "shuffle: \"x\": no such file or folder\n" }
     expect run_command("plan site.json")
       == CommandResult { exit_code: 2, stderr: "shuffle: site.json: new_plan leaves out a\n" }
+  })
+}
+
+test "an outage in an unknown room is refused, and so is a point that coverage leaves out" {
+  contents = """
+    \{"old_plan": \{"a": 36, "lobby": 44}, "new_plan": \{"a": 40, "lobby": 48},
+     "interference": \{}, "coverage": \{"a": []}}
+    """
+  with_site(contents, () => {
+    expect run_command("plan site.json")
+      == CommandResult { exit_code: 2, stderr: "shuffle: site.json: coverage leaves out lobby\n" }
+
+    write_file("site.json", site_json(hotel_of([(36, 40)], rooms: [[0]])))
+    stderr = "shuffle: site.json: an outage is allowed in room 110, which no point covers\n"
+    expect run_command("plan site.json --allow-outage 110")
+      == CommandResult { exit_code: 2, stderr }
   })
 }
 

@@ -154,6 +154,33 @@ test "a finished night is rolled back with its one spare, with or without its jo
   })
 }
 
+test "a planned roll-back retraces the night where its search finds no way" {
+  with_hotel(one_way_tangle(), () => {
+    stdout = """
+      park b: 36 -> 48
+      move a: 40 -> 36
+      park e: 40 -> 48
+      move d: 44 -> 40
+      move f: 36 -> 40
+      move c: 44 -> 36
+      move e: 48 -> 44
+      move b: 48 -> 44
+      completed: 6
+        a: channel 36
+        b: channel 44
+        c: channel 36
+        d: channel 40
+        e: channel 44
+        f: channel 40
+      parked: 0
+      unmoved: 0
+      unconfirmed: 0
+
+      """
+    expect plan_roll_back() == CommandResult { stdout }
+  })
+}
+
 test "a roll-back leaves out moves that would break a rule, and ends without waiting for them" {
   // a and b shared a channel, and c doesn't support its old one.
   hotel = hotel_of([(36, 40), (36, 44), (52, 56)], [(0, 1)], radios: [
