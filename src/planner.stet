@@ -52,8 +52,7 @@ fn plan_with(hotel: Site, positions: [Position], strategies: [Strategy]) -> Plan
       return Plan { steps: attempt.rehearsal.steps, obstacles: attempt.obstacles }
     }
 
-    stranded = copy attempt.rehearsal.parked
-    never_park.add_all(stranded)
+    never_park.add_all(attempt.rehearsal.parked)
   }
 }
 

@@ -1,5 +1,5 @@
-// Who waits for whom. A point waits for the neighbors that are in the way of its step home. All
-// that it waits for, directly or not, make up its "group", together with itself.
+// Who waits for whom. A point waits for the neighbors that are in the way of its step home. Its
+// "group" is itself and all that it waits for, directly or not.
 import graph { Graph }
 import ./planning { Obstacle, Position, Step, is_home }
 import ./site { Channel, PointId, Site }
@@ -24,7 +24,7 @@ fn is_in_way(
 
 // The neighbors that hold a channel which `step` would overlap. They're found one at a time, since
 // the search mostly needs just the first.
-pub fn in_way_of(hotel: Site, positions: [Position], step: Step) -> Holders {
+fn in_way_of(hotel: Site, positions: [Position], step: Step) -> Holders {
   Holders { hotel, positions, step, unchecked: hotel.points[step.point].neighbors }
 }
 
