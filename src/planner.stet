@@ -81,7 +81,7 @@ fn Attempt.run(edit self) {
 }
 
 fn Attempt.is_waiting(self, point: PointId) -> Bool {
-  not is_home(@hotel, @rehearsal.positions, point) and not @obstacles.has(point)
+  not @obstacles.has(point) and not is_home(@hotel, @rehearsal.positions, point)
 }
 
 // Parked points come first, so that one tangle gives back its spares before the next needs them.
